@@ -1,0 +1,22 @@
+test "the format, worked by hand" {
+  expect encode([0x00, 0xff, 0x8f])
+    == [0x54, 0x4a, 0xc2, 0xef, 0xf8, 0x32, 0x9c, 0x6c, 0x9e, 0x87, 0x00]
+}
+
+test wrong_bits {
+  marker                         => 0
+  marker ^ 0x8000_0000_0100_0001 => 3
+  ~marker                        => 64
+}
+
+test "the marker is unlike itself at every nearby offset" {
+  for shift in 1..=16 {
+    overlap = u64.max_value() >> shift
+    expect ((marker ^ (marker >> shift)) & overlap).count_ones() >= 26
+  }
+}
+
+test "a line that's full of markers doesn't send any" {
+  line = List.filled_by(1024, i => marker.be_bytes()[i % 8])
+  expect encode(line).find_all_bytes(marker.be_bytes()) == [0]
+}
