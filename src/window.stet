@@ -1,0 +1,76 @@
+// Holds the latest stretch of a bit stream, in a buffer that never grows. A position counts bits
+// from the start of the stream.
+
+// Spare bytes after the last real one, so that a wide load never needs a special case.
+const padding = 8
+
+// It holds the bits from `start` up to `end`. Whatever follows them in `bytes` is junk.
+pub type Window { bytes: List<u8>, pub readonly start: Size, pub readonly end: Size }
+  where start <= end, end - start <= 8 * (bytes.size - padding)
+
+pub fn Window.new(capacity_bytes: Size) -> Window {
+  Window { bytes: List.filled(capacity_bytes + padding, u8(0)), start: 0, end: 0 }
+}
+
+// How many more whole bytes will fit.
+pub fn Window.room(self) -> Size { (8 * (@bytes.size - padding) - (@end - @start)) / 8 }
+
+// Adds the first `bit_count` bits of the chunk, which reach into its last byte.
+pub fn Window.append(edit self, chunk: [u8], bit_count: Size) {
+  require chunk.size == bit_count.ceil_div(8), chunk.size <= @room()
+
+  held = @end - @start
+  at = held / 8
+  if held % 8 == 0 {
+    @bytes[at..at + chunk.size].copy_from(chunk)
+  } else {
+    splice(edit @bytes[at..at + chunk.size + 1], held % 8, chunk)
+  }
+
+  @end += bit_count
+}
+
+// Makes room by dropping the whole bytes that come before a position.
+pub fn Window.forget_before(edit self, position: Size) {
+  require @start <= position <= @end
+
+  dropped = (position - @start) / 8
+  @bytes.copy_items(dropped, 0, (@end - @start).ceil_div(8) - dropped)
+  @start += 8 * dropped
+}
+
+// Returns the 64 bits that begin at a position.
+pub fn Window.word_at(self, position: Size) -> u64 {
+  require @start <= position, position + 64 <= @end
+
+  at = (position - @start) / 8
+  shift = (position - @start) % 8
+  (@bytes.load_be64(at) <<% shift) | (u64(@bytes[at + 8]) >> (8 - shift))
+}
+
+// Fills `out` with the bits that begin at a position.
+pub fn Window.copy_to(self, position: Size, edit out: [u8]) {
+  require @start <= position, position + 8 * out.size <= @end
+
+  at = (position - @start) / 8
+  copy_shifted(@bytes[at..at + out.size + 1], (position - @start) % 8, edit out)
+}
+
+// Writes the chunk after the first `kept` bits of `out`.
+fn splice(edit out: [u8], kept: Int, chunk: [u8]) {
+  require out.size == chunk.size + 1, 1 <= kept <= 7
+
+  first = chunk.first() else return
+  out[0] = (out[0] & ~(u8(0xff) >> kept)) | (first >> kept)
+  copy_shifted(chunk, 8 - kept, edit out[1..chunk.size])
+  out[chunk.size] = chunk[chunk.size - 1] <<% (8 - kept)
+}
+
+// Fills `out` with the bits of `source`, leaving out the first `skipped` of them.
+simd fn copy_shifted(source: [u8], skipped: Int, edit out: [u8]) {
+  require source.size == out.size + 1, 0 <= skipped <= 7
+
+  for i in 0..out.size {
+    out[i] = u8.wrap(((u16(source[i]) << 8) | u16(source[i + 1])) >> (8 - skipped))
+  }
+}

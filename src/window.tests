@@ -1,0 +1,37 @@
+import random
+import ./bits { pack, unpack }
+
+type Step = append(u8) | forget(u8)
+
+test "a window agrees with a plain list of bits" (steps: List<Step>, seed: u32) {
+  var rng = random.new(seed), window = Window.new(40), stream = List<Bool>()
+  for step in steps {
+    match step {
+      :append(wanted) => {
+        chunk = List.filled_by(min(Int(wanted), 8 * window.room()), _ => rng.chance(0.5))
+        window.append(pack(chunk), chunk.size)
+        stream.extend(chunk)
+      }
+      :forget(count) => {
+        position = min(window.start + count, window.end)
+        window.forget_before(position)
+        expect position - 8 < window.start <= position
+      }
+    }
+
+    expect window.end == stream.size
+    position = rng.between(window.start, window.end)
+    var rest = List.filled((window.end - position) / 8, u8(0))
+    window.copy_to(position, edit rest)
+    expect unpack(rest) == stream[position..position + 8 * rest.size]
+    if rest.size >= 8 { expect window.word_at(position) == rest.load_be64(0) }
+  }
+}
+
+test "forgetting makes room" {
+  var window = Window.new(3)
+  window.append([1, 2, 3], 17)
+  expect window.room() == 0
+  window.forget_before(16)
+  expect window.room() == 2
+}
