@@ -2,7 +2,123 @@
 
 pub module
 
-import ./src/wire
+import ./src/window { Window }
+import ./src/wire { marker_bits, wrong_bits }
+
+pub type LineSize = Size where it >= 1
+pub type Tolerance = wire.Tolerance
+
+pub data Settings {
+  line_size: LineSize = 1024,       // the bytes in a scan line
+  search_tolerance: Tolerance = 6,  // the wrong bits allowed in a marker that could be anywhere
+  lock_tolerance: Tolerance = 12,   // the wrong bits allowed in a marker that's expected
+}
+
+// The length of a frame, with its marker.
+pub fn Settings.frame_bits(self) -> Int { marker_bits + 8 * @line_size }
+
+pub data Frame {
+  position: Size,  // how many bits of the stream came before its marker
+  line: List<u8>,
+}
 
 // Returns the frame that the satellite sends for a scan line.
 pub fn encode(line: [u8]) -> List<u8> { wire.encode(line) }
+
+type Mode = searching | locked
+
+pub type Synchroniser {
+  pub readonly settings: Settings,
+  window: Window,
+  mode: Mode,
+  cursor: Size,  // the next position to search, or when locked, where the next frame begins
+  frame: Frame,  // the latest frame, whose line is reused for the next
+}
+
+pub fn Synchroniser.new(settings: Settings = Settings {}) -> Synchroniser {
+  Synchroniser {
+    settings,
+    // A decision needs a frame and the marker after it. The rest is room for new input.
+    window: Window.new(4 * (settings.frame_bits() / 8)),
+    mode: :searching,
+    cursor: 0,
+    frame: Frame { position: 0, line: List.filled(settings.line_size, u8(0)) },
+  }
+}
+
+pub fn Synchroniser.is_locked(self) -> Bool { @mode is :locked }
+
+// Reads the next bytes of the stream, highest bit first, and calls `emit` with each frame that they
+// complete. A frame is complete once the marker after it has been looked for.
+pub fn Synchroniser.push<E>(edit self, chunk: [u8], emit: fn(Frame) fails E) fails E {
+  var at = 0
+  loop {
+    while @advance() { emit(@frame) }
+    if at == chunk.size { return }
+
+    @window.forget_before(@cursor)
+    size = min(chunk.size - at, @window.room())
+    @window.append(chunk[at..at + size], 8 * size)
+    at += size
+  }
+}
+
+// Ends the stream, and calls `emit` with the last frame if all of it arrived. Anything that's
+// pushed afterwards is searched afresh.
+pub fn Synchroniser.finish<E>(edit self, emit: fn(Frame) fails E) fails E {
+  has_last_frame = @is_locked() and @cursor + @settings.frame_bits() <= @window.end
+  if has_last_frame { @cut_frame() }
+  @mode = :searching
+  @cursor = @window.end
+  if has_last_frame { emit(@frame) }
+}
+
+// Puts the next frame in `frame`, or returns false if that needs more input.
+fn Synchroniser.advance(edit self) -> Bool {
+  if @mode is :searching { @search() }
+  expected = @cursor + @settings.frame_bits()
+  if @mode is :searching or expected + marker_bits > @window.end { return false }
+
+  @cut_frame()
+  @cursor = expected
+  if not @has_expected_marker(expected) { @mode = :searching }
+  true
+}
+
+// Moves the cursor until it locks, or comes too near the end of the input to verify a marker.
+fn Synchroniser.search(edit self) {
+  limit = @window.end - marker_bits - @settings.frame_bits() + 1
+  while @cursor < limit {
+    @cursor = @window.find_marker(@cursor, limit, @settings.search_tolerance) else {
+      @cursor = limit
+      return
+    }
+
+    if @is_verified(@cursor) {
+      @mode = :locked
+      return
+    }
+
+    @cursor += 1
+  }
+}
+
+// A marker is believed if it recurs a frame later, and nothing in between is as good a match. So
+// a look-alike in a clean stream's lines can't take the lock, even one that recurs, since a true
+// marker always lies between the two.
+fn Synchroniser.is_verified(self, candidate: Size) -> Bool {
+  next = candidate + @settings.frame_bits()
+  @has_expected_marker(next)
+    and @window.find_marker(candidate + 1, next, wrong_bits(@window.word_at(candidate))) is none
+}
+
+fn Synchroniser.has_expected_marker(self, position: Size) -> Bool {
+  wrong_bits(@window.word_at(position)) <= @settings.lock_tolerance
+}
+
+// Copies the frame at the cursor into `frame`.
+fn Synchroniser.cut_frame(edit self) {
+  @frame.position = @cursor
+  @window.copy_to(@cursor + marker_bits, edit @frame.line)
+  wire.scramble(edit @frame.line)
+}

@@ -1,6 +1,8 @@
 // Holds the latest stretch of a bit stream, in a buffer that never grows. A position counts bits
 // from the start of the stream.
 
+import ./wire { Tolerance, marker_bits, wrong_bits }
+
 // Spare bytes after the last real one, so that a wide load never needs a special case.
 const padding = 8
 
@@ -46,6 +48,17 @@ pub fn Window.word_at(self, position: Size) -> u64 {
   at = (position - @start) / 8
   shift = (position - @start) % 8
   (@bytes.load_be64(at) <<% shift) | (u64(@bytes[at + 8]) >> (8 - shift))
+}
+
+// Returns the first position in `from..to` at which a marker begins.
+pub fn Window.find_marker(self, from: Size, to: Size, tolerance: Tolerance) -> Size? {
+  require @start <= from <= to, to - 1 + marker_bits <= @end
+
+  for position in from..to {
+    if wrong_bits(@word_at(position)) <= tolerance { return position }
+  }
+
+  none
 }
 
 // Fills `out` with the bits that begin at a position.

@@ -16,15 +16,19 @@ pub type Tolerance = Int where 0 <= it <= 12
 // How many of the 64 bits differ from the marker's.
 pub inline fn wrong_bits(word: u64) -> Int { (word ^ marker).count_ones() }
 
-// Lines are scrambled so that a picture which has the marker's bytes in it doesn't send them.
-pub inline fn mask_byte(index: Size) -> u8 {
+inline fn mask_byte(index: Size) -> u8 {
   n = u32.wrap(index + 1)
   u8((n *% n *% 0x9e37_79b1) >> 24)
 }
 
+// Lines are scrambled so that a picture which has the marker's bytes in it doesn't send them.
+// Scrambling a line again restores it.
+pub simd fn scramble(edit line: [u8]) {
+  for i in 0..line.size { line[i] ^= mask_byte(i) }
+}
+
 pub fn encode(line: [u8]) -> List<u8> {
-  var frame = List.filled(marker_bytes + line.size, u8(0))
-  frame.store_be64(0, marker)
-  for i, byte in line { frame[marker_bytes + i] = byte ^ mask_byte(i) }
+  var frame = concat([marker.be_bytes(), line])
+  scramble(edit frame[marker_bytes..])
   frame
 }

@@ -1,0 +1,104 @@
+import random
+import ./src/bits { pack, unpack }
+
+// Most tests use short frames, of 256 bits.
+const short = Settings { line_size: 24 }
+const frame_bits = 256
+
+fn random_lines(count: Size, size: Size = 24, seed: Int = 1) -> List<List<u8>> {
+  var rng = random.new(seed)
+  List.filled_by(count, _ => rng.bytes(size))
+}
+
+fn transmit(lines: [List<u8>]) -> List<Bool> { unpack(lines.flat_map(line => encode(line))) }
+
+fn receive(stream: [Bool], settings: Settings = short) -> List<Frame> {
+  var synchroniser = Synchroniser(settings), frames = List<Frame>()
+  synchroniser.push(pack(stream), frame => frames.push(frame))
+  synchroniser.finish(frame => frames.push(frame))
+  frames
+}
+
+// Flips some bits of a frame's marker.
+fn damage(edit stream: [Bool], frame: Size, wrong: Size) {
+  for i in 0..wrong {
+    at = frame * frame_bits + i * 5 % 64
+    stream[at] = not stream[at]
+  }
+}
+
+fn starts(frames: [Frame]) -> List<Size> { frames.map(frame => frame.position) }
+fn lines_of(frames: [Frame]) -> List<List<u8>> { frames.map(frame => frame.line) }
+
+test "a clean stream comes out as sent, at any line size" (seed: u32) {
+  for line_size in [1, 2, 7, 8, 9, 33, 1024] {
+    lines = random_lines(6, line_size, seed)
+    expect lines_of(receive(transmit(lines), Settings { line_size })) == lines
+  }
+}
+
+test "tuning in at any bit gives every whole frame" {
+  lines = random_lines(5)
+  stream = transmit(lines)
+  for skipped in 1..=frame_bits {
+    frames = receive(stream[skipped..])
+    expect lines_of(frames) == lines[1..]
+    expect frames[0].position == frame_bits - skipped
+  }
+}
+
+test "a marker that doesn't recur a frame later gives no lock" {
+  stream = transmit(random_lines(2))
+  expect receive([]) == []
+  expect receive(stream[..frame_bits]) == []
+  expect receive(stream[..frame_bits] + [false] + stream[frame_bits..]) == []
+}
+
+test "the search allows six wrong bits, and no more" {
+  wrong = each(6, 7)
+  var stream = transmit(random_lines(3))
+  damage(edit stream, 0, wrong)
+  expect starts(receive(stream)) == if wrong == 6 { [0, 256, 512] } else { [256, 512] }
+}
+
+test "verifying allows twelve wrong bits, and no more" {
+  wrong = each(12, 13)
+  var stream = transmit(random_lines(4))
+  damage(edit stream, 1, wrong)
+  expect starts(receive(stream)) == if wrong == 12 { [0, 256, 512, 768] } else { [512, 768] }
+}
+
+// Returns a line that's made to send a marker in spite of the scrambling.
+fn forged_line() -> List<u8> {
+  var line = List.filled(24, u8(0))
+  line.store_be64(9, wire.marker)
+  wire.scramble(edit line)
+  line
+}
+
+test "a look-alike that recurs in the lines can't take the lock" {
+  lines = List.filled(4, forged_line()) + random_lines(3)
+  frames = receive(transmit(lines)[each(0, 1, 100, 136, 137)..])
+  expect lines_of(frames) == lines[4..]
+}
+
+test "a look-alike doesn't disturb a lock" {
+  lines = random_lines(1) + List.filled(4, forged_line())
+  expect lines_of(receive(transmit(lines))) == lines
+}
+
+test "a frame that's cut short by the end of the stream is left out" {
+  expect starts(receive(transmit(random_lines(3))[..3 * frame_bits - 8])) == [0, 256]
+}
+
+test "finishing twice gives the last frame once, and a new stream can follow" {
+  var synchroniser = Synchroniser(short), frames = List<Frame>()
+  for _ in 0..2 {
+    synchroniser.push(pack(transmit(random_lines(2))), frame => frames.push(frame))
+    expect synchroniser.is_locked()
+    for _ in 0..2 { synchroniser.finish(frame => frames.push(frame)) }
+    expect not synchroniser.is_locked()
+  }
+
+  expect starts(frames) == [0, 256, 512, 768]
+}
