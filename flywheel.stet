@@ -12,20 +12,33 @@ pub data Settings {
   line_size: LineSize = 1024,       // the bytes in a scan line
   search_tolerance: Tolerance = 6,  // the wrong bits allowed in a marker that could be anywhere
   lock_tolerance: Tolerance = 12,   // the wrong bits allowed in a marker that's expected
+  max_misses: Size = 4,             // the missed markers in a row to coast through
 }
 
 // The length of a frame, with its marker.
 pub fn Settings.frame_bits(self) -> Int { marker_bits + 8 * @line_size }
 
+// What was seen where a marker was expected.
+pub type Marker = on_time | missed
+
 pub data Frame {
-  position: Size,  // how many bits of the stream came before its marker
+  position: Size,    // how many bits of the stream came before its marker
+  opening: Marker,   // its own marker
+  closing: Marker?,  // the next frame's marker, or none if the stream ended first
   line: List<u8>,
+}
+
+// Whether the line may be out of alignment. A slip only shows at the marker after it, so both ends
+// count. Any line may have wrong bits, doubtful or not.
+pub fn Frame.is_doubtful(self) -> Bool {
+  @opening is not :on_time or (@closing is some(marker) and marker is not :on_time)
 }
 
 // Returns the frame that the satellite sends for a scan line.
 pub fn encode(line: [u8]) -> List<u8> { wire.encode(line) }
 
-type Mode = searching | locked
+// `opening` is the marker at the cursor, and `misses` counts the missed ones in a row up to there.
+type Mode = searching | locked(opening: Marker, misses: Size)
 
 pub type Synchroniser {
   pub readonly settings: Settings,
@@ -42,11 +55,16 @@ pub fn Synchroniser.new(settings: Settings = Settings {}) -> Synchroniser {
     window: Window.new(4 * (settings.frame_bits() / 8)),
     mode: :searching,
     cursor: 0,
-    frame: Frame { position: 0, line: List.filled(settings.line_size, u8(0)) },
+    frame: Frame {
+      position: 0,
+      opening: :missed,
+      closing: none,
+      line: List.filled(settings.line_size, u8(0)),
+    },
   }
 }
 
-pub fn Synchroniser.is_locked(self) -> Bool { @mode is :locked }
+pub fn Synchroniser.is_locked(self) -> Bool { @mode is not :searching }
 
 // Reads the next bytes of the stream, highest bit first, and calls `emit` with each frame that they
 // complete. A frame is complete once the marker after it has been looked for.
@@ -66,8 +84,7 @@ pub fn Synchroniser.push<E>(edit self, chunk: [u8], emit: fn(Frame) fails E) fai
 // Ends the stream, and calls `emit` with the last frame if all of it arrived. Anything that's
 // pushed afterwards is searched afresh.
 pub fn Synchroniser.finish<E>(edit self, emit: fn(Frame) fails E) fails E {
-  has_last_frame = @is_locked() and @cursor + @settings.frame_bits() <= @window.end
-  if has_last_frame { @cut_frame() }
+  has_last_frame = @cut_last_frame()
   @mode = :searching
   @cursor = @window.end
   if has_last_frame { emit(@frame) }
@@ -76,12 +93,30 @@ pub fn Synchroniser.finish<E>(edit self, emit: fn(Frame) fails E) fails E {
 // Puts the next frame in `frame`, or returns false if that needs more input.
 fn Synchroniser.advance(edit self) -> Bool {
   if @mode is :searching { @search() }
+  :locked(opening, misses) = @mode else return false
   expected = @cursor + @settings.frame_bits()
-  if @mode is :searching or expected + marker_bits > @window.end { return false }
+  if expected + marker_bits > @window.end { return false }
+  closing: Marker = if @has_expected_marker(expected) { :on_time } else { :missed }
 
-  @cut_frame()
+  @cut_frame(opening, closing)
   @cursor = expected
-  if not @has_expected_marker(expected) { @mode = :searching }
+  @mode = mode_after(closing, misses, @settings.max_misses)
+  true
+}
+
+fn mode_after(marker: Marker, misses: Size, max_misses: Size) -> Mode {
+  match marker {
+    :on_time => :locked(marker, 0)
+    :missed if misses < max_misses => :locked(marker, misses + 1)
+    :missed => :searching
+  }
+}
+
+// Puts the frame that's waiting for its closing marker in `frame`, if there's a whole one.
+fn Synchroniser.cut_last_frame(edit self) -> Bool {
+  :locked(opening, _) = @mode else return false
+  if @cursor + @settings.frame_bits() > @window.end { return false }
+  @cut_frame(opening, none)
   true
 }
 
@@ -95,7 +130,7 @@ fn Synchroniser.search(edit self) {
     }
 
     if @is_verified(@cursor) {
-      @mode = :locked
+      @mode = :locked(:on_time, 0)
       return
     }
 
@@ -117,8 +152,10 @@ fn Synchroniser.has_expected_marker(self, position: Size) -> Bool {
 }
 
 // Copies the frame at the cursor into `frame`.
-fn Synchroniser.cut_frame(edit self) {
+fn Synchroniser.cut_frame(edit self, opening: Marker, closing: Marker?) {
   @frame.position = @cursor
+  @frame.opening = opening
+  @frame.closing = closing
   @window.copy_to(@cursor + marker_bits, edit @frame.line)
   wire.scramble(edit @frame.line)
 }

@@ -28,12 +28,18 @@ fn damage(edit stream: [Bool], frame: Size, wrong: Size) {
 }
 
 fn starts(frames: [Frame]) -> List<Size> { frames.map(frame => frame.position) }
+
+fn doubts(frames: [Frame]) -> Text {
+  frames.map(frame => if frame.is_doubtful() { "?" } else { "." }).join("")
+}
+
 fn lines_of(frames: [Frame]) -> List<List<u8>> { frames.map(frame => frame.line) }
 
 test "a clean stream comes out as sent, at any line size" (seed: u32) {
   for line_size in [1, 2, 7, 8, 9, 33, 1024] {
     lines = random_lines(6, line_size, seed)
-    expect lines_of(receive(transmit(lines), Settings { line_size })) == lines
+    frames = receive(transmit(lines), Settings { line_size })
+    expect lines_of(frames) == lines and doubts(frames) == "......"
   }
 }
 
@@ -101,4 +107,44 @@ test "finishing twice gives the last frame once, and a new stream can follow" {
   }
 
   expect starts(frames) == [0, 256, 512, 768]
+}
+
+test "a lock allows twelve wrong bits, and coasts through thirteen" {
+  wrong = each(12, 13)
+  lines = random_lines(6)
+  var stream = transmit(lines)
+  damage(edit stream, 3, wrong)
+  frames = receive(stream)
+  expect lines_of(frames) == lines
+  expect doubts(frames) == if wrong == 12 { "......" } else { "..??.." }
+}
+
+test "four misses in a row are coasted through, again and again" {
+  lines = random_lines(14)
+  var stream = transmit(lines)
+  for frame in [2, 3, 4, 5, 7, 8, 9, 10] { damage(edit stream, frame, 30) }
+  frames = receive(stream)
+  expect lines_of(frames) == lines
+  expect doubts(frames) == ".??????????..."
+}
+
+test "a fifth miss goes back to searching" {
+  lines = random_lines(10)
+  var stream = transmit(lines)
+  for frame in 2..7 { damage(edit stream, frame, 30) }
+  frames = receive(stream)
+  expect lines_of(frames) == lines[..6] + lines[7..]
+  expect doubts(frames) == ".?????..."
+}
+
+test "with no coasting, the first miss goes back to searching" {
+  var stream = transmit(random_lines(5))
+  damage(edit stream, 2, 30)
+  expect starts(receive(stream, Settings { ..short, max_misses: 0 })) == [0, 256, 768, 1024]
+}
+
+test "a last frame that was coasted into is doubtful" {
+  var stream = transmit(random_lines(3))
+  damage(edit stream, 2, 30)
+  expect doubts(receive(stream)) == ".??"
 }
