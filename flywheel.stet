@@ -7,19 +7,22 @@ import ./src/wire { marker_bits, wrong_bits }
 
 pub type LineSize = Size where it >= 1
 pub type Tolerance = wire.Tolerance
+pub type Reach = wire.Reach
 
 pub data Settings {
   line_size: LineSize = 1024,       // the bytes in a scan line
   search_tolerance: Tolerance = 6,  // the wrong bits allowed in a marker that could be anywhere
   lock_tolerance: Tolerance = 12,   // the wrong bits allowed in a marker that's expected
+  max_slip: Reach = 4,              // the bits to look to either side of an expected marker
   max_misses: Size = 4,             // the missed markers in a row to coast through
 }
 
 // The length of a frame, with its marker.
 pub fn Settings.frame_bits(self) -> Int { marker_bits + 8 * @line_size }
 
-// What was seen where a marker was expected.
-pub type Marker = on_time | missed
+// What was seen where a marker was expected. One that slipped came that many bits late, or early if
+// the number is negative.
+pub type Marker = on_time | slipped(Int) | missed
 
 pub data Frame {
   position: Size,    // how many bits of the stream came before its marker
@@ -84,6 +87,8 @@ pub fn Synchroniser.push<E>(edit self, chunk: [u8], emit: fn(Frame) fails E) fai
 // Ends the stream, and calls `emit` with the last frame if all of it arrived. Anything that's
 // pushed afterwards is searched afresh.
 pub fn Synchroniser.finish<E>(edit self, emit: fn(Frame) fails E) fails E {
+  while @advance() { emit(@frame) }
+
   has_last_frame = @cut_last_frame()
   @mode = :searching
   @cursor = @window.end
@@ -95,18 +100,32 @@ fn Synchroniser.advance(edit self) -> Bool {
   if @mode is :searching { @search() }
   :locked(opening, misses) = @mode else return false
   expected = @cursor + @settings.frame_bits()
-  if expected + marker_bits > @window.end { return false }
-  closing: Marker = if @has_expected_marker(expected) { :on_time } else { :missed }
+  closing = @look_for_marker(expected) else return false
 
   @cut_frame(opening, closing)
-  @cursor = expected
+  @cursor = if closing is :slipped(slip) { expected + slip } else { expected }
   @mode = mode_after(closing, misses, @settings.max_misses)
   true
 }
 
+// Looks where a marker is expected, and then further and further to either side. Returns none if it
+// runs out of input first, so the answer never depends on how much has arrived.
+fn Synchroniser.look_for_marker(self, expected: Size) -> Marker? {
+  for distance in 0..=@settings.max_slip {
+    if expected + distance + marker_bits > @window.end { return none }
+    if @has_expected_marker(expected + distance) {
+      return if distance == 0 { :on_time } else { :slipped(distance) }
+    }
+
+    if @has_expected_marker(expected - distance) { return :slipped(-distance) }
+  }
+
+  :missed
+}
+
 fn mode_after(marker: Marker, misses: Size, max_misses: Size) -> Mode {
   match marker {
-    :on_time => :locked(marker, 0)
+    :on_time | :slipped(_) => :locked(marker, 0)
     :missed if misses < max_misses => :locked(marker, misses + 1)
     :missed => :searching
   }
@@ -115,8 +134,11 @@ fn mode_after(marker: Marker, misses: Size, max_misses: Size) -> Mode {
 // Puts the frame that's waiting for its closing marker in `frame`, if there's a whole one.
 fn Synchroniser.cut_last_frame(edit self) -> Bool {
   :locked(opening, _) = @mode else return false
-  if @cursor + @settings.frame_bits() > @window.end { return false }
-  @cut_frame(opening, none)
+  expected = @cursor + @settings.frame_bits()
+  if expected > @window.end { return false }
+
+  // If the marker's own place has arrived, then the marker wasn't there.
+  @cut_frame(opening, if expected + marker_bits <= @window.end { :missed } else { none })
   true
 }
 

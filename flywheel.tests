@@ -27,6 +27,13 @@ fn damage(edit stream: [Bool], frame: Size, wrong: Size) {
   }
 }
 
+// Doubles some bits at a position, or drops them if the count is negative.
+fn slip(edit stream: List<Bool>, at: Size, count: Int) {
+  for _ in 0..count.abs() {
+    if count > 0 { stream.insert(at, stream[at]) } else { stream.remove(at) }
+  }
+}
+
 fn starts(frames: [Frame]) -> List<Size> { frames.map(frame => frame.position) }
 
 fn doubts(frames: [Frame]) -> Text {
@@ -147,4 +154,57 @@ test "a last frame that was coasted into is doubtful" {
   var stream = transmit(random_lines(3))
   damage(edit stream, 2, 30)
   expect doubts(receive(stream)) == ".??"
+}
+
+test "a slip within reach costs only the line that it's in, even with a damaged marker" {
+  wrong = each(0, 12)
+  for count in [-8, -4, -3, -2, -1, 1, 2, 3, 4, 8] {
+    lines = random_lines(6)
+    var stream = transmit(lines)
+    damage(edit stream, 3, wrong)
+    slip(edit stream, 2 * frame_bits + 100, count)
+    frames =
+      receive(stream, if count.abs() == 8 { Settings { ..short, max_slip: 8 } } else { short })
+    expect lines_of(frames[..2] + frames[3..]) == lines[..2] + lines[3..]
+    expect doubts(frames) == "..??.."
+    expect frames[2].closing == :slipped(count) and frames[3].opening == :slipped(count)
+  }
+}
+
+test "wherever one bit slips, no line that it tears is trusted" {
+  lines = random_lines(6)
+  count = each(-1, 1)
+  for at in 2 * frame_bits..3 * frame_bits {
+    var stream = transmit(lines)
+    slip(edit stream, at, count)
+    frames = receive(stream)
+    expect frames.size == 6 and lines_of(frames[3..]) == lines[3..]
+    for i, frame in frames { expect frame.is_doubtful() or frame.line == lines[i] }
+  }
+}
+
+test "a slip while coasting is caught at the next good marker, which forgives the misses" {
+  lines = random_lines(13)
+  var stream = transmit(lines)
+  for frame in [2, 3, 4, 5, 7, 8, 9, 10] { damage(edit stream, frame, 30) }
+  slip(edit stream, 3 * frame_bits + 100, -2)
+  frames = receive(stream)
+  expect frames[6].opening == :slipped(-2)
+  expect lines_of(frames[6..]) == lines[6..]
+}
+
+test "a slip that's out of reach is found by searching again" {
+  count = each(-5, 5)
+  lines = random_lines(11)
+  var stream = transmit(lines)
+  slip(edit stream, frame_bits + 100, count)
+  frames = receive(stream)
+  expect doubts(frames[..6]) == ".?????"
+  expect lines_of(frames[6..]) == if count > 0 { lines[6..] } else { lines[7..] }
+}
+
+test "a last frame is doubtful if the stream ends just after its closing marker was missed" {
+  var stream = transmit(random_lines(3))
+  damage(edit stream, 2, 30)
+  expect doubts(receive(stream[..2 * frame_bits + 64])) == ".?"
 }

@@ -9,9 +9,10 @@ pub const marker: u64 = 0x544a_c2ef_f832_9c6c
 pub const marker_bits = 64
 pub const marker_bytes = 8
 
-// How many of a marker's bits may be wrong. If it were 13, the same bits could pass for a marker at
-// two nearby offsets.
+// How many of a marker's bits may be wrong, and how far to either side to look for it. Within these
+// limits, no two of the offsets that are tried can both pass for a marker.
 pub type Tolerance = Int where 0 <= it <= 12
+pub type Reach = Int where 0 <= it <= 8
 
 // How many of the 64 bits differ from the marker's.
 pub inline fn wrong_bits(word: u64) -> Int { (word ^ marker).count_ones() }
