@@ -25,6 +25,7 @@ pub fn Settings.frame_bits(self) -> Int { marker_bits + 8 * @line_size }
 pub type Marker = on_time | slipped(Int) | missed
 
 pub data Frame {
+  row: Size,         // its row in the picture, from 0, with a gap for lines lost while searching
   position: Size,    // how many bits of the stream came before its marker
   opening: Marker,   // its own marker
   closing: Marker?,  // the next frame's marker, or none if the stream ended first
@@ -47,8 +48,9 @@ pub type Synchroniser {
   pub readonly settings: Settings,
   window: Window,
   mode: Mode,
-  cursor: Size,  // the next position to search, or when locked, where the next frame begins
-  frame: Frame,  // the latest frame, whose line is reused for the next
+  cursor: Size,     // the next position to search, or when locked, where the next frame begins
+  frame: Frame,     // the latest frame, whose line is reused for the next
+  has_frame: Bool,  // false until the first frame is cut
 }
 
 pub fn Synchroniser.new(settings: Settings = Settings {}) -> Synchroniser {
@@ -59,11 +61,13 @@ pub fn Synchroniser.new(settings: Settings = Settings {}) -> Synchroniser {
     mode: :searching,
     cursor: 0,
     frame: Frame {
+      row: 0,
       position: 0,
       opening: :missed,
       closing: none,
       line: List.filled(settings.line_size, u8(0)),
     },
+    has_frame: false,
   }
 }
 
@@ -175,9 +179,17 @@ fn Synchroniser.has_expected_marker(self, position: Size) -> Bool {
 
 // Copies the frame at the cursor into `frame`.
 fn Synchroniser.cut_frame(edit self, opening: Marker, closing: Marker?) {
+  if @has_frame {
+    @frame.row += frames_in(@cursor - @frame.position, @settings.frame_bits())
+  }
+
+  @has_frame = true
   @frame.position = @cursor
   @frame.opening = opening
   @frame.closing = closing
   @window.copy_to(@cursor + marker_bits, edit @frame.line)
   wire.scramble(edit @frame.line)
 }
+
+// The whole number of frames that's nearest to a distance in bits.
+fn frames_in(distance: Int, frame_bits: Int) -> Int { (distance + frame_bits / 2) / frame_bits }

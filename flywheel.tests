@@ -208,3 +208,13 @@ test "a last frame is doubtful if the stream ends just after its closing marker 
   damage(edit stream, 2, 30)
   expect doubts(receive(stream[..2 * frame_bits + 64])) == ".?"
 }
+
+test "rows leave a gap for the lines that a fade swallowed, even if bits slipped in it" {
+  lines = random_lines(20)
+  var stream = transmit(lines)
+  for frame in 3..15 { damage(edit stream, frame, 30) }
+  slip(edit stream, 9 * frame_bits, each(-127, 0, 127))
+  frames = receive(stream[100..])
+  expect frames.map(frame => frame.row) == [0, 1, 2, 3, 4, 5, 14, 15, 16, 17, 18]
+  for frame in frames { expect frame.line == lines[frame.row + 1] }
+}
