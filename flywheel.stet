@@ -73,18 +73,32 @@ pub fn Synchroniser.new(settings: Settings = Settings {}) -> Synchroniser {
 
 pub fn Synchroniser.is_locked(self) -> Bool { @mode is not :searching }
 
+// How many bits have been read since the start.
+pub fn Synchroniser.bits_read(self) -> Size { @window.end }
+
 // Reads the next bytes of the stream, highest bit first, and calls `emit` with each frame that they
 // complete. A frame is complete once the marker after it has been looked for.
+//
+// If `emit` fails, that frame still counts as given out, and the rest of the chunk is left unread.
+// To carry on, push it again from the byte that `bits_read` has reached.
 pub fn Synchroniser.push<E>(edit self, chunk: [u8], emit: fn(Frame) fails E) fails E {
+  @push_bits(chunk, 8 * chunk.size, emit)
+}
+
+// Like `push`, but reads only the first `bit_count` bits, for a chunk that ends inside a byte.
+pub fn Synchroniser.push_bits<E>(edit self, chunk: [u8], bit_count: Size, emit: fn(Frame) fails E)
+    fails E {
+  require bit_count <= 8 * chunk.size
+
   var at = 0
   loop {
     while @advance() { emit(@frame) }
-    if at == chunk.size { return }
+    if 8 * at >= bit_count { return }
 
     @window.forget_before(@cursor)
-    size = min(chunk.size - at, @window.room())
-    @window.append(chunk[at..at + size], 8 * size)
-    at += size
+    count = min(bit_count - 8 * at, 8 * @window.room())
+    @window.append(chunk[at..at + count.ceil_div(8)], count)
+    at += count.ceil_div(8)
   }
 }
 

@@ -14,7 +14,7 @@ fn transmit(lines: [List<u8>]) -> List<Bool> { unpack(lines.flat_map(line => enc
 
 fn receive(stream: [Bool], settings: Settings = short) -> List<Frame> {
   var synchroniser = Synchroniser(settings), frames = List<Frame>()
-  synchroniser.push(pack(stream), frame => frames.push(frame))
+  synchroniser.push_bits(pack(stream), stream.size, frame => frames.push(frame))
   synchroniser.finish(frame => frames.push(frame))
   frames
 }
@@ -101,7 +101,7 @@ test "a look-alike doesn't disturb a lock" {
 }
 
 test "a frame that's cut short by the end of the stream is left out" {
-  expect starts(receive(transmit(random_lines(3))[..3 * frame_bits - 8])) == [0, 256]
+  expect starts(receive(transmit(random_lines(3))[..3 * frame_bits - 1])) == [0, 256]
 }
 
 test "finishing twice gives the last frame once, and a new stream can follow" {
@@ -217,4 +217,30 @@ test "rows leave a gap for the lines that a fade swallowed, even if bits slipped
   frames = receive(stream[100..])
   expect frames.map(frame => frame.row) == [0, 1, 2, 3, 4, 5, 14, 15, 16, 17, 18]
   for frame in frames { expect frame.line == lines[frame.row + 1] }
+}
+
+test "a frame comes out with the last bit of the marker after it" {
+  var synchroniser = Synchroniser(short), times = List<Size>()
+  for i, bit in transmit(random_lines(3)) {
+    synchroniser.push_bits(pack([bit]), 1, _ => times.push(i + 1))
+  }
+
+  expect times == [256 + 64, 512 + 64]
+}
+
+type DiskFull {}
+
+test "a caller whose emit fails can carry on, and no frame is lost or repeated" {
+  lines = random_lines(20)
+  stream = pack(transmit(lines))
+  var synchroniser = Synchroniser(short), frames = List<Frame>()
+  while synchroniser.bits_read() < 8 * stream.size {
+    synchroniser.push(stream[synchroniser.bits_read() / 8..], frame => {
+      frames.push(frame)
+      fail DiskFull {}
+    }) catch _ {}
+  }
+
+  synchroniser.finish(frame => frames.push(frame))
+  expect lines_of(frames) == lines
 }
