@@ -1,0 +1,161 @@
+// Compares the synchroniser with a plain version that has the whole stream at once, as a list of
+// bits. The plain version calls none of the package's code.
+import flywheel { Frame, Marker, Reach, Settings, Synchroniser, Tolerance }
+import random { Rng }
+import ../src/bits { pack, unpack }
+
+const marker = unpack([0x54, 0x4a, 0xc2, 0xef, 0xf8, 0x32, 0x9c, 0x6c])
+
+fn errors_at(stream: [Bool], at: Int) -> Int {
+  var errors = 0
+  for i in 0..64 { errors += Int(stream[at + i] != marker[i]) }
+  errors
+}
+
+fn plain_search(stream: [Bool], from: Int, settings: Settings) -> Int? {
+  length = 64 + 8 * settings.line_size
+  for at in from..=stream.size - length - 64 {
+    errors = errors_at(stream, at)
+    if errors > settings.search_tolerance { continue }
+    if errors_at(stream, at + length) > settings.lock_tolerance { continue }
+    if List.filled_by(length - 1, i => at + 1 + i).all(other => errors_at(stream, other) > errors) {
+      return at
+    }
+  }
+
+  none
+}
+
+fn plain_marker(stream: [Bool], expected: Int, settings: Settings) -> Marker? {
+  if expected + 64 > stream.size { return none }
+
+  // An offset is only tried if the stream is long enough to try it on both sides.
+  reach = min(settings.max_slip, stream.size - 64 - expected)
+  for slip in -reach..=reach {
+    if errors_at(stream, expected + slip) <= settings.lock_tolerance {
+      return if slip == 0 { :on_time } else { :slipped(slip) }
+    }
+  }
+
+  :missed
+}
+
+fn plain_line(bits: [Bool]) -> List<u8> {
+  bytes = pack(bits)
+  List.filled_by(bytes.size, i => bytes[i] ^ u8((i + 1) * (i + 1) * 0x9e37_79b1 / (1 << 24) % 256))
+}
+
+fn plain_frames(stream: [Bool], settings: Settings) -> List<Frame> {
+  length = 64 + 8 * settings.line_size
+  var frames = List<Frame>(), at = 0
+  while plain_search(stream, at, settings) is some(found) {
+    at = found
+    var opening = Marker.on_time, misses = 0
+    while misses <= settings.max_misses {
+      if at + length > stream.size { return frames }
+      closing = plain_marker(stream, at + length, settings)
+      row = frames.last().map(last => last.row + rounded(at - last.position, length)) else 0
+      line = plain_line(stream[at + 64..at + length])
+      frames.push(Frame { row, position: at, opening, closing, line })
+
+      opening = closing else return frames
+      misses = if opening is :missed { misses + 1 } else { 0 }
+      at += length + if opening is :slipped(slip) { slip } else { 0 }
+    }
+  }
+
+  frames
+}
+
+fn rounded(distance: Int, length: Int) -> Int {
+  distance / length + Int(2 * (distance % length) >= length)
+}
+
+fn noise(edit rng: Rng, size: Size) -> List<Bool> { List.filled_by(size, _ => rng.chance(0.5)) }
+
+fn damaged_marker(edit rng: Rng, errors: Size) -> List<Bool> {
+  var bits = copy marker
+  for i in rng.sample(List.filled_by(64, i => i), errors) { bits[i] = not bits[i] }
+  bits
+}
+
+// Frames with every kind of harm: damaged markers, look-alikes, slips and stretches of noise.
+fn rough_stream(edit rng: Rng, line_size: Size) -> List<Bool> {
+  var stream = noise(edit rng, rng.below(100))
+  for _ in 0..rng.below(30) {
+    stream.extend(damaged_marker(edit rng, if rng.chance(0.5) { 0 } else { rng.below(17) }))
+    stream.extend(noise(edit rng, 8 * line_size))
+    match rng.below(12) {
+      0 => stream.truncate(stream.size - rng.between(1, 10))
+      1 => stream.extend(noise(edit rng, rng.between(1, 10)))
+      2 => stream.extend(noise(edit rng, rng.below(1000)))
+      3 => {
+        at = stream.size - 64 - rng.below(8 * line_size)
+        stream[at..at + 64].copy_from(damaged_marker(edit rng, rng.below(8)))
+      }
+      else => {}
+    }
+  }
+
+  // It often ends near a marker, where the last frame's fate is decided.
+  stream.extend(damaged_marker(edit rng, rng.below(17)) + noise(edit rng, 10))
+  stream.truncate(stream.size - rng.below(if rng.chance(0.5) { 12 } else { 75 }))
+  stream
+}
+
+fn receive(stream: [Bool], settings: Settings, chunk_size: fn() -> Size) -> List<Frame> {
+  var synchroniser = Synchroniser(settings), frames = List<Frame>(), at = 0
+  while at < stream.size {
+    size = min(chunk_size(), stream.size - at)
+    synchroniser.push_bits(pack(stream[at..at + size]), size, frame => frames.push(frame))
+    at += size
+  }
+
+  synchroniser.finish(frame => frames.push(frame))
+  frames
+}
+
+test "a rough stream gives the plain version's frames, however it's cut" (seed: u64) {
+  var rng = random.new(seed)
+  settings = Settings {
+    line_size: rng.between(1, 48),
+    search_tolerance: rng.between(0, 12),
+    lock_tolerance: rng.between(0, 12),
+    max_slip: rng.between(0, 8),
+    max_misses: rng.between(0, 5),
+  }
+
+  stream = rough_stream(edit rng, settings.line_size)
+  expected = plain_frames(stream, settings)
+  expect receive(stream, settings, () => stream.size) == expected
+  expect receive(stream, settings, () => 1) == expected
+  expect receive(stream, settings, () => 8 * rng.below(100)) == expected
+  expect receive(stream, settings, () => rng.below(1000)) == expected
+}
+
+// This needs no model, so it would catch a rule that the model has wrong too.
+test "no look-alike gets a wrong line out of a clean stream" (
+  seed: u64,
+  tolerance: Tolerance,
+  max_slip: Reach,
+) {
+  var rng = random.new(seed), sent = List<List<u8>>()
+  column = rng.below(129)
+  errors = rng.below(3)
+  for row in 0..8 {
+    var bits = noise(edit rng, 192)
+    if row < 4 or (row > 4 and rng.chance(0.5)) {
+      bits[column..column + 64].copy_from(damaged_marker(edit rng, errors))
+    }
+
+    sent.push(plain_line(bits))
+  }
+
+  skipped = rng.below(600)
+  stream = unpack(sent.flat_map(line => flywheel.encode(line)))[skipped..]
+  settings = Settings { line_size: 24, search_tolerance: tolerance, max_slip }
+  frames = receive(stream, settings, () => rng.below(1000))
+  expect frames.size >= 4
+  expect frames.map(frame => frame.line) == sent.last_items(frames.size)
+  expect not frames.any(frame => frame.is_doubtful())
+}
