@@ -1,0 +1,59 @@
+// Runs 400 million bits of each kind of signal through the synchroniser, checks the frames, and
+// prints how long it took.
+import flywheel { Frame, Settings, Synchroniser }
+import random
+
+const total_bits = 400_000_000
+const usual = Settings {}
+const marker: u64 = 0x544a_c2ef_f832_9c6c
+
+// Pushes the same chunk again and again, and returns how many times it did.
+fn run(name: Str, chunk: [u8], chunk_bits: Size, settings: Settings, emit: fn(Frame)) -> Int {
+  var synchroniser = Synchroniser(settings)
+  repeats = total_bits.ceil_div(chunk_bits)
+  start = Clock.monotonic()
+  for _ in 0..repeats { synchroniser.push_bits(chunk, chunk_bits, emit) }
+  synchroniser.finish(emit)
+  elapsed = Clock.monotonic() - start
+
+  Console.print("{name.pad_end(32)} {elapsed.ms()} ms")
+  check(elapsed < 30s, "it took too long")
+  repeats
+}
+
+fn check(holds: Bool, problem: Str) {
+  if not holds { panic("{problem}") }
+}
+
+// Sends 64 lines over and over, with `extra` stray bits after each 64th.
+fn run_frames(name: Str, extra: Size) {
+  var rng = random.new(1), count = 0, doubtful = 0
+  lines = List.filled_by(64, _ => rng.bytes(usual.line_size))
+  chunk = lines.flat_map(line => flywheel.encode(line)) + [0]
+  repeats = run(name, chunk, 64 * usual.frame_bits() + extra, usual, frame => {
+    check(frame.row == count and frame.line == lines[count % 64], "a line is wrong")
+    count += 1
+    doubtful += Int(frame.is_doubtful())
+  })
+
+  check(count == 64 * repeats, "lines were lost")
+  check(doubtful == if extra == 0 { 0 } else { 2 * (repeats - 1) }, "the wrong lines are doubtful")
+}
+
+fn run_junk(name: Str, chunk: [u8], settings: Settings) {
+  _ = run(name, chunk, 8 * chunk.size, settings, _ => panic("it locked on junk"))
+}
+
+fn main() {
+  run_frames("clean frames", 0)
+  run_frames("frames with slips", 1)
+
+  var rng = random.new(2)
+  noise = rng.bytes(1 << 20)
+  run_junk("noise", noise, usual)
+  run_junk("noise, at the widest tolerance", noise, Settings { search_tolerance: 12 })
+  run_junk("silence", List.filled(1 << 16, u8(0)), usual)
+
+  // Every marker here recurs a frame later, and has to be turned down by its rivals.
+  run_junk("nothing but markers", List.filled_by(1 << 16, i => marker.be_bytes()[i % 8]), usual)
+}
