@@ -1,10 +1,11 @@
 // Holds the latest stretch of a bit stream, in a buffer that never grows. A position counts bits
 // from the start of the stream.
 
-import ./wire { Tolerance, marker_bits, wrong_bits }
+import ./search
+import ./wire { Tolerance, marker_bits }
 
 // Spare bytes after the last real one, so that a wide load never needs a special case.
-const padding = 8
+const padding = search.padding + 1
 
 // It holds the bits from `start` up to `end`. Whatever follows them in `bytes` is junk.
 pub type Window { bytes: List<u8>, pub readonly start: Size, pub readonly end: Size }
@@ -45,20 +46,14 @@ pub fn Window.forget_before(edit self, position: Size) {
 pub fn Window.word_at(self, position: Size) -> u64 {
   require @start <= position, position + 64 <= @end
 
-  at = (position - @start) / 8
-  shift = (position - @start) % 8
-  (@bytes.load_be64(at) <<% shift) | (u64(@bytes[at + 8]) >> (8 - shift))
+  search.word_at(@bytes, position - @start)
 }
 
 // Returns the first position in `from..to` at which a marker begins.
 pub fn Window.find_marker(self, from: Size, to: Size, tolerance: Tolerance) -> Size? {
   require @start <= from <= to, to - 1 + marker_bits <= @end
 
-  for position in from..to {
-    if wrong_bits(@word_at(position)) <= tolerance { return position }
-  }
-
-  none
+  @start + try search.find_marker(@bytes, from - @start, to - @start, tolerance)
 }
 
 // Fills `out` with the bits that begin at a position.
