@@ -1,0 +1,20 @@
+import random
+
+test "in a simulated pass, lines keep their rows and the flywheel saves more of them" {
+  var rng = random.new(1)
+  lines = List.filled_by(400, _ => rng.bytes(64))
+  recording = pass.record(lines, each(1, 2, 3))
+  rows = receive(recording, Settings { line_size: 64 })
+  plain_rows = receive(recording, Settings { ..without_flywheel, line_size: 64 })
+
+  for i, fate in recording.fates {
+    frame = rows[i] else continue
+    expect (frame.position - fate.position).abs() <= 4
+    if fate.flips + fate.slips == 0 { expect frame.line == lines[i] }
+  }
+
+  // Until the mast, the only lines that don't survive are those that a slip tore.
+  early = recording.fates[..220]
+  expect survivors(rows, early) == early.count(fate => fate.slips == 0)
+  expect survivors(rows, recording.fates) >= survivors(plain_rows, recording.fates) + 20
+}

@@ -1,0 +1,57 @@
+// Simulates the radio link as a satellite sinks to the horizon. Errors and slips grow commoner,
+// interference comes in bursts, and at one point a mast hides the satellite altogether.
+
+import flywheel
+import random { Rng }
+
+// What became of a frame on the way, which a real ground station could never know.
+pub data Fate { position: Size, flips: Size = 0, slips: Size = 0 }
+
+// What the receiver put out, with one fate for each line that was sent.
+pub data Recording { bytes: List<u8> = [], bit_count: Size = 0, fates: List<Fate> = [] }
+
+pub fn record(lines: [List<u8>], seed: Int) -> Recording {
+  var rng = random.new(seed), recording = Recording {}
+
+  // The receiver is switched on before the satellite's first frame.
+  for _ in 0..rng.between(1000, 5000) { recording.add(rng.chance(0.5)) }
+  for row, line in lines {
+    recording.add_frame(flywheel.encode(line), F64(row) / F64(lines.size), edit rng)
+  }
+
+  recording
+}
+
+// The chance that a bit is flipped. `progress` runs from 0, overhead, to 1 at the horizon.
+fn error_rate(progress: F64) -> F64 {
+  is_behind_mast = 0.55 <= progress < 0.565
+  if is_behind_mast { 0.5 } else { 0.3 * progress.powi(5) }
+}
+
+fn Recording.add_frame(edit self, frame: [u8], progress: F64, edit rng: Rng) {
+  length = 8 * frame.size
+  flip_chance = error_rate(progress)
+  slip_chance = 0.12 * progress * progress / F64(length)
+
+  // The pass begins with no bursts, so the first line that's sent is always row 0.
+  has_burst = progress > 0.1 and rng.chance(0.1 * progress)
+  burst_end = if has_burst { rng.below(length / 4) } else { 0 }
+
+  var fate = Fate { position: @bit_count }
+  for i in 0..length {
+    is_flipped = rng.chance(if i < burst_end { 0.5 } else { flip_chance })
+    bit = ((frame[i / 8] >> (7 - i % 8)) & 1 == 1) != is_flipped
+    copies = if not rng.chance(slip_chance) { 1 } else if rng.chance(0.5) { 0 } else { 2 }
+    for _ in 0..copies { @add(bit) }
+    fate.flips += Int(is_flipped)
+    fate.slips += Int(copies != 1)
+  }
+
+  @fates.push(fate)
+}
+
+fn Recording.add(edit self, bit: Bool) {
+  if @bit_count % 8 == 0 { @bytes.push(0) }
+  if bit { @bytes[@bit_count / 8] |= u8(0x80) >> (@bit_count % 8) }
+  @bit_count += 1
+}
