@@ -2,7 +2,9 @@
 
 import cli
 import flywheel { Frame, Settings, Synchroniser }
+import io
 import ./pass { Fate, Recording }
+import ./picture
 import ./scene
 
 const line_count = 1000
@@ -16,6 +18,8 @@ const without_flywheel = Settings { ..with_flywheel, max_slip: 0, max_misses: 0 
 // Simulates a weather satellite's pass, and shows how many scan lines survive.
 data Options {
   seed: Int = 1,  // chooses the noise
+  // a BMP file to draw, without the flywheel on the left and with it on the right
+  picture: cli.File?,
 }
 
 Options is cli.Cli
@@ -80,5 +84,9 @@ fn main() -> u8 {
   rows = receive(recording, with_flywheel)
   plain_rows = receive(recording, without_flywheel)
   print_report(recording.fates, rows, plain_rows)
+  if options.picture is some(file) {
+    io.save(file.path(), picture.side_by_side(plain_rows, rows, scene.width))
+  }
+
   0
 }
