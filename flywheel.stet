@@ -2,8 +2,14 @@
 
 pub module
 
+// No signal can make an index, a shift or a subtraction go out of range.
+must only panic explicitly
+
 import ./src/window { Window }
-import ./src/wire { marker_bits, wrong_bits }
+import ./src/wire { marker_bits, marker_bytes, wrong_bits }
+
+// A decision needs one frame and the marker after it. The rest is room for new input.
+const window_frames = 4
 
 pub type LineSize = Size where it >= 1
 pub type Tolerance = wire.Tolerance
@@ -22,7 +28,12 @@ pub fn Settings.frame_bits(self) -> Int { marker_bits + 8 * @line_size }
 
 // What was seen where a marker was expected. One that slipped came that many bits late, or early if
 // the number is negative.
-pub type Marker = on_time | slipped(Int) | missed
+pub type Marker = on_time | slipped(Slip) | missed
+pub type Slip = Int where -wire.max_reach <= it <= wire.max_reach
+
+fn slip_of(marker: Marker?) -> Slip {
+  if marker is some(:slipped(slip)) { slip } else { 0 }
+}
 
 pub data Frame {
   row: Size,         // its row in the picture, from 0, with a gap for lines lost while searching
@@ -52,12 +63,20 @@ pub type Synchroniser {
   frame: Frame,     // the latest frame, whose line is reused for the next
   has_frame: Bool,  // false until the first frame is cut
 }
+  claim @window.start <= @cursor <= @window.end
+  claim @window.capacity() == window_frames * (marker_bytes + @settings.line_size)
+  claim @frame.row <= if @has_frame { @frame.position } else { 0 }
+  claim @frame.line.size == @settings.line_size
+
+  // The cursor never goes back into a frame that has been given out, further than a slip can reach.
+  claim if @has_frame {
+    @cursor >= @frame.position + @settings.frame_bits() - @settings.max_slip
+  }
 
 pub fn Synchroniser.new(settings: Settings = Settings {}) -> Synchroniser {
   Synchroniser {
     settings,
-    // A decision needs a frame and the marker after it. The rest is room for new input.
-    window: Window.new(4 * (settings.frame_bits() / 8)),
+    window: Window.new(window_frames * (marker_bytes + settings.line_size)),
     mode: :searching,
     cursor: 0,
     frame: Frame {
@@ -89,46 +108,87 @@ pub fn Synchroniser.push<E>(edit self, chunk: [u8], emit: fn(Frame) fails E) fai
 pub fn Synchroniser.push_bits<E>(edit self, chunk: [u8], bit_count: Size, emit: fn(Frame) fails E)
     fails E {
   require bit_count <= 8 * chunk.size
+  claim terminates
+  claim if succeeds { @bits_read() == (old self).bits_read() + bit_count }
 
   var at = 0
   loop {
-    while @advance() { emit(@frame) }
-    if 8 * at >= bit_count { return }
+    invariant @window.end == old @window.end + min(8 * at, bit_count)
+    decreases chunk.size - at
 
-    @window.forget_before(@cursor)
-    count = min(bit_count - 8 * at, 8 * @window.room())
-    @window.append(chunk[at..at + count.ceil_div(8)], count)
-    at += count.ceil_div(8)
+    @drain(emit)
+    if 8 * at >= bit_count { return }
+    at += @refill(chunk[at..], bit_count - 8 * at)
   }
 }
 
 // Ends the stream, and calls `emit` with the last frame if all of it arrived. Anything that's
 // pushed afterwards is searched afresh.
 pub fn Synchroniser.finish<E>(edit self, emit: fn(Frame) fails E) fails E {
-  while @advance() { emit(@frame) }
+  claim terminates
 
+  @drain(emit)
   has_last_frame = @cut_last_frame()
   @mode = :searching
   @cursor = @window.end
   if has_last_frame { emit(@frame) }
 }
 
+// Moves as many of the chunk's bits into the window as will fit, and returns how many bytes it
+// read.
+fn Synchroniser.refill(edit self, chunk: [u8], bit_count: Size) -> Size {
+  require bit_count <= 8 * chunk.size
+  claim never allocates
+  claim result <= chunk.size
+
+  @window.forget_before(@cursor)
+  count = min(bit_count, 8 * @window.room())
+  @window.append(chunk[..count.ceil_div(8)], count)
+  count.ceil_div(8)
+}
+
+// Gives out every frame that's complete.
+fn Synchroniser.drain<E>(edit self, emit: fn(Frame) fails E) fails E {
+  claim @window.end == old @window.end
+  claim if succeeds { @needs_input() }
+
+  while @advance() {
+    invariant @window.end == old @window.end
+    decreases @window.end - @cursor
+
+    emit(@frame)
+  }
+}
+
+// Whether no more than a frame and a marker are waiting, so that there's room to read on.
+spec fn Synchroniser.needs_input(self) -> Bool {
+  @window.end - @cursor < @settings.frame_bits() + marker_bits + @settings.max_slip
+}
+
 // Puts the next frame in `frame`, or returns false if that needs more input.
 fn Synchroniser.advance(edit self) -> Bool {
+  claim never allocates
+  claim @window.end == old @window.end
+  claim if result { @cursor > old @cursor } else { @needs_input() }
+
   if @mode is :searching { @search() }
   :locked(opening, misses) = @mode else return false
-  expected = @cursor + @settings.frame_bits()
-  closing = @look_for_marker(expected) else return false
+  closing = @look_for_marker(@cursor + @settings.frame_bits()) else return false
 
   @cut_frame(opening, closing)
-  @cursor = if closing is :slipped(slip) { expected + slip } else { expected }
   @mode = mode_after(closing, misses, @settings.max_misses)
   true
 }
 
 // Looks where a marker is expected, and then further and further to either side. Returns none if it
 // runs out of input first, so the answer never depends on how much has arrived.
-fn Synchroniser.look_for_marker(self, expected: Size) -> Marker? {
+fn Synchroniser.look_for_marker(self, expected: Int) -> Marker? {
+  require @window.start + @settings.max_slip <= expected <= 1 << 61
+  claim result is not none or expected + @settings.max_slip + marker_bits > @window.end
+  claim if result is not none { expected + slip_of(result) + marker_bits <= @window.end }
+  claim if result is not none { expected + marker_bits <= @window.end }
+  claim slip_of(result).abs() <= @settings.max_slip
+
   for distance in 0..=@settings.max_slip {
     if expected + distance + marker_bits > @window.end { return none }
     if @has_expected_marker(expected + distance) {
@@ -162,6 +222,10 @@ fn Synchroniser.cut_last_frame(edit self) -> Bool {
 
 // Moves the cursor until it locks, or comes too near the end of the input to verify a marker.
 fn Synchroniser.search(edit self) {
+  require @mode is :searching
+  claim identical(self, Synchroniser { ..old self, mode: @mode, cursor: @cursor })
+  claim @cursor >= old @cursor and (@is_locked() or @needs_input())
+
   limit = @window.end - marker_bits - @settings.frame_bits() + 1
   while @cursor < limit {
     @cursor = @window.find_marker(@cursor, limit, @settings.search_tolerance) else {
@@ -182,17 +246,26 @@ fn Synchroniser.search(edit self) {
 // a look-alike in a clean stream's lines can't take the lock, even one that recurs, since a true
 // marker always lies between the two.
 fn Synchroniser.is_verified(self, candidate: Size) -> Bool {
+  require @window.start <= candidate,
+    candidate + @settings.frame_bits() + marker_bits <= @window.end
+  require wrong_bits(@window.word_at(candidate)) <= @settings.search_tolerance
+
   next = candidate + @settings.frame_bits()
   @has_expected_marker(next)
     and @window.find_marker(candidate + 1, next, wrong_bits(@window.word_at(candidate))) is none
 }
 
-fn Synchroniser.has_expected_marker(self, position: Size) -> Bool {
+fn Synchroniser.has_expected_marker(self, position: Int) -> Bool {
+  require @window.start <= position <= @window.end - marker_bits
+
   wrong_bits(@window.word_at(position)) <= @settings.lock_tolerance
 }
 
-// Copies the frame at the cursor into `frame`.
+// Copies the frame at the cursor into `frame`, and moves the cursor to its closing marker.
 fn Synchroniser.cut_frame(edit self, opening: Marker, closing: Marker?) {
+  require @cursor + @settings.frame_bits() + max(slip_of(closing), 0) <= @window.end
+  require slip_of(closing).abs() <= @settings.max_slip
+
   if @has_frame {
     @frame.row += frames_in(@cursor - @frame.position, @settings.frame_bits())
   }
@@ -203,7 +276,12 @@ fn Synchroniser.cut_frame(edit self, opening: Marker, closing: Marker?) {
   @frame.closing = closing
   @window.copy_to(@cursor + marker_bits, edit @frame.line)
   wire.scramble(edit @frame.line)
+  @cursor += @settings.frame_bits() + slip_of(closing)
 }
 
 // The whole number of frames that's nearest to a distance in bits.
-fn frames_in(distance: Int, frame_bits: Int) -> Int { (distance + frame_bits / 2) / frame_bits }
+fn frames_in(distance: Size, frame_bits: Int) -> Size {
+  require frame_bits > 0
+
+  (distance + frame_bits / 2) / frame_bits
+}

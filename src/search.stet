@@ -35,6 +35,10 @@ pub inline fn word_at(bytes: [u8], offset: Size) -> u64 {
 // Returns the first offset in `from..to` at which a marker begins.
 pub simd fn find_marker(bytes: [u8], from: Size, to: Size, tolerance: Tolerance) -> Size? {
   require to / 8 + padding < bytes.size
+  claim if result is some(offset) {
+    from <= offset < to and wrong_bits(word_at(bytes, offset)) <= tolerance
+  }
+
   tested claim same as plain_find_marker
 
   for block in from / 8..to.ceil_div(8) by lanes {

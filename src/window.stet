@@ -2,7 +2,7 @@
 // from the start of the stream.
 
 import ./search
-import ./wire { Tolerance, marker_bits }
+import ./wire { Tolerance, marker_bits, wrong_bits }
 
 // Spare bytes after the last real one, so that a wide load never needs a special case.
 const padding = search.padding + 1
@@ -11,12 +11,17 @@ const padding = search.padding + 1
 pub type Window { bytes: List<u8>, pub readonly start: Size, pub readonly end: Size }
   where start <= end, end - start <= 8 * (bytes.size - padding)
 
-pub fn Window.new(capacity_bytes: Size) -> Window {
-  Window { bytes: List.filled(capacity_bytes + padding, u8(0)), start: 0, end: 0 }
+pub fn Window.new(capacity: Int) -> Window {
+  require 0 <= capacity <= 1 << 62
+
+  Window { bytes: List.filled(capacity + padding, u8(0)), start: 0, end: 0 }
 }
 
+// How many bytes it can hold.
+pub fn Window.capacity(self) -> Int { @bytes.size - padding }
+
 // How many more whole bytes will fit.
-pub fn Window.room(self) -> Size { (8 * (@bytes.size - padding) - (@end - @start)) / 8 }
+pub fn Window.room(self) -> Size { (8 * @capacity() - (@end - @start)) / 8 }
 
 // Adds the first `bit_count` bits of the chunk, which reach into its last byte.
 pub fn Window.append(edit self, chunk: [u8], bit_count: Size) {
@@ -30,7 +35,7 @@ pub fn Window.append(edit self, chunk: [u8], bit_count: Size) {
     splice(edit @bytes[at..at + chunk.size + 1], held % 8, chunk)
   }
 
-  @end += bit_count
+  @end = Size.of(@end + bit_count) else panic("the stream is longer than 2^56 bits")
 }
 
 // Makes room by dropping the whole bytes that come before a position.
@@ -52,6 +57,9 @@ pub fn Window.word_at(self, position: Size) -> u64 {
 // Returns the first position in `from..to` at which a marker begins.
 pub fn Window.find_marker(self, from: Size, to: Size, tolerance: Tolerance) -> Size? {
   require @start <= from <= to, to - 1 + marker_bits <= @end
+  claim if result is some(position) {
+    from <= position < to and wrong_bits(@word_at(position)) <= tolerance
+  }
 
   @start + try search.find_marker(@bytes, from - @start, to - @start, tolerance)
 }

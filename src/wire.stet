@@ -12,7 +12,8 @@ pub const marker_bytes = 8
 // How many of a marker's bits may be wrong, and how far to either side to look for it. Within these
 // limits, no two of the offsets that are tried can both pass for a marker.
 pub type Tolerance = Int where 0 <= it <= 12
-pub type Reach = Int where 0 <= it <= 8
+pub type Reach = Int where 0 <= it <= max_reach
+pub const max_reach = 8
 
 // How many of the 64 bits differ from the marker's.
 pub inline fn wrong_bits(word: u64) -> Int { (word ^ marker).count_ones() }
