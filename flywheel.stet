@@ -165,11 +165,38 @@ spec fn Synchroniser.needs_input(self) -> Bool {
   @window.end - @cursor < @settings.frame_bits() + marker_bits + @settings.max_slip
 }
 
+// Whether the latest frame comes after an earlier state's, in a later row. The two may share only
+// the few bits that a slip can drop.
+spec fn Synchroniser.follows(self, earlier: Synchroniser) -> Bool {
+  @has_frame
+    and if earlier.has_frame {
+      @frame.row > earlier.frame.row
+        and @frame.position >= earlier.frame.position + 64 + 8 * @settings.line_size - 8
+    } else {
+      @frame.row == 0
+    }
+}
+
+// Whether the latest frame is trusted only if it was neither coasted into nor realigned, and the
+// next marker is exactly a frame later, or hasn't arrived.
+spec fn Synchroniser.doubts_enough(self, earlier: Synchroniser) -> Bool {
+  next = @frame.position + 64 + 8 * @settings.line_size
+  @frame.is_doubtful()
+    or ((earlier.mode is :searching | :locked(:on_time, _))
+      and (next + 64 > @window.end or (next >= @window.start and @has_expected_marker(next))))
+}
+
 // Puts the next frame in `frame`, or returns false if that needs more input.
 fn Synchroniser.advance(edit self) -> Bool {
   claim never allocates
   claim @window.end == old @window.end
   claim if result { @cursor > old @cursor } else { @needs_input() }
+  claim if result { @follows(old self) and @doubts_enough(old self) }
+  claim result or (@frame == old @frame and @has_frame == old @has_frame)
+
+  // The next frame opens with the marker that closed this one, and so inherits the doubt.
+  claim if result and @mode is :locked(opening, _) { @frame.closing == opening }
+  claim if not result and (old self).is_locked() { @mode == old @mode }
 
   if @mode is :searching { @search() }
   :locked(opening, misses) = @mode else return false
@@ -211,6 +238,8 @@ fn mode_after(marker: Marker, misses: Size, max_misses: Size) -> Mode {
 
 // Puts the frame that's waiting for its closing marker in `frame`, if there's a whole one.
 fn Synchroniser.cut_last_frame(edit self) -> Bool {
+  claim if result { @follows(old self) and @doubts_enough(old self) }
+
   :locked(opening, _) = @mode else return false
   expected = @cursor + @settings.frame_bits()
   if expected > @window.end { return false }
