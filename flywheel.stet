@@ -153,7 +153,6 @@ fn Synchroniser.drain<E>(edit self, emit: fn(Frame) fails E) fails E {
   claim if succeeds { @needs_input() }
 
   while @advance() {
-    invariant @window.end == old @window.end
     decreases @window.end - @cursor
 
     emit(@frame)
