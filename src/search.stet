@@ -4,7 +4,6 @@
 // wrong bits in just those, for 256 offsets at once, which rules out nearly all of them. The few
 // that are left are compared in full.
 
-import arrays
 import masks
 import ./wire { Tolerance, marker, wrong_bits }
 
@@ -17,12 +16,21 @@ pub const padding = lanes + 8
 
 // For each of the 8 phases of a marker within a byte, and each nibble of the sampled bytes, how
 // many bits are wrong for each of that nibble's 16 values.
-const nibble_errors: [[[u8; 16]; 2 * sampled_bytes]; 8] = arrays.filled_by(phase => {
-  arrays.filled_by(nibble => {
-    expected = (marker >> (52 + phase - 4 * nibble)) & 15
-    arrays.filled_by(value => u8((expected ^ u64(value)).count_ones()))
-  })
-})
+const nibble_errors = count_nibble_errors()
+
+fn count_nibble_errors() -> [[[u8; 16]; 2 * sampled_bytes]; 8] {
+  var errors = [[[u8(0); 16]; 2 * sampled_bytes]; 8]
+  for phase in 0..8 {
+    for nibble in 0..2 * sampled_bytes {
+      expected = (marker >> (52 + phase - 4 * nibble)) & 15
+      for value in 0..16 {
+        errors[phase][nibble][value] = u8((expected ^ u64(value)).count_ones())
+      }
+    }
+  }
+
+  errors
+}
 
 // Returns the 64 bits that begin at an offset.
 pub inline fn word_at(bytes: [u8], offset: Size) -> u64 {
