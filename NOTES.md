@@ -16,3 +16,20 @@
 5. A few damaged markers or a slipped bit don't cost me the lock, and too many misses do.
 6. No signal, however bad or long, crashes the synchroniser, hangs it, or makes it hold more than a
    few frames.
+
+## Other rules
+- A marker only takes the lock if nothing in the frame after it is as good a match. So lines that are
+  forged to send a perfect marker put off the lock for as long as they last, and never give wrong
+  frames. They don't disturb a lock that's already held.
+- A lone frame never comes out, since its marker can't be verified. The marker has to recur at exactly
+  a frame's distance, so a slip in the first frame puts off the lock by a frame.
+- A frame comes out once the marker after it has been looked for. The last one needs `finish`, and is
+  left out if any of it is missing. Having no marker after it doesn't make it doubtful.
+- Coasted frames come out even if the lock is then lost, so up to `max_misses` doubtful lines of noise
+  follow the end of a signal. The search resumes after them.
+- Any marker that's found, on time or slipped, resets the count of misses.
+- Row 0 is the first frame that comes out. Later rows go by the distance in bits from the frame
+  before, rounded to whole frames, so they're off if the receiver gains or loses over half a frame.
+- Input that's pushed after `finish` is searched afresh, and its positions and rows carry on.
+- If `emit` fails, its frame counts as given out, and the rest of the chunk is left unread.
+  `bits_read` says where to resume.

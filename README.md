@@ -1,3 +1,106 @@
 # flywheel
 
-A frame synchroniser that turns a weather satellite's noisy bit stream back into scan lines.
+A frame synchroniser that turns a weather satellite's noisy bit stream back into scan lines. It
+searches every bit offset for a marker, verifies that the marker recurs a frame later, and locks.
+Then it coasts through damaged markers, realigns after slipped bits, and goes back to searching
+after too many misses.
+
+## Using it
+Add it to your project with `stet add PATH_TO_THIS_FOLDER ground/flywheel`.
+
+```stet
+import ground/flywheel { Frame, Settings, Synchroniser }
+
+fn show(frame: Frame) {
+  note = if frame.is_doubtful() { " (doubtful)" } else { "" }
+  Console.print("row {frame.row}: {frame.line.utf8_lossy()}{note}")
+}
+
+fn main() {
+  // This stands in for a receiver. The fourth frame's marker is ruined.
+  var stream = List<u8>()
+  for line in ["ocean", "coast", "hills", "cloud", "peaks"] { stream.extend(flywheel.encode(line)) }
+  stream[39..47].fill(0)
+
+  var synchroniser = Synchroniser(Settings { line_size: 5 })
+  for chunk in stream.chunks(7) { synchroniser.push(chunk, frame => show(frame)) }
+  synchroniser.finish(frame => show(frame))  // The last frame only comes out here.
+}
+```
+```text
+row 0: ocean
+row 1: coast
+row 2: hills (doubtful)
+row 3: cloud (doubtful)
+row 4: peaks
+```
+
+For a chunk that ends inside a byte, call `push_bits(chunk, bit_count, emit)`.
+
+A frame has its `line`, its `row` in the picture, its bit `position` in the stream, and what was seen
+of the markers at its `opening` and `closing`: `:on_time`, `:slipped(bits)` or `:missed`. It's
+doubtful if either one slipped or was missed. That's about alignment alone. There's no checksum, so
+any line can have wrong bits, and two slips that cancel inside one line go unnoticed.
+
+| Setting | Default | Range | What it is |
+|-|-|-|-|
+| `line_size` | 1024 | 1 or more | The bytes in a scan line |
+| `search_tolerance` | 6 | 0 to 12 | The wrong bits allowed in a marker that could be anywhere |
+| `lock_tolerance` | 12 | 0 to 12 | The wrong bits allowed in a marker that's expected |
+| `max_slip` | 4 | 0 to 8 | The bits to look to either side of an expected marker |
+| `max_misses` | 4 | 0 or more | The missed markers in a row to coast through |
+
+## The format
+A frame is the 64-bit marker `544A C2EF F832 9C6C` and then one line, highest bit first, with no gap
+before the next frame. The line is scrambled, so that a picture with the marker's bytes in it doesn't
+send them: byte n, counting from 1, is XORed with the top byte of the 32-bit product
+n × n × `0x9E3779B1`. `flywheel.encode(line)` makes a frame.
+
+## A simulated pass
+    stet build demo/main.stet -o tmp/demo
+    tmp/demo --picture tmp/pass.bmp
+
+This sends 1,000 lines of a cyclone through worsening noise, slips, bursts of interference and a
+blackout behind a mast. A line survives if it comes out in its own row with every pixel in place,
+however speckled. The last column is for no coasting and no realigning, which is also the left half
+of the picture. `--seed N` gives other noise.
+
+```text
+                 wrong                                                         without a
+      lines       bits      slips    trusted   doubtful       lost   survived   flywheel
+       0-99      0.00%          0        100          0          0        100        100
+    100-199      0.04%          0         98          2          0        100         99
+    200-299      0.16%          0         96          4          0        100         98
+    300-399      0.52%          0         91          9          0        100         95
+    400-499      0.93%          0         86         14          0        100         93
+    500-599      9.09%          7         59         28         13         80         70
+    600-699      3.98%          7         76         24          0         94         85
+    700-799      7.59%          8         71         29          0         92         79
+    800-899     13.93%         12         54         46          0         86         46
+    900-999     23.70%         11          1          5         94          1          1
+        all      5.99%         45        732        161        107        853        766
+```
+
+## Speed and memory
+On one core of a Xeon with AVX2, 400 million bits take about 15 ms when locked, 80 ms when searching
+noise, and a second for a stream of nothing but markers (test/full_size.stet). The synchroniser holds
+four frames of input and one line of output, about 5 KB, however large the chunks are.
+
+## What's proved
+- No signal makes it crash or hang. The one exception is a deliberate panic after 2^56 bits.
+- Its buffers keep the size that they start with, and reading input and cutting frames never allocate.
+- Each frame that it cuts is in a later row than the one before, and begins at least a frame less 8
+  bits after it.
+- A frame that's cut after a missed or slipped marker is doubtful. So is one that isn't followed by a
+  marker exactly a frame later, unless the stream ends first.
+
+Those last two are about the step that cuts a frame. That `emit` gets each one exactly once, that the
+buffer holds the stream's true bits, and the counting of a marker's wrong bits are only tested.
+
+## What's only tested
+- On a clean stream every frame from lock onwards comes out as sent, wherever you tune in, and even
+  if the lines are forged to send markers.
+- The frames are the same however the input is cut, and match those of a plain bit-by-bit version on
+  generated streams with every kind of damage (tests/model.tests).
+- Each threshold holds at its edge, and rows stay aligned across a lost lock.
+- The vector search finds just what a plain loop does.
