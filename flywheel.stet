@@ -193,7 +193,12 @@ fn Synchroniser.advance(edit self) -> Bool {
   claim if result { @follows(old self) and @doubts_enough(old self) }
   claim result or (@frame == old @frame and @has_frame == old @has_frame)
 
-  // The next frame opens with the marker that closed this one, and so inherits the doubt.
+  // The next frame opens with the marker that closed this one, and so inherits the doubt, unless
+  // that marker really is a frame later.
+  claim if result and @frame.closing == :on_time {
+    @cursor == @frame.position + 64 + 8 * @settings.line_size and @has_expected_marker(@cursor)
+  }
+
   claim if result and @mode is :locked(opening, _) { @frame.closing == opening }
   claim if not result and (old self).is_locked() { @mode == old @mode }
 
@@ -237,6 +242,7 @@ fn mode_after(marker: Marker, misses: Size, max_misses: Size) -> Mode {
 
 // Puts the frame that's waiting for its closing marker in `frame`, if there's a whole one.
 fn Synchroniser.cut_last_frame(edit self) -> Bool {
+  claim never allocates
   claim if result { @follows(old self) and @doubts_enough(old self) }
 
   :locked(opening, _) = @mode else return false
