@@ -82,9 +82,10 @@ of the picture. `--seed N` gives other noise.
 ```
 
 ## Speed and memory
-On one core of a Xeon with AVX2, 400 million bits take about 15 ms when locked, 80 ms when searching
-noise, and a second for a stream of nothing but markers (test/full_size.stet). The synchroniser holds
-four frames of input and one line of output, about 5 KB, however large the chunks are.
+On one core of a Xeon with AVX2, 400 million bits take about 20 ms when locked, 80 ms when searching
+noise, and a second for a stream of nothing but markers (bench/full_size.stet). Pushing a
+byte at a time takes about 1 s locked and 5 s searching. The synchroniser holds four frames of input
+and one line of output, about 5 KB, however large the chunks are.
 
 ## What's proved
 - No signal makes it crash or hang. The one exception is a deliberate panic after 2^56 bits.

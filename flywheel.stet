@@ -141,7 +141,8 @@ fn Synchroniser.refill(edit self, chunk: [u8], bit_count: Size) -> Size {
   claim never allocates
   claim result <= chunk.size
 
-  @window.forget_before(@cursor)
+  // Forgetting moves about a frame's bytes, which is too slow to do for every small chunk.
+  if @window.room() == 0 { @window.forget_before(@cursor) }
   count = min(bit_count, 8 * @window.room())
   @window.append(chunk[..count.ceil_div(8)], count)
   count.ceil_div(8)

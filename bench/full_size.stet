@@ -44,6 +44,18 @@ fn run_junk(name: Str, chunk: [u8], settings: Settings) {
   _ = run(name, chunk, 8 * chunk.size, settings, _ => panic("it locked on junk"))
 }
 
+// A push mustn't take longer just because the frames are long.
+fn run_trickle() {
+  var synchroniser = Synchroniser(Settings { line_size: 1_000_000 })
+  start = Clock.monotonic()
+  for i in 0..4_100_000 {
+    synchroniser.push([0], _ => panic("it locked on silence"))
+    if i % 1000 == 0 {
+      check(Clock.monotonic() - start < 60s, "small chunks took too long")
+    }
+  }
+}
+
 fn main() {
   run_frames("clean frames", 0)
   run_frames("frames with slips", 1)
@@ -56,4 +68,5 @@ fn main() {
 
   // Every marker here recurs a frame later, and has to be turned down by its rivals.
   run_junk("nothing but markers", List.filled_by(1 << 16, i => marker.be_bytes()[i % 8]), usual)
+  run_trickle()
 }
