@@ -1,5 +1,6 @@
 import random
 import ./bits { pack, unpack }
+import ./wire { marker }
 
 // Noise with a marker at an offset, some of whose bits are wrong.
 fn noise_with_marker(edit rng: random.Rng, offset: Size, errors: Size) -> List<u8> {

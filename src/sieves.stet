@@ -1,0 +1,132 @@
+// Vector code that rules out most of the places where a marker could begin. A sieve takes a block,
+// and returns a bit for each of its first 64 bytes, which is set if a marker may begin inside it.
+//
+// At whichever of a byte's 8 bits a marker begins, which is its phase, it covers the next six bytes
+// whole. A sieve looks at just the twelve nibbles of those.
+
+import masks
+import ./wire { Tolerance, marker }
+
+pub const lanes = 64
+const sampled_nibbles = 12
+
+pub const block_size = lanes + 1 + sampled_nibbles / 2
+
+type Row = [u8; lanes]
+type Nibble = Int where 0 <= it < sampled_nibbles
+type Phase = Int where 0 <= it < 8
+
+// What a marker has in one of the sampled nibbles.
+fn expected_value(nibble: Nibble, phase: Phase) -> u8 {
+  u8((marker >> (52 + phase - 4 * nibble)) & 15)
+}
+
+// What each lane has there.
+inline fn actual_values(block: [u8], nibble: Nibble) -> Row {
+  require block.size == block_size
+
+  var values = [u8(0); lanes]
+  for k in 0..lanes {
+    byte = block[1 + nibble / 2 + k]
+    values[k] = if nibble % 2 == 0 { byte >> 4 } else { byte & 15 }
+  }
+
+  values
+}
+
+pub const max_wrong_nibbles = 6
+
+// The quick sieve, for a tolerance of up to six. Six wrong bits leave at least six of the twelve
+// nibbles exactly right, which noise does at one offset in 25,000.
+//
+// Each bit of a lane stands for a phase, so one lookup tries a nibble in all eight. The matches are
+// then counted as a circuit would, with a row for each binary digit.
+pub inline fn by_nibbles(block: [u8]) -> u64 {
+  require block.size == block_size
+
+  (ones_a, twos_a) = add(matches(block, 0), matches(block, 1), matches(block, 2))
+  (ones_b, twos_b) = add(matches(block, 3), matches(block, 4), matches(block, 5))
+  (ones_c, twos_c) = add(matches(block, 6), matches(block, 7), matches(block, 8))
+  (ones_d, twos_d) = add(matches(block, 9), matches(block, 10), matches(block, 11))
+  (ones_e, twos_e) = add(ones_a, ones_b, ones_c)
+  (_, twos_f) = add(ones_d, ones_e, [u8(0); lanes])
+  (twos_g, fours_g) = add(twos_a, twos_b, twos_c)
+  (twos_h, fours_h) = add(twos_d, twos_e, twos_f)
+
+  // Six takes both fours, or one of them and a two.
+  masks.bitmask_x64(k => majority(fours_g[k], fours_h[k], twos_g[k] | twos_h[k]) != 0)
+}
+
+// For each nibble and each of its 16 values, a bit for each phase that expects that value.
+const phases_expecting = list_phases()
+
+fn list_phases() -> [[u8; 16]; sampled_nibbles] {
+  var phases = [[u8(0); 16]; sampled_nibbles]
+  for nibble in 0..sampled_nibbles {
+    for phase in 0..8 {
+      phases[nibble][expected_value(nibble, phase)] |= u8(1) << phase
+    }
+  }
+
+  phases
+}
+
+// The phases in which each lane's nibble is exactly right.
+inline fn matches(block: [u8], nibble: Nibble) -> Row {
+  require block.size == block_size
+
+  values = actual_values(block, nibble)
+  phases = phases_expecting[nibble]
+  var row = [u8(0); lanes]
+  for k in 0..lanes { row[k] = phases[values[k] & 15] }
+  row
+}
+
+// Adds three bits in each place, and returns the sums' low and high digits.
+inline fn add(a: Row, b: Row, c: Row) -> (Row, Row) {
+  var low = [u8(0); lanes], high = [u8(0); lanes]
+  for k in 0..lanes { low[k] = a[k] ^ b[k] ^ c[k] }
+  for k in 0..lanes { high[k] = majority(a[k], b[k], c[k]) }
+  (low, high)
+}
+
+inline fn majority(a: u8, b: u8, c: u8) -> u8 { (a & b) | (c & (a ^ b)) }
+
+// The sieve for any tolerance, which counts the wrong bits of each phase in a row of its own.
+pub inline fn by_bits(block: [u8], tolerance: Tolerance) -> u64 {
+  require block.size == block_size
+
+  var errors = [[u8(0); lanes]; 8]
+  for nibble in 0..sampled_nibbles {
+    values = actual_values(block, nibble)
+    for phase in 0..8 {
+      counts = nibble_errors[phase][nibble]
+      for k in 0..lanes {
+        errors[phase][k] = errors[phase][k] +% counts[values[k] & 15]
+      }
+    }
+  }
+
+  var fewest = copy errors[0]
+  for phase in 1..8 {
+    for k in 0..lanes { fewest[k] = min(fewest[k], errors[phase][k]) }
+  }
+
+  masks.bitmask_x64(k => fewest[k] <= u8(tolerance))
+}
+
+// For each phase and nibble, how many bits are wrong for each of that nibble's 16 values.
+const nibble_errors = count_nibble_errors()
+
+fn count_nibble_errors() -> [[[u8; 16]; sampled_nibbles]; 8] {
+  var errors = [[[u8(0); 16]; sampled_nibbles]; 8]
+  for phase in 0..8 {
+    for nibble in 0..sampled_nibbles {
+      for value in 0..16 {
+        errors[phase][nibble][value] = u8((expected_value(nibble, phase) ^ u8(value)).count_ones())
+      }
+    }
+  }
+
+  errors
+}

@@ -1,0 +1,21 @@
+import ./bits { pack, unpack }
+
+// A block with a marker in its first byte, which has a wrong bit in each nibble that `spoiled`
+// names.
+fn spoiled_block(phase: Phase, spoiled: u16) -> List<u8> {
+  var bits = List.filled(8 * block_size, false)
+  bits[phase..phase + 64].copy_from(unpack(marker.be_bytes()))
+  for nibble in 0..sampled_nibbles {
+    at = 8 + 4 * nibble + (nibble + phase) % 4
+    if (spoiled >> nibble) & 1 == 1 { bits[at] = not bits[at] }
+  }
+
+  pack(bits)
+}
+
+test "the quick sieve keeps a marker with any six nibbles wrong, and none with seven" {
+  for spoiled in 0..1 << sampled_nibbles {
+    is_kept = by_nibbles(spoiled_block(spoiled % 8, u16(spoiled))) & 1 == 1
+    expect is_kept == (spoiled.count_ones() <= max_wrong_nibbles)
+  }
+}
