@@ -309,8 +309,7 @@ fn Synchroniser.cut_frame(edit self, opening: Marker, closing: Marker?) {
   @frame.position = @cursor
   @frame.opening = opening
   @frame.closing = closing
-  @window.copy_to(@cursor + marker_bits, edit @frame.line)
-  wire.scramble(edit @frame.line)
+  @window.read_line(@cursor + marker_bits, edit @frame.line)
   @cursor += @settings.frame_bits() + slip_of(closing)
 }
 

@@ -21,17 +21,19 @@ fn expected_value(nibble: Nibble, phase: Phase) -> u8 {
   u8((marker >> (52 + phase - 4 * nibble)) & 15)
 }
 
-// What each lane has there.
-inline fn actual_values(block: [u8], nibble: Nibble) -> Row {
+// Looks up what each lane has there. A lookup in each branch saves masking the index again.
+inline fn look_up(block: [u8], nibble: Nibble, entries: [u8; 16]) -> Row {
   require block.size == block_size
 
-  var values = [u8(0); lanes]
-  for k in 0..lanes {
-    byte = block[1 + nibble / 2 + k]
-    values[k] = if nibble % 2 == 0 { byte >> 4 } else { byte & 15 }
+  at = 1 + nibble / 2
+  var row = [u8(0); lanes]
+  if nibble % 2 == 0 {
+    for k in 0..lanes { row[k] = entries[block[at + k] >> 4] }
+  } else {
+    for k in 0..lanes { row[k] = entries[block[at + k] & 15] }
   }
 
-  values
+  row
 }
 
 pub const max_wrong_nibbles = 6
@@ -75,11 +77,7 @@ fn list_phases() -> [[u8; 16]; sampled_nibbles] {
 inline fn matches(block: [u8], nibble: Nibble) -> Row {
   require block.size == block_size
 
-  values = actual_values(block, nibble)
-  phases = phases_expecting[nibble]
-  var row = [u8(0); lanes]
-  for k in 0..lanes { row[k] = phases[values[k] & 15] }
-  row
+  look_up(block, nibble, phases_expecting[nibble])
 }
 
 // Adds three bits in each place, and returns the sums' low and high digits.
@@ -98,12 +96,9 @@ pub inline fn by_bits(block: [u8], tolerance: Tolerance) -> u64 {
 
   var errors = [[u8(0); lanes]; 8]
   for nibble in 0..sampled_nibbles {
-    values = actual_values(block, nibble)
     for phase in 0..8 {
-      counts = nibble_errors[phase][nibble]
-      for k in 0..lanes {
-        errors[phase][k] = errors[phase][k] +% counts[values[k] & 15]
-      }
+      counts = look_up(block, nibble, nibble_errors[phase][nibble])
+      for k in 0..lanes { errors[phase][k] = errors[phase][k] +% counts[k] }
     }
   }
 

@@ -64,12 +64,12 @@ pub fn Window.find_marker(self, from: Size, to: Size, tolerance: Tolerance) -> S
   @start + try search.find_marker(@bytes, from - @start, to - @start, tolerance)
 }
 
-// Fills `out` with the bits that begin at a position.
-pub fn Window.copy_to(self, position: Size, edit out: [u8]) {
+// Fills `out` with the line that begins at a position, unscrambled.
+pub fn Window.read_line(self, position: Size, edit out: [u8]) {
   require @start <= position, position + 8 * out.size <= @end
 
   at = (position - @start) / 8
-  copy_shifted(@bytes[at..at + out.size + 1], (position - @start) % 8, edit out)
+  wire.read_line(@bytes[at..at + out.size + 1], (position - @start) % 8, edit out)
 }
 
 // Writes the chunk after the first `kept` bits of `out`.
@@ -86,7 +86,5 @@ fn splice(edit out: [u8], kept: Int, chunk: [u8]) {
 simd fn copy_shifted(source: [u8], skipped: Int, edit out: [u8]) {
   require source.size == out.size + 1, 0 <= skipped <= 7
 
-  for i in 0..out.size {
-    out[i] = u8.wrap(((u16(source[i]) << 8) | u16(source[i + 1])) >> (8 - skipped))
-  }
+  for i in 0..out.size { out[i] = wire.byte_at(source, i, skipped) }
 }

@@ -22,7 +22,8 @@ test "a window agrees with a plain list of bits" (steps: List<Step>, seed: u32) 
     expect window.end == stream.size
     position = rng.between(window.start, window.end)
     var rest = List.filled((window.end - position) / 8, u8(0))
-    window.copy_to(position, edit rest)
+    window.read_line(position, edit rest)
+    wire.scramble(edit rest)
     expect unpack(rest) == stream[position..position + 8 * rest.size]
     if rest.size >= 8 { expect window.word_at(position) == rest.load_be64(0) }
   }

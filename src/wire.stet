@@ -29,6 +29,57 @@ pub simd fn scramble(edit line: [u8]) {
   for i in 0..line.size { line[i] ^= mask_byte(i) }
 }
 
+// The masks of a line's first bytes, which are much quicker to read than to work out.
+const first_masks = list_masks()
+const listed_masks = 2048
+
+fn list_masks() -> [u8; listed_masks] {
+  var masks = [u8(0); listed_masks]
+  scramble(edit masks)
+  masks
+}
+
+// Restores a line that was received after the first `skipped` bits of `source`.
+pub simd fn read_line(source: [u8], skipped: Int, edit line: [u8]) {
+  require source.size == line.size + 1, 0 <= skipped <= 7
+  tested claim same as plain_read_line
+
+  // Vectors can't shift bytes, so this shifts words. Each byte then takes its high bits from its
+  // own place, and the rest from the next.
+  high_bits = u64(u8(0xff) <<% skipped) * 0x0101_0101_0101_0101
+  rows = min(line.size, listed_masks) / 64
+  for row in 0..rows {
+    at = 64 * row
+    var high = [u64(0); 8], low = [u64(0); 8], words = [u64(0); 8]
+    for k in 0..8 { high[k] = source.load_le64(at + 8 * k) <<% skipped }
+    for k in 0..8 { low[k] = source.load_le64(at + 1 + 8 * k) >> (8 - skipped) }
+    for k in 0..8 { words[k] = low[k] ^ ((low[k] ^ high[k]) & high_bits) }
+    for k in 0..8 {
+      line.store_le64(at + 8 * k, words[k] ^ first_masks.load_le64(at + 8 * k))
+    }
+  }
+
+  for i in 64 * rows..line.size { line[i] = byte_at(source, i, skipped) ^ mask_byte(i) }
+}
+
+// What `read_line` has to agree with.
+fn plain_read_line(source: [u8], skipped: Int, edit line: [u8]) {
+  require source.size == line.size + 1, 0 <= skipped <= 7
+
+  for i in 0..line.size {
+    line[i] = u8.wrap(((u16(source[i]) << 8) | u16(source[i + 1])) >> (8 - skipped))
+  }
+
+  scramble(edit line)
+}
+
+// Returns the 8 bits that begin `skipped` bits into a byte.
+pub inline fn byte_at(bytes: [u8], index: Size, skipped: Int) -> u8 {
+  require index + 1 < bytes.size, 0 <= skipped <= 7
+
+  (bytes[index] <<% skipped) | ((bytes[index + 1] >> 1) >> (7 - skipped))
+}
+
 pub fn encode(line: [u8]) -> List<u8> {
   var frame = concat([marker.be_bytes(), line])
   scramble(edit frame[marker_bytes..])

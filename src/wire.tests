@@ -1,3 +1,5 @@
+import random
+
 test "the format, worked by hand" {
   expect encode([0x00, 0xff, 0x8f])
     == [0x54, 0x4a, 0xc2, 0xef, 0xf8, 0x32, 0x9c, 0x6c, 0x9e, 0x87, 0x00]
@@ -19,4 +21,17 @@ test "the marker is unlike itself at every nearby offset" {
 test "a line that's full of markers doesn't send any" {
   line = List.filled_by(1024, i => marker.be_bytes()[i % 8])
   expect encode(line).find_all_bytes(marker.be_bytes()) == [0]
+}
+
+test "a line is read as the plain version reads it, at any phase and length" {
+  var rng = random.new(1)
+  for size in [0, 1, 63, 64, 65, 200, 1024, listed_masks - 1, listed_masks, listed_masks + 100] {
+    for skipped in 0..8 {
+      source = rng.bytes(size + 1)
+      var line = rng.bytes(size), expected = rng.bytes(size)
+      read_line(source, skipped, edit line)
+      plain_read_line(source, skipped, edit expected)
+      expect line == expected
+    }
+  }
 }
