@@ -8,9 +8,6 @@ must only panic explicitly
 import ./src/window { Window }
 import ./src/wire { marker_bits, marker_bytes, wrong_bits }
 
-// A decision needs one frame and the marker after it. The rest is room for new input.
-const window_frames = 4
-
 pub type LineSize = Size where it >= 1
 pub type Tolerance = wire.Tolerance
 pub type Reach = wire.Reach
@@ -25,6 +22,16 @@ pub data Settings {
 
 // The length of a frame, with its marker.
 pub fn Settings.frame_bits(self) -> Int { marker_bits + 8 * @line_size }
+
+// The least input from a frame's start that can decide anything about it.
+fn Settings.span_bits(self) -> Int { @frame_bits() + marker_bits }
+
+// How many spent bytes may pile up in the window. Forgetting them can move a whole frame, which is
+// too slow to do for every small chunk.
+fn Settings.slack_bytes(self) -> Int { @line_size / 4 + 1 }
+
+// The window also holds a frame and the marker after it, with a few bytes for a slip and odd bits.
+fn Settings.window_bytes(self) -> Int { @slack_bytes() + @line_size + 2 * marker_bytes + 2 }
 
 // What was seen where a marker was expected. One that slipped came that many bits late, or early if
 // the number is negative.
@@ -63,20 +70,20 @@ pub type Synchroniser {
   frame: Frame,     // the latest frame, whose line is reused for the next
   has_frame: Bool,  // false until the first frame is cut
 }
-  claim @window.start <= @cursor <= @window.end
-  claim @window.capacity() == window_frames * (marker_bytes + @settings.line_size)
-  claim @frame.row <= if @has_frame { @frame.position } else { 0 }
-  claim @frame.line.size == @settings.line_size
+  tested claim @window.start <= @cursor <= @window.end
+  tested claim @window.capacity() == @settings.window_bytes()
+  tested claim @frame.row <= if @has_frame { @frame.position } else { 0 }
+  tested claim @frame.line.size == @settings.line_size
 
   // The cursor never goes back into a frame that has been given out, further than a slip can reach.
-  claim if @has_frame {
+  tested claim if @has_frame {
     @cursor >= @frame.position + @settings.frame_bits() - @settings.max_slip
   }
 
 pub fn Synchroniser.new(settings: Settings = Settings {}) -> Synchroniser {
   Synchroniser {
     settings,
-    window: Window.new(window_frames * (marker_bytes + settings.line_size)),
+    window: Window.new(settings.window_bytes()),
     mode: :searching,
     cursor: 0,
     frame: Frame {
@@ -109,7 +116,20 @@ pub fn Synchroniser.push_bits<E>(edit self, chunk: [u8], bit_count: Size, emit: 
     fails E {
   require bit_count <= 8 * chunk.size
   claim terminates
-  claim if succeeds { @bits_read() == (old self).bits_read() + bit_count }
+  tested claim if succeeds { @bits_read() == (old self).bits_read() + bit_count }
+
+  // Most small chunks decide nothing, and only have to be kept.
+  is_idle = @window.end + bit_count < @cursor + @settings.span_bits()
+  if is_idle and bit_count <= 8 * @window.room() {
+    @window.append(chunk[..bit_count.ceil_div(8)], bit_count)
+  } else {
+    @read_all(chunk, bit_count, emit)
+  }
+}
+
+fn Synchroniser.read_all<E>(edit self, chunk: [u8], bit_count: Size, emit: fn(Frame) fails E)
+    fails E {
+  require bit_count <= 8 * chunk.size
 
   var at = 0
   loop {
@@ -139,10 +159,8 @@ pub fn Synchroniser.finish<E>(edit self, emit: fn(Frame) fails E) fails E {
 fn Synchroniser.refill(edit self, chunk: [u8], bit_count: Size) -> Size {
   require bit_count <= 8 * chunk.size
   claim never allocates
-  claim result <= chunk.size
+  tested claim result <= chunk.size
 
-  // Forgetting moves about a frame's bytes, which is too slow to do for every small chunk.
-  if @window.room() == 0 { @window.forget_before(@cursor) }
   count = min(bit_count, 8 * @window.room())
   @window.append(chunk[..count.ceil_div(8)], count)
   count.ceil_div(8)
@@ -150,14 +168,16 @@ fn Synchroniser.refill(edit self, chunk: [u8], bit_count: Size) -> Size {
 
 // Gives out every frame that's complete.
 fn Synchroniser.drain<E>(edit self, emit: fn(Frame) fails E) fails E {
-  claim @window.end == old @window.end
-  claim if succeeds { @needs_input() }
+  tested claim @window.end == old @window.end
+  tested claim if succeeds { @needs_input() }
 
   while @advance() {
     decreases @window.end - @cursor
 
     emit(@frame)
   }
+
+  if @cursor - @window.start >= 8 * @settings.slack_bytes() { @window.forget_before(@cursor) }
 }
 
 // Whether no more than a frame and a marker are waiting, so that there's room to read on.
@@ -189,19 +209,19 @@ spec fn Synchroniser.doubts_enough(self, earlier: Synchroniser) -> Bool {
 // Puts the next frame in `frame`, or returns false if that needs more input.
 fn Synchroniser.advance(edit self) -> Bool {
   claim never allocates
-  claim @window.end == old @window.end
-  claim if result { @cursor > old @cursor } else { @needs_input() }
-  claim if result { @follows(old self) and @doubts_enough(old self) }
-  claim result or (@frame == old @frame and @has_frame == old @has_frame)
+  tested claim @window.end == old @window.end
+  tested claim if result { @cursor > old @cursor } else { @needs_input() }
+  tested claim if result { @follows(old self) and @doubts_enough(old self) }
+  tested claim result or (@frame == old @frame and @has_frame == old @has_frame)
 
   // The next frame opens with the marker that closed this one, and so inherits the doubt, unless
   // that marker really is a frame later.
-  claim if result and @frame.closing == :on_time {
+  tested claim if result and @frame.closing == :on_time {
     @cursor == @frame.position + 64 + 8 * @settings.line_size and @has_expected_marker(@cursor)
   }
 
-  claim if result and @mode is :locked(opening, _) { @frame.closing == opening }
-  claim if not result and (old self).is_locked() { @mode == old @mode }
+  tested claim if result and @mode is :locked(opening, _) { @frame.closing == opening }
+  tested claim if not result and (old self).is_locked() { @mode == old @mode }
 
   if @mode is :searching { @search() }
   :locked(opening, misses) = @mode else return false
@@ -216,10 +236,10 @@ fn Synchroniser.advance(edit self) -> Bool {
 // runs out of input first, so the answer never depends on how much has arrived.
 fn Synchroniser.look_for_marker(self, expected: Int) -> Marker? {
   require @window.start + @settings.max_slip <= expected <= 1 << 61
-  claim result is not none or expected + @settings.max_slip + marker_bits > @window.end
-  claim if result is not none { expected + slip_of(result) + marker_bits <= @window.end }
-  claim if result is not none { expected + marker_bits <= @window.end }
-  claim slip_of(result).abs() <= @settings.max_slip
+  tested claim result is not none or expected + @settings.max_slip + marker_bits > @window.end
+  tested claim if result is not none { expected + slip_of(result) + marker_bits <= @window.end }
+  tested claim if result is not none { expected + marker_bits <= @window.end }
+  tested claim slip_of(result).abs() <= @settings.max_slip
 
   for distance in 0..=@settings.max_slip {
     if expected + distance + marker_bits > @window.end { return none }
@@ -244,7 +264,7 @@ fn mode_after(marker: Marker, misses: Size, max_misses: Size) -> Mode {
 // Puts the frame that's waiting for its closing marker in `frame`, if there's a whole one.
 fn Synchroniser.cut_last_frame(edit self) -> Bool {
   claim never allocates
-  claim if result { @follows(old self) and @doubts_enough(old self) }
+  tested claim if result { @follows(old self) and @doubts_enough(old self) }
 
   :locked(opening, _) = @mode else return false
   expected = @cursor + @settings.frame_bits()
@@ -258,16 +278,18 @@ fn Synchroniser.cut_last_frame(edit self) -> Bool {
 // Moves the cursor until it locks, or comes too near the end of the input to verify a marker.
 fn Synchroniser.search(edit self) {
   require @mode is :searching
-  claim identical(self, Synchroniser { ..old self, mode: @mode, cursor: @cursor })
-  claim @cursor >= old @cursor and (@is_locked() or @needs_input())
+  tested claim identical(self, Synchroniser { ..old self, mode: @mode, cursor: @cursor })
+  tested claim @cursor >= old @cursor and (@is_locked() or @needs_input())
 
-  limit = @window.end - marker_bits - @settings.frame_bits() + 1
-  while @cursor < limit {
+  // It runs on to the end of the input, and so has nothing to do until another frame has arrived.
+  limit = @window.end - marker_bits + 1
+  while @cursor + @settings.span_bits() <= @window.end {
     @cursor = @window.find_marker(@cursor, limit, @settings.search_tolerance) else {
       @cursor = limit
       return
     }
 
+    if @cursor + @settings.span_bits() > @window.end { return }
     if @is_verified(@cursor) {
       @mode = :locked(:on_time, 0)
       return

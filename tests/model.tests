@@ -103,15 +103,36 @@ fn rough_stream(edit rng: Rng, line_size: Size) -> List<Bool> {
   stream
 }
 
+// How much of the stream it takes to know what closes a frame.
+fn decided_at(frame: Frame, settings: Settings) -> Int {
+  reach = match frame.closing {
+    some(:on_time) | none => 0
+    some(:slipped(slip)) => slip.abs()
+    some(:missed) => settings.max_slip
+  }
+
+  frame.position + 64 + 8 * settings.line_size + 64 + reach
+}
+
+// Also checks that each frame comes out with the chunk that decides it, and isn't held back.
 fn receive(stream: [Bool], settings: Settings, chunk_size: fn() -> Size) -> List<Frame> {
   var synchroniser = Synchroniser(settings), frames = List<Frame>(), at = 0
   while at < stream.size {
     size = min(chunk_size(), stream.size - at)
-    synchroniser.push_bits(pack(stream[at..at + size]), size, frame => frames.push(frame))
+    synchroniser.push_bits(pack(stream[at..at + size]), size, frame => {
+      expect at < decided_at(frame, settings) <= at + size
+      frames.push(frame)
+    })
+
     at += size
+    expect synchroniser.bits_read() == at
   }
 
-  synchroniser.finish(frame => frames.push(frame))
+  synchroniser.finish(frame => {
+    expect decided_at(frame, settings) > stream.size
+    frames.push(frame)
+  })
+
   frames
 }
 
