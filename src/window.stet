@@ -1,11 +1,8 @@
 // Holds the latest stretch of a bit stream, in a buffer that never grows. A position counts bits
 // from the start of the stream.
 
-import ./search
-import ./wire { Tolerance, marker_bits, wrong_bits }
-
-// Spare bytes after the last real one, so that a wide load never needs a special case.
-const padding = search.padding + 1
+import ./stretch { Stretch, padding }
+import ./wire
 
 // It holds the bits from `start` up to `end`. Whatever follows them in `bytes` is junk.
 pub type Window { bytes: List<u8>, pub readonly start: Size, pub readonly end: Size }
@@ -47,30 +44,7 @@ pub fn Window.forget_before(edit self, position: Size) {
   @start += 8 * dropped
 }
 
-// Returns the 64 bits that begin at a position.
-pub fn Window.word_at(self, position: Size) -> u64 {
-  require @start <= position, position + 64 <= @end
-
-  search.word_at(@bytes, position - @start)
-}
-
-// Returns the first position in `from..to` at which a marker begins.
-pub fn Window.find_marker(self, from: Size, to: Size, tolerance: Tolerance) -> Size? {
-  require @start <= from <= to, to - 1 + marker_bits <= @end
-  claim if result is some(position) {
-    from <= position < to and wrong_bits(@word_at(position)) <= tolerance
-  }
-
-  @start + try search.find_marker(@bytes, from - @start, to - @start, tolerance)
-}
-
-// Fills `out` with the line that begins at a position, unscrambled.
-pub fn Window.read_line(self, position: Size, edit out: [u8]) {
-  require @start <= position, position + 8 * out.size <= @end
-
-  at = (position - @start) / 8
-  wire.read_line(@bytes[at..at + out.size + 1], (position - @start) % 8, edit out)
-}
+pub fn Window.stretch(self) -> Stretch { Stretch { bytes: @bytes, start: @start, end: @end } }
 
 // Writes the chunk after the first `kept` bits of `out`.
 fn splice(edit out: [u8], kept: Int, chunk: [u8]) {

@@ -1,0 +1,218 @@
+// The flywheel itself, which keeps no input. Each step is shown a stretch that has the cursor in
+// it.
+
+part of flywheel
+
+// `opening` is the marker at the cursor, and `misses` counts the missed ones in a row up to there.
+type Mode = searching | locked(opening: Marker, misses: Size)
+
+type Tracker {
+  settings: Settings,
+  mode: Mode,
+  cursor: Size,     // the next position to search, or when locked, where the next frame begins
+  frame: Frame,     // the latest frame, whose line is reused for the next
+  has_frame: Bool,  // false until the first frame is cut
+}
+  tested claim @frame.row <= if @has_frame { @frame.position } else { 0 }
+  tested claim @frame.line.size == @settings.line_size
+
+  // The cursor never goes back into a frame that has been given out, further than a slip can reach.
+  tested claim if @has_frame {
+    @cursor >= @frame.position + @settings.frame_bits() - @settings.max_slip
+  }
+
+fn Tracker.new(settings: Settings) -> Tracker {
+  Tracker {
+    settings,
+    mode: :searching,
+    cursor: 0,
+    frame: Frame {
+      row: 0,
+      position: 0,
+      opening: :missed,
+      closing: none,
+      line: List.filled(settings.line_size, u8(0)),
+    },
+    has_frame: false,
+  }
+}
+
+fn Tracker.is_locked(self) -> Bool { @mode is not :searching }
+
+// Gives out every frame that's complete.
+fn Tracker.drain<E>(edit self, bits: Stretch, emit: fn(Frame) fails E) fails E {
+  require bits.start <= @cursor <= bits.end
+  tested claim old @cursor <= @cursor <= bits.end
+  tested claim if succeeds { @needs_input(bits) }
+
+  while @advance(bits) {
+    decreases bits.end - @cursor
+
+    emit(@frame)
+  }
+}
+
+// Whether no more than a frame and a marker are waiting, so that there's room to read on.
+spec fn Tracker.needs_input(self, bits: Stretch) -> Bool {
+  bits.end - @cursor < @settings.frame_bits() + marker_bits + @settings.max_slip
+}
+
+// Whether the latest frame comes after an earlier state's, in a later row. The two may share only
+// the few bits that a slip can drop.
+spec fn Tracker.follows(self, earlier: Tracker) -> Bool {
+  @has_frame
+    and if earlier.has_frame {
+      @frame.row > earlier.frame.row
+        and @frame.position >= earlier.frame.position + 64 + 8 * @settings.line_size - 8
+    } else {
+      @frame.row == 0
+    }
+}
+
+// Whether the latest frame is trusted only if it was neither coasted into nor realigned, and the
+// next marker is exactly a frame later, or hasn't arrived.
+spec fn Tracker.doubts_enough(self, bits: Stretch, earlier: Tracker) -> Bool {
+  next = @frame.position + 64 + 8 * @settings.line_size
+  @frame.is_doubtful()
+    or ((earlier.mode is :searching | :locked(:on_time, _))
+      and (next + 64 > bits.end or (next >= bits.start and @has_expected_marker(bits, next))))
+}
+
+// Puts the next frame in `frame`, or returns false if that needs more input.
+fn Tracker.advance(edit self, bits: Stretch) -> Bool {
+  require bits.start <= @cursor <= bits.end
+  claim never allocates
+  tested claim if result { @cursor > old @cursor } else { @needs_input(bits) }
+  tested claim if result { @follows(old self) and @doubts_enough(bits, old self) }
+  tested claim result or (@frame == old @frame and @has_frame == old @has_frame)
+
+  // The next frame opens with the marker that closed this one, and so inherits the doubt, unless
+  // that marker really is a frame later.
+  tested claim if result and @frame.closing == :on_time {
+    @cursor == @frame.position + 64 + 8 * @settings.line_size
+      and @has_expected_marker(bits, @cursor)
+  }
+
+  tested claim if result and @mode is :locked(opening, _) { @frame.closing == opening }
+  tested claim if not result and (old self).is_locked() { @mode == old @mode }
+
+  if @mode is :searching { @search(bits) }
+  :locked(opening, misses) = @mode else return false
+  closing = @look_for_marker(bits, @cursor + @settings.frame_bits()) else return false
+
+  @cut_frame(bits, opening, closing)
+  @mode = mode_after(closing, misses, @settings.max_misses)
+  true
+}
+
+// Looks where a marker is expected, and then further and further to either side. Returns none if it
+// runs out of input first, so the answer never depends on how much has arrived.
+fn Tracker.look_for_marker(self, bits: Stretch, expected: Int) -> Marker? {
+  require bits.start + @settings.max_slip <= expected <= 1 << 61
+  tested claim result is not none or expected + @settings.max_slip + marker_bits > bits.end
+  tested claim if result is not none { expected + slip_of(result) + marker_bits <= bits.end }
+  tested claim if result is not none { expected + marker_bits <= bits.end }
+  tested claim slip_of(result).abs() <= @settings.max_slip
+
+  for distance in 0..=@settings.max_slip {
+    if expected + distance + marker_bits > bits.end { return none }
+    if @has_expected_marker(bits, expected + distance) {
+      return if distance == 0 { :on_time } else { :slipped(distance) }
+    }
+
+    if @has_expected_marker(bits, expected - distance) { return :slipped(-distance) }
+  }
+
+  :missed
+}
+
+fn mode_after(marker: Marker, misses: Size, max_misses: Size) -> Mode {
+  match marker {
+    :on_time | :slipped(_) => :locked(marker, 0)
+    :missed if misses < max_misses => :locked(marker, misses + 1)
+    :missed => :searching
+  }
+}
+
+// Puts the frame that's waiting for its closing marker in `frame`, if there's a whole one.
+fn Tracker.cut_last_frame(edit self, bits: Stretch) -> Bool {
+  require bits.start <= @cursor <= bits.end
+  claim never allocates
+  tested claim if result { @follows(old self) and @doubts_enough(bits, old self) }
+
+  :locked(opening, _) = @mode else return false
+  expected = @cursor + @settings.frame_bits()
+  if expected > bits.end { return false }
+
+  // If the marker's own place has arrived, then the marker wasn't there.
+  @cut_frame(bits, opening, if expected + marker_bits <= bits.end { :missed } else { none })
+  true
+}
+
+// Moves the cursor until it locks, or comes too near the end of the input to verify a marker.
+fn Tracker.search(edit self, bits: Stretch) {
+  require bits.start <= @cursor <= bits.end
+  require @mode is :searching
+  tested claim identical(self, Tracker { ..old self, mode: @mode, cursor: @cursor })
+  tested claim @cursor >= old @cursor and (@is_locked() or @needs_input(bits))
+
+  // It runs on to the end of the input, and so has nothing to do until another frame has arrived.
+  limit = bits.end - marker_bits + 1
+  while @cursor + @settings.span_bits() <= bits.end {
+    @cursor = bits.find_marker(@cursor, limit, @settings.search_tolerance) else {
+      @cursor = limit
+      return
+    }
+
+    if @cursor + @settings.span_bits() > bits.end { return }
+    if @is_verified(bits, @cursor) {
+      @mode = :locked(:on_time, 0)
+      return
+    }
+
+    @cursor += 1
+  }
+}
+
+// A marker is believed if it recurs a frame later, and nothing in between is as good a match. So
+// a look-alike in a clean stream's lines can't take the lock, even one that recurs, since a true
+// marker always lies between the two.
+fn Tracker.is_verified(self, bits: Stretch, candidate: Size) -> Bool {
+  require bits.start <= candidate, candidate + @settings.frame_bits() + marker_bits <= bits.end
+  require wrong_bits(bits.word_at(candidate)) <= @settings.search_tolerance
+
+  next = candidate + @settings.frame_bits()
+  @has_expected_marker(bits, next)
+    and bits.find_marker(candidate + 1, next, wrong_bits(bits.word_at(candidate))) is none
+}
+
+fn Tracker.has_expected_marker(self, bits: Stretch, position: Int) -> Bool {
+  require bits.start <= position <= bits.end - marker_bits
+
+  wrong_bits(bits.word_at(position)) <= @settings.lock_tolerance
+}
+
+// Copies the frame at the cursor into `frame`, and moves the cursor to its closing marker.
+fn Tracker.cut_frame(edit self, bits: Stretch, opening: Marker, closing: Marker?) {
+  require bits.start <= @cursor
+  require @cursor + @settings.frame_bits() + max(slip_of(closing), 0) <= bits.end
+  require slip_of(closing).abs() <= @settings.max_slip
+
+  if @has_frame {
+    @frame.row += frames_in(@cursor - @frame.position, @settings.frame_bits())
+  }
+
+  @has_frame = true
+  @frame.position = @cursor
+  @frame.opening = opening
+  @frame.closing = closing
+  bits.read_line(@cursor + marker_bits, edit @frame.line)
+  @cursor += @settings.frame_bits() + slip_of(closing)
+}
+
+// The whole number of frames that's nearest to a distance in bits.
+fn frames_in(distance: Size, frame_bits: Int) -> Size {
+  require frame_bits > 0
+
+  (distance + frame_bits / 2) / frame_bits
+}
