@@ -106,15 +106,38 @@ fn Synchroniser.read_all<E>(edit self, chunk: [u8], bit_count: Size, emit: fn(Fr
     fails E {
   require bit_count <= 8 * chunk.size
 
-  var at = 0
+  start = @window.end
+  end = window.position_after(start, bit_count)
+
+  // The bits of the chunk that have enough bytes after them to be read where they are.
+  body_end = start + 8 * min(bit_count / 8, chunk.size - stretch.padding)
   loop {
-    invariant @window.end == old @window.end + min(8 * at, bit_count)
-    decreases chunk.size - at
+    invariant start <= @window.end <= end
+    invariant @window.end == end or (@window.end - start) % 8 == 0
+    decreases end - @window.end
 
     @drain(emit)
-    if 8 * at >= bit_count { return }
-    at += @refill(chunk[at..], bit_count - 8 * at)
+    if @window.end == end { return }
+
+    // A frame that began in an earlier chunk has to be finished in the window first.
+    if @tracker.cursor >= start and body_end > @window.end + 8 * @window.room() {
+      @read_in_place(Stretch { bytes: chunk, start, end: body_end }, emit)
+    } else {
+      @refill(chunk[(@window.end - start) / 8..], end - @window.end)
+    }
   }
+}
+
+// Gives out a stretch's frames without copying it, and then keeps what the tracker still needs.
+fn Synchroniser.read_in_place<E>(edit self, bits: Stretch, emit: fn(Frame) fails E) fails E {
+  require bits.start <= @tracker.cursor, @window.end < bits.end
+
+  @tracker.drain(bits, emit) catch problem {
+    @window.move_to(bits, @tracker.cursor)
+    fail problem
+  }
+
+  @window.move_to(bits, @tracker.cursor)
 }
 
 // Ends the stream, and calls `emit` with the last frame if all of it arrived. Anything that's
@@ -129,16 +152,13 @@ pub fn Synchroniser.finish<E>(edit self, emit: fn(Frame) fails E) fails E {
   if has_last_frame { emit(@tracker.frame) }
 }
 
-// Moves as many of the chunk's bits into the window as will fit, and returns how many bytes it
-// read.
-fn Synchroniser.refill(edit self, chunk: [u8], bit_count: Size) -> Size {
+// Moves as many of the chunk's bits into the window as will fit.
+fn Synchroniser.refill(edit self, chunk: [u8], bit_count: Size) {
   require bit_count <= 8 * chunk.size
   claim never allocates
-  tested claim result <= chunk.size
 
   count = min(bit_count, 8 * @window.room())
   @window.append(chunk[..count.ceil_div(8)], count)
-  count.ceil_div(8)
 }
 
 // Gives out every frame that's complete in the window, and makes room to read on.

@@ -57,6 +57,7 @@ inline fn sift(
   require to / 8 + padding < bytes.size
 
   for at in from / 8..to.ceil_div(8) by lanes {
+    bytes.prefetch(at + wire.prefetch_distance)
     var suspects = sieve(bytes[at..at + block_size])
     while suspects != 0 {
       first = 8 * (at + suspects.trailing_zeros())

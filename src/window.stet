@@ -32,7 +32,23 @@ pub fn Window.append(edit self, chunk: [u8], bit_count: Size) {
     splice(edit @bytes[at..at + chunk.size + 1], held % 8, chunk)
   }
 
-  @end = Size.of(@end + bit_count) else panic("the stream is longer than 2^56 bits")
+  @end = position_after(@end, bit_count)
+}
+
+pub fn position_after(position: Size, bit_count: Size) -> Size {
+  Size.of(position + bit_count) else panic("the stream is longer than 2^56 bits")
+}
+
+// Drops what it holds, and takes as much of a stretch as will fit, from the byte that a position is
+// in.
+pub fn Window.move_to(edit self, bits: Stretch, position: Size) {
+  require bits.start <= position <= bits.end
+
+  at = (position - bits.start) / 8
+  start = bits.start + 8 * at
+  count = min(bits.end - start, 8 * @capacity())
+  @bytes[..count.ceil_div(8)].copy_from(bits.bytes[at..at + count.ceil_div(8)])
+  (@start, @end) = (start, start + count)
 }
 
 // Makes room by dropping the whole bytes that come before a position.

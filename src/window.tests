@@ -38,3 +38,12 @@ test "forgetting makes room" {
   window.forget_before(16)
   expect window.room() == 2
 }
+
+test "moving to a stretch takes as much as fits, from the byte that the position is in" {
+  bits = Stretch { bytes: List.filled_by(6 + padding, i => u8(i)), start: 1003, end: 1050 }
+  var window = Window.new(3)
+  window.move_to(bits, 1020)
+  expect (window.start, window.end) == (1019, 1043) and window.bytes[..3] == [2, 3, 4]
+  window.move_to(bits, 1035)
+  expect (window.start, window.end) == (1035, 1050) and window.bytes[..2] == [4, 5]
+}

@@ -15,6 +15,9 @@ pub type Tolerance = Int where 0 <= it <= 12
 pub type Reach = Int where 0 <= it <= max_reach
 pub const max_reach = 8
 
+// How far ahead of its work a loop asks for input, in bytes.
+pub const prefetch_distance = 4096
+
 // How many of the 64 bits differ from the marker's.
 pub inline fn wrong_bits(word: u64) -> Int { (word ^ marker).count_ones() }
 
@@ -50,6 +53,7 @@ pub simd fn read_line(source: [u8], skipped: Int, edit line: [u8]) {
   rows = min(line.size, listed_masks) / 64
   for row in 0..rows {
     at = 64 * row
+    source.prefetch(at + prefetch_distance)
     var high = [u64(0); 8], low = [u64(0); 8], words = [u64(0); 8]
     for k in 0..8 { high[k] = source.load_le64(at + 8 * k) <<% skipped }
     for k in 0..8 { low[k] = source.load_le64(at + 1 + 8 * k) >> (8 - skipped) }

@@ -136,22 +136,61 @@ fn receive(stream: [Bool], settings: Settings, chunk_size: fn() -> Size) -> List
   frames
 }
 
-test "a rough stream gives the plain version's frames, however it's cut" (seed: u64) {
-  var rng = random.new(seed)
-  settings = Settings {
+fn any_settings(edit rng: Rng) -> Settings {
+  Settings {
     line_size: rng.between(1, 48),
     search_tolerance: rng.between(0, 12),
     lock_tolerance: rng.between(0, 12),
     max_slip: rng.between(0, 8),
     max_misses: rng.between(0, 5),
   }
+}
 
+test "a rough stream gives the plain version's frames, however it's cut" (seed: u64) {
+  var rng = random.new(seed)
+  settings = any_settings(edit rng)
   stream = rough_stream(edit rng, settings.line_size)
   expected = plain_frames(stream, settings)
   expect receive(stream, settings, () => stream.size) == expected
   expect receive(stream, settings, () => 1) == expected
   expect receive(stream, settings, () => 8 * rng.below(100)) == expected
   expect receive(stream, settings, () => rng.below(1000)) == expected
+  expect receive(stream, settings, () => rng.below(5000)) == expected
+}
+
+test "so does one with the default settings, in a file's chunks or a receiver's packets" {
+  var rng = random.new(each(1, 2, 3))
+  settings = Settings {}
+  stream = rough_stream(edit rng, settings.line_size)
+  expected = plain_frames(stream, settings)
+  expect not expected.is_empty()
+  expect receive(stream, settings, () => 8 * rng.between(4096, 8192)) == expected
+  expect receive(stream, settings, () => 8 * rng.between(16, 256)) == expected
+}
+
+type DiskFull {}
+
+test "so does a caller that resumes whenever its emit fails" (seed: u64) {
+  var rng = random.new(seed), frames = List<Frame>()
+  settings = any_settings(edit rng)
+  stream = rough_stream(edit rng, settings.line_size)
+  var synchroniser = Synchroniser(settings)
+  while synchroniser.bits_read() < stream.size {
+    at = synchroniser.bits_read()
+    size = min(rng.below(5000), stream.size - at)
+
+    // The chunk goes on past the bits that are to be read.
+    synchroniser.push_bits(pack(stream[at..]), size, frame => {
+      frames.push(frame)
+      if rng.chance(0.5) { fail DiskFull {} }
+    }) catch _ {}
+
+    taken = synchroniser.bits_read() - at
+    expect taken == size or (0 <= taken < size and taken % 8 == 0)
+  }
+
+  synchroniser.finish(frame => frames.push(frame))
+  expect frames == plain_frames(stream, settings)
 }
 
 // This needs no model, so it would catch a rule that the model has wrong too.
