@@ -26,10 +26,12 @@ pub fn Window.append(edit self, chunk: [u8], bit_count: Size) {
 
   held = @end - @start
   at = held / 8
-  if held % 8 == 0 {
-    @bytes[at..at + chunk.size].copy_from(chunk)
-  } else {
+  if held % 8 != 0 {
     splice(edit @bytes[at..at + chunk.size + 1], held % 8, chunk)
+  } else if piece_size <= chunk.size <= max_packet_size {
+    copy_packet(chunk, edit @bytes[at..at + chunk.size])
+  } else {
+    @bytes[at..at + chunk.size].copy_from(chunk)
   }
 
   @end = position_after(@end, bit_count)
@@ -61,6 +63,22 @@ pub fn Window.forget_before(edit self, position: Size) {
 }
 
 pub fn Window.stretch(self) -> Stretch { Stretch { bytes: @bytes, start: @start, end: @end } }
+
+const piece_size = 32
+const max_packet_size = 8 * piece_size
+
+// An ordinary copy branches on the size, which the processor can't predict for packets. This always
+// moves eight pieces, and the spare ones repeat the last.
+simd fn copy_packet(packet: [u8], edit out: [u8]) {
+  require piece_size <= packet.size <= max_packet_size, out.size == packet.size
+
+  // Packets are often cut from one buffer, and then this is where later ones are.
+  for at in 0..max_packet_size by 64 { packet.prefetch(at + wire.prefetch_distance) }
+  for piece in 0..8 {
+    at = min(piece * piece_size, packet.size - piece_size)
+    out[at..at + piece_size].copy_from(packet[at..at + piece_size])
+  }
+}
 
 // Writes the chunk after the first `kept` bits of `out`.
 fn splice(edit out: [u8], kept: Int, chunk: [u8]) {

@@ -47,3 +47,14 @@ test "moving to a stretch takes as much as fits, from the byte that the position
   window.move_to(bits, 1035)
   expect (window.start, window.end) == (1035, 1050) and window.bytes[..2] == [4, 5]
 }
+
+test "a chunk of any size is kept whole, whichever way it's copied" {
+  var rng = random.new(1)
+  for size in 0..max_packet_size + 10 {
+    var window = Window.new(3 + size)
+    sent = rng.bytes(3 + size)
+    window.append(sent[..3], 24)
+    window.append(sent[3..], 8 * size)
+    expect window.bytes[..3 + size] == sent
+  }
+}
