@@ -64,9 +64,9 @@ pub fn encode(line: [u8]) -> List<u8> { wire.encode(line) }
 
 // The window has the input that the tracker hasn't finished with.
 pub type Synchroniser { pub readonly settings: Settings, window: Window, tracker: Tracker }
-  tested claim @window.start <= @tracker.cursor <= @window.end
-  tested claim @window.capacity() == @settings.window_bytes()
-  tested claim @tracker.settings == @settings
+  claim @window.start <= @tracker.cursor <= @window.end
+  claim @window.capacity() == @settings.window_bytes()
+  claim @tracker.settings == @settings
 
 pub fn Synchroniser.new(settings: Settings = Settings {}) -> Synchroniser {
   Synchroniser { settings, window: Window.new(settings.window_bytes()), tracker: Tracker(settings) }
@@ -91,7 +91,7 @@ pub fn Synchroniser.push_bits<E>(edit self, chunk: [u8], bit_count: Size, emit: 
     fails E {
   require bit_count <= 8 * chunk.size
   claim terminates
-  tested claim if succeeds { @bits_read() == (old self).bits_read() + bit_count }
+  claim if succeeds { @bits_read() == (old self).bits_read() + bit_count }
 
   // Most small chunks decide nothing, and only have to be kept.
   is_idle = @window.end + bit_count < @tracker.cursor + @settings.span_bits()
@@ -120,17 +120,17 @@ fn Synchroniser.read_all<E>(edit self, chunk: [u8], bit_count: Size, emit: fn(Fr
     if @window.end == end { return }
 
     // A frame that began in an earlier chunk has to be finished in the window first.
-    if @tracker.cursor >= start and body_end > @window.end + 8 * @window.room() {
+    if start <= @tracker.cursor < body_end and body_end > @window.end + 8 * @window.room() {
       @read_in_place(Stretch { bytes: chunk, start, end: body_end }, emit)
     } else {
-      @refill(chunk[(@window.end - start) / 8..], end - @window.end)
+      @refill(chunk, start, end)
     }
   }
 }
 
 // Gives out a stretch's frames without copying it, and then keeps what the tracker still needs.
 fn Synchroniser.read_in_place<E>(edit self, bits: Stretch, emit: fn(Frame) fails E) fails E {
-  require bits.start <= @tracker.cursor, @window.end < bits.end
+  proved require bits.start <= @tracker.cursor, @window.end < bits.end
 
   @tracker.drain(bits, emit) catch problem {
     @window.move_to(bits, @tracker.cursor)
@@ -152,19 +152,21 @@ pub fn Synchroniser.finish<E>(edit self, emit: fn(Frame) fails E) fails E {
   if has_last_frame { emit(@tracker.frame) }
 }
 
-// Moves as many of the chunk's bits into the window as will fit.
-fn Synchroniser.refill(edit self, chunk: [u8], bit_count: Size) {
-  require bit_count <= 8 * chunk.size
+// Moves as many more of a chunk's bits into the window as will fit. It has those in `start..end`.
+fn Synchroniser.refill(edit self, chunk: [u8], start: Size, end: Size) {
+  proved require start <= @window.end <= end <= start + 8 * chunk.size
+  proved require (@window.end - start) % 8 == 0
   claim never allocates
 
-  count = min(bit_count, 8 * @window.room())
-  @window.append(chunk[..count.ceil_div(8)], count)
+  at = (@window.end - start) / 8
+  count = min(end - @window.end, 8 * @window.room())
+  @window.append(chunk[at..at + count.ceil_div(8)], count)
 }
 
 // Gives out every frame that's complete in the window, and makes room to read on.
 fn Synchroniser.drain<E>(edit self, emit: fn(Frame) fails E) fails E {
-  tested claim @window.end == old @window.end
-  tested claim if succeeds { @window.room() > 0 }
+  claim @window.end == old @window.end
+  claim if succeeds { @window.room() > 0 }
 
   @tracker.drain(@window.stretch(), emit)
   if @tracker.cursor - @window.start >= 8 * @settings.slack_bytes() {

@@ -13,11 +13,11 @@ type Tracker {
   frame: Frame,     // the latest frame, whose line is reused for the next
   has_frame: Bool,  // false until the first frame is cut
 }
-  tested claim @frame.row <= if @has_frame { @frame.position } else { 0 }
-  tested claim @frame.line.size == @settings.line_size
+  claim @frame.row <= if @has_frame { @frame.position } else { 0 }
+  claim @frame.line.size == @settings.line_size
 
   // The cursor never goes back into a frame that has been given out, further than a slip can reach.
-  tested claim if @has_frame {
+  claim if @has_frame {
     @cursor >= @frame.position + @settings.frame_bits() - @settings.max_slip
   }
 
@@ -41,9 +41,9 @@ fn Tracker.is_locked(self) -> Bool { @mode is not :searching }
 
 // Gives out every frame that's complete.
 fn Tracker.drain<E>(edit self, bits: Stretch, emit: fn(Frame) fails E) fails E {
-  require bits.start <= @cursor <= bits.end
-  tested claim old @cursor <= @cursor <= bits.end
-  tested claim if succeeds { @needs_input(bits) }
+  proved require bits.start <= @cursor <= bits.end
+  claim old @cursor <= @cursor <= bits.end
+  claim if succeeds { @needs_input(bits) }
 
   while @advance(bits) {
     decreases bits.end - @cursor
@@ -80,21 +80,21 @@ spec fn Tracker.doubts_enough(self, bits: Stretch, earlier: Tracker) -> Bool {
 
 // Puts the next frame in `frame`, or returns false if that needs more input.
 fn Tracker.advance(edit self, bits: Stretch) -> Bool {
-  require bits.start <= @cursor <= bits.end
+  proved require bits.start <= @cursor <= bits.end
   claim never allocates
-  tested claim if result { @cursor > old @cursor } else { @needs_input(bits) }
-  tested claim if result { @follows(old self) and @doubts_enough(bits, old self) }
-  tested claim result or (@frame == old @frame and @has_frame == old @has_frame)
+  claim if result { @cursor > old @cursor } else { @needs_input(bits) }
+  claim if result { @follows(old self) and @doubts_enough(bits, old self) }
+  claim result or (@frame == old @frame and @has_frame == old @has_frame)
 
   // The next frame opens with the marker that closed this one, and so inherits the doubt, unless
   // that marker really is a frame later.
-  tested claim if result and @frame.closing == :on_time {
+  claim if result and @frame.closing == :on_time {
     @cursor == @frame.position + 64 + 8 * @settings.line_size
       and @has_expected_marker(bits, @cursor)
   }
 
-  tested claim if result and @mode is :locked(opening, _) { @frame.closing == opening }
-  tested claim if not result and (old self).is_locked() { @mode == old @mode }
+  claim if result and @mode is :locked(opening, _) { @frame.closing == opening }
+  claim if not result and (old self).is_locked() { @mode == old @mode }
 
   if @mode is :searching { @search(bits) }
   :locked(opening, misses) = @mode else return false
@@ -109,10 +109,10 @@ fn Tracker.advance(edit self, bits: Stretch) -> Bool {
 // runs out of input first, so the answer never depends on how much has arrived.
 fn Tracker.look_for_marker(self, bits: Stretch, expected: Int) -> Marker? {
   require bits.start + @settings.max_slip <= expected <= 1 << 61
-  tested claim result is not none or expected + @settings.max_slip + marker_bits > bits.end
-  tested claim if result is not none { expected + slip_of(result) + marker_bits <= bits.end }
-  tested claim if result is not none { expected + marker_bits <= bits.end }
-  tested claim slip_of(result).abs() <= @settings.max_slip
+  claim result is not none or expected + @settings.max_slip + marker_bits > bits.end
+  claim if result is not none { expected + slip_of(result) + marker_bits <= bits.end }
+  claim if result is not none { expected + marker_bits <= bits.end }
+  claim slip_of(result).abs() <= @settings.max_slip
 
   for distance in 0..=@settings.max_slip {
     if expected + distance + marker_bits > bits.end { return none }
@@ -136,9 +136,9 @@ fn mode_after(marker: Marker, misses: Size, max_misses: Size) -> Mode {
 
 // Puts the frame that's waiting for its closing marker in `frame`, if there's a whole one.
 fn Tracker.cut_last_frame(edit self, bits: Stretch) -> Bool {
-  require bits.start <= @cursor <= bits.end
+  proved require bits.start <= @cursor <= bits.end
   claim never allocates
-  tested claim if result { @follows(old self) and @doubts_enough(bits, old self) }
+  claim if result { @follows(old self) and @doubts_enough(bits, old self) }
 
   :locked(opening, _) = @mode else return false
   expected = @cursor + @settings.frame_bits()
@@ -151,10 +151,10 @@ fn Tracker.cut_last_frame(edit self, bits: Stretch) -> Bool {
 
 // Moves the cursor until it locks, or comes too near the end of the input to verify a marker.
 fn Tracker.search(edit self, bits: Stretch) {
-  require bits.start <= @cursor <= bits.end
+  proved require bits.start <= @cursor <= bits.end
   require @mode is :searching
-  tested claim identical(self, Tracker { ..old self, mode: @mode, cursor: @cursor })
-  tested claim @cursor >= old @cursor and (@is_locked() or @needs_input(bits))
+  claim identical(self, Tracker { ..old self, mode: @mode, cursor: @cursor })
+  claim @cursor >= old @cursor and (@is_locked() or @needs_input(bits))
 
   // It runs on to the end of the input, and so has nothing to do until another frame has arrived.
   limit = bits.end - marker_bits + 1

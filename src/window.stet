@@ -44,7 +44,8 @@ pub fn position_after(position: Size, bit_count: Size) -> Size {
 // Drops what it holds, and takes as much of a stretch as will fit, from the byte that a position is
 // in.
 pub fn Window.move_to(edit self, bits: Stretch, position: Size) {
-  require bits.start <= position <= bits.end
+  proved require bits.start <= position <= bits.end
+  claim never allocates
 
   at = (position - bits.start) / 8
   start = bits.start + 8 * at
@@ -55,7 +56,7 @@ pub fn Window.move_to(edit self, bits: Stretch, position: Size) {
 
 // Makes room by dropping the whole bytes that come before a position.
 pub fn Window.forget_before(edit self, position: Size) {
-  require @start <= position <= @end
+  proved require @start <= position <= @end
 
   dropped = (position - @start) / 8
   @bytes.copy_items(dropped, 0, (@end - @start).ceil_div(8) - dropped)
