@@ -82,10 +82,20 @@ of the picture. `--seed N` gives other noise.
 ```
 
 ## Speed and memory
-On one core of a Xeon with AVX2, 400 million bits take about 20 ms when locked, 80 ms when searching
-noise, and a second for a stream of nothing but markers (bench/full_size.stet). Pushing a
-byte at a time takes about 1 s locked and 5 s searching. The synchroniser holds four frames of input
-and one line of output, about 5 KB, however large the chunks are.
+These are for one core of a Xeon, and a whole pass of 400 million bits that's already in memory, with
+noise at both ends and a caller that reads every line (bench/passes.stet). Just reading that much
+memory takes about 4 ms.
+
+| Pushed in | With AVX-512 | With AVX2 |
+|-|-|-|
+| Chunks of 4 to 64 KB | 6 ms | 9 ms |
+| Packets of 16 to 256 bytes | 10 ms | 13 ms |
+
+With AVX-512, as many bits of noise take 7 ms, or 50 ms if `search_tolerance` is over 6, and a stream
+of nothing but markers takes 0.4 s (bench/full_size.stet). Pushing a byte at a time takes about 0.3 s.
+
+A synchroniser holds a frame and a quarter of input and one line of output, about 2.4 KB, however
+large the chunks are. It reads a large chunk where it is, and only copies the ends.
 
 ## What's proved
 - No signal makes it crash or hang. The one exception is a deliberate panic after 2^56 bits.
@@ -96,12 +106,14 @@ and one line of output, about 5 KB, however large the chunks are.
   marker exactly a frame later, unless the stream ends first.
 
 Those last two are about the step that cuts a frame. That `emit` gets each one exactly once, that the
-buffer holds the stream's true bits, and the counting of a marker's wrong bits are only tested.
+step is shown the stream's true bits, and the counting of a marker's wrong bits are only tested.
 
 ## What's only tested
 - On a clean stream every frame from lock onwards comes out as sent, wherever you tune in, and even
   if the lines are forged to send markers.
 - The frames are the same however the input is cut, and match those of a plain bit-by-bit version on
-  generated streams with every kind of damage (tests/model.tests).
+  generated streams with every kind of damage (tests/model.tests). Each comes out with the chunk
+  that decides it, and a caller can resume after `emit` fails without losing any.
 - Each threshold holds at its edge, and rows stay aligned across a lost lock.
-- The vector search finds just what a plain loop does.
+- The vector code that searches, and that shifts and unscrambles a line, gives just what plain loops
+  do.
