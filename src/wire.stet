@@ -29,6 +29,8 @@ inline fn mask_byte(index: Size) -> u8 {
 // Lines are scrambled so that a picture which has the marker's bytes in it doesn't send them.
 // Scrambling a line again restores it.
 pub simd fn scramble(edit line: [u8]) {
+  claim every i in 0..line.size { line[i] == (old line)[i] ^ mask_byte(i) }
+
   for i in 0..line.size { line[i] ^= mask_byte(i) }
 }
 
@@ -45,13 +47,16 @@ fn list_masks() -> [u8; listed_masks] {
 // Restores a line that was received after the first `skipped` bits of `source`.
 pub simd fn read_line(source: [u8], skipped: Int, edit line: [u8]) {
   require source.size == line.size + 1, 0 <= skipped <= 7
-  tested claim same as plain_read_line
+  claim is_restored(line, line.size, source, skipped)
+  claim same as plain_read_line
 
   // Vectors can't shift bytes, so this shifts words. Each byte then takes its high bits from its
   // own place, and the rest from the next.
   high_bits = u64(u8(0xff) <<% skipped) * 0x0101_0101_0101_0101
   rows = min(line.size, listed_masks) / 64
   for row in 0..rows {
+    invariant is_restored(line, 64 * row, source, skipped)
+
     at = 64 * row
     source.prefetch(at + prefetch_distance)
     var high = [u64(0); 8], low = [u64(0); 8], words = [u64(0); 8]
@@ -59,18 +64,65 @@ pub simd fn read_line(source: [u8], skipped: Int, edit line: [u8]) {
     for k in 0..8 { low[k] = source.load_le64(at + 1 + 8 * k) >> (8 - skipped) }
     for k in 0..8 { words[k] = low[k] ^ ((low[k] ^ high[k]) & high_bits) }
     for k in 0..8 {
+      invariant is_restored(line, at + 8 * k, source, skipped)
+
+      proof word_is_restored(source, skipped, at + 8 * k, words[k])
       line.store_le64(at + 8 * k, words[k] ^ first_masks.load_le64(at + 8 * k))
     }
   }
 
-  for i in 64 * rows..line.size { line[i] = byte_at(source, i, skipped) ^ mask_byte(i) }
+  for i in 64 * rows..line.size {
+    invariant is_restored(line, i, source, skipped)
+
+    line[i] = byte_at(source, i, skipped) ^ mask_byte(i)
+  }
+}
+
+// Whether a line's first `count` bytes have been shifted and unscrambled.
+spec fn is_restored(line: [u8], count: Int, source: [u8], skipped: Int) -> Bool {
+  require count <= line.size < source.size, 0 <= skipped <= 7
+
+  every i in 0..count { line[i] == byte_at(source, i, skipped) ^ mask_byte(i) }
+}
+
+// The byte that a word has at an index, when it's stored lowest byte first.
+spec fn byte_of(word: u64, index: Int) -> u8 {
+  require 0 <= index < 8
+
+  u8.wrap(word >> (8 * index))
+}
+
+// Shifting whole words and blending them gives what shifting each byte would.
+proof fn word_is_restored(source: [u8], skipped: Int, at: Size, word: u64) {
+  require at + 8 < source.size, at + 8 <= listed_masks, 0 <= skipped <= 7
+
+  spec high = source.load_le64(at) <<% skipped
+  spec low = source.load_le64(at + 1) >> (8 - skipped)
+
+  require word == low ^ ((low ^ high) & (u64(u8(0xff) <<% skipped) * 0x0101_0101_0101_0101))
+
+  spec masks = first_masks.load_le64(at)
+  claim every k in 0..8 {
+    byte_of(word ^ masks, k) == byte_at(source, at + k, skipped) ^ mask_byte(at + k)
+  }
+
+  prove every k in 0..8 { byte_of(word, k) == byte_at(source, at + k, skipped) }
+  prove every k in 0..8 { byte_of(masks, k) == first_masks[at + k] }
+  prove every i in 0..listed_masks { first_masks[i] == mask_byte(i) }
+  prove every k in 0..8 { byte_of(masks, k) == mask_byte(at + k) }
+  prove every k in 0..8 {
+    byte_of(word ^ masks, k) == byte_of(word, k) ^ byte_of(masks, k)
+  }
 }
 
 // What `read_line` has to agree with.
 fn plain_read_line(source: [u8], skipped: Int, edit line: [u8]) {
   require source.size == line.size + 1, 0 <= skipped <= 7
+  claim is_restored(line, line.size, source, skipped)
 
   for i in 0..line.size {
+    invariant every j in 0..i { line[j] == byte_at(source, j, skipped) }
+
     line[i] = u8.wrap(((u16(source[i]) << 8) | u16(source[i + 1])) >> (8 - skipped))
   }
 
