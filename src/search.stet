@@ -3,6 +3,8 @@
 // A sieve rules out nearly all of a block's offsets at once, and the few that are left are compared
 // in full.
 
+part proofs/search
+
 import masks
 import ./sieves { block_size, lanes }
 import ./wire { Tolerance, wrong_bits }
@@ -19,14 +21,32 @@ pub inline fn word_at(bytes: [u8], offset: Size) -> u64 {
   (bytes.load_be64(at) <<% (offset % 8)) | (u64(bytes[at + 8]) >> (8 - offset % 8))
 }
 
+pub spec fn has_no_marker(bytes: [u8], from: Int, to: Int, tolerance: Int) -> Bool {
+  require 0 <= from, to / 8 + padding < bytes.size <= 1 << 48
+
+  every offset in from..to { wrong_bits(word_at(bytes, offset)) > tolerance }
+}
+
+pub spec fn is_first_marker(
+  found: Size?,
+  bytes: [u8],
+  from: Size,
+  to: Size,
+  tolerance: Int,
+) -> Bool {
+  require to / 8 + padding < bytes.size <= 1 << 48
+
+  offset = found else return has_no_marker(bytes, from, to, tolerance)
+  from <= offset < to
+    and wrong_bits(word_at(bytes, offset)) <= tolerance
+    and has_no_marker(bytes, from, offset, tolerance)
+}
+
 // Returns the first offset in `from..to` at which a marker begins.
 pub fn find_marker(bytes: [u8], from: Size, to: Size, tolerance: Tolerance) -> Size? {
   require to / 8 + padding < bytes.size
-  claim if result is some(offset) {
-    from <= offset < to and wrong_bits(word_at(bytes, offset)) <= tolerance
-  }
-
-  tested claim same as plain_find_marker
+  claim is_first_marker(result, bytes, from, to, tolerance)
+  claim same as plain_find_marker
 
   if tolerance <= sieves.max_wrong_nibbles {
     find_by_nibbles(bytes, from, to, tolerance)
@@ -37,12 +57,15 @@ pub fn find_marker(bytes: [u8], from: Size, to: Size, tolerance: Tolerance) -> S
 
 simd fn find_by_nibbles(bytes: [u8], from: Size, to: Size, tolerance: Tolerance) -> Size? {
   require to / 8 + padding < bytes.size
+  proved require tolerance <= sieves.max_wrong_nibbles
+  claim is_first_marker(result, bytes, from, to, tolerance)
 
   sift(bytes, from, to, tolerance, block => sieves.by_nibbles(block))
 }
 
 simd fn find_by_bits(bytes: [u8], from: Size, to: Size, tolerance: Tolerance) -> Size? {
   require to / 8 + padding < bytes.size
+  claim is_first_marker(result, bytes, from, to, tolerance)
 
   sift(bytes, from, to, tolerance, block => sieves.by_bits(block, tolerance))
 }
@@ -55,18 +78,33 @@ inline fn sift(
   sieve: fn([u8]) -> u64,
 ) -> Size? {
   require to / 8 + padding < bytes.size
+  proved require every at in 0..=bytes.size - block_size {
+    sieves.keeps_markers(sieve(bytes[at..at + block_size]), bytes[at..at + block_size], tolerance)
+  }
+
+  claim is_first_marker(result, bytes, from, to, tolerance)
 
   for at in from / 8..to.ceil_div(8) by lanes {
+    invariant has_no_marker(bytes, from, min(8 * at, to), tolerance)
+
     bytes.prefetch(at + wire.prefetch_distance)
     var suspects = sieve(bytes[at..at + block_size])
+    proof sieve_is_sound(bytes, at, to, tolerance, suspects)
     while suspects != 0 {
-      first = 8 * (at + suspects.trailing_zeros())
+      invariant only_suspects_remain(bytes, from, to, tolerance, at, suspects)
+
+      first = 8 * (at + masks.first_set_bit(suspects))
+      prove has_no_marker(bytes, from, min(first, to), tolerance)
       for offset in max(first, from)..min(first + 8, to) {
+        invariant has_no_marker(bytes, from, min(offset, to), tolerance)
+
         if wrong_bits(word_at(bytes, offset)) <= tolerance { return offset }
       }
 
       suspects = masks.clear_first_set_bit(suspects)
     }
+
+    prove has_no_marker(bytes, from, min(8 * (at + lanes), to), tolerance)
   }
 
   none
@@ -75,6 +113,7 @@ inline fn sift(
 // What `find_marker` has to agree with.
 fn plain_find_marker(bytes: [u8], from: Size, to: Size, tolerance: Tolerance) -> Size? {
   require to / 8 + padding < bytes.size
+  claim is_first_marker(result, bytes, from, to, tolerance)
 
   for offset in from..to {
     if wrong_bits(word_at(bytes, offset)) <= tolerance { return offset }

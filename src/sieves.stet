@@ -4,26 +4,40 @@
 // At whichever of a byte's 8 bits a marker begins, which is its phase, it covers the next six bytes
 // whole. A sieve looks at just the twelve nibbles of those.
 
+part proofs/sieves
+
 import masks
 import ./wire { Tolerance, marker }
 
 pub const lanes = 64
-const sampled_nibbles = 12
+pub const sampled_nibbles = 12
 
 pub const block_size = lanes + 1 + sampled_nibbles / 2
 
 type Row = [u8; lanes]
-type Nibble = Int where 0 <= it < sampled_nibbles
-type Phase = Int where 0 <= it < 8
+pub type Nibble = Int where 0 <= it < sampled_nibbles
+pub type Phase = Int where 0 <= it < 8
 
 // What a marker has in one of the sampled nibbles.
 fn expected_value(nibble: Nibble, phase: Phase) -> u8 {
   u8((marker >> (52 + phase - 4 * nibble)) & 15)
 }
 
+// Whether a sieve kept every byte whose samples have few enough wrong bits in some phase.
+pub spec fn keeps_markers(kept: u64, block: [u8], tolerance: Int) -> Bool {
+  require block.size == block_size
+
+  every lane in 0..lanes {
+    every phase in 0..8 {
+      if sampled_errors(block, lane, phase, sampled_nibbles) <= tolerance { has_bit(kept, lane) }
+    }
+  }
+}
+
 // Looks up what each lane has there. A lookup in each branch saves masking the index again.
 inline fn look_up(block: [u8], nibble: Nibble, entries: [u8; 16]) -> Row {
   require block.size == block_size
+  claim every k in 0..lanes { result[k] == entries[sampled_value(block, k, nibble)] }
 
   at = 1 + nibble / 2
   var row = [u8(0); lanes]
@@ -45,6 +59,7 @@ pub const max_wrong_nibbles = 6
 // then counted as a circuit would, with a row for each binary digit.
 pub inline fn by_nibbles(block: [u8]) -> u64 {
   require block.size == block_size
+  claim keeps_markers(result, block, max_wrong_nibbles)
 
   (ones_a, twos_a) = add(matches(block, 0), matches(block, 1), matches(block, 2))
   (ones_b, twos_b) = add(matches(block, 3), matches(block, 4), matches(block, 5))
@@ -54,6 +69,17 @@ pub inline fn by_nibbles(block: [u8]) -> u64 {
   (_, twos_f) = add(ones_d, ones_e, [u8(0); lanes])
   (twos_g, fours_g) = add(twos_a, twos_b, twos_c)
   (twos_h, fours_h) = add(twos_d, twos_e, twos_f)
+
+  prove every k in 0..lanes {
+    every phase in 0..8 {
+      if sampled_errors(block, k, phase, sampled_nibbles) <= max_wrong_nibbles {
+        majority(fours_g[k], fours_h[k], twos_g[k] | twos_h[k]) != 0
+      }
+    }
+  } by {
+    unfold sampled_errors(block, k, phase, sampled_nibbles) 13
+    six_sets_majority(fours_g[k], fours_h[k], twos_g[k], twos_h[k], phase)
+  }
 
   // Six takes both fours, or one of them and a two.
   masks.bitmask_x64(k => majority(fours_g[k], fours_h[k], twos_g[k] | twos_h[k]) != 0)
@@ -76,12 +102,26 @@ fn list_phases() -> [[u8; 16]; sampled_nibbles] {
 // The phases in which each lane's nibble is exactly right.
 inline fn matches(block: [u8], nibble: Nibble) -> Row {
   require block.size == block_size
+  claim every k in 0..lanes {
+    every phase in 0..8 {
+      digit(result[k], phase) + errors_in_nibble(block, k, phase, nibble) >= 1
+    }
+  }
+
+  proof phases_are_listed(nibble)
 
   look_up(block, nibble, phases_expecting[nibble])
 }
 
 // Adds three bits in each place, and returns the sums' low and high digits.
 inline fn add(a: Row, b: Row, c: Row) -> (Row, Row) {
+  claim every k in 0..lanes {
+    every phase in 0..8 {
+      digit(result.0[k], phase) + 2 * digit(result.1[k], phase)
+        == digit(a[k], phase) + digit(b[k], phase) + digit(c[k], phase)
+    }
+  }
+
   var low = [u8(0); lanes], high = [u8(0); lanes]
   for k in 0..lanes { low[k] = a[k] ^ b[k] ^ c[k] }
   for k in 0..lanes { high[k] = majority(a[k], b[k], c[k]) }
@@ -93,17 +133,42 @@ inline fn majority(a: u8, b: u8, c: u8) -> u8 { (a & b) | (c & (a ^ b)) }
 // The sieve for any tolerance, which counts the wrong bits of each phase in a row of its own.
 pub inline fn by_bits(block: [u8], tolerance: Tolerance) -> u64 {
   require block.size == block_size
+  claim keeps_markers(result, block, tolerance)
 
   var errors = [[u8(0); lanes]; 8]
   for nibble in 0..sampled_nibbles {
+    invariant every p in 0..8 {
+      every j in 0..lanes { errors[p][j] == sampled_errors(block, j, p, nibble) }
+    }
+
     for phase in 0..8 {
+      invariant every p in 0..8 {
+        every j in 0..lanes {
+          errors[p][j] == sampled_errors(block, j, p, nibble + Int(p < phase))
+        }
+      }
+
       counts = look_up(block, nibble, nibble_errors[phase][nibble])
-      for k in 0..lanes { errors[phase][k] = errors[phase][k] +% counts[k] }
+      proof errors_are_listed(phase, nibble)
+      prove every j in 0..lanes { counts[j] == errors_in_nibble(block, j, phase, nibble) }
+      spec before = errors
+      for k in 0..lanes {
+        invariant every p in 0..8 { p == phase or errors[p] == before[p] }
+        invariant every j in 0..lanes {
+          errors[phase][j] == before[phase][j] + if j < k { counts[j] } else { 0 }
+        }
+
+        errors[phase][k] = errors[phase][k] +% counts[k]
+      }
     }
   }
 
   var fewest = copy errors[0]
   for phase in 1..8 {
+    invariant every p in 0..phase {
+      every j in 0..lanes { fewest[j] <= errors[p][j] }
+    }
+
     for k in 0..lanes { fewest[k] = min(fewest[k], errors[phase][k]) }
   }
 

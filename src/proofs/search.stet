@@ -1,0 +1,68 @@
+// Why the search passes over no marker.
+
+part of search
+
+// Whether every marker in the block at `at` begins in a byte that's still a suspect.
+spec fn only_suspects_remain(
+  bytes: [u8],
+  from: Int,
+  to: Size,
+  tolerance: Int,
+  at: Size,
+  suspects: u64,
+) -> Bool {
+  require 0 <= from, to / 8 + padding < bytes.size <= 1 << 48
+
+  every offset in max(from, 8 * at)..min(to, 8 * (at + lanes)) {
+    wrong_bits(word_at(bytes, offset)) > tolerance or has_bit(suspects, offset / 8 - at)
+  }
+}
+
+proof fn sieve_is_sound(bytes: [u8], at: Size, to: Size, tolerance: Int, suspects: u64) {
+  require to / 8 + padding < bytes.size <= 1 << 48, at + block_size <= bytes.size
+  require sieves.keeps_markers(suspects, bytes[at..at + block_size], tolerance)
+  claim only_suspects_remain(bytes, 0, to, tolerance, at, suspects)
+
+  prove every offset in 8 * at..min(to, 8 * (at + lanes)) {
+    wrong_bits(word_at(bytes, offset)) > tolerance or has_bit(suspects, offset / 8 - at)
+  } by {
+    samples_are_part_of_word(bytes, at, offset, offset / 8 - at, offset % 8)
+  }
+}
+
+// The sampled nibbles can't have more wrong bits than the whole marker.
+proof fn samples_are_part_of_word(
+  bytes: [u8],
+  at: Size,
+  offset: Size,
+  lane: Int,
+  phase: sieves.Phase,
+) {
+  require 0 <= lane < lanes,
+    offset == 8 * (at + lane) + phase,
+    at + block_size <= bytes.size <= 1 << 48,
+    at + lane + 8 < bytes.size
+
+  spec block = bytes[at..at + block_size]
+  claim sieves.sampled_errors(block, lane, phase, 12) <= wrong_bits(word_at(bytes, offset))
+
+  word = word_at(bytes, offset)
+  prove every nibble in 0..12 {
+    sieves.sampled_value(block, lane, nibble) == sieves.nibble_of(word, nibble, phase)
+  }
+
+  sieves.samples_are_fewer(block, lane, phase, word, 12)
+  shifting_adds_no_ones(word ^ wire.marker, 8 + phase)
+}
+
+proof fn shifting_adds_no_ones(word: u64, count: Int) {
+  require 0 <= count < 64
+  claim (word >> count).count_ones() <= word.count_ones()
+
+  if count > 0 {
+    shifting_adds_no_ones(word, count - 1)
+    rest = word >> (count - 1)
+    prove (rest >> 1).count_ones() <= rest.count_ones()
+    prove rest >> 1 == word >> count
+  }
+}
