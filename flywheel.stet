@@ -7,6 +7,7 @@ must only panic explicitly
 
 part tracker
 
+import ./src/bit_stream { bits_of }
 import ./src/stretch { Stretch }
 import ./src/window { Window }
 import ./src/wire { marker_bits, marker_bytes, wrong_bits }
@@ -77,6 +78,9 @@ pub fn Synchroniser.is_locked(self) -> Bool { @tracker.is_locked() }
 // How many bits have been read since the start.
 pub fn Synchroniser.bits_read(self) -> Size { @window.end }
 
+// Every bit that has been read.
+internal spec fn Synchroniser.stream(self) -> [Bool] { @window.stream }
+
 // Reads the next bytes of the stream, highest bit first, and calls `emit` with each frame that they
 // complete. A frame is complete once the marker after it has been looked for.
 //
@@ -92,6 +96,8 @@ pub fn Synchroniser.push_bits<E>(edit self, chunk: [u8], bit_count: Size, emit: 
   require bit_count <= 8 * chunk.size
   claim terminates
   claim if succeeds { @bits_read() == (old self).bits_read() + bit_count }
+  claim (old self).bits_read() <= @bits_read() <= (old self).bits_read() + bit_count
+  claim @stream() == (old self).stream() + bits_of(chunk, @bits_read() - (old self).bits_read())
 
   // Most small chunks decide nothing, and only have to be kept.
   is_idle = @window.end + bit_count < @tracker.cursor + @settings.span_bits()
@@ -105,6 +111,10 @@ pub fn Synchroniser.push_bits<E>(edit self, chunk: [u8], bit_count: Size, emit: 
 fn Synchroniser.read_all<E>(edit self, chunk: [u8], bit_count: Size, emit: fn(Frame) fails E)
     fails E {
   require bit_count <= 8 * chunk.size
+  spec whole = old @window.stream + bits_of(chunk, bit_count)
+  claim terminates
+  claim old @window.end <= @window.end <= whole.size and @window.stream == whole[..@window.end]
+  claim if succeeds { @window.end == whole.size }
 
   start = @window.end
   end = window.position_after(start, bit_count)
@@ -114,6 +124,7 @@ fn Synchroniser.read_all<E>(edit self, chunk: [u8], bit_count: Size, emit: fn(Fr
   loop {
     invariant start <= @window.end <= end
     invariant @window.end == end or (@window.end - start) % 8 == 0
+    invariant @window.stream == whole[..@window.end]
     decreases end - @window.end
 
     @drain(emit)
@@ -121,7 +132,7 @@ fn Synchroniser.read_all<E>(edit self, chunk: [u8], bit_count: Size, emit: fn(Fr
 
     // A frame that began in an earlier chunk has to be finished in the window first.
     if start <= @tracker.cursor < body_end and body_end > @window.end + 8 * @window.room() {
-      @read_in_place(Stretch { bytes: chunk, start, end: body_end }, emit)
+      @read_in_place(Stretch(chunk, start, body_end, proof_only(whole[..body_end])), emit)
     } else {
       @refill(chunk, start, end)
     }
@@ -131,6 +142,10 @@ fn Synchroniser.read_all<E>(edit self, chunk: [u8], bit_count: Size, emit: fn(Fr
 // Gives out a stretch's frames without copying it, and then keeps what the tracker still needs.
 fn Synchroniser.read_in_place<E>(edit self, bits: Stretch, emit: fn(Frame) fails E) fails E {
   proved require bits.start <= @tracker.cursor, @window.end < bits.end
+  proved require (@window.end - bits.start) % 8 == 0
+  claim terminates
+  claim old @window.end <= @window.end <= bits.end and @window.stream == bits.stream[..@window.end]
+  claim if succeeds { @window.end == bits.end }
 
   @tracker.drain(bits, emit) catch problem {
     @window.move_to(bits, @tracker.cursor)
@@ -157,6 +172,10 @@ fn Synchroniser.refill(edit self, chunk: [u8], start: Size, end: Size) {
   proved require start <= @window.end <= end <= start + 8 * chunk.size
   proved require (@window.end - start) % 8 == 0
   claim never allocates
+  claim @window.end == min(end, old @window.end + 8 * (old @window).room())
+  claim @window.stream
+    == old @window.stream
+      + bits_of(chunk, end - start)[old @window.end - start..@window.end - start]
 
   at = (@window.end - start) / 8
   count = min(end - @window.end, 8 * @window.room())
@@ -165,7 +184,7 @@ fn Synchroniser.refill(edit self, chunk: [u8], start: Size, end: Size) {
 
 // Gives out every frame that's complete in the window, and makes room to read on.
 fn Synchroniser.drain<E>(edit self, emit: fn(Frame) fails E) fails E {
-  claim @window.end == old @window.end
+  claim @window.end == old @window.end and @window.stream == old @window.stream
   claim if succeeds { @window.room() > 0 }
 
   @tracker.drain(@window.stretch(), emit)

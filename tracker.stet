@@ -42,10 +42,11 @@ fn Tracker.is_locked(self) -> Bool { @mode is not :searching }
 // Gives out every frame that's complete.
 fn Tracker.drain<E>(edit self, bits: Stretch, emit: fn(Frame) fails E) fails E {
   proved require bits.start <= @cursor <= bits.end
-  claim old @cursor <= @cursor <= bits.end
+  claim old @cursor <= @cursor <= bits.end and @settings == old @settings
   claim if succeeds { @needs_input(bits) }
 
   while @advance(bits) {
+    invariant @settings == old @settings
     decreases bits.end - @cursor
 
     emit(@frame)
@@ -82,6 +83,7 @@ spec fn Tracker.doubts_enough(self, bits: Stretch, earlier: Tracker) -> Bool {
 fn Tracker.advance(edit self, bits: Stretch) -> Bool {
   proved require bits.start <= @cursor <= bits.end
   claim never allocates
+  claim @settings == old @settings and old @cursor <= @cursor <= bits.end
   claim if result { @cursor > old @cursor } else { @needs_input(bits) }
   claim if result { @follows(old self) and @doubts_enough(bits, old self) }
   claim result or (@frame == old @frame and @has_frame == old @has_frame)

@@ -1,5 +1,6 @@
 // A borrowed stretch of a bit stream. A position counts bits from the start of the stream.
 
+import ./bit_stream { errors_at, holds, line_at }
 import ./search
 import ./wire { Tolerance, marker_bits, wrong_bits }
 
@@ -7,13 +8,27 @@ import ./wire { Tolerance, marker_bits, wrong_bits }
 pub const padding = search.padding + 1
 
 // It has the bits from `start` up to `end`. Whatever follows them in `bytes` makes no difference.
-pub data Stretch { bytes: [u8], start: Size, end: Size }
-  where start <= end, end - start <= 8 * (bytes.size - padding)
+pub type Stretch {
+  pub readonly bytes: [u8],
+  pub readonly start: Size,
+  pub readonly end: Size,
+  pub readonly stream: ProofOnly<List<Bool>>,  // every bit before `end`
+} where start <= end, end - start <= 8 * (bytes.size - padding)
+  claim @stream.size == @end and holds(@bytes, @stream, @start)
+
+pub fn Stretch.new(bytes: [u8], start: Size, end: Size, stream: ProofOnly<List<Bool>>) -> Stretch {
+  require start <= end, end - start <= 8 * (bytes.size - padding)
+  proved require stream.size == end and holds(bytes, stream, start)
+
+  Stretch { bytes, start, end, stream }
+}
 
 // Returns the 64 bits that begin at a position.
 pub fn Stretch.word_at(self, position: Size) -> u64 {
   require @start <= position, position + 64 <= @end
+  claim wrong_bits(result) == errors_at(@stream, position)
 
+  proof bit_stream.errors_are_counted(@bytes, @stream, @start, position)
   search.word_at(@bytes, position - @start)
 }
 
@@ -21,7 +36,15 @@ pub fn Stretch.word_at(self, position: Size) -> u64 {
 pub fn Stretch.find_marker(self, from: Size, to: Size, tolerance: Tolerance) -> Size? {
   require @start <= from <= to, to - 1 + marker_bits <= @end
   claim if result is some(position) {
-    from <= position < to and wrong_bits(@word_at(position)) <= tolerance
+    from <= position < to and errors_at(@stream, position) <= tolerance
+  }
+
+  claim every position in from..(result else to) { errors_at(@stream, position) > tolerance }
+
+  prove every position in from..to {
+    wrong_bits(search.word_at(@bytes, position - @start)) == errors_at(@stream, position)
+  } by {
+    bit_stream.errors_are_counted(@bytes, @stream, @start, position)
   }
 
   @start + try search.find_marker(@bytes, from - @start, to - @start, tolerance)
@@ -30,7 +53,9 @@ pub fn Stretch.find_marker(self, from: Size, to: Size, tolerance: Tolerance) -> 
 // Fills `out` with the line that begins at a position, unscrambled.
 pub fn Stretch.read_line(self, position: Size, edit out: [u8]) {
   require @start <= position, position + 8 * out.size <= @end
+  claim out == line_at(@stream, position, out.size)
 
   at = (position - @start) / 8
   wire.read_line(@bytes[at..at + out.size + 1], (position - @start) % 8, edit out)
+  proof bit_stream.line_is_read(@bytes, @stream, @start, position, out)
 }

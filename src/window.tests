@@ -40,7 +40,9 @@ test "forgetting makes room" {
 }
 
 test "moving to a stretch takes as much as fits, from the byte that the position is in" {
-  bits = Stretch { bytes: List.filled_by(6 + padding, i => u8(i)), start: 1003, end: 1050 }
+  bytes = List.filled_by(6 + padding, i => u8(i))
+  bits =
+    Stretch(bytes, 1003, 1050, proof_only(range_list(0, 1003).map(_ => false) + bits_of(bytes, 47)))
   var window = Window.new(3)
   window.move_to(bits, 1020)
   expect (window.start, window.end) == (1019, 1043) and window.bytes[..3] == [2, 3, 4]

@@ -21,7 +21,7 @@ pub const prefetch_distance = 4096
 // How many of the 64 bits differ from the marker's.
 pub inline fn wrong_bits(word: u64) -> Int { (word ^ marker).count_ones() }
 
-inline fn mask_byte(index: Size) -> u8 {
+pub inline fn mask_byte(index: Size) -> u8 {
   n = u32.wrap(index + 1)
   u8((n *% n *% 0x9e37_79b1) >> 24)
 }
@@ -79,7 +79,7 @@ pub simd fn read_line(source: [u8], skipped: Int, edit line: [u8]) {
 }
 
 // Whether a line's first `count` bytes have been shifted and unscrambled.
-spec fn is_restored(line: [u8], count: Int, source: [u8], skipped: Int) -> Bool {
+pub spec fn is_restored(line: [u8], count: Int, source: [u8], skipped: Int) -> Bool {
   require count <= line.size < source.size, 0 <= skipped <= 7
 
   every i in 0..count { line[i] == byte_at(source, i, skipped) ^ mask_byte(i) }

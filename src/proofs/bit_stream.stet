@@ -1,0 +1,89 @@
+// Why the code's loads and shifts give the stream's own bits.
+
+part of bit_stream
+
+pub proof fn shifted_byte_has_bits(bytes: [u8], index: Size, skipped: Int) {
+  require index + 1 < bytes.size <= 1 << 48, 0 <= skipped <= 7
+  claim every k in 0..8 {
+    bit_of(wire.byte_at(bytes, index, skipped), k) == bit_at(bytes, 8 * index + skipped + k)
+  }
+}
+
+proof fn word_has_bits(bytes: [u8], offset: Size) {
+  require offset / 8 + 8 < bytes.size <= 1 << 48
+  claim every k in 0..64 {
+    has_bit(search.word_at(bytes, offset), 63 - k) == bit_at(bytes, offset + k)
+  }
+
+  at = offset / 8
+  prove every j in 0..64 {
+    has_bit(bytes.load_be64(at), 63 - j) == bit_at(bytes, 8 * at + j)
+  } by {
+    cases j / 8
+  }
+
+  prove every k in 0..64 {
+    has_bit(search.word_at(bytes, offset), 63 - k)
+      == if offset % 8 + k < 64 {
+        has_bit(bytes.load_be64(at), 63 - (offset % 8 + k))
+      } else {
+        bit_of(bytes[at + 8], offset % 8 + k - 64)
+      }
+  }
+}
+
+proof fn top_ones_are_counted(word: u64, count: Int) {
+  require 1 <= count <= 64
+  claim (word >> (64 - count)).count_ones()
+    == range_list(0, count).count(i => has_bit(word, 63 - i))
+
+  top = word >> (64 - count)
+  prove top.count_ones() == (top >> 1).count_ones() + Int(top & 1)
+  if count > 1 {
+    top_ones_are_counted(word, count - 1)
+    prove top >> 1 == word >> (64 - (count - 1))
+  }
+}
+
+pub proof fn errors_are_counted(bytes: [u8], stream: [Bool], start: Int, position: Int) {
+  require holds(bytes, stream, start), start <= position <= stream.size - 64
+  require (position - start) / 8 + 8 < bytes.size <= 1 << 48
+  claim wrong_bits(search.word_at(bytes, position - start)) == errors_at(stream, position)
+
+  word = search.word_at(bytes, position - start)
+  word_has_bits(bytes, position - start)
+  top_ones_are_counted(word ^ marker, 64)
+  prove every i in 0..64 {
+    has_bit(word ^ marker, 63 - i) == (stream[position + i] != has_bit(marker, 63 - i))
+  }
+}
+
+pub proof fn byte_is_its_bits(byte: u8, stream: [Bool], at: Int) {
+  require 0 <= at <= stream.size - 8, every k in 0..8 { stream[at + k] == bit_of(byte, k) }
+  claim byte_in(stream, at) == byte
+}
+
+pub proof fn mask_is_as_described(index: Size) {
+  require index < 1 << 48
+  claim wire.mask_byte(index) == mask(index + 1)
+}
+
+pub proof fn line_is_read(bytes: [u8], stream: [Bool], start: Int, position: Int, line: [u8]) {
+  require holds(bytes, stream, start), start <= position <= stream.size - 8 * line.size
+
+  spec at = (position - start) / 8
+
+  require at + line.size < bytes.size <= 1 << 48
+
+  spec source = bytes[at..at + line.size + 1]
+
+  require wire.is_restored(line, line.size, source, (position - start) % 8)
+
+  claim line == line_at(stream, position, line.size)
+
+  prove every i in 0..line.size { line[i] == byte_in(stream, position + 8 * i) ^ mask(i + 1) } by {
+    shifted_byte_has_bits(source, i, (position - start) % 8)
+    byte_is_its_bits(wire.byte_at(source, i, (position - start) % 8), stream, position + 8 * i)
+    mask_is_as_described(i)
+  }
+}
