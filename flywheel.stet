@@ -7,7 +7,8 @@ must only panic explicitly
 
 part tracker
 
-import ./src/bit_stream { bits_of }
+import ./src/bit_stream { bits_of, errors_at }
+import ./src/plain
 import ./src/stretch { Stretch }
 import ./src/window { Window }
 import ./src/wire { marker_bits, marker_bytes, wrong_bits }

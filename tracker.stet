@@ -9,10 +9,12 @@ type Mode = searching | locked(opening: Marker, misses: Size)
 type Tracker {
   settings: Settings,
   mode: Mode,
-  cursor: Size,     // the next position to search, or when locked, where the next frame begins
-  frame: Frame,     // the latest frame, whose line is reused for the next
+  cursor: Size,  // the next position to search, or when locked, where the next frame begins
+  frame: Frame,  // the latest frame, whose line is reused for the next
   has_frame: Bool,  // false until the first frame is cut
+  given: ProofOnly<List<Frame>>,  // every frame that has been cut
 }
+  claim @given.last() == if @has_frame { @frame } else { none }
   claim @frame.row <= if @has_frame { @frame.position } else { 0 }
   claim @frame.line.size == @settings.line_size
 
@@ -34,21 +36,45 @@ fn Tracker.new(settings: Settings) -> Tracker {
       line: List.filled(settings.line_size, u8(0)),
     },
     has_frame: false,
+    given: proof_only([]),
   }
 }
 
 fn Tracker.is_locked(self) -> Bool { @mode is not :searching }
 
+// Where the plain rules would be.
+spec fn Tracker.state(self) -> plain.State {
+  plain.State {
+    cursor: @cursor,
+    lock: if @mode is :locked(opening, misses) { plain.Lock { opening, misses } } else { none },
+    frames: plain.cuts_of(@given),
+  }
+}
+
+// Whether the plain rules lead here from an earlier state.
+spec fn Tracker.came_from(self, earlier: Tracker, stream: [Bool]) -> Bool {
+  plain.leads_to(@settings, stream, earlier.state(), @state())
+}
+
+spec fn Tracker.is_waiting(self, stream: [Bool]) -> Bool {
+  plain.is_waiting(@settings, stream, @state())
+}
+
 // Gives out every frame that's complete.
 fn Tracker.drain<E>(edit self, bits: Stretch, emit: fn(Frame) fails E) fails E {
   proved require bits.start <= @cursor <= bits.end
   claim old @cursor <= @cursor <= bits.end and @settings == old @settings
-  claim if succeeds { @needs_input(bits) }
+  claim @came_from(old self, bits.stream)
+  claim if succeeds { @needs_input(bits) and @is_waiting(bits.stream) }
 
-  while @advance(bits) {
-    invariant @settings == old @settings
+  loop {
+    invariant @settings == old @settings and @came_from(old self, bits.stream)
     decreases bits.end - @cursor
 
+    spec before = @state()
+    has_frame = @advance(bits)
+    proof plain.steps_join(@settings, bits.stream, (old self).state(), before, @state())
+    if not has_frame { return }
     emit(@frame)
   }
 }
@@ -97,13 +123,19 @@ fn Tracker.advance(edit self, bits: Stretch) -> Bool {
 
   claim if result and @mode is :locked(opening, _) { @frame.closing == opening }
   claim if not result and (old self).is_locked() { @mode == old @mode }
+  claim @came_from(old self, bits.stream) and (result or @is_waiting(bits.stream))
+  claim @given == if result { old @given + [@frame] } else { old @given }
 
   if @mode is :searching { @search(bits) }
+  spec before = @state()
   :locked(opening, misses) = @mode else return false
   closing = @look_for_marker(bits, @cursor + @settings.frame_bits()) else return false
 
   @cut_frame(bits, opening, closing)
   @mode = mode_after(closing, misses, @settings.max_misses)
+  prove plain.step(@settings, bits.stream, before) == @state()
+  proof plain.one_step(@settings, bits.stream, before, @state())
+  proof plain.steps_join(@settings, bits.stream, (old self).state(), before, @state())
   true
 }
 
@@ -115,8 +147,12 @@ fn Tracker.look_for_marker(self, bits: Stretch, expected: Int) -> Marker? {
   claim if result is not none { expected + slip_of(result) + marker_bits <= bits.end }
   claim if result is not none { expected + marker_bits <= bits.end }
   claim slip_of(result).abs() <= @settings.max_slip
+  claim result == plain.marker_near(@settings, bits.stream, expected, 0)
 
   for distance in 0..=@settings.max_slip {
+    invariant plain.marker_near(@settings, bits.stream, expected, distance)
+      == plain.marker_near(@settings, bits.stream, expected, 0)
+
     if expected + distance + marker_bits > bits.end { return none }
     if @has_expected_marker(bits, expected + distance) {
       return if distance == 0 { :on_time } else { :slipped(distance) }
@@ -141,6 +177,9 @@ fn Tracker.cut_last_frame(edit self, bits: Stretch) -> Bool {
   proved require bits.start <= @cursor <= bits.end
   claim never allocates
   claim if result { @follows(old self) and @doubts_enough(bits, old self) }
+  claim @settings == old @settings and @cursor <= bits.end
+  claim @given == if result { old @given + [@frame] } else { old @given }
+  claim @state().frames == plain.finish(@settings, bits.stream, (old self).state()).frames
 
   :locked(opening, _) = @mode else return false
   expected = @cursor + @settings.frame_bits()
@@ -157,22 +196,25 @@ fn Tracker.search(edit self, bits: Stretch) {
   require @mode is :searching
   claim identical(self, Tracker { ..old self, mode: @mode, cursor: @cursor })
   claim @cursor >= old @cursor and (@is_locked() or @needs_input(bits))
+  claim @cursor <= bits.end and @came_from(old self, bits.stream)
+  claim @mode is :locked(:on_time, 0) or (@mode is :searching and @is_waiting(bits.stream))
 
   // It runs on to the end of the input, and so has nothing to do until another frame has arrived.
   limit = bits.end - marker_bits + 1
   while @cursor + @settings.span_bits() <= bits.end {
-    @cursor = bits.find_marker(@cursor, limit, @settings.search_tolerance) else {
-      @cursor = limit
-      return
-    }
+    invariant @came_from(old self, bits.stream)
 
+    spec before = @state()
+    @cursor = bits.find_marker(@cursor, limit, @settings.search_tolerance) else limit
+    spec candidate = @state()
+    proof plain.search_passes_over(@settings, bits.stream, before, @cursor)
+    proof plain.steps_join(@settings, bits.stream, (old self).state(), before, candidate)
     if @cursor + @settings.span_bits() > bits.end { return }
-    if @is_verified(bits, @cursor) {
-      @mode = :locked(:on_time, 0)
-      return
-    }
 
-    @cursor += 1
+    if @is_verified(bits, @cursor) { @mode = :locked(:on_time, 0) } else { @cursor += 1 }
+    proof plain.one_step(@settings, bits.stream, candidate, @state())
+    proof plain.steps_join(@settings, bits.stream, (old self).state(), candidate, @state())
+    if @is_locked() { return }
   }
 }
 
@@ -182,6 +224,7 @@ fn Tracker.search(edit self, bits: Stretch) {
 fn Tracker.is_verified(self, bits: Stretch, candidate: Size) -> Bool {
   require bits.start <= candidate, candidate + @settings.frame_bits() + marker_bits <= bits.end
   require wrong_bits(bits.word_at(candidate)) <= @settings.search_tolerance
+  claim result == plain.is_verified(@settings, bits.stream, candidate)
 
   next = candidate + @settings.frame_bits()
   @has_expected_marker(bits, next)
@@ -190,6 +233,7 @@ fn Tracker.is_verified(self, bits: Stretch, candidate: Size) -> Bool {
 
 fn Tracker.has_expected_marker(self, bits: Stretch, position: Int) -> Bool {
   require bits.start <= position <= bits.end - marker_bits
+  claim result == (errors_at(bits.stream, position) <= @settings.lock_tolerance)
 
   wrong_bits(bits.word_at(position)) <= @settings.lock_tolerance
 }
@@ -199,6 +243,9 @@ fn Tracker.cut_frame(edit self, bits: Stretch, opening: Marker, closing: Marker?
   require bits.start <= @cursor
   require @cursor + @settings.frame_bits() + max(slip_of(closing), 0) <= bits.end
   require slip_of(closing).abs() <= @settings.max_slip
+  claim @given == old @given + [@frame]
+  claim plain.cut_of(@frame)
+    == plain.cut(@settings, bits.stream, (old self).state(), opening, closing)
 
   if @has_frame {
     @frame.row += frames_in(@cursor - @frame.position, @settings.frame_bits())
@@ -210,11 +257,13 @@ fn Tracker.cut_frame(edit self, bits: Stretch, opening: Marker, closing: Marker?
   @frame.closing = closing
   bits.read_line(@cursor + marker_bits, edit @frame.line)
   @cursor += @settings.frame_bits() + slip_of(closing)
+  @given = proof_only(@given + [@frame])
 }
 
 // The whole number of frames that's nearest to a distance in bits.
 fn frames_in(distance: Size, frame_bits: Int) -> Size {
   require frame_bits > 0
+  claim result == plain.rounded(distance, frame_bits)
 
   (distance + frame_bits / 2) / frame_bits
 }

@@ -1,0 +1,161 @@
+// The synchroniser's rules at their plainest, for claims to compare it with. This has the whole
+// stream as a list of bits and takes one small step at a time, so it knows nothing of chunks,
+// windows or vectors. It calls none of the package's code.
+
+part proofs/plain
+
+import ../flywheel { Frame, Marker, Settings }
+import ./bit_stream { errors_at, line_at }
+
+// A Frame whose numbers have no limit.
+pub spec data Cut { row: Int, position: Int, opening: Marker, closing: Marker?, line: List<u8> }
+
+pub spec fn cut_of(frame: Frame) -> Cut {
+  Cut {
+    row: frame.row,
+    position: frame.position,
+    opening: frame.opening,
+    closing: frame.closing,
+    line: frame.line,
+  }
+}
+
+pub spec fn cuts_of(frames: [Frame]) -> [Cut] { frames.map(frame => cut_of(frame)) }
+
+// The marker at the cursor, and how many in a row have been missed up to there.
+pub spec data Lock { opening: Marker, misses: Int }
+
+// The cursor is the next position to search, or with a lock, where the next frame begins.
+pub spec data State { cursor: Int = 0, lock: Lock? = none, frames: List<Cut> = [] }
+  where cursor >= 0
+
+pub spec fn frame_length(settings: Settings) -> Int { 64 + 8 * settings.line_size }
+
+// The frames of a whole stream.
+pub spec fn frames(settings: Settings, stream: [Bool]) -> [Cut] {
+  finish(settings, stream, run(settings, stream, State {})).frames
+}
+
+// Takes every step that the stream is long enough for.
+pub spec fn run(settings: Settings, stream: [Bool], state: State) -> State {
+  opaque
+
+  decreases steps_left(stream, state)
+
+  next = step(settings, stream, state) else return state
+  run(settings, stream, next)
+}
+
+// Returns none if the stream is too short to decide the next step.
+pub spec fn step(settings: Settings, stream: [Bool], state: State) -> State? {
+  opaque
+
+  claim if result is some(next) {
+    next.cursor >= state.cursor and 0 <= steps_left(stream, next) < steps_left(stream, state)
+  }
+
+  lock = state.lock else return search(settings, stream, state)
+  expected = state.cursor + frame_length(settings)
+  closing = try marker_near(settings, stream, expected, 0)
+  misses = if closing is :missed { lock.misses + 1 } else { 0 }
+  State {
+    cursor: expected + slip_of(closing),
+    lock: if misses <= settings.max_misses { Lock { opening: closing, misses } } else { none },
+    frames: state.frames + [cut(settings, stream, state, lock.opening, closing)],
+  }
+}
+
+pub spec fn search(settings: Settings, stream: [Bool], state: State) -> State? {
+  if state.cursor + 64 > stream.size { return none }
+  if errors_at(stream, state.cursor) <= settings.search_tolerance {
+    if state.cursor + frame_length(settings) + 64 > stream.size { return none }
+    if is_verified(settings, stream, state.cursor) {
+      return State { ..state, lock: Lock { opening: :on_time, misses: 0 } }
+    }
+  }
+
+  State { ..state, cursor: state.cursor + 1 }
+}
+
+// Whether a marker recurs a frame later, with nothing in between that's as good a match.
+pub spec fn is_verified(settings: Settings, stream: [Bool], position: Int) -> Bool {
+  require 0 <= position, position + frame_length(settings) + 64 <= stream.size
+
+  next = position + frame_length(settings)
+  errors_at(stream, next) <= settings.lock_tolerance
+    and every other in position + 1..next { errors_at(stream, other) > errors_at(stream, position) }
+}
+
+// The nearest marker that's at least `distance` from where one is expected.
+pub spec fn marker_near(
+  settings: Settings,
+  stream: [Bool],
+  expected: Int,
+  distance: Int,
+) -> Marker? {
+  require expected >= settings.max_slip, distance >= 0
+  decreases settings.max_slip + 1 - distance
+  claim if result is some(marker) { slip_of(marker).abs() <= settings.max_slip }
+  claim if result is some(marker) and distance <= settings.max_slip {
+    expected + max(slip_of(marker), 0) + 64 <= stream.size
+  }
+
+  if distance > settings.max_slip { return :missed }
+  if expected + distance + 64 > stream.size { return none }
+  if errors_at(stream, expected + distance) <= settings.lock_tolerance {
+    return if distance == 0 { :on_time } else { :slipped(distance) }
+  }
+
+  if errors_at(stream, expected - distance) <= settings.lock_tolerance {
+    return :slipped(-distance)
+  }
+
+  marker_near(settings, stream, expected, distance + 1)
+}
+
+pub spec fn slip_of(marker: Marker) -> Int {
+  if marker is :slipped(slip) { slip } else { 0 }
+}
+
+// The frame that begins at the cursor.
+pub spec fn cut(
+  settings: Settings,
+  stream: [Bool],
+  state: State,
+  opening: Marker,
+  closing: Marker?,
+) -> Cut {
+  require state.cursor + frame_length(settings) <= stream.size
+
+  Cut {
+    row: if state.frames.last() is some(last) {
+      last.row + rounded(state.cursor - last.position, frame_length(settings))
+    } else {
+      0
+    },
+    position: state.cursor,
+    opening,
+    closing,
+    line: line_at(stream, state.cursor + 64, settings.line_size),
+  }
+}
+
+// The whole number of frames that's nearest to a distance.
+pub spec fn rounded(distance: Int, length: Int) -> Int {
+  opaque
+
+  require length > 0
+
+  distance / length + Int(2 * (distance % length) >= length)
+}
+
+// Ends the stream, with its last frame if all of that arrived.
+pub spec fn finish(settings: Settings, stream: [Bool], state: State) -> State {
+  ended = State { cursor: stream.size, lock: none, frames: state.frames }
+  lock = state.lock else return ended
+  expected = state.cursor + frame_length(settings)
+  if expected > stream.size { return ended }
+
+  closing: Marker? = if expected + 64 <= stream.size { :missed } else { none }
+  State { ..ended, frames: state.frames + [cut(settings, stream, state, lock.opening, closing)] }
+}

@@ -1,0 +1,189 @@
+// Why the plain rules give the same frames whenever the bits arrive.
+
+part of plain
+
+// This falls with each step.
+pub spec fn steps_left(stream: [Bool], state: State) -> Int {
+  2 * max(stream.size - state.cursor, 0) + Int(state.lock is none)
+}
+
+// Whether some number of steps leads from one state to another.
+pub spec fn leads_to(settings: Settings, stream: [Bool], from: State, to: State) -> Bool {
+  opaque
+
+  decreases steps_left(stream, from)
+  claim if result { from.cursor <= to.cursor }
+  claim if from == to { result }
+
+  from == to
+    or (step(settings, stream, from) is some(next) and leads_to(settings, stream, next, to))
+}
+
+// Whether no frame can be cut, and no lock taken, until more of the stream arrives.
+pub spec fn is_waiting(settings: Settings, stream: [Bool], state: State) -> Bool {
+  expected = state.cursor + frame_length(settings)
+  expected + 64 > stream.size
+    or (state.lock is not none and marker_near(settings, stream, expected, 0) is none)
+}
+
+pub proof fn one_step(settings: Settings, stream: [Bool], from: State, to: State) {
+  require step(settings, stream, from) == to
+  claim leads_to(settings, stream, from, to)
+}
+
+pub proof fn steps_join(settings: Settings, stream: [Bool], from: State, via: State, to: State) {
+  require leads_to(settings, stream, from, via), leads_to(settings, stream, via, to)
+  decreases steps_left(stream, from)
+  claim leads_to(settings, stream, from, to)
+
+  if from != via and step(settings, stream, from) is some(next) {
+    steps_join(settings, stream, next, via, to)
+  }
+}
+
+pub proof fn steps_keep_the_outcome(settings: Settings, stream: [Bool], from: State, to: State) {
+  require leads_to(settings, stream, from, to)
+  decreases steps_left(stream, from)
+  claim run(settings, stream, from) == run(settings, stream, to)
+
+  if from != to and step(settings, stream, from) is some(next) {
+    steps_keep_the_outcome(settings, stream, next, to)
+  }
+}
+
+pub proof fn run_takes_steps(settings: Settings, stream: [Bool], state: State) {
+  decreases steps_left(stream, state)
+  claim leads_to(settings, stream, state, run(settings, stream, state))
+
+  if step(settings, stream, state) is some(next) { run_takes_steps(settings, stream, next) }
+}
+
+pub proof fn search_passes_over(settings: Settings, stream: [Bool], state: State, to: Int) {
+  require state.lock is none, state.cursor <= to <= stream.size - 63
+  require every position in state.cursor..to {
+    errors_at(stream, position) > settings.search_tolerance
+  }
+
+  decreases to - state.cursor
+  claim leads_to(settings, stream, state, State { ..state, cursor: to })
+
+  if state.cursor < to {
+    next = State { ..state, cursor: state.cursor + 1 }
+    prove step(settings, stream, state) == next
+    search_passes_over(settings, stream, next, to)
+  }
+}
+
+pub proof fn waiting_holds_nothing_back(settings: Settings, stream: [Bool], state: State) {
+  require is_waiting(settings, stream, state)
+  decreases steps_left(stream, state)
+
+  spec end = run(settings, stream, state)
+  claim end.frames == state.frames and end.lock == state.lock
+  claim state.lock is none or end.cursor == state.cursor
+
+  if step(settings, stream, state) is some(next) {
+    prove state.lock is none and next == State { ..state, cursor: state.cursor + 1 }
+    waiting_holds_nothing_back(settings, stream, next)
+  }
+}
+
+proof fn errors_stay(short: [Bool], long: [Bool]) {
+  require short.is_prefix_of(long)
+  claim every position in 0..=short.size - 64 {
+    errors_at(short, position) == errors_at(long, position)
+  }
+}
+
+pub proof fn line_stays(short: [Bool], long: [Bool], position: Int, size: Int) {
+  require short.is_prefix_of(long), 0 <= position, 0 <= size, position + 8 * size <= short.size
+  claim line_at(short, position, size) == line_at(long, position, size)
+
+  prove every i in 0..size {
+    bit_stream.byte_in(short, position + 8 * i) == bit_stream.byte_in(long, position + 8 * i)
+  }
+}
+
+proof fn marker_stays(
+  settings: Settings,
+  short: [Bool],
+  long: [Bool],
+  expected: Int,
+  distance: Int,
+) {
+  require short.is_prefix_of(long), expected >= settings.max_slip, distance >= 0
+  decreases settings.max_slip + 1 - distance
+
+  spec found = marker_near(settings, short, expected, distance)
+  claim if found is none {
+    expected + settings.max_slip + 64 > short.size
+  } else {
+    found == marker_near(settings, long, expected, distance)
+  }
+
+  errors_stay(short, long)
+  if distance <= settings.max_slip { marker_stays(settings, short, long, expected, distance + 1) }
+}
+
+// Later bits never change a step, and no step looks further than a frame, a slip and a marker.
+proof fn step_stays(settings: Settings, short: [Bool], long: [Bool], state: State) {
+  require short.is_prefix_of(long)
+  claim if step(settings, short, state) is none {
+    state.cursor + frame_length(settings) + settings.max_slip + 64 > short.size
+  } else {
+    step(settings, short, state) == step(settings, long, state)
+  }
+
+  unfold step(settings, short, state)
+  unfold step(settings, long, state)
+  errors_stay(short, long)
+  marker_stays(settings, short, long, state.cursor + frame_length(settings), 0)
+  if state.cursor + frame_length(settings) <= short.size {
+    line_stays(short, long, state.cursor + 64, settings.line_size)
+  }
+}
+
+pub proof fn more_bits_keep_steps(
+  settings: Settings,
+  short: [Bool],
+  long: [Bool],
+  from: State,
+  to: State,
+) {
+  require short.is_prefix_of(long), leads_to(settings, short, from, to)
+  decreases steps_left(short, from)
+  claim leads_to(settings, long, from, to)
+
+  step_stays(settings, short, long, from)
+  if from != to and step(settings, short, from) is some(next) {
+    more_bits_keep_steps(settings, short, long, next, to)
+  }
+}
+
+pub proof fn fewer_bits_keep_steps(
+  settings: Settings,
+  short: [Bool],
+  long: [Bool],
+  from: State,
+  to: State,
+) {
+  require short.is_prefix_of(long), leads_to(settings, long, from, to)
+  require to.cursor + frame_length(settings) + settings.max_slip + 64 <= short.size
+  decreases steps_left(long, from)
+  claim leads_to(settings, short, from, to)
+
+  step_stays(settings, short, long, from)
+  if from != to and step(settings, long, from) is some(next) {
+    fewer_bits_keep_steps(settings, short, long, next, to)
+  }
+}
+
+// Running on part of a stream and then on all of it is the same as running on all of it.
+pub proof fn runs_join(settings: Settings, short: [Bool], long: [Bool], state: State) {
+  require short.is_prefix_of(long)
+  claim run(settings, long, run(settings, short, state)) == run(settings, long, state)
+
+  run_takes_steps(settings, short, state)
+  more_bits_keep_steps(settings, short, long, state, run(settings, short, state))
+  steps_keep_the_outcome(settings, long, state, run(settings, short, state))
+}
