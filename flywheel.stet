@@ -71,6 +71,9 @@ pub type Synchroniser { pub readonly settings: Settings, window: Window, tracker
   claim @tracker.settings == @settings
 
 pub fn Synchroniser.new(settings: Settings = Settings {}) -> Synchroniser {
+  claim result.settings == settings and result.stream().is_empty() and result.given().is_empty()
+  claim result.due() == plain.State {}
+
   Synchroniser { settings, window: Window.new(settings.window_bytes()), tracker: Tracker(settings) }
 }
 
@@ -82,12 +85,42 @@ pub fn Synchroniser.bits_read(self) -> Size { @window.end }
 // Every bit that has been read.
 internal spec fn Synchroniser.stream(self) -> [Bool] { @window.stream }
 
+// Every frame that has been given out. proved.stet shows that these are what `emit` gets.
+internal spec fn Synchroniser.given(self) -> [Frame] { @tracker.given }
+
+// Where the plain rules get to, from here, on the bits that have been read.
+internal spec fn Synchroniser.due(self) -> plain.State {
+  plain.run(@settings, @stream(), @tracker.state())
+}
+
+// Whether it has given out every frame that's due, and is locked just if the plain rules are.
+internal spec fn Synchroniser.is_up_to_date(self) -> Bool {
+  plain.cuts_of(@given()) == @due().frames and @is_locked() == (@due().lock is not none)
+}
+
+// Whether it has read the start of a chunk since an earlier state, and kept to the plain rules.
+internal spec fn Synchroniser.has_read_from(self, earlier: Synchroniser, chunk: [u8]) -> Bool {
+  count = @bits_read() - earlier.bits_read()
+  0 <= count <= 8 * chunk.size
+    and @stream() == earlier.stream() + bits_of(chunk, count)
+    and @keeps_to_rules(earlier)
+}
+
+spec fn Synchroniser.keeps_to_rules(self, earlier: Synchroniser) -> Bool {
+  @settings == earlier.settings and @due() == plain.run(@settings, @stream(), earlier.due())
+}
+
 // Reads the next bytes of the stream, highest bit first, and calls `emit` with each frame that they
 // complete. A frame is complete once the marker after it has been looked for.
 //
 // If `emit` fails, that frame still counts as given out, and the rest of the chunk is left unread.
 // To carry on, push it again from the byte that `bits_read` has reached.
 pub fn Synchroniser.push<E>(edit self, chunk: [u8], emit: fn(Frame) fails E) fails E {
+  claim @has_read_from(old self, chunk)
+  claim if succeeds {
+    @bits_read() == (old self).bits_read() + 8 * chunk.size and @is_up_to_date()
+  }
+
   @push_bits(chunk, 8 * chunk.size, emit)
 }
 
@@ -96,14 +129,16 @@ pub fn Synchroniser.push_bits<E>(edit self, chunk: [u8], bit_count: Size, emit: 
     fails E {
   require bit_count <= 8 * chunk.size
   claim terminates
-  claim if succeeds { @bits_read() == (old self).bits_read() + bit_count }
-  claim (old self).bits_read() <= @bits_read() <= (old self).bits_read() + bit_count
-  claim @stream() == (old self).stream() + bits_of(chunk, @bits_read() - (old self).bits_read())
+  claim @has_read_from(old self, chunk) and @bits_read() <= (old self).bits_read() + bit_count
+  claim if succeeds {
+    @bits_read() == (old self).bits_read() + bit_count and @is_up_to_date()
+  }
 
   // Most small chunks decide nothing, and only have to be kept.
   is_idle = @window.end + bit_count < @tracker.cursor + @settings.span_bits()
   if is_idle and bit_count <= 8 * @window.room() {
     @window.append(chunk[..bit_count.ceil_div(8)], bit_count)
+    proof plain.waiting_holds_nothing_back(@settings, @window.stream, @tracker.state())
   } else {
     @read_all(chunk, bit_count, emit)
   }
@@ -115,7 +150,8 @@ fn Synchroniser.read_all<E>(edit self, chunk: [u8], bit_count: Size, emit: fn(Fr
   spec whole = old @window.stream + bits_of(chunk, bit_count)
   claim terminates
   claim old @window.end <= @window.end <= whole.size and @window.stream == whole[..@window.end]
-  claim if succeeds { @window.end == whole.size }
+  claim if succeeds { @window.end == whole.size and @is_up_to_date() }
+  claim @keeps_to_rules(old self)
 
   start = @window.end
   end = window.position_after(start, bit_count)
@@ -126,9 +162,11 @@ fn Synchroniser.read_all<E>(edit self, chunk: [u8], bit_count: Size, emit: fn(Fr
     invariant start <= @window.end <= end
     invariant @window.end == end or (@window.end - start) % 8 == 0
     invariant @window.stream == whole[..@window.end]
+    invariant @keeps_to_rules(old self)
     decreases end - @window.end
 
     @drain(emit)
+    proof plain.waiting_holds_nothing_back(@settings, @stream(), @tracker.state())
     if @window.end == end { return }
 
     // A frame that began in an earlier chunk has to be finished in the window first.
@@ -143,13 +181,34 @@ fn Synchroniser.read_all<E>(edit self, chunk: [u8], bit_count: Size, emit: fn(Fr
 // Gives out a stretch's frames without copying it, and then keeps what the tracker still needs.
 fn Synchroniser.read_in_place<E>(edit self, bits: Stretch, emit: fn(Frame) fails E) fails E {
   proved require bits.start <= @tracker.cursor, @window.end < bits.end
-  proved require (@window.end - bits.start) % 8 == 0
+  proved require (@window.end - bits.start) % 8 == 0, @window.stream.is_prefix_of(bits.stream)
   claim terminates
   claim old @window.end <= @window.end <= bits.end and @window.stream == bits.stream[..@window.end]
+  claim @keeps_to_rules(old self) by {
+    plain.steps_keep_the_outcome(
+      @settings,
+      @window.stream,
+      (old @tracker).state(),
+      @tracker.state(),
+    )
+  }
+
   claim if succeeds { @window.end == bits.end }
 
   @tracker.drain(bits, emit) catch problem {
     @window.move_to(bits, @tracker.cursor)
+
+    // The window may not take all of the stretch, but it takes all that the tracker looked at.
+    proof if @window.end < bits.end {
+      plain.fewer_bits_keep_steps(
+        @settings,
+        @window.stream,
+        bits.stream,
+        (old @tracker).state(),
+        @tracker.state(),
+      )
+    }
+
     fail problem
   }
 
@@ -159,12 +218,18 @@ fn Synchroniser.read_in_place<E>(edit self, bits: Stretch, emit: fn(Frame) fails
 // Ends the stream, and calls `emit` with the last frame if all of it arrived. Anything that's
 // pushed afterwards is searched afresh.
 pub fn Synchroniser.finish<E>(edit self, emit: fn(Frame) fails E) fails E {
+  spec ended = plain.finish(old @settings, (old self).stream(), (old self).due())
   claim terminates
+  claim @settings == old @settings and @stream() == (old self).stream()
+  claim @due() == ended or (fails and @due() == (old self).due())
+  claim if succeeds { @is_up_to_date() }
 
   @drain(emit)
+  proof plain.waiting_holds_nothing_back(@settings, @stream(), @tracker.state())
   has_last_frame = @tracker.cut_last_frame(@window.stretch())
   @tracker.mode = :searching
   @tracker.cursor = @window.end
+  prove @tracker.state() == ended and @due() == ended
   if has_last_frame { emit(@tracker.frame) }
 }
 
@@ -173,6 +238,7 @@ fn Synchroniser.refill(edit self, chunk: [u8], start: Size, end: Size) {
   proved require start <= @window.end <= end <= start + 8 * chunk.size
   proved require (@window.end - start) % 8 == 0
   claim never allocates
+  claim @keeps_to_rules(old self)
   claim @window.end == min(end, old @window.end + 8 * (old @window).room())
   claim @window.stream
     == old @window.stream
@@ -186,7 +252,11 @@ fn Synchroniser.refill(edit self, chunk: [u8], start: Size, end: Size) {
 // Gives out every frame that's complete in the window, and makes room to read on.
 fn Synchroniser.drain<E>(edit self, emit: fn(Frame) fails E) fails E {
   claim @window.end == old @window.end and @window.stream == old @window.stream
-  claim if succeeds { @window.room() > 0 }
+  claim @settings == old @settings and @due() == (old self).due() by {
+    plain.steps_keep_the_outcome(@settings, @stream(), (old @tracker).state(), @tracker.state())
+  }
+
+  claim if succeeds { @window.room() > 0 and @tracker.is_waiting(@stream()) }
 
   @tracker.drain(@window.stretch(), emit)
   if @tracker.cursor - @window.start >= 8 * @settings.slack_bytes() {

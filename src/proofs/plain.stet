@@ -181,6 +181,8 @@ pub proof fn fewer_bits_keep_steps(
 // Running on part of a stream and then on all of it is the same as running on all of it.
 pub proof fn runs_join(settings: Settings, short: [Bool], long: [Bool], state: State) {
   require short.is_prefix_of(long)
+
+  about run(settings, long, run(settings, short, state))
   claim run(settings, long, run(settings, short, state)) == run(settings, long, state)
 
   run_takes_steps(settings, short, state)
