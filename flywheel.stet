@@ -8,6 +8,7 @@ must only panic explicitly
 part tracker
 
 import ./src/bit_stream { bits_of, errors_at }
+import ./src/outlet { Outlet }
 import ./src/plain
 import ./src/stretch { Stretch }
 import ./src/window { Window }
@@ -65,16 +66,27 @@ pub fn Frame.is_doubtful(self) -> Bool {
 pub fn encode(line: [u8]) -> List<u8> { wire.encode(line) }
 
 // The window has the input that the tracker hasn't finished with.
-pub type Synchroniser { pub readonly settings: Settings, window: Window, tracker: Tracker }
+pub type Synchroniser {
+  pub readonly settings: Settings,
+  window: Window,
+  tracker: Tracker,
+  outlet: Outlet,
+}
   claim @window.start <= @tracker.cursor <= @window.end
   claim @window.capacity() == @settings.window_bytes()
   claim @tracker.settings == @settings
+  claim @outlet.given == @tracker.frames_cut  // Each frame is given out once, as soon as it's cut.
 
 pub fn Synchroniser.new(settings: Settings = Settings {}) -> Synchroniser {
   claim result.settings == settings and result.stream().is_empty() and result.given().is_empty()
   claim result.due() == plain.State {}
 
-  Synchroniser { settings, window: Window.new(settings.window_bytes()), tracker: Tracker(settings) }
+  Synchroniser {
+    settings,
+    window: Window.new(settings.window_bytes()),
+    tracker: Tracker(settings),
+    outlet: Outlet(),
+  }
 }
 
 pub fn Synchroniser.is_locked(self) -> Bool { @tracker.is_locked() }
@@ -86,20 +98,23 @@ pub fn Synchroniser.bits_read(self) -> Size { @window.end }
 internal spec fn Synchroniser.stream(self) -> [Bool] { @window.stream }
 
 // Every frame that has been given out. proved.stet shows that these are what `emit` gets.
-internal spec fn Synchroniser.given(self) -> [Frame] { @tracker.given }
+internal spec fn Synchroniser.given(self) -> [Frame] { @outlet.given }
 
 // Where the plain rules get to, from here, on the bits that have been read.
 internal spec fn Synchroniser.due(self) -> plain.State {
+  opaque
   plain.run(@settings, @stream(), @tracker.state())
 }
 
 // Whether it has given out every frame that's due, and is locked just if the plain rules are.
 internal spec fn Synchroniser.is_up_to_date(self) -> Bool {
+  opaque
   plain.cuts_of(@given()) == @due().frames and @is_locked() == (@due().lock is not none)
 }
 
 // Whether it has read the start of a chunk since an earlier state, and kept to the plain rules.
 internal spec fn Synchroniser.has_read_from(self, earlier: Synchroniser, chunk: [u8]) -> Bool {
+  opaque
   count = @bits_read() - earlier.bits_read()
   0 <= count <= 8 * chunk.size
     and @stream() == earlier.stream() + bits_of(chunk, count)
@@ -107,6 +122,7 @@ internal spec fn Synchroniser.has_read_from(self, earlier: Synchroniser, chunk: 
 }
 
 spec fn Synchroniser.keeps_to_rules(self, earlier: Synchroniser) -> Bool {
+  opaque
   @settings == earlier.settings and @due() == plain.run(@settings, @stream(), earlier.due())
 }
 
@@ -195,7 +211,7 @@ fn Synchroniser.read_in_place<E>(edit self, bits: Stretch, emit: fn(Frame) fails
 
   claim if succeeds { @window.end == bits.end }
 
-  @tracker.drain(bits, emit) catch problem {
+  @tracker.drain(bits, edit @outlet, emit) catch problem {
     @window.move_to(bits, @tracker.cursor)
 
     // The window may not take all of the stretch, but it takes all that the tracker looked at.
@@ -229,8 +245,8 @@ pub fn Synchroniser.finish<E>(edit self, emit: fn(Frame) fails E) fails E {
   has_last_frame = @tracker.cut_last_frame(@window.stretch())
   @tracker.mode = :searching
   @tracker.cursor = @window.end
-  prove @tracker.state() == ended and @due() == ended
-  if has_last_frame { emit(@tracker.frame) }
+  prove @tracker.state() == ended and plain.run(@settings, @window.stream, ended) == ended
+  if has_last_frame { @outlet.give(@tracker.frame, emit) }
 }
 
 // Moves as many more of a chunk's bits into the window as will fit. It has those in `start..end`.
@@ -258,7 +274,7 @@ fn Synchroniser.drain<E>(edit self, emit: fn(Frame) fails E) fails E {
 
   claim if succeeds { @window.room() > 0 and @tracker.is_waiting(@stream()) }
 
-  @tracker.drain(@window.stretch(), emit)
+  @tracker.drain(@window.stretch(), edit @outlet, emit)
   if @tracker.cursor - @window.start >= 8 * @settings.slack_bytes() {
     @window.forget_before(@tracker.cursor)
   }

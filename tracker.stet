@@ -9,12 +9,12 @@ type Mode = searching | locked(opening: Marker, misses: Size)
 type Tracker {
   settings: Settings,
   mode: Mode,
-  cursor: Size,  // the next position to search, or when locked, where the next frame begins
-  frame: Frame,  // the latest frame, whose line is reused for the next
+  cursor: Size,     // the next position to search, or when locked, where the next frame begins
+  frame: Frame,     // the latest frame, whose line is reused for the next
   has_frame: Bool,  // false until the first frame is cut
-  given: ProofOnly<List<Frame>>,  // every frame that has been cut
+  frames_cut: ProofOnly<List<Frame>>,
 }
-  claim @given.last() == if @has_frame { @frame } else { none }
+  claim @frames_cut.last() == if @has_frame { @frame } else { none }
   claim @frame.row <= if @has_frame { @frame.position } else { 0 }
   claim @frame.line.size == @settings.line_size
 
@@ -36,7 +36,7 @@ fn Tracker.new(settings: Settings) -> Tracker {
       line: List.filled(settings.line_size, u8(0)),
     },
     has_frame: false,
-    given: proof_only([]),
+    frames_cut: proof_only([]),
   }
 }
 
@@ -44,38 +44,45 @@ fn Tracker.is_locked(self) -> Bool { @mode is not :searching }
 
 // Where the plain rules would be.
 spec fn Tracker.state(self) -> plain.State {
+  opaque
   plain.State {
     cursor: @cursor,
     lock: if @mode is :locked(opening, misses) { plain.Lock { opening, misses } } else { none },
-    frames: plain.cuts_of(@given),
+    frames: plain.cuts_of(@frames_cut),
   }
 }
 
 // Whether the plain rules lead here from an earlier state.
 spec fn Tracker.came_from(self, earlier: Tracker, stream: [Bool]) -> Bool {
+  opaque
   plain.leads_to(@settings, stream, earlier.state(), @state())
 }
 
 spec fn Tracker.is_waiting(self, stream: [Bool]) -> Bool {
+  opaque
   plain.is_waiting(@settings, stream, @state())
 }
 
 // Gives out every frame that's complete.
-fn Tracker.drain<E>(edit self, bits: Stretch, emit: fn(Frame) fails E) fails E {
+fn Tracker.drain<E>(edit self, bits: Stretch, edit outlet: Outlet, emit: fn(Frame) fails E)
+    fails E {
   proved require bits.start <= @cursor <= bits.end
+  proved require outlet.given == @frames_cut
+  claim outlet.given == @frames_cut
   claim old @cursor <= @cursor <= bits.end and @settings == old @settings
   claim @came_from(old self, bits.stream)
   claim if succeeds { @needs_input(bits) and @is_waiting(bits.stream) }
 
   loop {
     invariant @settings == old @settings and @came_from(old self, bits.stream)
+    invariant outlet.given == @frames_cut
     decreases bits.end - @cursor
 
     spec before = @state()
     has_frame = @advance(bits)
     proof plain.steps_join(@settings, bits.stream, (old self).state(), before, @state())
     if not has_frame { return }
-    emit(@frame)
+    outlet.give(@frame, emit)
   }
 }
 
@@ -87,6 +94,7 @@ spec fn Tracker.needs_input(self, bits: Stretch) -> Bool {
 // Whether the latest frame comes after an earlier state's, in a later row. The two may share only
 // the few bits that a slip can drop.
 spec fn Tracker.follows(self, earlier: Tracker) -> Bool {
+  opaque
   @has_frame
     and if earlier.has_frame {
       @frame.row > earlier.frame.row
@@ -99,6 +107,7 @@ spec fn Tracker.follows(self, earlier: Tracker) -> Bool {
 // Whether the latest frame is trusted only if it was neither coasted into nor realigned, and the
 // next marker is exactly a frame later, or hasn't arrived.
 spec fn Tracker.doubts_enough(self, bits: Stretch, earlier: Tracker) -> Bool {
+  opaque
   next = @frame.position + 64 + 8 * @settings.line_size
   @frame.is_doubtful()
     or ((earlier.mode is :searching | :locked(:on_time, _))
@@ -124,7 +133,7 @@ fn Tracker.advance(edit self, bits: Stretch) -> Bool {
   claim if result and @mode is :locked(opening, _) { @frame.closing == opening }
   claim if not result and (old self).is_locked() { @mode == old @mode }
   claim @came_from(old self, bits.stream) and (result or @is_waiting(bits.stream))
-  claim @given == if result { old @given + [@frame] } else { old @given }
+  claim @frames_cut == if result { old @frames_cut + [@frame] } else { old @frames_cut }
 
   if @mode is :searching { @search(bits) }
   spec before = @state()
@@ -178,7 +187,7 @@ fn Tracker.cut_last_frame(edit self, bits: Stretch) -> Bool {
   claim never allocates
   claim if result { @follows(old self) and @doubts_enough(bits, old self) }
   claim @settings == old @settings and @cursor <= bits.end
-  claim @given == if result { old @given + [@frame] } else { old @given }
+  claim @frames_cut == if result { old @frames_cut + [@frame] } else { old @frames_cut }
   claim @state().frames == plain.finish(@settings, bits.stream, (old self).state()).frames
 
   :locked(opening, _) = @mode else return false
@@ -243,7 +252,7 @@ fn Tracker.cut_frame(edit self, bits: Stretch, opening: Marker, closing: Marker?
   require bits.start <= @cursor
   require @cursor + @settings.frame_bits() + max(slip_of(closing), 0) <= bits.end
   require slip_of(closing).abs() <= @settings.max_slip
-  claim @given == old @given + [@frame]
+  claim @frames_cut == old @frames_cut + [@frame]
   claim plain.cut_of(@frame)
     == plain.cut(@settings, bits.stream, (old self).state(), opening, closing)
 
@@ -257,7 +266,7 @@ fn Tracker.cut_frame(edit self, bits: Stretch, opening: Marker, closing: Marker?
   @frame.closing = closing
   bits.read_line(@cursor + marker_bits, edit @frame.line)
   @cursor += @settings.frame_bits() + slip_of(closing)
-  @given = proof_only(@given + [@frame])
+  @frames_cut = proof_only(@frames_cut + [@frame])
 }
 
 // The whole number of frames that's nearest to a distance in bits.

@@ -30,6 +30,7 @@ pub spec fn bits_of(bytes: [u8], count: Int) -> [Bool] {
 
 // Whether some bytes begin with the stream's bits, from `start` to its end.
 pub spec fn holds(bytes: [u8], stream: [Bool], start: Int) -> Bool {
+  opaque
   0 <= start <= stream.size <= start + 8 * bytes.size
     and every position in start..stream.size { stream[position] == bit_at(bytes, position - start) }
 }
