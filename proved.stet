@@ -1,10 +1,12 @@
 // Claims about what a caller gets. Each function here calls the real synchroniser as a ground
 // station would, and nothing else uses them.
 
-import ./flywheel { Frame, Settings, Synchroniser }
-import ./src/bit_stream { bits_of }
+part laws, proofs/laws
+
+import ./flywheel { Frame, Marker, Settings, Synchroniser }
+import ./src/bit_stream { bits_of, errors_at, line_at }
 import ./src/outlet { Outlet }
-import ./src/plain { cuts_of }
+import ./src/plain { Cut, State, cuts_of, frame_length, slip_of }
 
 // Reading input and giving out frames never touch the heap, unless the caller's own `emit` does.
 pub fn count_frames(edit synchroniser: Synchroniser, bytes: [u8], bit_count: Size) -> u64 {
@@ -74,7 +76,7 @@ pub fn receive(settings: Settings, chunks: [Chunk]) -> Synchroniser {
   var synchroniser = Synchroniser(settings)
   for done, chunk in chunks {
     invariant synchroniser.settings == settings and synchroniser.stream() == joined(chunks[..done])
-    invariant synchroniser.due() == plain.run(settings, synchroniser.stream(), plain.State {})
+    invariant synchroniser.due() == plain.run(settings, synchroniser.stream(), State {})
 
     synchroniser.push_bits(chunk.bytes, chunk.bit_count, _ => {})
   }
@@ -94,7 +96,7 @@ pub fn receive_despite_failures(
   var synchroniser = Synchroniser(settings)
   for chunk in chunks {
     invariant synchroniser.settings == settings
-    invariant synchroniser.due() == plain.run(settings, synchroniser.stream(), plain.State {})
+    invariant synchroniser.due() == plain.run(settings, synchroniser.stream(), State {})
 
     synchroniser.push_bits(chunk.bytes, chunk.bit_count, frame => {
       if bad_rows.has(frame.row) { fail Refused {} }

@@ -14,6 +14,7 @@ type Tracker {
   has_frame: Bool,  // false until the first frame is cut
   frames_cut: ProofOnly<List<Frame>>,
 }
+  claim are_in_order(@frames_cut, @settings)
   claim @frames_cut.last() == if @has_frame { @frame } else { none }
   claim @frame.row <= if @has_frame { @frame.position } else { 0 }
   claim @frame.line.size == @settings.line_size
@@ -22,6 +23,17 @@ type Tracker {
   claim if @has_frame {
     @cursor >= @frame.position + @settings.frame_bits() - @settings.max_slip
   }
+
+spec fn are_in_order(frames: [Frame], settings: Settings) -> Bool {
+  opaque
+
+  spacing = 64 + 8 * settings.line_size - settings.max_slip
+  (frames.is_empty() or frames[0].row == 0) and every j in 0..frames.size {
+    every i in 0..j {
+      frames[i].row < frames[j].row and frames[i].position + spacing <= frames[j].position
+    }
+  }
+}
 
 fn Tracker.new(settings: Settings) -> Tracker {
   Tracker {

@@ -95,6 +95,7 @@ pub spec fn marker_near(
 ) -> Marker? {
   require expected >= settings.max_slip, distance >= 0
   decreases settings.max_slip + 1 - distance
+  claim if result is none { expected + settings.max_slip + 64 > stream.size }
   claim if result is some(marker) { slip_of(marker).abs() <= settings.max_slip }
   claim if result is some(marker) and distance <= settings.max_slip {
     expected + max(slip_of(marker), 0) + 64 <= stream.size

@@ -87,3 +87,44 @@ pub proof fn line_is_read(bytes: [u8], stream: [Bool], start: Int, position: Int
     mask_is_as_described(i)
   }
 }
+
+// No two positions that are up to 16 bits apart can both pass for a marker, at any tolerance.
+pub proof fn nearby_markers_clash(stream: [Bool], position: Int, shift: Int) {
+  require 0 <= position, 1 <= shift <= 16, position + shift + 64 <= stream.size
+  claim errors_at(stream, position) + errors_at(stream, position + shift) >= 26
+
+  clashes_are_errors(stream, position, shift, 64 - shift)
+  marker_is_unlike_itself(shift)
+  prove errors_in(stream, position + shift, 64 - shift) <= errors_in(stream, position + shift, 64)
+}
+
+// In how many of its first `count` bits the marker differs from itself, `shift` bits on.
+spec fn clashes(shift: Int, count: Int) -> Int {
+  range_list(0, count).count(i => has_bit(marker, 63 - i) != has_bit(marker, 63 - shift - i))
+}
+
+spec fn errors_in(stream: [Bool], position: Int, count: Int) -> Int {
+  require 0 <= position, position + count <= stream.size
+
+  range_list(0, count).count(i => stream[position + i] != has_bit(marker, 63 - i))
+}
+
+proof fn clashes_are_errors(stream: [Bool], position: Int, shift: Int, count: Int) {
+  require 0 <= position, 0 <= shift, 0 <= count, position + shift + count <= stream.size
+  claim errors_in(stream, position, shift + count) + errors_in(stream, position + shift, count)
+    >= clashes(shift, count)
+
+  if count > 0 { clashes_are_errors(stream, position, shift, count - 1) }
+}
+
+proof fn marker_is_unlike_itself(shift: Int) {
+  require 1 <= shift <= 16
+  claim clashes(shift, 64 - shift) >= 26
+
+  word = marker ^ (marker <<% shift)
+  top_ones_are_counted(word, 64 - shift)
+  prove (word >> shift).count_ones() >= 26 by { cases shift }
+  prove every i in 0..64 - shift {
+    has_bit(word, 63 - i) == (has_bit(marker, 63 - i) != has_bit(marker, 63 - shift - i))
+  }
+}

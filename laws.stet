@@ -1,0 +1,121 @@
+// What follows from the plain rules, in a ground station's terms. proved.stet shows that a stream's
+// frames are `plain.frames`, and these show that those do no harm, in case a rule itself is wrong.
+
+part of proved
+
+// Frames come out in order and never twice, whatever calls are made. Two can only share the few
+// bits that a slip drops.
+pub proof fn frames_are_in_order(synchroniser: Synchroniser) {
+  spec frames = synchroniser.given()
+  spec spacing = frame_length(synchroniser.settings) - synchroniser.settings.max_slip
+  claim frames.is_empty() or frames[0].row == 0
+  claim every j in 0..frames.size {
+    every i in 0..j {
+      frames[i].row < frames[j].row and frames[i].position + spacing <= frames[j].position
+    }
+  }
+}
+
+// What `Frame.is_doubtful` is the opposite of.
+pub spec fn is_trusted(frame: Cut) -> Bool {
+  frame.opening is :on_time and frame.closing is none | some(:on_time)
+}
+
+pub proof fn doubtful_is_not_trusted(frame: Frame) {
+  claim frame.is_doubtful() == not is_trusted(plain.cut_of(frame))
+}
+
+// Whether the bits at a position would pass for a marker, by either tolerance.
+pub spec fn has_marker(settings: Settings, stream: [Bool], position: Int) -> Bool {
+  0 <= position <= stream.size - 64
+    and errors_at(stream, position) <= max(settings.search_tolerance, settings.lock_tolerance)
+}
+
+// Each line is the bits after its frame's marker, unscrambled.
+pub proof fn lines_are_as_received(settings: Settings, stream: [Bool]) {
+  claim every frame in plain.frames(settings, stream) {
+    0 <= frame.position <= stream.size - frame_length(settings)
+      and frame.line == line_at(stream, frame.position + 64, settings.line_size)
+  }
+
+  frames_are_sound(settings, stream)
+}
+
+// A trusted frame begins with a marker, and there's another exactly a frame later, unless the
+// stream ends first. So a frame that's coasted into or out of, or torn by a slip, is doubtful.
+pub proof fn trusted_frames_lie_between_markers(settings: Settings, stream: [Bool]) {
+  claim every frame in plain.frames(settings, stream) {
+    next = frame.position + frame_length(settings)
+    if is_trusted(frame) {
+      has_marker(settings, stream, frame.position)
+        and (next + 64 > stream.size or has_marker(settings, stream, next))
+    }
+  }
+
+  frames_are_sound(settings, stream)
+}
+
+// How many frames in a row were coasted into, at the end of a list.
+pub spec fn coasted(frames: [Cut]) -> Int {
+  claim 0 <= result <= frames.size
+
+  if frames.last() is some(last) and last.opening is :missed {
+    coasted(frames[..frames.size - 1]) + 1
+  } else {
+    0
+  }
+}
+
+// A slip that's within reach is measured exactly, even if the marker after it is damaged, and a
+// marker only counts as missed if there's none within reach.
+pub proof fn markers_in_reach_are_found(settings: Settings, stream: [Bool], frame: Cut, slip: Int) {
+  spec expected = frame.position + frame_length(settings)
+
+  require plain.frames(settings, stream).has(frame), slip.abs() <= settings.max_slip
+  require 0 <= frame.position, expected + slip.abs() + 64 <= stream.size
+  require errors_at(stream, expected + slip) <= settings.lock_tolerance
+
+  claim frame.closing == if slip == 0 { Marker.on_time } else { Marker.slipped(slip) }
+
+  frames_are_sound(settings, stream)
+  only_marker_is_found(settings, stream, expected, 0, slip)
+}
+
+// The lock is kept through a slip and through `max_misses` missed markers in a row. Then the next
+// frame comes out if all of it arrives. It opens as this one closed, so it's doubtful unless it
+// begins exactly a frame later.
+pub proof fn lock_is_kept(settings: Settings, stream: [Bool], i: Int, marker: Marker) {
+  spec frames = plain.frames(settings, stream)
+
+  require 0 <= i < frames.size, frames[i].closing == marker
+  require marker is not :missed or coasted(frames[..i + 1]) < settings.max_misses
+
+  spec next = frames[i].position + frame_length(settings) + slip_of(marker)
+
+  require next + frame_length(settings) <= stream.size
+
+  claim i + 1 < frames.size and frames[i + 1].position == next and frames[i + 1].opening == marker
+
+  frames_are_sound(settings, stream)
+  prove next_start(settings, frames[..i + 1]) == next
+  prove i + 1 < frames.size
+  prove may_follow(settings, frames[..i + 1], frames[i + 1])
+}
+
+// One miss more loses it. However long a signal stays away, no more than `max_misses` frames in a
+// row begin without a marker.
+pub proof fn lock_is_lost(settings: Settings, stream: [Bool], first: Int) {
+  spec frames = plain.frames(settings, stream)
+  spec last = first + settings.max_misses
+
+  require 0 <= first, last < frames.size
+
+  claim any i in first..=last { has_marker(settings, stream, frames[i].position) }
+
+  frames_are_sound(settings, stream)
+  prove may_follow(settings, frames[..last], frames[last])
+  prove frames[..last + 1] == frames[..last] + [frames[last]]
+  run_before_coasting(frames[..last + 1])
+  found = last - coasted(frames[..last + 1])
+  prove first <= found <= last and has_marker(settings, stream, frames[found].position)
+}

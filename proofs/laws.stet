@@ -1,0 +1,156 @@
+// What each step of the plain rules keeps true.
+
+part of proved
+
+// Whether a frame tells the truth about the stream.
+spec fn is_faithful(settings: Settings, stream: [Bool], frame: Cut) -> Bool {
+  expected = frame.position + frame_length(settings)
+  0 <= frame.position
+    and expected <= stream.size
+    and frame.line == line_at(stream, frame.position + 64, settings.line_size)
+    and (frame.opening is :missed or has_marker(settings, stream, frame.position))
+    and if plain.marker_near(settings, stream, expected, 0) is some(marker) {
+      frame.closing == marker
+    } else if expected + 64 <= stream.size {
+      frame.closing == Marker.missed
+    } else {
+      frame.closing is none
+    }
+}
+
+// Where the lock expects the next frame to begin, or none if there's no lock after these.
+spec fn next_start(settings: Settings, frames: [Cut]) -> Int? {
+  last = try frames.last()
+  marker = try last.closing
+  if marker is :missed and coasted(frames) >= settings.max_misses { return none }
+  last.position + frame_length(settings) + slip_of(marker)
+}
+
+spec fn may_begin(settings: Settings, earlier: [Cut], position: Int, opening: Marker) -> Bool {
+  if next_start(settings, earlier) is some(next) {
+    position == next and earlier[earlier.size - 1].closing == opening
+  } else {
+    opening is :on_time
+  }
+}
+
+spec fn may_follow(settings: Settings, earlier: [Cut], frame: Cut) -> Bool {
+  opaque
+
+  may_begin(settings, earlier, frame.position, frame.opening)
+}
+
+spec fn are_sound(settings: Settings, stream: [Bool], frames: [Cut]) -> Bool {
+  opaque
+
+  (every frame in frames { is_faithful(settings, stream, frame) })
+    and every i in 0..frames.size { may_follow(settings, frames[..i], frames[i]) }
+}
+
+spec fn is_sound(settings: Settings, stream: [Bool], state: State) -> Bool {
+  are_sound(settings, stream, state.frames)
+    and if state.lock is some(lock) {
+      may_begin(settings, state.frames, state.cursor, lock.opening)
+        and (lock.opening is :missed or has_marker(settings, stream, state.cursor))
+        and lock.misses == if lock.opening is :missed { coasted(state.frames) + 1 } else { 0 }
+    } else {
+      next_start(settings, state.frames) is none
+    }
+}
+
+proof fn one_more_is_sound(settings: Settings, stream: [Bool], frames: [Cut], frame: Cut) {
+  require are_sound(settings, stream, frames), is_faithful(settings, stream, frame)
+  require may_begin(settings, frames, frame.position, frame.opening)
+  claim are_sound(settings, stream, frames + [frame])
+  claim coasted(frames + [frame]) == if frame.opening is :missed { coasted(frames) + 1 } else { 0 }
+
+  prove every i in 0..=frames.size { (frames + [frame])[..i] == frames[..i] }
+}
+
+proof fn found_marker_is_there(settings: Settings, stream: [Bool], expected: Int, distance: Int) {
+  require expected >= settings.max_slip, distance >= 0
+  decreases settings.max_slip + 1 - distance
+  claim if plain.marker_near(settings, stream, expected, distance) is some(marker) {
+    marker is :missed or has_marker(settings, stream, expected + slip_of(marker))
+  }
+
+  if distance <= settings.max_slip {
+    found_marker_is_there(settings, stream, expected, distance + 1)
+  }
+}
+
+proof fn step_is_sound(settings: Settings, stream: [Bool], state: State, next: State) {
+  require is_sound(settings, stream, state), plain.step(settings, stream, state) == next
+  claim is_sound(settings, stream, next)
+
+  unfold plain.step(settings, stream, state)
+  if state.lock is not none {
+    found_marker_is_there(settings, stream, state.cursor + frame_length(settings), 0)
+    one_more_is_sound(settings, stream, state.frames, next.frames[state.frames.size])
+  }
+}
+
+proof fn run_is_sound(settings: Settings, stream: [Bool], state: State) {
+  require is_sound(settings, stream, state)
+  decreases plain.steps_left(stream, state)
+  claim is_sound(settings, stream, plain.run(settings, stream, state))
+  claim plain.step(settings, stream, plain.run(settings, stream, state)) is none
+
+  if plain.step(settings, stream, state) is some(next) {
+    step_is_sound(settings, stream, state, next)
+    run_is_sound(settings, stream, next)
+  }
+}
+
+proof fn frames_are_sound(settings: Settings, stream: [Bool]) {
+  spec frames = plain.frames(settings, stream)
+  claim every frame in frames { is_faithful(settings, stream, frame) }
+  claim every i in 0..frames.size { may_follow(settings, frames[..i], frames[i]) }
+  claim if next_start(settings, frames) is some(next) {
+    next + frame_length(settings) > stream.size
+  }
+
+  run_is_sound(settings, stream, State {})
+  end = plain.run(settings, stream, State {})
+  unfold plain.step(settings, stream, end)
+  if frames.size > end.frames.size {
+    one_more_is_sound(settings, stream, end.frames, frames[end.frames.size])
+  }
+
+  prove are_sound(settings, stream, frames)
+}
+
+proof fn run_before_coasting(frames: [Cut]) {
+  claim coasted(frames) == frames.size
+    or frames[frames.size - 1 - coasted(frames)].opening is not :missed
+
+  if frames.size > 0 { run_before_coasting(frames[..frames.size - 1]) }
+}
+
+proof fn only_marker_is_found(
+  settings: Settings,
+  stream: [Bool],
+  expected: Int,
+  distance: Int,
+  slip: Int,
+) {
+  require expected >= settings.max_slip, 0 <= distance <= slip.abs() <= settings.max_slip
+  require expected + slip.abs() + 64 <= stream.size
+  require errors_at(stream, expected + slip) <= settings.lock_tolerance
+  decreases slip.abs() - distance
+  claim plain.marker_near(settings, stream, expected, distance)
+    == if slip == 0 { Marker.on_time } else { Marker.slipped(slip) }
+
+  if slip != distance {
+    bit_stream.nearby_markers_clash(stream, expected + min(slip, distance), (slip - distance).abs())
+  }
+
+  if distance < slip.abs() {
+    bit_stream.nearby_markers_clash(
+      stream,
+      expected + min(slip, -distance),
+      (slip + distance).abs(),
+    )
+    only_marker_is_found(settings, stream, expected, distance + 1, slip)
+  }
+}
