@@ -63,7 +63,13 @@ pub fn Frame.is_doubtful(self) -> Bool {
 }
 
 // Returns the frame that the satellite sends for a scan line.
-pub fn encode(line: [u8]) -> List<u8> { wire.encode(line) }
+pub fn encode(line: [u8]) -> List<u8> {
+  claim bits_of(result, 8 * result.size) == bit_stream.frame_for(line) by {
+    bit_stream.bytes_are_the_frame(result, line)
+  }
+
+  wire.encode(line)
+}
 
 // The window has the input that the tracker hasn't finished with.
 pub type Synchroniser {

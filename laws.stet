@@ -119,3 +119,47 @@ pub proof fn lock_is_lost(settings: Settings, stream: [Bool], first: Int) {
   found = last - coasted(frames[..last + 1])
   prove first <= found <= last and has_marker(settings, stream, frames[found].position)
 }
+
+// The bits that the satellite sends for some lines.
+pub spec fn sent(lines: [List<u8>]) -> [Bool] { lines.flat_map(line => frame_for(line)) }
+
+// How many frames in a row, from the one at `at`, have a line that's forged to send a perfect
+// marker.
+pub spec fn forged_frames(settings: Settings, stream: [Bool], at: Int) -> Int {
+  require at >= 0
+  decreases stream.size - at
+  claim result >= 0
+
+  next = at + frame_length(settings)
+  if next + 64 <= stream.size and any other in at + 1..next { errors_at(stream, other) == 0 } {
+    forged_frames(settings, stream, next) + 1
+  } else {
+    0
+  }
+}
+
+// On a clean stream, every frame from lock onwards comes out as sent, trusted and in its own row.
+// The stream may begin with anything that's shorter than a frame, such as the end of one. The lock
+// is taken at the first frame that isn't forged, if there's another after it.
+pub proof fn clean_stream_comes_out_as_sent(settings: Settings, lead: [Bool], lines: [List<u8>]) {
+  require lead.size < frame_length(settings),
+    every line in lines { line.size == settings.line_size }
+
+  spec stream = lead + sent(lines)
+  spec frames = plain.frames(settings, stream)
+  spec skipped = forged_frames(settings, stream, lead.size)
+  claim if lines.size - skipped >= 2 {
+    are_as_sent(frames, lines[skipped..])
+  } else {
+    frames.is_empty()
+  }
+
+  sent_lines_are_carried(settings, lead, lines)
+  search_finds_true_marker(settings, stream, 0, lead.size, lines)
+}
+
+pub spec fn are_as_sent(frames: [Cut], lines: [List<u8>]) -> Bool {
+  frames.size == lines.size and every i, frame in frames {
+    frame.line == lines[i] and frame.row == i and is_trusted(frame)
+  }
+}

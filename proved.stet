@@ -1,10 +1,10 @@
 // Claims about what a caller gets. Each function here calls the real synchroniser as a ground
 // station would, and nothing else uses them.
 
-part laws, proofs/laws
+part laws, proofs/laws, proofs/clean_stream
 
 import ./flywheel { Frame, Marker, Settings, Synchroniser }
-import ./src/bit_stream { bits_of, errors_at, line_at }
+import ./src/bit_stream { bits_of, errors_at, frame_for, line_at }
 import ./src/outlet { Outlet }
 import ./src/plain { Cut, State, cuts_of, frame_length, slip_of }
 

@@ -54,6 +54,16 @@ pub spec fn line_at(stream: [Bool], position: Int, size: Int) -> [u8] {
   range_list(0, size).map(i => byte_in(stream, position + 8 * i) ^ mask(i + 1))
 }
 
+// The bits of the frame that's sent for a line.
+pub spec fn frame_for(line: [u8]) -> [Bool] {
+  opaque
+
+  claim result.size == 64 + 8 * line.size
+
+  scrambled = range_list(0, line.size).map(i => line[i] ^ mask(i + 1))
+  range_list(0, 64).map(i => has_bit(marker, 63 - i)) + bits_of(scrambled, 8 * line.size)
+}
+
 // The mask of a line's byte n, counting from 1, as README.md gives it.
 pub spec fn mask(n: Int) -> u8 {
   opaque

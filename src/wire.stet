@@ -137,6 +137,9 @@ pub inline fn byte_at(bytes: [u8], index: Size, skipped: Int) -> u8 {
 }
 
 pub fn encode(line: [u8]) -> List<u8> {
+  claim result.size == marker_bytes + line.size and result[..marker_bytes] == marker.be_bytes()
+  claim every i in 0..line.size { result[marker_bytes + i] == line[i] ^ mask_byte(i) }
+
   var frame = concat([marker.be_bytes(), line])
   scramble(edit frame[marker_bytes..])
   frame

@@ -128,3 +128,42 @@ proof fn marker_is_unlike_itself(shift: Int) {
     has_bit(word, 63 - i) == (has_bit(marker, 63 - i) != has_bit(marker, 63 - shift - i))
   }
 }
+
+proof fn frame_has_bits(line: [u8]) {
+  claim every i in 0..64 { frame_for(line)[i] == has_bit(marker, 63 - i) }
+  claim every i in 0..8 * line.size {
+    frame_for(line)[64 + i] == bit_of(line[i / 8] ^ mask(i / 8 + 1), i % 8)
+  }
+}
+
+pub proof fn frame_reads_back(stream: [Bool], at: Int, line: [u8]) {
+  spec end = at + 64 + 8 * line.size
+
+  require 0 <= at, end <= stream.size, stream[at..end] == frame_for(line)
+
+  claim errors_at(stream, at) == 0 and line_at(stream, at + 64, line.size) == line
+
+  frame_has_bits(line)
+  prove every i in 0..64 { stream[at + i] == has_bit(marker, 63 - i) }
+  prove every i in 0..line.size { byte_in(stream, at + 64 + 8 * i) ^ mask(i + 1) == line[i] } by {
+    prove every k in 0..8 {
+      stream[at + 64 + 8 * i + k] == frame_for(line)[64 + (8 * i + k)]
+    }
+
+    byte_is_its_bits(line[i] ^ mask(i + 1), stream, at + 64 + 8 * i)
+  }
+}
+
+pub proof fn bytes_are_the_frame(frame: [u8], line: [u8]) {
+  require frame.size == 8 + line.size <= 1 << 48, frame[..8] == marker.be_bytes()
+  require every i in 0..line.size { frame[8 + i] == line[i] ^ wire.mask_byte(i) }
+  claim bits_of(frame, 8 * frame.size) == frame_for(line)
+
+  frame_has_bits(line)
+  prove every i in 0..line.size { frame[8 + i] == line[i] ^ mask(i + 1) } by {
+    mask_is_as_described(i)
+  }
+
+  prove every i in 0..64 { bit_at(frame, i) == has_bit(marker, 63 - i) } by { cases i / 8 }
+  prove every i in 64..8 * frame.size { bit_at(frame, i) == frame_for(line)[64 + (i - 64)] }
+}
