@@ -80,6 +80,7 @@ pub type Synchroniser {
 }
   claim @window.start <= @tracker.cursor <= @window.end
   claim @window.capacity() == @settings.window_bytes()
+  claim @window.capacity() + @tracker.frame.line.size <= 3 * (8 + @settings.line_size)  // 3 frames
   claim @tracker.settings == @settings
   claim @outlet.given == @tracker.frames_cut  // Each frame is given out once, as soon as it's cut.
 
@@ -138,6 +139,7 @@ spec fn Synchroniser.keeps_to_rules(self, earlier: Synchroniser) -> Bool {
 // If `emit` fails, that frame still counts as given out, and the rest of the chunk is left unread.
 // To carry on, push it again from the byte that `bits_read` has reached.
 pub fn Synchroniser.push<E>(edit self, chunk: [u8], emit: fn(Frame) fails E) fails E {
+  claim terminates
   claim @has_read_from(old self, chunk)
   claim if succeeds {
     @bits_read() == (old self).bits_read() + 8 * chunk.size and @is_up_to_date()

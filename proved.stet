@@ -32,13 +32,24 @@ export fn make_every_call(bytes: [u8], bit_count: Size, bad_row: Int) fails Refu
   require bit_count <= 8 * bytes.size
 
   var synchroniser = Synchroniser()
-  synchroniser.push(bytes, frame => accept(frame, bad_row))
-  push_and_accept(edit synchroniser, bytes, bit_count, bad_row)
+  push_and_accept(edit synchroniser, bytes, bad_row)
+  push_bits_and_accept(edit synchroniser, bytes, bit_count, bad_row)
   finish_and_accept(edit synchroniser, bad_row)
 }
 
 // Second, no call of `give` goes without a call of `emit`.
-fn push_and_accept(edit synchroniser: Synchroniser, bytes: [u8], bit_count: Size, bad_row: Int) {
+fn push_and_accept(edit synchroniser: Synchroniser, bytes: [u8], bad_row: Int) {
+  claim accept.calls.size == Outlet.give.calls.size
+
+  synchroniser.push(bytes, frame => accept(frame, bad_row))
+}
+
+fn push_bits_and_accept(
+  edit synchroniser: Synchroniser,
+  bytes: [u8],
+  bit_count: Size,
+  bad_row: Int,
+) {
   require bit_count <= 8 * bytes.size
   claim accept.calls.size == Outlet.give.calls.size
 

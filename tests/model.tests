@@ -193,6 +193,43 @@ test "so does a caller that resumes whenever its emit fails" (seed: u64) {
   expect frames == plain_frames(stream, settings)
 }
 
+test "streams that follow a finish carry on its positions and rows, even if emit fails" (
+  seed: u64,
+) {
+  var rng = random.new(seed), frames = List<Frame>(), expected = List<Frame>()
+  settings = any_settings(edit rng)
+  var synchroniser = Synchroniser(settings)
+  for _ in 0..3 {
+    bytes = pack(rough_stream(edit rng, settings.line_size))
+    start = synchroniser.bits_read()
+    for frame in plain_frames(unpack(bytes), settings) {
+      position = start + frame.position
+      length = 64 + 8 * settings.line_size
+      row = expected.last().map(last => last.row + rounded(position - last.position, length)) else 0
+      expected.push(Frame { ..frame, row, position })
+    }
+
+    // A push that fails at the very end leaves its other frames to `finish`.
+    while synchroniser.bits_read() < start + 8 * bytes.size {
+      synchroniser.push(bytes[(synchroniser.bits_read() - start) / 8..], frame => {
+        keep_and_fail(edit frames, frame)
+      }) catch _ {}
+    }
+
+    loop {
+      synchroniser.finish(frame => keep_and_fail(edit frames, frame)) catch _ { continue }
+      break
+    }
+
+    expect frames == expected and not synchroniser.is_locked()
+  }
+}
+
+fn keep_and_fail(edit frames: List<Frame>, frame: Frame) {
+  frames.push(frame)
+  fail DiskFull {}
+}
+
 // This needs no model, so it would catch a rule that the model has wrong too.
 test "no look-alike gets a wrong line out of a clean stream" (
   seed: u64,
