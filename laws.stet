@@ -97,9 +97,6 @@ pub proof fn lock_is_kept(settings: Settings, stream: [Bool], i: Int, marker: Ma
   claim i + 1 < frames.size and frames[i + 1].position == next and frames[i + 1].opening == marker
 
   frames_are_sound(settings, stream)
-  prove next_start(settings, frames[..i + 1]) == next
-  prove i + 1 < frames.size
-  prove may_follow(settings, frames[..i + 1], frames[i + 1])
 }
 
 // One miss more loses it. However long a signal stays away, no more than `max_misses` frames in a
@@ -114,10 +111,7 @@ pub proof fn lock_is_lost(settings: Settings, stream: [Bool], first: Int) {
 
   frames_are_sound(settings, stream)
   prove may_follow(settings, frames[..last], frames[last])
-  prove frames[..last + 1] == frames[..last] + [frames[last]]
   run_before_coasting(frames[..last + 1])
-  found = last - coasted(frames[..last + 1])
-  prove first <= found <= last and has_marker(settings, stream, frames[found].position)
 }
 
 // The bits that the satellite sends for some lines.

@@ -106,7 +106,6 @@ pub fn receive_despite_failures(
 
   var synchroniser = Synchroniser(settings)
   for chunk in chunks {
-    invariant synchroniser.settings == settings
     invariant synchroniser.due() == plain.run(settings, synchroniser.stream(), State {})
 
     synchroniser.push_bits(chunk.bytes, chunk.bit_count, frame => {

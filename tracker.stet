@@ -86,8 +86,8 @@ fn Tracker.drain<E>(edit self, bits: Stretch, edit outlet: Outlet, emit: fn(Fram
   claim if succeeds { @needs_input(bits) and @is_waiting(bits.stream) }
 
   loop {
-    invariant @settings == old @settings and @came_from(old self, bits.stream)
-    invariant outlet.given == @frames_cut
+    // This holds too if `emit` fails, which is why a caller can resume.
+    invariant @came_from(old self, bits.stream) and outlet.given == @frames_cut
     decreases bits.end - @cursor
 
     spec before = @state()
@@ -155,7 +155,6 @@ fn Tracker.advance(edit self, bits: Stretch) -> Bool {
   @cut_frame(bits, opening, closing)
   @mode = mode_after(closing, misses, @settings.max_misses)
   prove plain.step(@settings, bits.stream, before) == @state()
-  proof plain.one_step(@settings, bits.stream, before, @state())
   proof plain.steps_join(@settings, bits.stream, (old self).state(), before, @state())
   true
 }
@@ -223,8 +222,6 @@ fn Tracker.search(edit self, bits: Stretch) {
   // It runs on to the end of the input, and so has nothing to do until another frame has arrived.
   limit = bits.end - marker_bits + 1
   while @cursor + @settings.span_bits() <= bits.end {
-    invariant @came_from(old self, bits.stream)
-
     spec before = @state()
     @cursor = bits.find_marker(@cursor, limit, @settings.search_tolerance) else limit
     spec candidate = @state()
@@ -234,7 +231,6 @@ fn Tracker.search(edit self, bits: Stretch) {
 
     if @is_verified(bits, @cursor) { @mode = :locked(:on_time, 0) } else { @cursor += 1 }
     proof plain.one_step(@settings, bits.stream, candidate, @state())
-    proof plain.steps_join(@settings, bits.stream, (old self).state(), candidate, @state())
     if @is_locked() { return }
   }
 }

@@ -20,7 +20,6 @@ proof fn sent_lines_are_carried(settings: Settings, lead: [Bool], lines: [List<u
 
   if not lines.is_empty() {
     prove sent(lines) == frame_for(lines[0]) + sent(lines[1..])
-    prove lead + sent(lines) == (lead + frame_for(lines[0])) + sent(lines[1..])
     sent_lines_are_carried(settings, lead + frame_for(lines[0]), lines[1..])
     bit_stream.frame_reads_back(lead + sent(lines), lead.size, lines[0])
   }
@@ -48,18 +47,8 @@ proof fn lock_follows_true_markers(
 
   claim are_as_sent(outcome(settings, stream, state), lines)
 
-  length = frame_length(settings)
-  prove plain.rounded(length, length) == 1
-  prove lines[done..][1..] == lines[done + 1..]
-  prove carries(settings, stream, state.cursor + length, lines[done + 1..])
-  unfold plain.run(settings, stream, state)
-  unfold plain.step(settings, stream, state)
   if plain.step(settings, stream, state) is some(next) {
-    prove done + 1 < lines.size
-    prove plain.marker_near(settings, stream, state.cursor + length, 0) == Marker.on_time
     lock_follows_true_markers(settings, stream, next, lines)
-  } else {
-    prove done + 1 == lines.size
   }
 }
 
@@ -87,12 +76,10 @@ proof fn search_finds_true_marker(
   state = State { cursor }
   length = frame_length(settings)
   unfold plain.run(settings, stream, state)
-  unfold plain.step(settings, stream, state)
-  unfold carries(settings, stream, at, lines) 2
   if cursor + length + 64 > stream.size {
-    prove lines.size < 2
     plain.waiting_holds_nothing_back(settings, stream, state)
   } else if cursor < at {
+    // Nothing here can be a better match than the true marker, which is less than a frame on.
     prove errors_at(stream, at) == 0 and not plain.is_verified(settings, stream, cursor)
     search_finds_true_marker(settings, stream, cursor + 1, at, lines)
   } else if plain.is_verified(settings, stream, at) {
@@ -104,8 +91,6 @@ proof fn search_finds_true_marker(
       lines,
     )
   } else {
-    prove skipped == forged_frames(settings, stream, at + length) + 1
     search_finds_true_marker(settings, stream, cursor + 1, at + length, lines[1..])
-    prove if skipped <= lines.size { lines[1..][skipped - 1..] == lines[skipped..] }
   }
 }

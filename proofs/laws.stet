@@ -58,15 +58,6 @@ spec fn is_sound(settings: Settings, stream: [Bool], state: State) -> Bool {
     }
 }
 
-proof fn one_more_is_sound(settings: Settings, stream: [Bool], frames: [Cut], frame: Cut) {
-  require are_sound(settings, stream, frames), is_faithful(settings, stream, frame)
-  require may_begin(settings, frames, frame.position, frame.opening)
-  claim are_sound(settings, stream, frames + [frame])
-  claim coasted(frames + [frame]) == if frame.opening is :missed { coasted(frames) + 1 } else { 0 }
-
-  prove every i in 0..=frames.size { (frames + [frame])[..i] == frames[..i] }
-}
-
 proof fn found_marker_is_there(settings: Settings, stream: [Bool], expected: Int, distance: Int) {
   require expected >= settings.max_slip, distance >= 0
   decreases settings.max_slip + 1 - distance
@@ -83,10 +74,8 @@ proof fn step_is_sound(settings: Settings, stream: [Bool], state: State, next: S
   require is_sound(settings, stream, state), plain.step(settings, stream, state) == next
   claim is_sound(settings, stream, next)
 
-  unfold plain.step(settings, stream, state)
   if state.lock is not none {
     found_marker_is_there(settings, stream, state.cursor + frame_length(settings), 0)
-    one_more_is_sound(settings, stream, state.frames, next.frames[state.frames.size])
   }
 }
 
@@ -111,13 +100,6 @@ proof fn frames_are_sound(settings: Settings, stream: [Bool]) {
   }
 
   run_is_sound(settings, stream, State {})
-  end = plain.run(settings, stream, State {})
-  unfold plain.step(settings, stream, end)
-  if frames.size > end.frames.size {
-    one_more_is_sound(settings, stream, end.frames, frames[end.frames.size])
-  }
-
-  prove are_sound(settings, stream, frames)
 }
 
 proof fn run_before_coasting(frames: [Cut]) {

@@ -94,7 +94,6 @@ inline fn sift(
       invariant only_suspects_remain(bytes, from, to, tolerance, at, suspects)
 
       first = 8 * (at + masks.first_set_bit(suspects))
-      prove has_no_marker(bytes, from, min(first, to), tolerance)
       for offset in max(first, from)..min(first + 8, to) {
         invariant has_no_marker(bytes, from, min(offset, to), tolerance)
 
@@ -103,8 +102,6 @@ inline fn sift(
 
       suspects = masks.clear_first_set_bit(suspects)
     }
-
-    prove has_no_marker(bytes, from, min(8 * (at + lanes), to), tolerance)
   }
 
   none

@@ -137,10 +137,6 @@ pub inline fn by_bits(block: [u8], tolerance: Tolerance) -> u64 {
 
   var errors = [[u8(0); lanes]; 8]
   for nibble in 0..sampled_nibbles {
-    invariant every p in 0..8 {
-      every j in 0..lanes { errors[p][j] == sampled_errors(block, j, p, nibble) }
-    }
-
     for phase in 0..8 {
       invariant every p in 0..8 {
         every j in 0..lanes {
@@ -153,7 +149,6 @@ pub inline fn by_bits(block: [u8], tolerance: Tolerance) -> u64 {
       prove every j in 0..lanes { counts[j] == errors_in_nibble(block, j, phase, nibble) }
       spec before = errors
       for k in 0..lanes {
-        invariant every p in 0..8 { p == phase or errors[p] == before[p] }
         invariant every j in 0..lanes {
           errors[phase][j] == before[phase][j] + if j < k { counts[j] } else { 0 }
         }

@@ -45,7 +45,6 @@ pub fn Window.append(edit self, chunk: [u8], bit_count: Size) {
   }
 
   prove every i in 0..held { bit_at(@bytes, i) == bit_at(old @bytes, i) }
-  prove every i in 0..bit_count { bit_at(@bytes, held + i) == bit_at(chunk, i) }
   @end = position_after(@end, bit_count)
   @stream = proof_only(@stream + bits_of(chunk, bit_count))
 }
@@ -93,6 +92,7 @@ simd fn copy_packet(packet: [u8], edit out: [u8]) {
   // Packets are often cut from one buffer, and then this is where later ones are.
   for at in 0..max_packet_size by 64 { packet.prefetch(at + wire.prefetch_distance) }
   for piece in 0..8 {
+    // The pieces leave no gap.
     invariant every i in 0..min(piece * piece_size, packet.size) { out[i] == packet[i] }
 
     at = min(piece * piece_size, packet.size - piece_size)
@@ -110,10 +110,6 @@ fn splice(edit out: [u8], kept: Int, chunk: [u8]) {
   out[0] = (out[0] & ~(u8(0xff) >> kept)) | (first >> kept)
   copy_shifted(chunk, 8 - kept, edit out[1..chunk.size])
   out[chunk.size] = chunk[chunk.size - 1] <<% (8 - kept)
-
-  prove every k in 0..8 {
-    bit_of(out[0], k) == if k < kept { bit_of((old out)[0], k) } else { bit_of(first, k - kept) }
-  }
 
   prove every k in 0..kept {
     bit_of(out[chunk.size], k) == bit_of(chunk[chunk.size - 1], 8 - kept + k)

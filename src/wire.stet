@@ -55,8 +55,6 @@ pub simd fn read_line(source: [u8], skipped: Int, edit line: [u8]) {
   high_bits = u64(u8(0xff) <<% skipped) * 0x0101_0101_0101_0101
   rows = min(line.size, listed_masks) / 64
   for row in 0..rows {
-    invariant is_restored(line, 64 * row, source, skipped)
-
     at = 64 * row
     source.prefetch(at + prefetch_distance)
     var high = [u64(0); 8], low = [u64(0); 8], words = [u64(0); 8]
@@ -71,11 +69,7 @@ pub simd fn read_line(source: [u8], skipped: Int, edit line: [u8]) {
     }
   }
 
-  for i in 64 * rows..line.size {
-    invariant is_restored(line, i, source, skipped)
-
-    line[i] = byte_at(source, i, skipped) ^ mask_byte(i)
-  }
+  for i in 64 * rows..line.size { line[i] = byte_at(source, i, skipped) ^ mask_byte(i) }
 }
 
 // Whether a line's first `count` bytes have been shifted and unscrambled.
@@ -109,7 +103,6 @@ proof fn word_is_restored(source: [u8], skipped: Int, at: Size, word: u64) {
   prove every k in 0..8 { byte_of(word, k) == byte_at(source, at + k, skipped) }
   prove every k in 0..8 { byte_of(masks, k) == first_masks[at + k] }
   prove every i in 0..listed_masks { first_masks[i] == mask_byte(i) }
-  prove every k in 0..8 { byte_of(masks, k) == mask_byte(at + k) }
   prove every k in 0..8 {
     byte_of(word ^ masks, k) == byte_of(word, k) ^ byte_of(masks, k)
   }

@@ -18,8 +18,6 @@ proof fn word_has_bits(bytes: [u8], offset: Size) {
   at = offset / 8
   prove every j in 0..64 {
     has_bit(bytes.load_be64(at), 63 - j) == bit_at(bytes, 8 * at + j)
-  } by {
-    cases j / 8
   }
 
   prove every k in 0..64 {
@@ -38,7 +36,6 @@ proof fn top_ones_are_counted(word: u64, count: Int) {
     == range_list(0, count).count(i => has_bit(word, 63 - i))
 
   top = word >> (64 - count)
-  prove top.count_ones() == (top >> 1).count_ones() + Int(top & 1)
   if count > 1 {
     top_ones_are_counted(word, count - 1)
     prove top >> 1 == word >> (64 - (count - 1))
@@ -95,7 +92,6 @@ pub proof fn nearby_markers_clash(stream: [Bool], position: Int, shift: Int) {
 
   clashes_are_errors(stream, position, shift, 64 - shift)
   marker_is_unlike_itself(shift)
-  prove errors_in(stream, position + shift, 64 - shift) <= errors_in(stream, position + shift, 64)
 }
 
 // In how many of its first `count` bits the marker differs from itself, `shift` bits on.
@@ -143,13 +139,8 @@ pub proof fn frame_reads_back(stream: [Bool], at: Int, line: [u8]) {
 
   claim errors_at(stream, at) == 0 and line_at(stream, at + 64, line.size) == line
 
-  frame_has_bits(line)
   prove every i in 0..64 { stream[at + i] == has_bit(marker, 63 - i) }
   prove every i in 0..line.size { byte_in(stream, at + 64 + 8 * i) ^ mask(i + 1) == line[i] } by {
-    prove every k in 0..8 {
-      stream[at + 64 + 8 * i + k] == frame_for(line)[64 + (8 * i + k)]
-    }
-
     byte_is_its_bits(line[i] ^ mask(i + 1), stream, at + 64 + 8 * i)
   }
 }
@@ -164,6 +155,5 @@ pub proof fn bytes_are_the_frame(frame: [u8], line: [u8]) {
     mask_is_as_described(i)
   }
 
-  prove every i in 0..64 { bit_at(frame, i) == has_bit(marker, 63 - i) } by { cases i / 8 }
-  prove every i in 64..8 * frame.size { bit_at(frame, i) == frame_for(line)[64 + (i - 64)] }
+  prove every i in 0..64 { bit_at(frame, i) == has_bit(marker, 63 - i) }
 }

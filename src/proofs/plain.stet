@@ -69,7 +69,6 @@ pub proof fn search_passes_over(settings: Settings, stream: [Bool], state: State
 
   if state.cursor < to {
     next = State { ..state, cursor: state.cursor + 1 }
-    prove step(settings, stream, state) == next
     search_passes_over(settings, stream, next, to)
   }
 }
@@ -83,7 +82,6 @@ pub proof fn waiting_holds_nothing_back(settings: Settings, stream: [Bool], stat
   claim state.lock is none or end.cursor == state.cursor
 
   if step(settings, stream, state) is some(next) {
-    prove state.lock is none and next == State { ..state, cursor: state.cursor + 1 }
     waiting_holds_nothing_back(settings, stream, next)
   }
 }
@@ -98,10 +96,6 @@ proof fn errors_stay(short: [Bool], long: [Bool]) {
 pub proof fn line_stays(short: [Bool], long: [Bool], position: Int, size: Int) {
   require short.is_prefix_of(long), 0 <= position, 0 <= size, position + 8 * size <= short.size
   claim line_at(short, position, size) == line_at(long, position, size)
-
-  prove every i in 0..size {
-    bit_stream.byte_in(short, position + 8 * i) == bit_stream.byte_in(long, position + 8 * i)
-  }
 }
 
 proof fn marker_stays(
@@ -134,8 +128,6 @@ proof fn step_stays(settings: Settings, short: [Bool], long: [Bool], state: Stat
     step(settings, short, state) == step(settings, long, state)
   }
 
-  unfold step(settings, short, state)
-  unfold step(settings, long, state)
   errors_stay(short, long)
   marker_stays(settings, short, long, state.cursor + frame_length(settings), 0)
   if state.cursor + frame_length(settings) <= short.size {
@@ -187,5 +179,4 @@ pub proof fn runs_join(settings: Settings, short: [Bool], long: [Bool], state: S
 
   run_takes_steps(settings, short, state)
   more_bits_keep_steps(settings, short, long, state, run(settings, short, state))
-  steps_keep_the_outcome(settings, long, state, run(settings, short, state))
 }

@@ -62,7 +62,6 @@ proof fn shifting_adds_no_ones(word: u64, count: Int) {
   if count > 0 {
     shifting_adds_no_ones(word, count - 1)
     rest = word >> (count - 1)
-    prove (rest >> 1).count_ones() <= rest.count_ones()
     prove rest >> 1 == word >> count
   }
 }
