@@ -32,4 +32,5 @@
   before, rounded to whole frames, so they're off if the receiver gains or loses over half a frame.
 - Input that's pushed after `finish` is searched afresh, and its positions and rows carry on.
 - If `emit` fails, its frame counts as given out, and the rest of the chunk is left unread.
-  `bits_read` says where to resume.
+  `bits_read` says where to resume. If it fails in `finish`, the stream may not have ended yet, so
+  call that again.

@@ -98,22 +98,53 @@ A synchroniser holds a frame and a quarter of input and one line of output, abou
 large the chunks are. It reads a large chunk where it is, and only copies the ends.
 
 ## What's proved
-- No signal makes it crash or hang. The one exception is a deliberate panic after 2^56 bits.
-- Its buffers keep the size that they start with, and reading input and cutting frames never allocate.
-- Each frame that it cuts is in a later row than the one before, and begins at least a frame less 8
-  bits after it.
-- A frame that's cut after a missed or slipped marker is doubtful. So is one that isn't followed by a
-  marker exactly a frame later, unless the stream ends first.
+src/plain.stet gives the rules for searching, locking, coasting and cutting frames, on a plain list
+of bits. For every stream and every setting, the tuned code is proved to follow them (proved.stet):
 
-Those last two are about the step that cuts a frame. That `emit` gets each one exactly once, that the
-step is shown the stream's true bits, and the counting of a marker's wrong bits are only tested.
+- `emit` is called once for each of those rules' frames, in order, however the input is cut into
+  chunks. That goes right down to the chunks' bytes, and covers all of the vector code.
+- A push that succeeds holds back no frame that its bits decide, and leaves `is_locked` as the rules
+  have it.
+- If `emit` fails, no frame of the bits that `bits_read` counts is lost or repeated.
+
+A rule could be wrong in both, so these are proved of the frames too (laws.stet):
+
+- **Clean streams.** Wherever you tune in to undamaged frames from `encode`, each one from lock
+  onwards comes out as sent, trusted and in its own row. The lock is taken at the first whole frame
+  that has another after it and isn't forged to send a perfect marker.
+- **Lines.** On any stream, a line is the bits after its marker, unscrambled as described above.
+- **Order.** Each frame is in a later row than the one before, and begins at least a frame less
+  `max_slip` bits after it.
+- **Doubt.** A frame is only trusted if it begins with a marker, and there's another exactly a frame
+  later or the stream ends first. One that the lock realigned to is doubtful.
+- **Keeping the lock.** A slip of up to `max_slip` bits is measured exactly, if the marker after it
+  is within `lock_tolerance`. After that, or up to `max_misses` misses in a row, the next frame comes
+  out if all of it arrives.
+- **Losing it.** No more than `max_misses` frames in a row begin without a marker.
+
+And whatever the signal:
+
+- It never crashes or hangs, unless `emit` does. The one exception is a deliberate panic after 2^56
+  bits.
+- Its buffers keep the size that they start with, which is at most three frames and 73 bytes of
+  padding. `push`, `push_bits` and `finish` never allocate, unless `emit` does.
+
+## Where the proofs stop
+- A claim can't ask what a closure was given, so the claims are about a record that's kept by the one
+  function that calls `emit`. It's proved that each call of `emit` comes from there, and that each
+  recorded frame has one. That the code in between doesn't wrap `emit` in something that alters the
+  frame is only tested.
+- Claims about `emit` are proved for the closures that this package passes, some of which fail.
+- The laws are about one stream, from a new synchroniser to its `finish`, and the clean one has to
+  end with a whole frame. For what's pushed after `finish`, it's proved that each call follows the
+  plain rules and that frames stay in order.
+- The code and the claims share the marker's constant, which a test compares with the one above.
 
 ## What's only tested
-- On a clean stream every frame from lock onwards comes out as sent, wherever you tune in, and even
-  if the lines are forged to send markers.
-- The frames are the same however the input is cut, and match those of a plain bit-by-bit version on
-  generated streams with every kind of damage (tests/model.tests). Each comes out with the chunk
-  that decides it, and a caller can resume after `emit` fails without losing any.
-- Each threshold holds at its edge, and rows stay aligned across a lost lock.
-- The vector code that searches, and that shifts and unscrambles a line, gives just what plain loops
-  do.
+- The frames match those of a second plain version, on generated streams with every kind of damage
+  (tests/model.tests). None comes out before the chunk that decides it.
+- After `emit` fails, `bits_read` is a whole number of bytes into the chunk, or at its end.
+- Each default threshold holds at its edge, and rows stay aligned with the picture across a lost
+  lock.
+- The built code gets through 400 million bits of each kind of signal within 30 s, and gives the
+  frames that it gave before it was tuned (test/).
