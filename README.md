@@ -134,7 +134,9 @@ And whatever the signal:
   function that calls `emit`. It's proved that each call of `emit` comes from there, and that each
   recorded frame has one. That the code in between doesn't wrap `emit` in something that alters the
   frame is only tested.
-- Claims about `emit` are proved for the closures that this package passes, some of which fail.
+- Claims about `emit` are proved for the closures that this package passes, some of which fail. Your
+  own `stet prove` goes through the package's main claims again, which takes about half a minute the
+  first time.
 - The laws are about one stream, from a new synchroniser to its `finish`, and the clean one has to
   end with a whole frame. For what's pushed after `finish`, it's proved that each call follows the
   plain rules and that frames stay in order.
@@ -148,3 +150,4 @@ And whatever the signal:
   lock.
 - The built code gets through 400 million bits of each kind of signal within 30 s, and gives the
   frames that it gave before it was tuned (test/).
+- A project that adds the package can prove and run the example above.

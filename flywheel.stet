@@ -130,7 +130,16 @@ internal spec fn Synchroniser.has_read_from(self, earlier: Synchroniser, chunk: 
 
 spec fn Synchroniser.keeps_to_rules(self, earlier: Synchroniser) -> Bool {
   opaque
-  @settings == earlier.settings and @due() == plain.run(@settings, @stream(), earlier.due())
+  @settings == earlier.settings
+    and earlier.stream().is_prefix_of(@stream())
+    and @due() == plain.run(@settings, @stream(), earlier.due())
+}
+
+proof fn rules_are_kept_throughout(first: Synchroniser, middle: Synchroniser, last: Synchroniser) {
+  require middle.keeps_to_rules(first), last.keeps_to_rules(middle)
+
+  about middle.keeps_to_rules(first), last.keeps_to_rules(middle)
+  claim last.keeps_to_rules(first)
 }
 
 // Reads the next bytes of the stream, highest bit first, and calls `emit` with each frame that they
@@ -190,7 +199,6 @@ fn Synchroniser.read_all<E>(edit self, chunk: [u8], bit_count: Size, emit: fn(Fr
     decreases end - @window.end
 
     @drain(emit)
-    proof plain.waiting_holds_nothing_back(@settings, @stream(), @tracker.state())
     if @window.end == end { return }
 
     // A frame that began in an earlier chunk has to be finished in the window first.
@@ -280,9 +288,14 @@ fn Synchroniser.drain<E>(edit self, emit: fn(Frame) fails E) fails E {
     plain.steps_keep_the_outcome(@settings, @stream(), (old @tracker).state(), @tracker.state())
   }
 
-  claim if succeeds { @window.room() > 0 and @tracker.is_waiting(@stream()) }
+  claim terminates
+  claim @keeps_to_rules(old self)
+  claim if succeeds {
+    @window.room() > 0 and @tracker.is_waiting(@stream()) and @is_up_to_date()
+  }
 
   @tracker.drain(@window.stretch(), edit @outlet, emit)
+  proof plain.waiting_holds_nothing_back(@settings, @stream(), @tracker.state())
   if @tracker.cursor - @window.start >= 8 * @settings.slack_bytes() {
     @window.forget_before(@tracker.cursor)
   }

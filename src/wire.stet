@@ -3,6 +3,8 @@
 //   8 bytes    the marker
 //   the rest   one scan line, with each byte XORed with `mask_byte` of its index
 
+part proofs/wire
+
 // Shifted by any distance from 1 to 16 bits, the marker differs from itself in at least 26 of the
 // bits that overlap. That's what keeps a damaged marker from being mistaken for a slipped one.
 pub const marker: u64 = 0x544a_c2ef_f832_9c6c
@@ -74,38 +76,9 @@ pub simd fn read_line(source: [u8], skipped: Int, edit line: [u8]) {
 
 // Whether a line's first `count` bytes have been shifted and unscrambled.
 pub spec fn is_restored(line: [u8], count: Int, source: [u8], skipped: Int) -> Bool {
-  require count <= line.size < source.size, 0 <= skipped <= 7
+  require count <= line.size < source.size <= 1 << 48, 0 <= skipped <= 7
 
   every i in 0..count { line[i] == byte_at(source, i, skipped) ^ mask_byte(i) }
-}
-
-// The byte that a word has at an index, when it's stored lowest byte first.
-spec fn byte_of(word: u64, index: Int) -> u8 {
-  require 0 <= index < 8
-
-  u8.wrap(word >> (8 * index))
-}
-
-// Shifting whole words and blending them gives what shifting each byte would.
-proof fn word_is_restored(source: [u8], skipped: Int, at: Size, word: u64) {
-  require at + 8 < source.size, at + 8 <= listed_masks, 0 <= skipped <= 7
-
-  spec high = source.load_le64(at) <<% skipped
-  spec low = source.load_le64(at + 1) >> (8 - skipped)
-
-  require word == low ^ ((low ^ high) & (u64(u8(0xff) <<% skipped) * 0x0101_0101_0101_0101))
-
-  spec masks = first_masks.load_le64(at)
-  claim every k in 0..8 {
-    byte_of(word ^ masks, k) == byte_at(source, at + k, skipped) ^ mask_byte(at + k)
-  }
-
-  prove every k in 0..8 { byte_of(word, k) == byte_at(source, at + k, skipped) }
-  prove every k in 0..8 { byte_of(masks, k) == first_masks[at + k] }
-  prove every i in 0..listed_masks { first_masks[i] == mask_byte(i) }
-  prove every k in 0..8 {
-    byte_of(word ^ masks, k) == byte_of(word, k) ^ byte_of(masks, k)
-  }
 }
 
 // What `read_line` has to agree with.
@@ -116,6 +89,7 @@ fn plain_read_line(source: [u8], skipped: Int, edit line: [u8]) {
   for i in 0..line.size {
     invariant every j in 0..i { line[j] == byte_at(source, j, skipped) }
 
+    proof pair_is_shifted(source[i], source[i + 1], skipped)
     line[i] = u8.wrap(((u16(source[i]) << 8) | u16(source[i + 1])) >> (8 - skipped))
   }
 

@@ -52,7 +52,13 @@ pub proof fn errors_are_counted(bytes: [u8], stream: [Bool], start: Int, positio
   top_ones_are_counted(word ^ marker, 64)
   prove every i in 0..64 {
     has_bit(word ^ marker, 63 - i) == (stream[position + i] != has_bit(marker, 63 - i))
+  } by {
+    bits_differ(word, marker, 63 - i)
   }
+}
+
+proof fn bits_differ(a: u64, b: u64, k: Int) {
+  claim has_bit(a ^ b, k) == (has_bit(a, k) != has_bit(b, k))
 }
 
 pub proof fn byte_is_its_bits(byte: u8, stream: [Bool], at: Int) {

@@ -45,6 +45,8 @@ proof fn errors_are_listed(phase: Phase, nibble: Nibble) {
     if value < 16 {
       nibble_errors[phase][nibble][value] == (value ^ expected_value(nibble, phase)).count_ones()
     }
+  } by {
+    cases phase, nibble
   }
 }
 
