@@ -1,7 +1,7 @@
 #!/bin/sh
 # Adds the package to a new project, and proves and runs the README's example there. An importer
 # proves the package's claims again for its own `emit`, and the prover infers less for it, so a
-# proof that passes here can still fail there.
+# proof that passes here can still fail there. A cached proof would hide that, hence --fresh.
 set -e
 package=$PWD
 work=$(mktemp -d)
@@ -15,5 +15,5 @@ cd station
 rm -f src/main.tests
 stet add "$package" ground/flywheel
 readme_block stet > src/main.stet
-stet prove
+stet prove --fresh
 [ "$(stet run src/main.stet)" = "$(readme_block text)" ]

@@ -69,6 +69,32 @@ pub proof fn byte_is_its_bits(byte: u8, stream: [Bool], at: Int) {
 pub proof fn mask_is_as_described(index: Size) {
   require index < 1 << 48
   claim wire.mask_byte(index) == mask(index + 1)
+
+  // Wrapping after each product is the same as wrapping at the end. An importer needs these steps.
+  n = index + 1
+  wrapped = u32.wrap(n)
+  square_wraps(n, n / (1 << 32), Int(wrapped))
+  prove Int(wrapped *% wrapped) == n * n % (1 << 32)
+  product_wraps(n * n, wrapped *% wrapped)
+  unfold mask(n)
+}
+
+proof fn square_wraps(n: Int, high: Int, low: Int) {
+  require 0 <= high, 0 <= low, n == high * (1 << 32) + low
+  claim n * n % (1 << 32) == low * low % (1 << 32)
+
+  // The rest of the square is a multiple of 2^32.
+  prove n * n == low * low + (1 << 32) * (2 * high * low + (1 << 32) * high * high)
+}
+
+proof fn product_wraps(square: Int, wrapped: u32) {
+  require 0 <= square, wrapped == square % (1 << 32)
+  claim Int((wrapped *% 0x9e37_79b1) >> 24) == square * 0x9e37_79b1 % (1 << 32) / (1 << 24)
+
+  // So is the rest of this product.
+  prove square * 0x9e37_79b1
+    == Int(wrapped) * 0x9e37_79b1 + (1 << 32) * (square / (1 << 32) * 0x9e37_79b1)
+  prove square * 0x9e37_79b1 % (1 << 32) == Int(wrapped *% 0x9e37_79b1)
 }
 
 pub proof fn line_is_read(bytes: [u8], stream: [Bool], start: Int, position: Int, line: [u8]) {
