@@ -195,6 +195,8 @@ fn Synchroniser.read_all<E>(edit self, chunk: [u8], bit_count: Size, emit: fn(Fr
     invariant start <= @window.end <= end
     invariant @window.end == end or (@window.end - start) % 8 == 0
     invariant @window.stream == whole[..@window.end]
+
+    // This holds whether the last pass read in place or through the window.
     invariant @keeps_to_rules(old self)
     decreases end - @window.end
 

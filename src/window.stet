@@ -115,6 +115,7 @@ fn splice(edit out: [u8], kept: Int, chunk: [u8]) {
     bit_of(out[chunk.size], k) == bit_of(chunk[chunk.size - 1], 8 - kept + k)
   }
 
+  // The whole bytes in between are the chunk's bits, moved along by `kept`.
   prove every i in 8..8 * chunk.size { bit_at(out, i) == bit_at(chunk, i - kept) } by {
     bit_stream.shifted_byte_has_bits(chunk, i / 8 - 1, 8 - kept)
   }

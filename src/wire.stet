@@ -87,6 +87,7 @@ fn plain_read_line(source: [u8], skipped: Int, edit line: [u8]) {
   claim is_restored(line, line.size, source, skipped)
 
   for i in 0..line.size {
+    // The bytes so far are shifted, and still scrambled.
     invariant every j in 0..i { line[j] == byte_at(source, j, skipped) }
 
     proof pair_is_shifted(source[i], source[i + 1], skipped)

@@ -38,6 +38,8 @@ proof fn top_ones_are_counted(word: u64, count: Int) {
   top = word >> (64 - count)
   if count > 1 {
     top_ones_are_counted(word, count - 1)
+
+    // Without its lowest bit, `top` is the bits that were just counted.
     prove top >> 1 == word >> (64 - (count - 1))
   }
 }
@@ -70,12 +72,16 @@ pub proof fn mask_is_as_described(index: Size) {
   require index < 1 << 48
   claim wire.mask_byte(index) == mask(index + 1)
 
-  // Wrapping after each product is the same as wrapping at the end. An importer needs these steps.
   n = index + 1
   wrapped = u32.wrap(n)
+
+  // Wrapping after each product is the same as wrapping at the end. An importer needs these steps.
   square_wraps(n, n / (1 << 32), Int(wrapped))
-  prove Int(wrapped *% wrapped) == n * n % (1 << 32)
+
+  // The same goes for the product with the constant.
   product_wraps(n * n, wrapped *% wrapped)
+
+  // Its top byte is the mask.
   unfold mask(n)
 }
 
@@ -94,7 +100,6 @@ proof fn product_wraps(square: Int, wrapped: u32) {
   // So is the rest of this product.
   prove square * 0x9e37_79b1
     == Int(wrapped) * 0x9e37_79b1 + (1 << 32) * (square / (1 << 32) * 0x9e37_79b1)
-  prove square * 0x9e37_79b1 % (1 << 32) == Int(wrapped *% 0x9e37_79b1)
 }
 
 pub proof fn line_is_read(bytes: [u8], stream: [Bool], start: Int, position: Int, line: [u8]) {

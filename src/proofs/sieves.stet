@@ -46,6 +46,7 @@ proof fn errors_are_listed(phase: Phase, nibble: Nibble) {
       nibble_errors[phase][nibble][value] == (value ^ expected_value(nibble, phase)).count_ones()
     }
   } by {
+    // Taking the table a row at a time spares an importer a long search.
     cases phase, nibble
   }
 }
