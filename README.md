@@ -141,6 +141,15 @@ And whatever the signal:
   end with a whole frame. For what's pushed after `finish`, it's proved that each call follows the
   plain rules and that frames stay in order.
 - The code and the claims share the marker's constant, which a test compares with the one above.
+- That nothing allocates is checked in this package's own native build, and not again in yours or in
+  JavaScript.
+
+## What's checked at run time
+These are a caller's mistakes, and no signal can cause them. Where the compiler can't rule one out,
+it's tested as the program runs, and panics.
+
+- A setting is outside its range.
+- `push_bits` is asked for more bits than its chunk has.
 
 ## What's only tested
 - The frames match those of a second plain version, on generated streams with every kind of damage
