@@ -209,6 +209,24 @@ test "a last frame is doubtful if the stream ends just after its closing marker 
   expect doubts(receive(stream[..2 * frame_bits + 64])) == ".?"
 }
 
+test "an early marker shows its slip, even if the stream ends with it" {
+  dropped = each(1, 4)
+  var stream = transmit(random_lines(4))
+  slip(edit stream, 2 * frame_bits + 100, -dropped)
+  for spare in 0..=2 * dropped {
+    frames = receive(stream[..3 * frame_bits - dropped + 64 + spare])
+    expect doubts(frames) == "..?" and frames[2].closing == :slipped(-dropped)
+  }
+}
+
+test "the shortest of frames comes out after an early marker, even if the stream ends with it" {
+  lines = random_lines(4, size: 1)
+  var stream = transmit(lines)
+  slip(edit stream, 2 * 72 + 64, -8)
+  frames = receive(stream, Settings { line_size: 1, max_slip: 8 })
+  expect doubts(frames) == "..??" and frames[3].line == lines[3]
+}
+
 test "rows leave a gap for the lines that a fade swallowed, even if bits slipped in it" {
   lines = random_lines(20)
   var stream = transmit(lines)
