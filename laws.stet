@@ -66,13 +66,13 @@ pub spec fn coasted(frames: [Cut]) -> Int {
   }
 }
 
-// A slip that's within reach is measured exactly, even if the marker after it is damaged, and a
-// marker only counts as missed if there's none within reach.
+// A slip that's within reach is measured exactly once all of the marker after it has arrived, even
+// if that's damaged. A marker only counts as missed, or as yet to come, if there's none in reach.
 pub proof fn markers_in_reach_are_found(settings: Settings, stream: [Bool], frame: Cut, slip: Int) {
   spec expected = frame.position + frame_length(settings)
 
   require plain.frames(settings, stream).has(frame), slip.abs() <= settings.max_slip
-  require 0 <= frame.position, expected + slip.abs() + 64 <= stream.size
+  require 0 <= frame.position, expected + slip + 64 <= stream.size
   require errors_at(stream, expected + slip) <= settings.lock_tolerance
 
   claim frame.closing == if slip == 0 { Marker.on_time } else { Marker.slipped(slip) }
