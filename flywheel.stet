@@ -29,8 +29,11 @@ pub data Settings {
 // The length of a frame, with its marker.
 pub fn Settings.frame_bits(self) -> Int { marker_bits + 8 * @line_size }
 
-// The least input from a frame's start that can decide anything about it.
+// A frame and the marker after it.
 fn Settings.span_bits(self) -> Int { @frame_bits() + marker_bits }
+
+// The least input from a frame's start that can decide anything about it.
+fn Settings.least_span_bits(self) -> Int { @span_bits() - @max_slip }
 
 // How many spent bytes may pile up in the window. Forgetting them can move a whole frame, which is
 // too slow to do for every small chunk.
@@ -168,7 +171,7 @@ pub fn Synchroniser.push_bits<E>(edit self, chunk: [u8], bit_count: Size, emit: 
   }
 
   // Most small chunks decide nothing, and only have to be kept.
-  is_idle = @window.end + bit_count < @tracker.cursor + @settings.span_bits()
+  is_idle = @window.end + bit_count < @tracker.cursor + @settings.least_span_bits()
   if is_idle and bit_count <= 8 * @window.room() {
     @window.append(chunk[..bit_count.ceil_div(8)], bit_count)
     proof plain.waiting_holds_nothing_back(@settings, @window.stream, @tracker.state())

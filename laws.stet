@@ -78,7 +78,7 @@ pub proof fn markers_in_reach_are_found(settings: Settings, stream: [Bool], fram
   claim frame.closing == if slip == 0 { Marker.on_time } else { Marker.slipped(slip) }
 
   frames_are_sound(settings, stream)
-  only_marker_is_found(settings, stream, expected, 0, slip)
+  only_marker_is_found(settings, stream, expected, -settings.max_slip, slip)
 }
 
 // The lock is kept through a slip and through `max_misses` missed markers in a row. Then the next

@@ -159,26 +159,23 @@ fn Tracker.advance(edit self, bits: Stretch) -> Bool {
   true
 }
 
-// Looks where a marker is expected, and then further and further to either side. Returns none if it
-// runs out of input first, so the answer never depends on how much has arrived.
+// Tries each place within reach of an expected marker, in the order that they arrive. Returns none
+// if it runs out of input first, so the answer never depends on how much has arrived.
 fn Tracker.look_for_marker(self, bits: Stretch, expected: Int) -> Marker? {
   require bits.start + @settings.max_slip <= expected <= 1 << 61
   claim result is not none or expected + @settings.max_slip + marker_bits > bits.end
   claim if result is not none { expected + slip_of(result) + marker_bits <= bits.end }
-  claim if result is not none { expected + marker_bits <= bits.end }
   claim slip_of(result).abs() <= @settings.max_slip
-  claim result == plain.marker_near(@settings, bits.stream, expected, 0)
+  claim result == plain.marker_near(@settings, bits.stream, expected)
 
-  for distance in 0..=@settings.max_slip {
-    invariant plain.marker_near(@settings, bits.stream, expected, distance)
-      == plain.marker_near(@settings, bits.stream, expected, 0)
+  for slip in -@settings.max_slip..=@settings.max_slip {
+    invariant plain.marker_from(@settings, bits.stream, expected, slip)
+      == plain.marker_near(@settings, bits.stream, expected)
 
-    if expected + distance + marker_bits > bits.end { return none }
-    if @has_expected_marker(bits, expected + distance) {
-      return if distance == 0 { :on_time } else { :slipped(distance) }
+    if expected + slip + marker_bits > bits.end { return none }
+    if @has_expected_marker(bits, expected + slip) {
+      return if slip == 0 { :on_time } else { :slipped(slip) }
     }
-
-    if @has_expected_marker(bits, expected - distance) { return :slipped(-distance) }
   }
 
   :missed

@@ -47,6 +47,13 @@ proof fn lock_follows_true_markers(
 
   claim are_as_sent(outcome(settings, stream, state), lines)
 
+  // No place before the next true marker passes for one.
+  expected = state.cursor + frame_length(settings)
+  if done + 1 < lines.size {
+    prove carries(settings, stream, expected, lines[done + 1..])
+    only_marker_is_found(settings, stream, expected, -settings.max_slip, 0)
+  }
+
   if plain.step(settings, stream, state) is some(next) {
     lock_follows_true_markers(settings, stream, next, lines)
   }

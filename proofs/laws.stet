@@ -9,7 +9,7 @@ spec fn is_faithful(settings: Settings, stream: [Bool], frame: Cut) -> Bool {
     and expected <= stream.size
     and frame.line == line_at(stream, frame.position + 64, settings.line_size)
     and (frame.opening is :missed or has_marker(settings, stream, frame.position))
-    and if plain.marker_near(settings, stream, expected, 0) is some(marker) {
+    and if plain.marker_near(settings, stream, expected) is some(marker) {
       frame.closing == marker
     } else if expected + 64 <= stream.size {
       frame.closing == Marker.missed
@@ -58,16 +58,14 @@ spec fn is_sound(settings: Settings, stream: [Bool], state: State) -> Bool {
     }
 }
 
-proof fn found_marker_is_there(settings: Settings, stream: [Bool], expected: Int, distance: Int) {
-  require expected >= settings.max_slip, distance >= 0
-  decreases settings.max_slip + 1 - distance
-  claim if plain.marker_near(settings, stream, expected, distance) is some(marker) {
+proof fn found_marker_is_there(settings: Settings, stream: [Bool], expected: Int, slip: Int) {
+  require expected >= settings.max_slip, slip >= -settings.max_slip
+  decreases settings.max_slip + 1 - slip
+  claim if plain.marker_from(settings, stream, expected, slip) is some(marker) {
     marker is :missed or has_marker(settings, stream, expected + slip_of(marker))
   }
 
-  if distance <= settings.max_slip {
-    found_marker_is_there(settings, stream, expected, distance + 1)
-  }
+  if slip <= settings.max_slip { found_marker_is_there(settings, stream, expected, slip + 1) }
 }
 
 proof fn step_is_sound(settings: Settings, stream: [Bool], state: State, next: State) {
@@ -75,7 +73,12 @@ proof fn step_is_sound(settings: Settings, stream: [Bool], state: State, next: S
   claim is_sound(settings, stream, next)
 
   if state.lock is not none {
-    found_marker_is_there(settings, stream, state.cursor + frame_length(settings), 0)
+    found_marker_is_there(
+      settings,
+      stream,
+      state.cursor + frame_length(settings),
+      -settings.max_slip,
+    )
   }
 }
 
@@ -109,30 +112,23 @@ proof fn run_before_coasting(frames: [Cut]) {
   if frames.size > 0 { run_before_coasting(frames[..frames.size - 1]) }
 }
 
+// No earlier place passes for a marker, since it would clash with the one at `slip`.
 proof fn only_marker_is_found(
   settings: Settings,
   stream: [Bool],
   expected: Int,
-  distance: Int,
+  from: Int,
   slip: Int,
 ) {
-  require expected >= settings.max_slip, 0 <= distance <= slip.abs() <= settings.max_slip
-  require expected + slip.abs() + 64 <= stream.size
+  require expected >= settings.max_slip, -settings.max_slip <= from <= slip <= settings.max_slip
+  require expected + slip + 64 <= stream.size
   require errors_at(stream, expected + slip) <= settings.lock_tolerance
-  decreases slip.abs() - distance
-  claim plain.marker_near(settings, stream, expected, distance)
+  decreases slip - from
+  claim plain.marker_from(settings, stream, expected, from)
     == if slip == 0 { Marker.on_time } else { Marker.slipped(slip) }
 
-  if slip != distance {
-    bit_stream.nearby_markers_clash(stream, expected + min(slip, distance), (slip - distance).abs())
-  }
-
-  if distance < slip.abs() {
-    bit_stream.nearby_markers_clash(
-      stream,
-      expected + min(slip, -distance),
-      (slip + distance).abs(),
-    )
-    only_marker_is_found(settings, stream, expected, distance + 1, slip)
+  if from < slip {
+    bit_stream.nearby_markers_clash(stream, expected + from, slip - from)
+    only_marker_is_found(settings, stream, expected, from + 1, slip)
   }
 }

@@ -56,7 +56,7 @@ pub spec fn step(settings: Settings, stream: [Bool], state: State) -> State? {
 
   lock = state.lock else return search(settings, stream, state)
   expected = state.cursor + frame_length(settings)
-  closing = try marker_near(settings, stream, expected, 0)
+  closing = try marker_near(settings, stream, expected)
   misses = if closing is :missed { lock.misses + 1 } else { 0 }
   State {
     cursor: expected + slip_of(closing),
@@ -86,32 +86,30 @@ pub spec fn is_verified(settings: Settings, stream: [Bool], position: Int) -> Bo
     and every other in position + 1..next { errors_at(stream, other) > errors_at(stream, position) }
 }
 
-// The nearest marker that's at least `distance` from where one is expected.
-pub spec fn marker_near(
-  settings: Settings,
-  stream: [Bool],
-  expected: Int,
-  distance: Int,
-) -> Marker? {
-  require expected >= settings.max_slip, distance >= 0
-  decreases settings.max_slip + 1 - distance
+// What's within reach of where a marker is expected, or none if the stream is too short to tell.
+pub spec fn marker_near(settings: Settings, stream: [Bool], expected: Int) -> Marker? {
+  require expected >= settings.max_slip
+
+  marker_from(settings, stream, expected, -settings.max_slip)
+}
+
+// The same, leaving out the places that are less than `slip` bits late.
+pub spec fn marker_from(settings: Settings, stream: [Bool], expected: Int, slip: Int) -> Marker? {
+  require expected >= settings.max_slip, slip >= -settings.max_slip
+  decreases settings.max_slip + 1 - slip
   claim if result is none { expected + settings.max_slip + 64 > stream.size }
   claim if result is some(marker) { slip_of(marker).abs() <= settings.max_slip }
-  claim if result is some(marker) and distance <= settings.max_slip {
-    expected + max(slip_of(marker), 0) + 64 <= stream.size
+  claim if result is some(marker) and slip <= settings.max_slip {
+    expected + slip_of(marker) + 64 <= stream.size
   }
 
-  if distance > settings.max_slip { return :missed }
-  if expected + distance + 64 > stream.size { return none }
-  if errors_at(stream, expected + distance) <= settings.lock_tolerance {
-    return if distance == 0 { :on_time } else { :slipped(distance) }
+  if slip > settings.max_slip { return :missed }
+  if expected + slip + 64 > stream.size { return none }
+  if errors_at(stream, expected + slip) <= settings.lock_tolerance {
+    return if slip == 0 { :on_time } else { :slipped(slip) }
   }
 
-  if errors_at(stream, expected - distance) <= settings.lock_tolerance {
-    return :slipped(-distance)
-  }
-
-  marker_near(settings, stream, expected, distance + 1)
+  marker_from(settings, stream, expected, slip + 1)
 }
 
 pub spec fn slip_of(marker: Marker) -> Int {

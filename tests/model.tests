@@ -27,17 +27,13 @@ fn plain_search(stream: [Bool], from: Int, settings: Settings) -> Int? {
 }
 
 fn plain_marker(stream: [Bool], expected: Int, settings: Settings) -> Marker? {
-  if expected + 64 > stream.size { return none }
-
-  // An offset is only tried if the stream is long enough to try it on both sides.
-  reach = min(settings.max_slip, stream.size - 64 - expected)
-  for slip in -reach..=reach {
+  for slip in -settings.max_slip..=min(settings.max_slip, stream.size - 64 - expected) {
     if errors_at(stream, expected + slip) <= settings.lock_tolerance {
       return if slip == 0 { :on_time } else { :slipped(slip) }
     }
   }
 
-  :missed
+  if expected + 64 <= stream.size { :missed } else { none }
 }
 
 fn plain_line(bits: [Bool]) -> List<u8> {
@@ -107,7 +103,7 @@ fn rough_stream(edit rng: Rng, line_size: Size) -> List<Bool> {
 fn decided_at(frame: Frame, settings: Settings) -> Int {
   reach = match frame.closing {
     some(:on_time) | none => 0
-    some(:slipped(slip)) => slip.abs()
+    some(:slipped(slip)) => slip
     some(:missed) => settings.max_slip
   }
 

@@ -22,8 +22,8 @@ pub spec fn leads_to(settings: Settings, stream: [Bool], from: State, to: State)
 // Whether no frame can be cut, and no lock taken, until more of the stream arrives.
 pub spec fn is_waiting(settings: Settings, stream: [Bool], state: State) -> Bool {
   expected = state.cursor + frame_length(settings)
-  expected + 64 > stream.size
-    or (state.lock is not none and marker_near(settings, stream, expected, 0) is none)
+  if state.lock is none { return expected + 64 > stream.size }
+  marker_near(settings, stream, expected) is none
 }
 
 pub proof fn one_step(settings: Settings, stream: [Bool], from: State, to: State) {
@@ -98,25 +98,19 @@ pub proof fn line_stays(short: [Bool], long: [Bool], position: Int, size: Int) {
   claim line_at(short, position, size) == line_at(long, position, size)
 }
 
-proof fn marker_stays(
-  settings: Settings,
-  short: [Bool],
-  long: [Bool],
-  expected: Int,
-  distance: Int,
-) {
-  require short.is_prefix_of(long), expected >= settings.max_slip, distance >= 0
-  decreases settings.max_slip + 1 - distance
+proof fn marker_stays(settings: Settings, short: [Bool], long: [Bool], expected: Int, slip: Int) {
+  require short.is_prefix_of(long), expected >= settings.max_slip, slip >= -settings.max_slip
+  decreases settings.max_slip + 1 - slip
 
-  spec found = marker_near(settings, short, expected, distance)
+  spec found = marker_from(settings, short, expected, slip)
   claim if found is none {
     expected + settings.max_slip + 64 > short.size
   } else {
-    found == marker_near(settings, long, expected, distance)
+    found == marker_from(settings, long, expected, slip)
   }
 
   errors_stay(short, long)
-  if distance <= settings.max_slip { marker_stays(settings, short, long, expected, distance + 1) }
+  if slip <= settings.max_slip { marker_stays(settings, short, long, expected, slip + 1) }
 }
 
 // Later bits never change a step, and no step looks further than a frame, a slip and a marker.
@@ -129,7 +123,7 @@ proof fn step_stays(settings: Settings, short: [Bool], long: [Bool], state: Stat
   }
 
   errors_stay(short, long)
-  marker_stays(settings, short, long, state.cursor + frame_length(settings), 0)
+  marker_stays(settings, short, long, state.cursor + frame_length(settings), -settings.max_slip)
   if state.cursor + frame_length(settings) <= short.size {
     line_stays(short, long, state.cursor + 64, settings.line_size)
   }
