@@ -105,7 +105,8 @@ of bits. For every stream and every setting, the tuned code is proved to follow 
   chunks. That goes right down to the chunks' bytes, and covers all of the vector code.
 - A push that succeeds holds back no frame that its bits decide, and leaves `is_locked` as the rules
   have it.
-- If `emit` fails, no frame of the bits that `bits_read` counts is lost or repeated.
+- A call fails if `emit` does, and for no other reason. The frame that it failed on isn't offered
+  again. Every other frame of the bits that `bits_read` counts still comes out once.
 
 A rule could be wrong in both, so these are proved of the frames too (laws.stet):
 
@@ -154,6 +155,7 @@ it's tested as the program runs, and panics.
 ## What's only tested
 - The frames match those of a second plain version, on generated streams with every kind of damage
   (tests/model.tests). None comes out before the chunk that decides it.
+- The caller gets `emit`'s own failure, and `emit` isn't called again before that.
 - After `emit` fails, `bits_read` is a whole number of bytes into the chunk, or at its end.
 - Each default threshold holds at its edge, and rows stay aligned with the picture across a lost
   lock.

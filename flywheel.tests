@@ -247,6 +247,31 @@ test "a frame comes out with the last bit of the marker after it" {
 }
 
 type DiskFull {}
+type BadRow { row: Int }
+
+test "a failure of emit comes straight back to the caller, with no frame after it" {
+  stream = pack(transmit(random_lines(20)))
+  chunk_size = each(1, 40, 200, stream.size)
+  for bad_row in 0..20 {
+    var synchroniser = Synchroniser(short), rows = List<Size>()
+    expect receive_until(edit synchroniser, stream, chunk_size, frame => {
+      rows.push(frame.row)
+      if frame.row == bad_row { fail BadRow { row: bad_row } }
+    }) fails BadRow { row: bad_row }
+
+    expect rows == List.filled_by(bad_row + 1, row => row)
+  }
+}
+
+fn receive_until(
+  edit synchroniser: Synchroniser,
+  stream: [u8],
+  chunk_size: Size,
+  emit: fn(Frame) fails BadRow,
+) {
+  for chunk in stream.chunks(chunk_size) { synchroniser.push(chunk, emit) }
+  synchroniser.finish(emit)
+}
 
 test "a caller whose emit fails can carry on, and no frame is lost or repeated" {
   lines = random_lines(20)

@@ -37,9 +37,10 @@ export fn make_every_call(bytes: [u8], bit_count: Size, bad_row: Int) fails Refu
   finish_and_accept(edit synchroniser, bad_row)
 }
 
-// Second, no call of `give` goes without a call of `emit`.
+// Second, no call of `give` goes without a call of `emit`. Nor is a failure of `emit` ever hidden.
 fn push_and_accept(edit synchroniser: Synchroniser, bytes: [u8], bad_row: Int) {
   claim accept.calls.size == Outlet.give.calls.size
+  claim fails == (accept failed _)
 
   synchroniser.push(bytes, frame => accept(frame, bad_row))
 }
@@ -52,12 +53,14 @@ fn push_bits_and_accept(
 ) {
   require bit_count <= 8 * bytes.size
   claim accept.calls.size == Outlet.give.calls.size
+  claim fails == (accept failed _)
 
   synchroniser.push_bits(bytes, bit_count, frame => accept(frame, bad_row))
 }
 
 fn finish_and_accept(edit synchroniser: Synchroniser, bad_row: Int) {
   claim accept.calls.size == Outlet.give.calls.size
+  claim fails == (accept failed _)
 
   synchroniser.finish(frame => accept(frame, bad_row))
 }
