@@ -107,6 +107,7 @@ of bits. For every stream and every setting, the tuned code is proved to follow 
   have it.
 - A call fails if `emit` does, and for no other reason. The frame that it failed on isn't offered
   again. Every other frame of the bits that `bits_read` counts still comes out once.
+- A push that fails stops a whole number of bytes into the chunk, or at its end, so you can resume.
 
 A rule could be wrong in both, so these are proved of the frames too (laws.stet):
 
@@ -156,7 +157,6 @@ it's tested as the program runs, and panics.
 - The frames match those of a second plain version, on generated streams with every kind of damage
   (tests/model.tests). None comes out before the chunk that decides it.
 - The caller gets `emit`'s own failure, and `emit` isn't called again before that.
-- After `emit` fails, `bits_read` is a whole number of bytes into the chunk, or at its end.
 - Each default threshold holds at its edge, and rows stay aligned with the picture across a lost
   lock.
 - The built code gets through 400 million bits of each kind of signal within 30 s, and gives the

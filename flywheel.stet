@@ -149,10 +149,11 @@ proof fn rules_are_kept_throughout(first: Synchroniser, middle: Synchroniser, la
 // complete. A frame is complete once the marker after it has been looked for.
 //
 // If `emit` fails, that frame still counts as given out, and the rest of the chunk is left unread.
-// To carry on, push it again from the byte that `bits_read` has reached.
+// To carry on, push it again, less one byte at its start for each 8 bits that `bits_read` grew by.
 pub fn Synchroniser.push<E>(edit self, chunk: [u8], emit: fn(Frame) fails E) fails E {
   claim terminates
   claim @has_read_from(old self, chunk)
+  claim (@bits_read() - (old self).bits_read()) % 8 == 0
   claim if succeeds {
     @bits_read() == (old self).bits_read() + 8 * chunk.size and @is_up_to_date()
   }
@@ -164,11 +165,11 @@ pub fn Synchroniser.push<E>(edit self, chunk: [u8], emit: fn(Frame) fails E) fai
 pub fn Synchroniser.push_bits<E>(edit self, chunk: [u8], bit_count: Size, emit: fn(Frame) fails E)
     fails E {
   require bit_count <= 8 * chunk.size
+  spec start = (old self).bits_read()
   claim terminates
-  claim @has_read_from(old self, chunk) and @bits_read() <= (old self).bits_read() + bit_count
-  claim if succeeds {
-    @bits_read() == (old self).bits_read() + bit_count and @is_up_to_date()
-  }
+  claim @has_read_from(old self, chunk) and @bits_read() <= start + bit_count
+  claim @bits_read() == start + bit_count or (@bits_read() - start) % 8 == 0
+  claim if succeeds { @bits_read() == start + bit_count and @is_up_to_date() }
 
   // Most small chunks decide nothing, and only have to be kept.
   is_idle = @window.end + bit_count < @tracker.cursor + @settings.least_span_bits()
@@ -186,6 +187,7 @@ fn Synchroniser.read_all<E>(edit self, chunk: [u8], bit_count: Size, emit: fn(Fr
   spec whole = old @window.stream + bits_of(chunk, bit_count)
   claim terminates
   claim old @window.end <= @window.end <= whole.size and @window.stream == whole[..@window.end]
+  claim @window.end == whole.size or (@window.end - old @window.end) % 8 == 0
   claim if succeeds { @window.end == whole.size and @is_up_to_date() }
   claim @keeps_to_rules(old self)
 
@@ -230,7 +232,7 @@ fn Synchroniser.read_in_place<E>(edit self, bits: Stretch, emit: fn(Frame) fails
     )
   }
 
-  claim if succeeds { @window.end == bits.end }
+  claim @window.end == bits.end or (fails and (@window.end - bits.start) % 8 == 0)
 
   @tracker.drain(bits, edit @outlet, emit) catch problem {
     @window.move_to(bits, @tracker.cursor)
