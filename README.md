@@ -111,9 +111,9 @@ of bits. For every stream and every setting, the tuned code is proved to follow 
 
 A rule could be wrong in both, so these are proved of the frames too (laws.stet):
 
-- **Clean streams.** Wherever you tune in to undamaged frames from `encode`, each one from lock
-  onwards comes out as sent, trusted and in its own row. The lock is taken at the first whole frame
-  that has another after it and isn't forged to send a perfect marker.
+- **Clean streams.** Wherever you tune in to undamaged frames from `encode`, and wherever they stop,
+  each whole one from lock onwards comes out as sent, trusted and in its own row. The lock is taken
+  at the first whole frame that has a marker after it and isn't forged to send a perfect marker.
 - **Lines.** On any stream, a line is the bits after its marker, unscrambled as described above.
 - **Order.** Each frame is in a later row than the one before, and begins at least a frame less
   `max_slip` bits after it.
@@ -139,9 +139,8 @@ And whatever the signal:
 - Claims about `emit` are proved for the closures that this package passes, some of which fail. Your
   own `stet prove` goes through the package's main claims again, which takes about half a minute the
   first time.
-- The laws are about one stream, from a new synchroniser to its `finish`, and the clean one has to
-  end with a whole frame. For what's pushed after `finish`, it's proved that each call follows the
-  plain rules and that frames stay in order.
+- The laws are about one stream, from a new synchroniser to its `finish`. For what's pushed after
+  `finish`, it's proved that each call follows the plain rules and that frames stay in order.
 - The code and the claims share the marker's constant, which a test compares with the one above.
 - That nothing allocates is checked in this package's own native build, and not again in yours or in
   JavaScript.

@@ -60,6 +60,16 @@ test "tuning in at any bit gives every whole frame" {
   }
 }
 
+test "stopping at any bit gives every whole frame, once a second marker has arrived" {
+  lines = random_lines(3)
+  stream = transmit(lines)
+  for end in 0..=stream.size {
+    frames = receive(stream[..end], Settings { ..short, max_slip: 8 })
+    expect lines_of(frames) == if end < frame_bits + 64 { [] } else { lines[..end / frame_bits] }
+    expect not frames.any(frame => frame.is_doubtful())
+  }
+}
+
 test "a marker that doesn't recur a frame later gives no lock" {
   stream = transmit(random_lines(2))
   expect receive([]) == []

@@ -132,24 +132,32 @@ pub spec fn forged_frames(settings: Settings, stream: [Bool], at: Int) -> Int {
   }
 }
 
-// On a clean stream, every frame from lock onwards comes out as sent, trusted and in its own row.
-// The stream may begin with anything that's shorter than a frame, such as the end of one. The lock
-// is taken at the first frame that isn't forged, if there's another after it.
-pub proof fn clean_stream_comes_out_as_sent(settings: Settings, lead: [Bool], lines: [List<u8>]) {
-  require lead.size < frame_length(settings),
+// On a clean stream, every whole frame from lock onwards comes out as sent, trusted and in its own
+// row. The stream may begin with anything that's shorter than a frame, such as the end of one, and
+// may stop anywhere in the frame for `unfinished`. The lock is taken at the first frame that isn't
+// forged, if there's a whole marker after it.
+pub proof fn clean_stream_comes_out_as_sent(
+  settings: Settings,
+  lead: [Bool],
+  lines: [List<u8>],
+  unfinished: [u8],
+  tail_size: Int,
+) {
+  require lead.size < frame_length(settings), 0 <= tail_size < frame_length(settings)
+  require unfinished.size == settings.line_size,
     every line in lines { line.size == settings.line_size }
 
-  spec stream = lead + sent(lines)
+  spec stream = lead + sent(lines) + frame_for(unfinished)[..tail_size]
   spec frames = plain.frames(settings, stream)
   spec skipped = forged_frames(settings, stream, lead.size)
-  claim if lines.size - skipped >= 2 {
+  claim if lines.size + Int(tail_size >= 64) - skipped >= 2 {
     are_as_sent(frames, lines[skipped..])
   } else {
     frames.is_empty()
   }
 
-  sent_lines_are_carried(settings, lead, lines)
-  search_finds_true_marker(settings, stream, 0, lead.size, lines)
+  sent_lines_are_carried(settings, lead, lines, unfinished, tail_size)
+  search_finds_true_marker(settings, stream, 0, lead.size, lines, tail_size)
 }
 
 pub spec fn are_as_sent(frames: [Cut], lines: [List<u8>]) -> Bool {

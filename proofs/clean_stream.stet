@@ -2,27 +2,83 @@
 
 part of proved
 
-// Whether the rest of a stream, from `at`, is the undamaged frames of some lines.
-spec fn carries(settings: Settings, stream: [Bool], at: Int, lines: [List<u8>]) -> Bool {
+// Whether the rest of a stream, from `at`, is the undamaged frames of some lines, and then the
+// first `tail_size` bits of another.
+spec fn carries(
+  settings: Settings,
+  stream: [Bool],
+  at: Int,
+  lines: [List<u8>],
+  tail_size: Int,
+) -> Bool {
   decreases lines.size
+  claim if result { 0 <= at and 0 <= tail_size < frame_length(settings) }
+  claim if result {
+    at + tail_size <= stream.size and begins_with_marker(stream, at)
+  }
 
-  if lines.is_empty() { return 0 <= at and at == stream.size }
-  0 <= at <= stream.size - frame_length(settings)
-    and errors_at(stream, at) == 0
+  if at < 0 or not begins_with_marker(stream, at) { return false }
+  if lines.is_empty() {
+    return 0 <= tail_size < frame_length(settings) and at + tail_size == stream.size
+  }
+
+  at + frame_length(settings) <= stream.size
     and line_at(stream, at + 64, settings.line_size) == lines[0]
-    and carries(settings, stream, at + frame_length(settings), lines[1..])
+    and carries(settings, stream, at + frame_length(settings), lines[1..], tail_size)
 }
 
-proof fn sent_lines_are_carried(settings: Settings, lead: [Bool], lines: [List<u8>]) {
+// Whether, as far as the stream goes, there's a perfect marker at `at` and none just before it.
+spec fn begins_with_marker(stream: [Bool], at: Int) -> Bool {
+  require at >= 0
+
+  (at + 64 > stream.size or errors_at(stream, at) == 0)
+    and every early in max(at - 8, 0)..min(at, stream.size - 63) { errors_at(stream, early) > 12 }
+}
+
+proof fn perfect_marker_stands_alone(stream: [Bool], whole: [Bool], at: Int) {
+  require stream.is_prefix_of(whole), 0 <= at <= whole.size - 64, errors_at(whole, at) == 0
+  claim begins_with_marker(stream, at)
+
+  plain.errors_stay(stream, whole)
+  prove every early in max(at - 8, 0)..at { errors_at(whole, early) > 12 } by {
+    bit_stream.nearby_markers_clash(whole, early, at - early)
+  }
+}
+
+proof fn sent_lines_are_carried(
+  settings: Settings,
+  lead: [Bool],
+  lines: [List<u8>],
+  unfinished: [u8],
+  tail_size: Int,
+) {
+  require unfinished.size == settings.line_size, 0 <= tail_size < frame_length(settings)
   require every line in lines { line.size == settings.line_size }
   decreases lines.size
-  claim carries(settings, lead + sent(lines), lead.size, lines)
 
-  if not lines.is_empty() {
+  spec stream = lead + sent(lines) + frame_for(unfinished)[..tail_size]
+  claim carries(settings, stream, lead.size, lines, tail_size)
+
+  if lines.is_empty() {
+    whole = lead + frame_for(unfinished)
+    bit_stream.frame_reads_back(whole, lead.size, unfinished)
+    perfect_marker_stands_alone(stream, whole, lead.size)
+  } else {
     prove sent(lines) == frame_for(lines[0]) + sent(lines[1..])
-    sent_lines_are_carried(settings, lead + frame_for(lines[0]), lines[1..])
-    bit_stream.frame_reads_back(lead + sent(lines), lead.size, lines[0])
+    sent_lines_are_carried(settings, lead + frame_for(lines[0]), lines[1..], unfinished, tail_size)
+    bit_stream.frame_reads_back(stream, lead.size, lines[0])
+    perfect_marker_stands_alone(stream, stream, lead.size)
   }
+}
+
+proof fn true_marker_is_on_time(settings: Settings, stream: [Bool], expected: Int, from: Int) {
+  require expected >= settings.max_slip, -settings.max_slip <= from <= 0
+  require begins_with_marker(stream, expected)
+  decreases -from
+  claim plain.marker_from(settings, stream, expected, from)
+    == if expected + 64 <= stream.size { Marker.on_time } else { none }
+
+  if from < 0 { true_marker_is_on_time(settings, stream, expected, from + 1) }
 }
 
 // The frames that a stream ends up with, from some state on.
@@ -35,27 +91,29 @@ proof fn lock_follows_true_markers(
   stream: [Bool],
   state: State,
   lines: [List<u8>],
+  tail_size: Int,
 ) {
   spec done = state.frames.size
 
   require state.lock is some(lock) and lock.opening is :on_time
-  require done < lines.size,
+  require done <= lines.size,
     are_as_sent(state.frames, lines[..done]),
-    carries(settings, stream, state.cursor, lines[done..])
+    carries(settings, stream, state.cursor, lines[done..], tail_size)
   require done == 0 or state.frames[done - 1].position + frame_length(settings) == state.cursor
   decreases lines.size - state.frames.size
 
   claim are_as_sent(outcome(settings, stream, state), lines)
 
-  // No place before the next true marker passes for one.
   expected = state.cursor + frame_length(settings)
-  if done + 1 < lines.size {
-    prove carries(settings, stream, expected, lines[done + 1..])
-    only_marker_is_found(settings, stream, expected, -settings.max_slip, 0)
+  if done < lines.size {
+    prove carries(settings, stream, expected, lines[done + 1..], tail_size)
+    true_marker_is_on_time(settings, stream, expected, -settings.max_slip)
+  } else {
+    prove plain.step(settings, stream, state) is none
   }
 
   if plain.step(settings, stream, state) is some(next) {
-    lock_follows_true_markers(settings, stream, next, lines)
+    lock_follows_true_markers(settings, stream, next, lines, tail_size)
   }
 }
 
@@ -66,15 +124,16 @@ proof fn search_finds_true_marker(
   cursor: Int,
   at: Int,
   lines: [List<u8>],
+  tail_size: Int,
 ) {
   require 0 <= cursor,
     at - frame_length(settings) < cursor <= at,
-    carries(settings, stream, at, lines)
+    carries(settings, stream, at, lines, tail_size)
   decreases stream.size - cursor
 
   spec frames = outcome(settings, stream, State { cursor })
   spec skipped = forged_frames(settings, stream, at)
-  claim if lines.size - skipped >= 2 {
+  claim if lines.size + Int(tail_size >= 64) - skipped >= 2 {
     are_as_sent(frames, lines[skipped..])
   } else {
     frames.is_empty()
@@ -88,16 +147,17 @@ proof fn search_finds_true_marker(
   } else if cursor < at {
     // Nothing here can be a better match than the true marker, which is less than a frame on.
     prove errors_at(stream, at) == 0 and not plain.is_verified(settings, stream, cursor)
-    search_finds_true_marker(settings, stream, cursor + 1, at, lines)
+    search_finds_true_marker(settings, stream, cursor + 1, at, lines, tail_size)
   } else if plain.is_verified(settings, stream, at) {
-    prove skipped == 0 and lines.size >= 2
+    prove skipped == 0 and lines.size + Int(tail_size >= 64) >= 2
     lock_follows_true_markers(
       settings,
       stream,
       State { cursor, lock: plain.Lock { opening: :on_time, misses: 0 } },
       lines,
+      tail_size,
     )
   } else {
-    search_finds_true_marker(settings, stream, cursor + 1, at + length, lines[1..])
+    search_finds_true_marker(settings, stream, cursor + 1, at + length, lines[1..], tail_size)
   }
 }

@@ -86,7 +86,7 @@ pub proof fn waiting_holds_nothing_back(settings: Settings, stream: [Bool], stat
   }
 }
 
-proof fn errors_stay(short: [Bool], long: [Bool]) {
+pub proof fn errors_stay(short: [Bool], long: [Bool]) {
   require short.is_prefix_of(long)
   claim every position in 0..=short.size - 64 {
     errors_at(short, position) == errors_at(long, position)
