@@ -119,9 +119,12 @@ A rule could be wrong in both, so these are proved of the frames too (laws.stet)
   `max_slip` bits after it.
 - **Doubt.** A frame is only trusted if it begins with a marker, and there's another exactly a frame
   later or the stream ends first. One that the lock realigned to is doubtful.
-- **Keeping the lock.** A slip of up to `max_slip` bits is measured exactly, if the marker after it
-  is within `lock_tolerance`. After that, or up to `max_misses` misses in a row, the next frame comes
-  out if all of it arrives.
+- **Taking the lock.** Nothing comes out unless some marker recurs a frame later. One that does, with
+  nothing as good in between, begins a frame however bad the signal was before, unless a lock that's
+  still held gives out a frame across it.
+- **Keeping it.** A slip of up to `max_slip` bits is measured exactly, if all of the marker after it
+  arrives and is within `lock_tolerance`. After that, or up to `max_misses` misses in a row, the next
+  frame comes out if all of it arrives.
 - **Losing it.** No more than `max_misses` frames in a row begin without a marker.
 
 And whatever the signal:

@@ -114,6 +114,41 @@ pub proof fn lock_is_lost(settings: Settings, stream: [Bool], first: Int) {
   run_before_coasting(frames[..last + 1])
 }
 
+// Whether there's a marker that the search should notice, and another a frame later.
+pub spec fn has_marker_pair(settings: Settings, stream: [Bool], at: Int) -> Bool {
+  0 <= at <= stream.size - frame_length(settings) - 64
+    and errors_at(stream, at) <= settings.search_tolerance
+    and errors_at(stream, at + frame_length(settings)) <= settings.lock_tolerance
+}
+
+// Nothing comes out of noise, or of markers that don't recur.
+pub proof fn lock_needs_a_marker_pair(settings: Settings, stream: [Bool]) {
+  require every at in 0..stream.size { not has_marker_pair(settings, stream, at) }
+  claim plain.frames(settings, stream).is_empty()
+
+  search_finds_no_pair(settings, stream, 0)
+}
+
+// Whether a position is in one of the frames.
+pub spec fn is_covered(settings: Settings, frames: [Cut], at: Int) -> Bool {
+  any frame in frames {
+    frame.position <= at < frame.position + frame_length(settings)
+  }
+}
+
+// However bad the signal has been, it's picked up when it returns. A pair of markers with no rival
+// between them begins a frame, unless a lock that's still held gives out a frame across it.
+pub proof fn lock_is_regained(settings: Settings, stream: [Bool], at: Int) {
+  require has_marker_pair(settings, stream, at)
+  require every other in at + 1..at + frame_length(settings) {
+    errors_at(stream, other) > errors_at(stream, at)
+  }
+
+  claim is_covered(settings, plain.frames(settings, stream), at)
+
+  pair_is_not_passed_over(settings, stream, State {}, at)
+}
+
 // The bits that the satellite sends for some lines.
 pub spec fn sent(lines: [List<u8>]) -> [Bool] { lines.flat_map(line => frame_for(line)) }
 

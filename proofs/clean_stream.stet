@@ -81,11 +81,6 @@ proof fn true_marker_is_on_time(settings: Settings, stream: [Bool], expected: In
   if from < 0 { true_marker_is_on_time(settings, stream, expected, from + 1) }
 }
 
-// The frames that a stream ends up with, from some state on.
-spec fn outcome(settings: Settings, stream: [Bool], state: State) -> [Cut] {
-  plain.finish(settings, stream, plain.run(settings, stream, state)).frames
-}
-
 proof fn lock_follows_true_markers(
   settings: Settings,
   stream: [Bool],

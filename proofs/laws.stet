@@ -132,3 +132,37 @@ proof fn only_marker_is_found(
     only_marker_is_found(settings, stream, expected, from + 1, slip)
   }
 }
+
+// The frames that a stream ends up with, from some state on.
+spec fn outcome(settings: Settings, stream: [Bool], state: State) -> [Cut] {
+  plain.finish(settings, stream, plain.run(settings, stream, state)).frames
+}
+
+proof fn search_finds_no_pair(settings: Settings, stream: [Bool], cursor: Int) {
+  require cursor >= 0, every at in 0..stream.size { not has_marker_pair(settings, stream, at) }
+  decreases stream.size - cursor
+  claim outcome(settings, stream, State { cursor }).is_empty()
+
+  if plain.step(settings, stream, State { cursor }) is some(next) {
+    prove not has_marker_pair(settings, stream, cursor) and next == State { cursor: cursor + 1 }
+    search_finds_no_pair(settings, stream, cursor + 1)
+  }
+}
+
+proof fn pair_is_not_passed_over(settings: Settings, stream: [Bool], state: State, at: Int) {
+  require has_marker_pair(settings, stream, at), plain.is_verified(settings, stream, at)
+  require state.cursor <= at or is_covered(settings, state.frames, at)
+  decreases plain.steps_left(stream, state)
+  claim is_covered(settings, outcome(settings, stream, state), at)
+
+  if plain.step(settings, stream, state) is some(next) {
+    // A late marker can't carry the cursor past this one, since the two would clash.
+    expected = state.cursor + frame_length(settings)
+    if state.lock is not none and expected <= at < next.cursor {
+      found_marker_is_there(settings, stream, expected, -settings.max_slip)
+      bit_stream.nearby_markers_clash(stream, at, next.cursor - at)
+    }
+
+    pair_is_not_passed_over(settings, stream, next, at)
+  }
+}
