@@ -40,7 +40,11 @@ For a chunk that ends inside a byte, call `push_bits(chunk, bit_count, emit)`.
 A frame has its `line`, its `row` in the picture, its bit `position` in the stream, and what was seen
 of the markers at its `opening` and `closing`: `:on_time`, `:slipped(bits)` or `:missed`. It's
 doubtful if either one slipped or was missed. That's about alignment alone. There's no checksum, so
-any line can have wrong bits, and two slips that cancel inside one line go unnoticed.
+any line can have wrong bits. A sheared line can still be trusted in three ways:
+
+- Two slips cancel inside it.
+- It's the last, and the stream ends before the marker that would show its slip.
+- Lines are forged to send a marker, and noise in the true ones lets the forgery take the lock.
 
 | Setting | Default | Range | What it is |
 |-|-|-|-|
@@ -129,8 +133,8 @@ A rule could be wrong in both, so these are proved of the frames too (laws.stet)
 
 And whatever the signal:
 
-- It never crashes or hangs, unless `emit` does. The one exception is a deliberate panic after 2^56
-  bits.
+- It never crashes or hangs, unless `emit` does or there's no memory for a new synchroniser's
+  buffers. The one exception is a deliberate panic after 2^56 bits.
 - Its buffers keep the size that they start with, which is at most three frames and 73 bytes of
   padding. `push`, `push_bits` and `finish` never allocate, unless `emit` does.
 
