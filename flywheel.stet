@@ -197,6 +197,7 @@ fn Synchroniser.read_all<E>(edit self, chunk: [u8], bit_count: Size, emit: fn(Fr
   // The bits of the chunk that have enough bytes after them to be read where they are.
   body_end = start + 8 * min(bit_count / 8, chunk.size - stretch.padding)
   loop {
+    // The window's end stays in the chunk, at the start of a byte until the chunk is used up.
     invariant start <= @window.end <= end
     invariant @window.end == end or (@window.end - start) % 8 == 0
     invariant @window.stream == whole[..@window.end]

@@ -153,6 +153,12 @@ fn Tracker.advance(edit self, bits: Stretch) -> Bool {
   closing = @look_for_marker(bits, @cursor + @settings.frame_bits()) else return false
 
   @cut_frame(bits, opening, closing)
+
+  // This is why a frame that closes on time can be trusted.
+  prove if closing is :on_time {
+    @cursor == @frame.position + @settings.frame_bits() and @has_expected_marker(bits, @cursor)
+  }
+
   @mode = mode_after(closing, misses, @settings.max_misses)
   prove plain.step(@settings, bits.stream, before) == @state()
   proof plain.steps_join(@settings, bits.stream, (old self).state(), before, @state())

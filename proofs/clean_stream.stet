@@ -39,7 +39,6 @@ proof fn perfect_marker_stands_alone(stream: [Bool], whole: [Bool], at: Int) {
   require stream.is_prefix_of(whole), 0 <= at <= whole.size - 64, errors_at(whole, at) == 0
   claim begins_with_marker(stream, at)
 
-  plain.errors_stay(stream, whole)
   prove every early in max(at - 8, 0)..at { errors_at(whole, early) > 12 } by {
     bit_stream.nearby_markers_clash(whole, early, at - early)
   }
@@ -101,10 +100,7 @@ proof fn lock_follows_true_markers(
 
   expected = state.cursor + frame_length(settings)
   if done < lines.size {
-    prove carries(settings, stream, expected, lines[done + 1..], tail_size)
     true_marker_is_on_time(settings, stream, expected, -settings.max_slip)
-  } else {
-    prove plain.step(settings, stream, state) is none
   }
 
   if plain.step(settings, stream, state) is some(next) {
@@ -144,7 +140,6 @@ proof fn search_finds_true_marker(
     prove errors_at(stream, at) == 0 and not plain.is_verified(settings, stream, cursor)
     search_finds_true_marker(settings, stream, cursor + 1, at, lines, tail_size)
   } else if plain.is_verified(settings, stream, at) {
-    prove skipped == 0 and lines.size + Int(tail_size >= 64) >= 2
     lock_follows_true_markers(
       settings,
       stream,

@@ -144,7 +144,6 @@ proof fn search_finds_no_pair(settings: Settings, stream: [Bool], cursor: Int) {
   claim outcome(settings, stream, State { cursor }).is_empty()
 
   if plain.step(settings, stream, State { cursor }) is some(next) {
-    prove not has_marker_pair(settings, stream, cursor) and next == State { cursor: cursor + 1 }
     search_finds_no_pair(settings, stream, cursor + 1)
   }
 }

@@ -86,7 +86,7 @@ pub proof fn waiting_holds_nothing_back(settings: Settings, stream: [Bool], stat
   }
 }
 
-pub proof fn errors_stay(short: [Bool], long: [Bool]) {
+proof fn errors_stay(short: [Bool], long: [Bool]) {
   require short.is_prefix_of(long)
   claim every position in 0..=short.size - 64 {
     errors_at(short, position) == errors_at(long, position)
@@ -109,7 +109,6 @@ proof fn marker_stays(settings: Settings, short: [Bool], long: [Bool], expected:
     found == marker_from(settings, long, expected, slip)
   }
 
-  errors_stay(short, long)
   if slip <= settings.max_slip { marker_stays(settings, short, long, expected, slip + 1) }
 }
 
