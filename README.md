@@ -40,7 +40,7 @@ For a chunk that ends inside a byte, call `push_bits(chunk, bit_count, emit)`.
 A frame has its `line`, its `row` in the picture, its bit `position` in the stream, and what was seen
 of the markers at its `opening` and `closing`: `:on_time`, `:slipped(bits)` or `:missed`. It's
 doubtful if either one slipped or was missed. That's about alignment alone. There's no checksum, so
-any line can have wrong bits. A sheared line can still be trusted in three ways:
+any line can have wrong bits. A sheared line is known to pass as trusted in these cases:
 
 - Two slips cancel inside it.
 - It's the last, and the stream ends before the marker that would show its slip.
@@ -110,7 +110,7 @@ of bits. For every stream and every setting, the tuned code is proved to follow 
 - A push that succeeds holds back no frame that its bits decide, and leaves `is_locked` as the rules
   have it.
 - A call fails if `emit` does, and for no other reason. The frame that it failed on isn't offered
-  again. Every other frame of the bits that `bits_read` counts still comes out once.
+  again. The other frames of the bits that `bits_read` counts each still come out once.
 - A push that fails stops a whole number of bytes into the chunk, or at its end, so you can resume.
 
 A rule could be wrong in both, so these are proved of the frames too (laws.stet):
