@@ -1,23 +1,17 @@
 # Notes
 
 ## Open questions
-- **Which frames are doubtful?** SPEC.md names those that were coasted through or realigned. But a
-  slip tears the frame *before* the marker that reveals it, so that frame is doubtful here too, as
-  is the one before a missed marker.
-- **When does "from lock onwards" begin?** Here it's at the first of the two markers that made the
-  lock, so verifying costs no frame.
-- **Should a lock give way to a better marker?** Here it doesn't. If lines are forged to send a marker
-  in one column, a single wrong bit in a true marker lets the forgery take the lock. Sheared lines
-  then come out as trusted for as long as it lasts. The alternative is to keep searching while
-  locked, and doubt a frame that has a rival in it, which is slower and also doubts good lines.
-- **Should the last frame be trusted?** Here it is, if the stream ends before the marker after it, so
-  a slip in it goes unnoticed. The alternative is to doubt it, even on a clean stream.
-- **Should lines have a checksum?** Here they don't, so a line that's torn by two slips that cancel
-  is trusted. A checksum would catch that, but would change the format and doubt speckled lines too.
-- **Should a frame be offered again if `emit` fails on it?** Here it isn't, since frames come out
-  "never twice". So a caller that wants to retry has to keep a copy.
+- **Should the earlier of two matches count, even if the later one is the true marker?** Here it does,
+  as the ticket on polarity says. But that ticket also keeps every rule, and one was that any slip in
+  reach is measured exactly. The two clash if a late marker has 11 or more wrong bits that happen to
+  make an inverted marker 11 to 16 bits before it. The lock then goes astray, and its frames are
+  doubtful until it's found again. That takes a `max_slip` over 5 and a `lock_tolerance` over 10, so
+  the defaults are safe. The alternative is to wait for every place in reach and prefer the lock's own
+  polarity, which would hold back the frame before an early turn.
 
 ## Rules that must always hold
+Each holds in both polarities.
+
 1. On a clean stream, every frame from lock onwards comes out exactly as sent, whatever the picture
    shows and wherever I tune in.
 2. I get the same frames however I cut the input into chunks.
@@ -26,22 +20,41 @@
 5. A few damaged markers or a slipped bit don't cost me the lock, and too many misses do.
 6. No signal, however bad or long, crashes the synchroniser, hangs it, or makes it hold more than a
    few frames.
+7. If I follow either polarity and invert every bit of any stream, however damaged, I get the same
+   frames, with only their polarity changed.
+8. If I follow either polarity, a turn inside a line of an otherwise clean, locked stream spoils that
+   line alone, and the marker after it makes it doubtful.
 
 ## Other rules
-- A marker only takes the lock if nothing in the frame after it is as good a match. So on a clean
-  stream, lines that are forged to send a perfect marker put off the lock for as long as they last,
-  and never give wrong frames. They don't disturb a lock that's already held.
+- Either polarity is followed by default. An inverted marker has all 64 bits flipped, and the same
+  tolerances. With upright only, it's no marker at all, and no frame is inverted or has a turn.
+- Every search tries both polarities, whatever an earlier lock had. A marker has to recur in its own
+  polarity, so a turn in the first frame puts off the lock by a frame.
+- A marker only takes the lock if nothing in the frame after it is as good a match, in either
+  polarity. So on a clean stream, lines that are forged to send a perfect marker put off the lock for
+  as long as they last, and never give wrong frames. They don't disturb a lock that's already held.
+- The lock begins at the first of its two markers, so verifying costs no frame.
+- A lock doesn't give way to a better marker, even if a forgery has taken it.
 - A lone frame never comes out, since its marker can't be verified. The marker has to recur at exactly
   a frame's distance, so a slip in the first frame puts off the lock by a frame.
+- Each place in reach of an expected marker is tried in both polarities, and if two match, the earlier
+  counts. A marker of the other polarity is a turn, and the lock takes its polarity. A missed marker
+  leaves the polarity as it was.
+- A frame is read in the lock's polarity at its own marker. If that's inverted, its whole line is
+  flipped back. The part of a line that follows a turn isn't repaired.
+- The frame before a slipped or missed marker is doubtful, and so is the one before a turn. A turn
+  alone doesn't make the next frame doubtful.
+- Lines have no checksum, so two slips that cancel, or two turns, leave a line trusted.
 - A frame comes out with the last bit of the marker after it, even an early one, or once every place
   within `max_slip` has been tried. The last one needs `finish`, and is left out if any of it is
-  missing. It's doubtful if the stream goes on for a marker's length with no marker on time.
+  missing. It's trusted if it opened on time and the stream ends before the marker after it, but is
+  doubtful if the stream goes on for a marker's length with no marker on time.
 - Coasted frames come out even if the lock is then lost, so up to `max_misses` doubtful lines of noise
   follow the end of a signal. The search resumes after them.
-- Any marker that's found, on time or slipped, resets the count of misses.
+- Any marker that's found, on time or slipped and in either polarity, resets the count of misses.
 - Row 0 is the first frame that comes out. Later rows go by the distance in bits from the frame
   before, rounded to whole frames, so they're off if the receiver gains or loses over half a frame.
 - Input that's pushed after `finish` is searched afresh, and its positions and rows carry on.
-- If `emit` fails, its frame counts as given out, and the rest of the chunk is left unread.
-  `bits_read` says where to resume. If it fails in `finish`, the stream may not have ended yet, so
-  call that again.
+- If `emit` fails, its frame counts as given out and isn't offered again. The rest of the chunk is left
+  unread, and `bits_read` says where to resume. If it fails in `finish`, the stream may not have ended
+  yet, so call that again.
