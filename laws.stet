@@ -35,7 +35,7 @@ pub spec fn has_marker(settings: Settings, stream: [Bool], position: Int) -> Boo
 pub proof fn lines_are_as_received(settings: Settings, stream: [Bool]) {
   claim every frame in plain.frames(settings, stream) {
     0 <= frame.position <= stream.size - frame_length(settings)
-      and frame.line == line_at(stream, frame.position + 64, settings.line_size)
+      and frame.line == line_at(stream, frame.position + 64, settings.line_size, false)
   }
 
   frames_are_sound(settings, stream)

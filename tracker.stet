@@ -275,7 +275,7 @@ fn Tracker.cut_frame(edit self, bits: Stretch, opening: Marker, closing: Marker?
   @frame.position = @cursor
   @frame.opening = opening
   @frame.closing = closing
-  bits.read_line(@cursor + marker_bits, edit @frame.line)
+  bits.read_line(@cursor + marker_bits, false, edit @frame.line)
   @cursor += @settings.frame_bits() + slip_of(closing)
   @frames_cut = proof_only(@frames_cut + [@frame])
 }

@@ -23,7 +23,7 @@ spec fn carries(
   }
 
   at + frame_length(settings) <= stream.size
-    and line_at(stream, at + 64, settings.line_size) == lines[0]
+    and line_at(stream, at + 64, settings.line_size, false) == lines[0]
     and carries(settings, stream, at + frame_length(settings), lines[1..], tail_size)
 }
 

@@ -7,7 +7,7 @@ spec fn is_faithful(settings: Settings, stream: [Bool], frame: Cut) -> Bool {
   expected = frame.position + frame_length(settings)
   0 <= frame.position
     and expected <= stream.size
-    and frame.line == line_at(stream, frame.position + 64, settings.line_size)
+    and frame.line == line_at(stream, frame.position + 64, settings.line_size, false)
     and (frame.opening is :missed or has_marker(settings, stream, frame.position))
     and if plain.marker_near(settings, stream, expected) is some(marker) {
       frame.closing == marker

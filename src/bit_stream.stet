@@ -45,13 +45,14 @@ pub spec fn errors_at(stream: [Bool], position: Int) -> Int {
   range_list(0, 64).count(i => stream[position + i] != has_bit(marker, 63 - i))
 }
 
-// The line that begins at a position, unscrambled.
-pub spec fn line_at(stream: [Bool], position: Int, size: Int) -> [u8] {
+// The line that begins at a position, flipped back if it's inverted, and unscrambled.
+pub spec fn line_at(stream: [Bool], position: Int, size: Int, is_inverted: Bool) -> [u8] {
   opaque
 
   require 0 <= position, 0 <= size, position + 8 * size <= stream.size
 
-  range_list(0, size).map(i => byte_in(stream, position + 8 * i) ^ mask(i + 1))
+  flips: u8 = if is_inverted { 0xff } else { 0 }
+  range_list(0, size).map(i => byte_in(stream, position + 8 * i) ^ flips ^ mask(i + 1))
 }
 
 // The bits of the frame that's sent for a line.

@@ -135,7 +135,7 @@ pub spec fn cut(
     position: state.cursor,
     opening,
     closing,
-    line: line_at(stream, state.cursor + 64, settings.line_size),
+    line: line_at(stream, state.cursor + 64, settings.line_size, false),
   }
 }
 

@@ -50,12 +50,12 @@ pub fn Stretch.find_marker(self, from: Size, to: Size, tolerance: Tolerance) -> 
   @start + try search.find_marker(@bytes, from - @start, to - @start, tolerance)
 }
 
-// Fills `out` with the line that begins at a position, unscrambled.
-pub fn Stretch.read_line(self, position: Size, edit out: [u8]) {
+// Fills `out` with the line that begins at a position, upright and unscrambled.
+pub fn Stretch.read_line(self, position: Size, is_inverted: Bool, edit out: [u8]) {
   require @start <= position, position + 8 * out.size <= @end
-  claim out == line_at(@stream, position, out.size)
+  claim out == line_at(@stream, position, out.size, is_inverted)
 
   at = (position - @start) / 8
-  wire.read_line(@bytes[at..at + out.size + 1], (position - @start) % 8, edit out)
-  proof bit_stream.line_is_read(@bytes, @stream, @start, position, out)
+  wire.read_line(@bytes[at..at + out.size + 1], (position - @start) % 8, is_inverted, edit out)
+  proof bit_stream.line_is_read(@bytes, @stream, @start, position, is_inverted, out)
 }

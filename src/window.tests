@@ -22,7 +22,7 @@ test "a window agrees with a plain list of bits" (steps: List<Step>, seed: u32) 
     expect window.end == stream.size
     position = rng.between(window.start, window.end)
     var rest = List.filled((window.end - position) / 8, u8(0))
-    window.stretch().read_line(position, edit rest)
+    window.stretch().read_line(position, false, edit rest)
     wire.scramble(edit rest)
     expect unpack(rest) == stream[position..position + 8 * rest.size]
     if rest.size >= 8 {

@@ -46,15 +46,21 @@ fn list_masks() -> [u8; listed_masks] {
   masks
 }
 
+// The bits of each byte that the receiver flipped.
+pub inline fn flipped_bits(is_inverted: Bool) -> u8 {
+  if is_inverted { 0xff } else { 0 }
+}
+
 // Restores a line that was received after the first `skipped` bits of `source`.
-pub simd fn read_line(source: [u8], skipped: Int, edit line: [u8]) {
+pub simd fn read_line(source: [u8], skipped: Int, is_inverted: Bool, edit line: [u8]) {
   require source.size == line.size + 1, 0 <= skipped <= 7
-  claim is_restored(line, line.size, source, skipped)
+  claim is_restored(line, line.size, source, skipped, is_inverted)
   claim same as plain_read_line
 
   // Vectors can't shift bytes, so this shifts words. Each byte then takes its high bits from its
   // own place, and the rest from the next.
   high_bits = u64(u8(0xff) <<% skipped) * 0x0101_0101_0101_0101
+  flips = u64(flipped_bits(is_inverted)) * 0x0101_0101_0101_0101
   rows = min(line.size, listed_masks) / 64
   for row in 0..rows {
     at = 64 * row
@@ -62,36 +68,49 @@ pub simd fn read_line(source: [u8], skipped: Int, edit line: [u8]) {
     var high = [u64(0); 8], low = [u64(0); 8], words = [u64(0); 8]
     for k in 0..8 { high[k] = source.load_le64(at + 8 * k) <<% skipped }
     for k in 0..8 { low[k] = source.load_le64(at + 1 + 8 * k) >> (8 - skipped) }
-    for k in 0..8 { words[k] = low[k] ^ ((low[k] ^ high[k]) & high_bits) }
+    for k in 0..8 { words[k] = low[k] ^ ((low[k] ^ high[k]) & high_bits) ^ flips }
     for k in 0..8 {
-      invariant is_restored(line, at + 8 * k, source, skipped)
+      invariant is_restored(line, at + 8 * k, source, skipped, is_inverted)
 
-      proof word_is_restored(source, skipped, at + 8 * k, words[k])
+      proof word_is_restored(source, skipped, is_inverted, at + 8 * k, words[k])
       line.store_le64(at + 8 * k, words[k] ^ first_masks.load_le64(at + 8 * k))
     }
   }
 
-  for i in 64 * rows..line.size { line[i] = byte_at(source, i, skipped) ^ mask_byte(i) }
+  for i in 64 * rows..line.size {
+    line[i] = byte_at(source, i, skipped) ^ flipped_bits(is_inverted) ^ mask_byte(i)
+  }
 }
 
-// Whether a line's first `count` bytes have been shifted and unscrambled.
-pub spec fn is_restored(line: [u8], count: Int, source: [u8], skipped: Int) -> Bool {
+// Whether a line's first `count` bytes have been shifted, turned upright and unscrambled.
+pub spec fn is_restored(
+  line: [u8],
+  count: Int,
+  source: [u8],
+  skipped: Int,
+  is_inverted: Bool,
+) -> Bool {
   require count <= line.size < source.size <= 1 << 48, 0 <= skipped <= 7
 
-  every i in 0..count { line[i] == byte_at(source, i, skipped) ^ mask_byte(i) }
+  every i in 0..count {
+    line[i] == byte_at(source, i, skipped) ^ flipped_bits(is_inverted) ^ mask_byte(i)
+  }
 }
 
 // What `read_line` has to agree with.
-fn plain_read_line(source: [u8], skipped: Int, edit line: [u8]) {
+fn plain_read_line(source: [u8], skipped: Int, is_inverted: Bool, edit line: [u8]) {
   require source.size == line.size + 1, 0 <= skipped <= 7
-  claim is_restored(line, line.size, source, skipped)
+  claim is_restored(line, line.size, source, skipped, is_inverted)
 
   for i in 0..line.size {
-    // The bytes so far are shifted, and still scrambled.
-    invariant every j in 0..i { line[j] == byte_at(source, j, skipped) }
+    // The bytes so far are shifted and upright, and still scrambled.
+    invariant every j in 0..i {
+      line[j] == byte_at(source, j, skipped) ^ flipped_bits(is_inverted)
+    }
 
     proof pair_is_shifted(source[i], source[i + 1], skipped)
-    line[i] = u8.wrap(((u16(source[i]) << 8) | u16(source[i + 1])) >> (8 - skipped))
+    byte = u8.wrap(((u16(source[i]) << 8) | u16(source[i + 1])) >> (8 - skipped))
+    line[i] = if is_inverted { ~byte } else { byte }
   }
 
   scramble(edit line)

@@ -23,15 +23,25 @@ test "a line that's full of markers doesn't send any" {
   expect encode(line).find_all_bytes(marker.be_bytes()) == [0]
 }
 
-test "a line is read as the plain version reads it, at any phase and length" {
+test "a line is read as the plain version reads it, at any phase, length and polarity" {
+  is_inverted = each(false, true)
   var rng = random.new(1)
   for size in [0, 1, 63, 64, 65, 200, 1024, listed_masks - 1, listed_masks, listed_masks + 100] {
     for skipped in 0..8 {
       source = rng.bytes(size + 1)
       var line = rng.bytes(size), expected = rng.bytes(size)
-      read_line(source, skipped, edit line)
-      plain_read_line(source, skipped, edit expected)
+      read_line(source, skipped, is_inverted, edit line)
+      plain_read_line(source, skipped, is_inverted, edit expected)
       expect line == expected
     }
   }
+}
+
+test "a line that arrives inverted is read as it was sent" {
+  var rng = random.new(1)
+  sent = rng.bytes(each(5, 200, listed_masks + 100))
+  received = encode(sent)[marker_bytes..].map(byte => ~byte) + [0]
+  var line = List.filled(sent.size, u8(0))
+  read_line(received, 0, true, edit line)
+  expect line == sent
 }

@@ -102,7 +102,14 @@ proof fn product_wraps(square: Int, wrapped: u32) {
     == Int(wrapped) * 0x9e37_79b1 + (1 << 32) * (square / (1 << 32) * 0x9e37_79b1)
 }
 
-pub proof fn line_is_read(bytes: [u8], stream: [Bool], start: Int, position: Int, line: [u8]) {
+pub proof fn line_is_read(
+  bytes: [u8],
+  stream: [Bool],
+  start: Int,
+  position: Int,
+  is_inverted: Bool,
+  line: [u8],
+) {
   require holds(bytes, stream, start), start <= position <= stream.size - 8 * line.size
 
   spec at = (position - start) / 8
@@ -111,11 +118,14 @@ pub proof fn line_is_read(bytes: [u8], stream: [Bool], start: Int, position: Int
 
   spec source = bytes[at..at + line.size + 1]
 
-  require wire.is_restored(line, line.size, source, (position - start) % 8)
+  require wire.is_restored(line, line.size, source, (position - start) % 8, is_inverted)
 
-  claim line == line_at(stream, position, line.size)
+  claim line == line_at(stream, position, line.size, is_inverted)
 
-  prove every i in 0..line.size { line[i] == byte_in(stream, position + 8 * i) ^ mask(i + 1) } by {
+  flips = wire.flipped_bits(is_inverted)
+  prove every i in 0..line.size {
+    line[i] == byte_in(stream, position + 8 * i) ^ flips ^ mask(i + 1)
+  } by {
     shifted_byte_has_bits(source, i, (position - start) % 8)
     byte_is_its_bits(wire.byte_at(source, i, (position - start) % 8), stream, position + 8 * i)
     mask_is_as_described(i)
@@ -174,7 +184,7 @@ pub proof fn frame_reads_back(stream: [Bool], at: Int, line: [u8]) {
 
   require 0 <= at, end <= stream.size, stream[at..end] == frame_for(line)
 
-  claim errors_at(stream, at) == 0 and line_at(stream, at + 64, line.size) == line
+  claim errors_at(stream, at) == 0 and line_at(stream, at + 64, line.size, false) == line
 
   prove every i in 0..64 { stream[at + i] == has_bit(marker, 63 - i) }
   prove every i in 0..line.size { byte_in(stream, at + 64 + 8 * i) ^ mask(i + 1) == line[i] } by {

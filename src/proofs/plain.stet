@@ -93,9 +93,9 @@ proof fn errors_stay(short: [Bool], long: [Bool]) {
   }
 }
 
-pub proof fn line_stays(short: [Bool], long: [Bool], position: Int, size: Int) {
+pub proof fn line_stays(short: [Bool], long: [Bool], position: Int, size: Int, is_inverted: Bool) {
   require short.is_prefix_of(long), 0 <= position, 0 <= size, position + 8 * size <= short.size
-  claim line_at(short, position, size) == line_at(long, position, size)
+  claim line_at(short, position, size, is_inverted) == line_at(long, position, size, is_inverted)
 }
 
 proof fn marker_stays(settings: Settings, short: [Bool], long: [Bool], expected: Int, slip: Int) {
@@ -124,7 +124,7 @@ proof fn step_stays(settings: Settings, short: [Bool], long: [Bool], state: Stat
   errors_stay(short, long)
   marker_stays(settings, short, long, state.cursor + frame_length(settings), -settings.max_slip)
   if state.cursor + frame_length(settings) <= short.size {
-    line_stays(short, long, state.cursor + 64, settings.line_size)
+    line_stays(short, long, state.cursor + 64, settings.line_size, false)
   }
 }
 

@@ -11,20 +11,22 @@ spec fn byte_of(word: u64, index: Int) -> u8 {
 }
 
 // Shifting whole words and blending them gives what shifting each byte would.
-proof fn word_is_restored(source: [u8], skipped: Int, at: Size, word: u64) {
+proof fn word_is_restored(source: [u8], skipped: Int, is_inverted: Bool, at: Size, word: u64) {
   require at + 8 < source.size <= 1 << 48, at + 8 <= listed_masks, 0 <= skipped <= 7
 
   spec high = source.load_le64(at) <<% skipped
   spec low = source.load_le64(at + 1) >> (8 - skipped)
+  spec blend = low ^ ((low ^ high) & (u64(u8(0xff) <<% skipped) * 0x0101_0101_0101_0101))
+  spec flips = flipped_bits(is_inverted)
 
-  require word == low ^ ((low ^ high) & (u64(u8(0xff) <<% skipped) * 0x0101_0101_0101_0101))
+  require word == blend ^ (u64(flips) * 0x0101_0101_0101_0101)
 
   spec masks = first_masks.load_le64(at)
   claim every k in 0..8 {
-    byte_of(word ^ masks, k) == byte_at(source, at + k, skipped) ^ mask_byte(at + k)
+    byte_of(word ^ masks, k) == byte_at(source, at + k, skipped) ^ flips ^ mask_byte(at + k)
   }
 
-  prove every k in 0..8 { byte_of(word, k) == byte_at(source, at + k, skipped) } by {
+  prove every k in 0..8 { byte_of(blend, k) == byte_at(source, at + k, skipped) } by {
     loaded_byte(source, at, k)
     loaded_byte(source, at + 1, k)
     blended_byte(source.load_le64(at), source.load_le64(at + 1), skipped, k)
@@ -36,7 +38,7 @@ proof fn word_is_restored(source: [u8], skipped: Int, at: Size, word: u64) {
   }
 
   prove every k in 0..8 {
-    byte_of(word ^ masks, k) == byte_of(word, k) ^ byte_of(masks, k)
+    byte_of(word ^ masks, k) == byte_of(blend, k) ^ flips ^ byte_of(masks, k)
   }
 }
 
