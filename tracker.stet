@@ -226,7 +226,7 @@ fn Tracker.search(edit self, bits: Stretch) {
   limit = bits.end - marker_bits + 1
   while @cursor + @settings.span_bits() <= bits.end {
     spec before = @state()
-    @cursor = bits.find_marker(@cursor, limit, @settings.search_tolerance) else limit
+    @cursor = bits.find_marker(@cursor, limit, @settings.search_tolerance, :upright_only) else limit
     spec candidate = @state()
     proof plain.search_passes_over(@settings, bits.stream, before, @cursor)
     proof plain.steps_join(@settings, bits.stream, (old self).state(), before, candidate)
@@ -248,7 +248,8 @@ fn Tracker.is_verified(self, bits: Stretch, candidate: Size) -> Bool {
 
   next = candidate + @settings.frame_bits()
   @has_expected_marker(bits, next)
-    and bits.find_marker(candidate + 1, next, wrong_bits(bits.word_at(candidate))) is none
+    and bits.find_marker(candidate + 1, next, wrong_bits(bits.word_at(candidate)), :upright_only)
+      is none
 }
 
 fn Tracker.has_expected_marker(self, bits: Stretch, position: Int) -> Bool {

@@ -4,7 +4,7 @@
 part proofs/bit_stream
 
 import ./search
-import ./wire { marker, wrong_bits }
+import ./wire { Polarity, marker, wrong_bits }
 
 // One of the bits of some bytes, each of which is sent highest bit first.
 pub spec fn bit_at(bytes: [u8], index: Int) -> Bool {
@@ -43,6 +43,20 @@ pub spec fn errors_at(stream: [Bool], position: Int) -> Int {
   claim 0 <= result <= 64
 
   range_list(0, 64).count(i => stream[position + i] != has_bit(marker, 63 - i))
+}
+
+// The same, for a marker that may be inverted.
+pub spec fn errors_as(stream: [Bool], position: Int, is_inverted: Bool) -> Int {
+  require 0 <= position <= stream.size - 64
+
+  if is_inverted { 64 - errors_at(stream, position) } else { errors_at(stream, position) }
+}
+
+// The same, in whichever polarity that counts is the better match.
+pub spec fn fewest_errors(stream: [Bool], position: Int, polarity: Polarity) -> Int {
+  require 0 <= position <= stream.size - 64
+
+  min(errors_as(stream, position, false), errors_as(stream, position, polarity is :either))
 }
 
 // The line that begins at a position, flipped back if it's inverted, and unscrambled.

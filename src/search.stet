@@ -7,7 +7,7 @@ part proofs/search
 
 import masks
 import ./sieves { block_size, lanes }
-import ./wire { Tolerance, wrong_bits }
+import ./wire { Polarity, Tolerance, fewest_wrong_bits, wrong_bits }
 
 // How many bytes must follow the one that an offset is in. What they hold beyond the marker's 64
 // bits makes no difference.
@@ -21,10 +21,18 @@ pub inline fn word_at(bytes: [u8], offset: Size) -> u64 {
   (bytes.load_be64(at) <<% (offset % 8)) | (u64(bytes[at + 8]) >> (8 - offset % 8))
 }
 
-pub spec fn has_no_marker(bytes: [u8], from: Int, to: Int, tolerance: Int) -> Bool {
+pub spec fn has_no_marker(
+  bytes: [u8],
+  from: Int,
+  to: Int,
+  tolerance: Int,
+  polarity: Polarity,
+) -> Bool {
   require 0 <= from, to / 8 + padding < bytes.size <= 1 << 48
 
-  every offset in from..to { wrong_bits(word_at(bytes, offset)) > tolerance }
+  every offset in from..to {
+    fewest_wrong_bits(word_at(bytes, offset), polarity) > tolerance
+  }
 }
 
 pub spec fn is_first_marker(
@@ -33,41 +41,60 @@ pub spec fn is_first_marker(
   from: Size,
   to: Size,
   tolerance: Int,
+  polarity: Polarity,
 ) -> Bool {
   require to / 8 + padding < bytes.size <= 1 << 48
 
-  offset = found else return has_no_marker(bytes, from, to, tolerance)
+  offset = found else return has_no_marker(bytes, from, to, tolerance, polarity)
   from <= offset < to
-    and wrong_bits(word_at(bytes, offset)) <= tolerance
-    and has_no_marker(bytes, from, offset, tolerance)
+    and fewest_wrong_bits(word_at(bytes, offset), polarity) <= tolerance
+    and has_no_marker(bytes, from, offset, tolerance, polarity)
 }
 
 // Returns the first offset in `from..to` at which a marker begins.
-pub fn find_marker(bytes: [u8], from: Size, to: Size, tolerance: Tolerance) -> Size? {
+pub fn find_marker(
+  bytes: [u8],
+  from: Size,
+  to: Size,
+  tolerance: Tolerance,
+  polarity: Polarity,
+) -> Size? {
   require to / 8 + padding < bytes.size
-  claim is_first_marker(result, bytes, from, to, tolerance)
+  claim is_first_marker(result, bytes, from, to, tolerance, polarity)
   claim same as plain_find_marker
 
   if tolerance <= sieves.max_wrong_nibbles {
-    find_by_nibbles(bytes, from, to, tolerance)
+    find_by_nibbles(bytes, from, to, tolerance, polarity)
   } else {
-    find_by_bits(bytes, from, to, tolerance)
+    find_by_bits(bytes, from, to, tolerance, polarity)
   }
 }
 
-simd fn find_by_nibbles(bytes: [u8], from: Size, to: Size, tolerance: Tolerance) -> Size? {
+simd fn find_by_nibbles(
+  bytes: [u8],
+  from: Size,
+  to: Size,
+  tolerance: Tolerance,
+  polarity: Polarity,
+) -> Size? {
   require to / 8 + padding < bytes.size
   proved require tolerance <= sieves.max_wrong_nibbles
-  claim is_first_marker(result, bytes, from, to, tolerance)
+  claim is_first_marker(result, bytes, from, to, tolerance, polarity)
 
-  sift(bytes, from, to, tolerance, block => sieves.by_nibbles(block))
+  sift(bytes, from, to, tolerance, polarity, block => sieves.by_nibbles(block, polarity))
 }
 
-simd fn find_by_bits(bytes: [u8], from: Size, to: Size, tolerance: Tolerance) -> Size? {
+simd fn find_by_bits(
+  bytes: [u8],
+  from: Size,
+  to: Size,
+  tolerance: Tolerance,
+  polarity: Polarity,
+) -> Size? {
   require to / 8 + padding < bytes.size
-  claim is_first_marker(result, bytes, from, to, tolerance)
+  claim is_first_marker(result, bytes, from, to, tolerance, polarity)
 
-  sift(bytes, from, to, tolerance, block => sieves.by_bits(block, tolerance))
+  sift(bytes, from, to, tolerance, polarity, block => sieves.by_bits(block, tolerance, polarity))
 }
 
 inline fn sift(
@@ -75,29 +102,35 @@ inline fn sift(
   from: Size,
   to: Size,
   tolerance: Tolerance,
+  polarity: Polarity,
   sieve: fn([u8]) -> u64,
 ) -> Size? {
   require to / 8 + padding < bytes.size
   proved require every at in 0..=bytes.size - block_size {
-    sieves.keeps_markers(sieve(bytes[at..at + block_size]), bytes[at..at + block_size], tolerance)
+    sieves.keeps_markers(
+      sieve(bytes[at..at + block_size]),
+      bytes[at..at + block_size],
+      tolerance,
+      polarity,
+    )
   }
 
-  claim is_first_marker(result, bytes, from, to, tolerance)
+  claim is_first_marker(result, bytes, from, to, tolerance, polarity)
 
   for at in from / 8..to.ceil_div(8) by lanes {
-    invariant has_no_marker(bytes, from, min(8 * at, to), tolerance)
+    invariant has_no_marker(bytes, from, min(8 * at, to), tolerance, polarity)
 
     bytes.prefetch(at + wire.prefetch_distance)
     var suspects = sieve(bytes[at..at + block_size])
-    proof sieve_is_sound(bytes, at, to, tolerance, suspects)
+    proof sieve_is_sound(bytes, at, to, tolerance, polarity, suspects)
     while suspects != 0 {
-      invariant only_suspects_remain(bytes, from, to, tolerance, at, suspects)
+      invariant only_suspects_remain(bytes, from, to, tolerance, polarity, at, suspects)
 
       first = 8 * (at + masks.first_set_bit(suspects))
       for offset in max(first, from)..min(first + 8, to) {
-        invariant has_no_marker(bytes, from, min(offset, to), tolerance)
+        invariant has_no_marker(bytes, from, min(offset, to), tolerance, polarity)
 
-        if wrong_bits(word_at(bytes, offset)) <= tolerance { return offset }
+        if fewest_wrong_bits(word_at(bytes, offset), polarity) <= tolerance { return offset }
       }
 
       suspects = masks.clear_first_set_bit(suspects)
@@ -108,12 +141,18 @@ inline fn sift(
 }
 
 // What `find_marker` has to agree with.
-fn plain_find_marker(bytes: [u8], from: Size, to: Size, tolerance: Tolerance) -> Size? {
+fn plain_find_marker(
+  bytes: [u8],
+  from: Size,
+  to: Size,
+  tolerance: Tolerance,
+  polarity: Polarity,
+) -> Size? {
   require to / 8 + padding < bytes.size
-  claim is_first_marker(result, bytes, from, to, tolerance)
+  claim is_first_marker(result, bytes, from, to, tolerance, polarity)
 
   for offset in from..to {
-    if wrong_bits(word_at(bytes, offset)) <= tolerance { return offset }
+    if fewest_wrong_bits(word_at(bytes, offset), polarity) <= tolerance { return offset }
   }
 
   none

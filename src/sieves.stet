@@ -1,16 +1,17 @@
 // Vector code that rules out most of the places where a marker could begin. A sieve takes a block,
 // and returns a bit for each of its first 64 bytes, which is set if a marker may begin inside it.
 //
-// At whichever of a byte's 8 bits a marker begins, which is its phase, it covers the next six bytes
-// whole. A sieve looks at just the twelve nibbles of those.
+// At whichever of a byte's 8 bits a marker begins, which is its phase, it covers the next seven
+// bytes whole. A sieve looks at just the fourteen nibbles of those.
 
 part proofs/sieves
 
 import masks
-import ./wire { Tolerance, marker }
+import ./wire { Polarity, Tolerance, marker }
 
 pub const lanes = 64
-pub const sampled_nibbles = 12
+pub const sampled_nibbles = 14
+const sampled_bits = 4 * sampled_nibbles
 
 pub const block_size = lanes + 1 + sampled_nibbles / 2
 
@@ -23,15 +24,22 @@ fn expected_value(nibble: Nibble, phase: Phase) -> u8 {
   u8((marker >> (52 + phase - 4 * nibble)) & 15)
 }
 
-// Whether a sieve kept every byte whose samples have few enough wrong bits in some phase.
-pub spec fn keeps_markers(kept: u64, block: [u8], tolerance: Int) -> Bool {
+// Whether a sieve kept every byte whose samples have few enough wrong bits in some phase. A bit
+// that's wrong for an upright marker is right for an inverted one.
+pub spec fn keeps_markers(kept: u64, block: [u8], tolerance: Int, polarity: Polarity) -> Bool {
   require block.size == block_size
 
   every lane in 0..lanes {
     every phase in 0..8 {
-      if sampled_errors(block, lane, phase, sampled_nibbles) <= tolerance { has_bit(kept, lane) }
+      if may_be_marker(sampled_errors(block, lane, phase, sampled_nibbles), tolerance, polarity) {
+        has_bit(kept, lane)
+      }
     }
   }
+}
+
+spec fn may_be_marker(errors: Int, tolerance: Int, polarity: Polarity) -> Bool {
+  errors <= tolerance or (polarity is :either and sampled_bits - errors <= tolerance)
 }
 
 // Looks up what each lane has there. A lookup in each branch saves masking the index again.
@@ -52,65 +60,81 @@ inline fn look_up(block: [u8], nibble: Nibble, entries: [u8; 16]) -> Row {
 
 pub const max_wrong_nibbles = 6
 
-// The quick sieve, for a tolerance of up to six. Six wrong bits leave at least six of the twelve
-// nibbles exactly right, which noise does at one offset in 25,000.
+// The quick sieve, for a tolerance of up to six. Six wrong bits leave at least eight of the
+// fourteen nibbles exactly right. One count serves both polarities, by letting an inverted nibble
+// match too, and noise then gets through at one offset in 11,000.
 //
 // Each bit of a lane stands for a phase, so one lookup tries a nibble in all eight. The matches are
 // then counted as a circuit would, with a row for each binary digit.
-pub inline fn by_nibbles(block: [u8]) -> u64 {
+pub inline fn by_nibbles(block: [u8], polarity: Polarity) -> u64 {
   require block.size == block_size
-  claim keeps_markers(result, block, max_wrong_nibbles)
+  claim keeps_markers(result, block, max_wrong_nibbles, polarity)
 
-  (ones_a, twos_a) = add(matches(block, 0), matches(block, 1), matches(block, 2))
-  (ones_b, twos_b) = add(matches(block, 3), matches(block, 4), matches(block, 5))
-  (ones_c, twos_c) = add(matches(block, 6), matches(block, 7), matches(block, 8))
-  (ones_d, twos_d) = add(matches(block, 9), matches(block, 10), matches(block, 11))
+  (ones_a, twos_a) =
+    add(matches(block, 0, polarity), matches(block, 1, polarity), matches(block, 2, polarity))
+  (ones_b, twos_b) =
+    add(matches(block, 3, polarity), matches(block, 4, polarity), matches(block, 5, polarity))
+  (ones_c, twos_c) =
+    add(matches(block, 6, polarity), matches(block, 7, polarity), matches(block, 8, polarity))
+  (ones_d, twos_d) =
+    add(matches(block, 9, polarity), matches(block, 10, polarity), matches(block, 11, polarity))
   (ones_e, twos_e) = add(ones_a, ones_b, ones_c)
-  (_, twos_f) = add(ones_d, ones_e, [u8(0); lanes])
-  (twos_g, fours_g) = add(twos_a, twos_b, twos_c)
-  (twos_h, fours_h) = add(twos_d, twos_e, twos_f)
+  (ones_f, twos_f) = add(ones_d, matches(block, 12, polarity), matches(block, 13, polarity))
+  (_, twos_g) = add(ones_e, ones_f, [u8(0); lanes])
+  (twos_h, fours_h) = add(twos_a, twos_b, twos_c)
+  (twos_i, fours_i) = add(twos_d, twos_e, twos_f)
+  (_, fours_j) = add(twos_g, twos_h, twos_i)
 
   prove every k in 0..lanes {
     every phase in 0..8 {
-      if sampled_errors(block, k, phase, sampled_nibbles) <= max_wrong_nibbles {
-        majority(fours_g[k], fours_h[k], twos_g[k] | twos_h[k]) != 0
+      if may_be_marker(
+        sampled_errors(block, k, phase, sampled_nibbles),
+        max_wrong_nibbles,
+        polarity,
+      ) {
+        majority(fours_h[k], fours_i[k], fours_j[k]) != 0
       }
     }
   } by {
-    unfold sampled_errors(block, k, phase, sampled_nibbles) 13
-    six_sets_majority(fours_g[k], fours_h[k], twos_g[k], twos_h[k], phase)
+    unfold sampled_errors(block, k, phase, sampled_nibbles) 15
+    two_set_majority(fours_h[k], fours_i[k], fours_j[k], phase)
   }
 
-  // Six takes both fours, or one of them and a two.
-  masks.bitmask_x64(k => majority(fours_g[k], fours_h[k], twos_g[k] | twos_h[k]) != 0)
+  // Eight takes two of the fours.
+  masks.bitmask_x64(k => majority(fours_h[k], fours_i[k], fours_j[k]) != 0)
 }
 
-// For each nibble and each of its 16 values, a bit for each phase that expects that value.
-const phases_expecting = list_phases()
+// For each polarity, each nibble and each of its 16 values, a bit for each phase that expects that
+// value.
+const phases_expecting = [list_phases(:either), list_phases(:upright_only)]
 
-fn list_phases() -> [[u8; 16]; sampled_nibbles] {
+fn list_phases(polarity: Polarity) -> [[u8; 16]; sampled_nibbles] {
   var phases = [[u8(0); 16]; sampled_nibbles]
   for nibble in 0..sampled_nibbles {
     for phase in 0..8 {
-      phases[nibble][expected_value(nibble, phase)] |= u8(1) << phase
+      value = expected_value(nibble, phase)
+      phases[nibble][value] |= u8(1) << phase
+      if polarity is :either { phases[nibble][value ^ 15] |= u8(1) << phase }
     }
   }
 
   phases
 }
 
-// The phases in which each lane's nibble is exactly right.
-inline fn matches(block: [u8], nibble: Nibble) -> Row {
+// The phases in which each lane's nibble is exactly right, in a polarity that counts.
+inline fn matches(block: [u8], nibble: Nibble, polarity: Polarity) -> Row {
   require block.size == block_size
   claim every k in 0..lanes {
     every phase in 0..8 {
-      digit(result[k], phase) + errors_in_nibble(block, k, phase, nibble) >= 1
+      errors = errors_in_nibble(block, k, phase, nibble)
+      digit(result[k], phase) + errors >= 1
+        and (polarity is :upright_only or digit(result[k], phase) + (4 - errors) >= 1)
     }
   }
 
-  proof phases_are_listed(nibble)
+  proof phases_are_listed(nibble, polarity)
 
-  look_up(block, nibble, phases_expecting[nibble])
+  look_up(block, nibble, phases_expecting[Int(polarity)][nibble])
 }
 
 // Adds three bits in each place, and returns the sums' low and high digits.
@@ -131,9 +155,9 @@ inline fn add(a: Row, b: Row, c: Row) -> (Row, Row) {
 inline fn majority(a: u8, b: u8, c: u8) -> u8 { (a & b) | (c & (a ^ b)) }
 
 // The sieve for any tolerance, which counts the wrong bits of each phase in a row of its own.
-pub inline fn by_bits(block: [u8], tolerance: Tolerance) -> u64 {
+pub inline fn by_bits(block: [u8], tolerance: Tolerance, polarity: Polarity) -> u64 {
   require block.size == block_size
-  claim keeps_markers(result, block, tolerance)
+  claim keeps_markers(result, block, tolerance, polarity)
 
   var errors = [[u8(0); lanes]; 8]
   for nibble in 0..sampled_nibbles {
@@ -158,16 +182,19 @@ pub inline fn by_bits(block: [u8], tolerance: Tolerance) -> u64 {
     }
   }
 
-  var fewest = copy errors[0]
+  var fewest = copy errors[0], most = copy errors[0]
   for phase in 1..8 {
     invariant every p in 0..phase {
-      every j in 0..lanes { fewest[j] <= errors[p][j] }
+      every j in 0..lanes { fewest[j] <= errors[p][j] <= most[j] }
     }
 
     for k in 0..lanes { fewest[k] = min(fewest[k], errors[phase][k]) }
+    for k in 0..lanes { most[k] = max(most[k], errors[phase][k]) }
   }
 
-  masks.bitmask_x64(k => fewest[k] <= u8(tolerance))
+  upright = masks.bitmask_x64(k => fewest[k] <= u8(tolerance))
+  if polarity is :upright_only { return upright }
+  upright | masks.bitmask_x64(k => most[k] >= u8(sampled_bits - tolerance))
 }
 
 // For each phase and nibble, how many bits are wrong for each of that nibble's 16 values.

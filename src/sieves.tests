@@ -14,8 +14,11 @@ fn spoiled_block(phase: Phase, spoiled: u16) -> List<u8> {
 }
 
 test "the quick sieve keeps a marker with any six nibbles wrong, and none with seven" {
+  (polarity, is_inverted) = each((Polarity.upright_only, false), (Polarity.either, true))
   for spoiled in 0..1 << sampled_nibbles {
-    is_kept = by_nibbles(spoiled_block(spoiled % 8, u16(spoiled))) & 1 == 1
+    block = spoiled_block(spoiled % 8, u16(spoiled))
+    is_kept =
+      by_nibbles(if is_inverted { block.map(byte => ~byte) } else { block }, polarity) & 1 == 1
     expect is_kept == (spoiled.count_ones() <= max_wrong_nibbles)
   }
 }

@@ -1,8 +1,8 @@
 // A borrowed stretch of a bit stream. A position counts bits from the start of the stream.
 
-import ./bit_stream { errors_at, holds, line_at }
+import ./bit_stream { errors_at, fewest_errors, holds, line_at }
 import ./search
-import ./wire { Tolerance, marker_bits, wrong_bits }
+import ./wire { Polarity, Tolerance, marker_bits, wrong_bits }
 
 // Spare bytes after the last real one, so that a wide load never needs a special case.
 pub const padding = search.padding + 1
@@ -33,13 +33,21 @@ pub fn Stretch.word_at(self, position: Size) -> u64 {
 }
 
 // Returns the first position in `from..to` at which a marker begins.
-pub fn Stretch.find_marker(self, from: Size, to: Size, tolerance: Tolerance) -> Size? {
+pub fn Stretch.find_marker(
+  self,
+  from: Size,
+  to: Size,
+  tolerance: Tolerance,
+  polarity: Polarity,
+) -> Size? {
   require @start <= from <= to, to - 1 + marker_bits <= @end
   claim if result is some(position) {
-    from <= position < to and errors_at(@stream, position) <= tolerance
+    from <= position < to and fewest_errors(@stream, position, polarity) <= tolerance
   }
 
-  claim every position in from..(result else to) { errors_at(@stream, position) > tolerance }
+  claim every position in from..(result else to) {
+    fewest_errors(@stream, position, polarity) > tolerance
+  }
 
   prove every position in from..to {
     wrong_bits(search.word_at(@bytes, position - @start)) == errors_at(@stream, position)
@@ -47,7 +55,7 @@ pub fn Stretch.find_marker(self, from: Size, to: Size, tolerance: Tolerance) -> 
     bit_stream.errors_are_counted(@bytes, @stream, @start, position)
   }
 
-  @start + try search.find_marker(@bytes, from - @start, to - @start, tolerance)
+  @start + try search.find_marker(@bytes, from - @start, to - @start, tolerance, polarity)
 }
 
 // Fills `out` with the line that begins at a position, upright and unscrambled.

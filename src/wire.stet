@@ -12,16 +12,25 @@ pub const marker_bits = 64
 pub const marker_bytes = 8
 
 // How many of a marker's bits may be wrong, and how far to either side to look for it. Within these
-// limits, no two of the offsets that are tried can both pass for a marker.
+// limits, no two of the offsets that are tried can both pass for a marker of the same polarity.
 pub type Tolerance = Int where 0 <= it <= 12
 pub type Reach = Int where 0 <= it <= max_reach
 pub const max_reach = 8
+
+// Which markers count. An inverted one has all of its bits flipped.
+pub type Polarity = either | upright_only
 
 // How far ahead of its work a loop asks for input, in bytes.
 pub const prefetch_distance = 4096
 
 // How many of the 64 bits differ from the marker's.
 pub inline fn wrong_bits(word: u64) -> Int { (word ^ marker).count_ones() }
+
+// The same, in whichever polarity that counts is the better match.
+pub inline fn fewest_wrong_bits(word: u64, polarity: Polarity) -> Int {
+  wrong = wrong_bits(word)
+  if polarity is :either { min(wrong, marker_bits - wrong) } else { wrong }
+}
 
 pub inline fn mask_byte(index: Size) -> u8 {
   n = u32.wrap(index + 1)

@@ -11,6 +11,11 @@ test wrong_bits {
   ~marker                        => 64
 }
 
+expect fewest_wrong_bits(marker ^ 7, :either) == 3
+expect fewest_wrong_bits(~marker ^ 7, :either) == 3
+expect fewest_wrong_bits(marker ^ 7, :upright_only) == 3
+expect fewest_wrong_bits(~marker ^ 7, :upright_only) == 61
+
 test "the marker is unlike itself at every nearby offset" {
   for shift in 1..=16 {
     overlap = u64.max_value() >> shift

@@ -4,21 +4,21 @@ part of sieves
 
 // What the bytes have in a sampled nibble, for a marker that begins in the byte at `at`.
 pub spec fn sampled_value(bytes: [u8], at: Int, nibble: Nibble) -> u8 {
-  require 0 <= at, at + 6 < bytes.size
+  require 0 <= at, at + 7 < bytes.size
 
   byte = bytes[at + 1 + nibble / 2]
   if nibble % 2 == 0 { byte >> 4 } else { byte & 15 }
 }
 
 spec fn errors_in_nibble(bytes: [u8], at: Int, phase: Phase, nibble: Nibble) -> Int {
-  require 0 <= at, at + 6 < bytes.size
+  require 0 <= at, at + 7 < bytes.size
 
   (sampled_value(bytes, at, nibble) ^ expected_value(nibble, phase)).count_ones()
 }
 
 // The wrong bits in the first `count` of the sampled nibbles.
 pub spec fn sampled_errors(bytes: [u8], at: Int, phase: Phase, count: Int) -> Int {
-  require 0 <= at, at + 6 < bytes.size, 0 <= count <= sampled_nibbles
+  require 0 <= at, at + 7 < bytes.size, 0 <= count <= sampled_nibbles
   claim 0 <= result <= 8 * count
 
   if count == 0 { return 0 }
@@ -34,9 +34,12 @@ spec fn digit(byte: u8, phase: Phase) -> Int {
   Int((byte >> phase) & 1)
 }
 
-proof fn phases_are_listed(nibble: Nibble) {
+proof fn phases_are_listed(nibble: Nibble, polarity: Polarity) {
+  spec phases = phases_expecting[Int(polarity)][nibble]
   claim every phase in 0..8 {
-    digit(phases_expecting[nibble][expected_value(nibble, phase)], phase) == 1
+    value = expected_value(nibble, phase)
+    digit(phases[value], phase) == 1
+      and (polarity is :upright_only or digit(phases[value ^ 15], phase) == 1)
   }
 }
 
@@ -51,10 +54,8 @@ proof fn errors_are_listed(phase: Phase, nibble: Nibble) {
   }
 }
 
-proof fn six_sets_majority(fours_a: u8, fours_b: u8, twos_a: u8, twos_b: u8, phase: Phase) {
-  spec fours = digit(fours_a, phase) + digit(fours_b, phase)
-  spec twos = digit(twos_a, phase) + digit(twos_b, phase)
-  claim if 4 * fours + 2 * twos >= 5 { majority(fours_a, fours_b, twos_a | twos_b) != 0 }
+proof fn two_set_majority(a: u8, b: u8, c: u8, phase: Phase) {
+  claim if digit(a, phase) + digit(b, phase) + digit(c, phase) >= 2 { majority(a, b, c) != 0 }
 }
 
 // What a word that begins in a phase has in one of the sampled nibbles.
@@ -62,18 +63,18 @@ pub spec fn nibble_of(word: u64, nibble: Nibble, phase: Phase) -> u8 {
   u8((word >> (52 + phase - 4 * nibble)) & 15)
 }
 
-// The first `count` samples lie in the top bits of the word, and so have no more errors than those.
-pub proof fn samples_are_fewer(block: [u8], lane: Int, phase: Phase, word: u64, count: Int) {
-  require 0 <= lane, lane + 6 < block.size, 0 <= count <= sampled_nibbles
+// The first `count` samples are the top bits of the word, but for the few in its first byte.
+pub proof fn samples_are_top_bits(block: [u8], lane: Int, phase: Phase, word: u64, count: Int) {
+  require 0 <= lane, lane + 7 < block.size, 0 <= count <= sampled_nibbles
   require every nibble in 0..sampled_nibbles {
     sampled_value(block, lane, nibble) == nibble_of(word, nibble, phase)
   }
 
-  claim sampled_errors(block, lane, phase, count)
-    <= ((word ^ marker) >> (56 + phase - 4 * count)).count_ones()
+  spec top = (word ^ marker) >> (56 + phase - 4 * count)
+  claim 0 <= top.count_ones() - sampled_errors(block, lane, phase, count) <= 8 - phase
 
   if count > 0 {
-    samples_are_fewer(block, lane, phase, word, count - 1)
+    samples_are_top_bits(block, lane, phase, word, count - 1)
     rest = (word ^ marker) >> (56 + phase - 4 * count)
     prove rest.count_ones() == (rest >> 4).count_ones() + (rest & 15).count_ones()
     prove rest >> 4 == (word ^ marker) >> (56 + phase - 4 * (count - 1))
