@@ -7,16 +7,17 @@ must only panic explicitly
 
 part tracker
 
-import ./src/bit_stream { bits_of, errors_at }
+import ./src/bit_stream { bits_of, errors_as, fewest_errors }
 import ./src/outlet { Outlet }
 import ./src/plain
 import ./src/stretch { Stretch }
 import ./src/window { Window }
-import ./src/wire { marker_bits, marker_bytes, wrong_bits }
+import ./src/wire { fewest_wrong_bits, marker_bits, marker_bytes, wrong_bits }
 
 pub type LineSize = Size where it >= 1
 pub type Tolerance = wire.Tolerance
 pub type Reach = wire.Reach
+pub type Polarity = wire.Polarity
 
 pub data Settings {
   line_size: LineSize = 1024,       // the bytes in a scan line
@@ -24,6 +25,7 @@ pub data Settings {
   lock_tolerance: Tolerance = 12,   // the wrong bits allowed in a marker that's expected
   max_slip: Reach = 4,              // the bits to look to either side of an expected marker
   max_misses: Size = 4,             // the missed markers in a row to coast through
+  polarity: Polarity = :either,     // whether to follow an inverted signal too
 }
 
 // The length of a frame, with its marker.
@@ -57,12 +59,14 @@ pub data Frame {
   opening: Marker,   // its own marker
   closing: Marker?,  // the next frame's marker, or none if the stream ended first
   line: List<u8>,
+  is_inverted: Bool = false,  // whether it was read as inverted, and its line flipped back
+  has_turn: Bool = false,     // whether the next frame's marker was of the other polarity
 }
 
-// Whether the line may be out of alignment. A slip only shows at the marker after it, so both ends
-// count. Any line may have wrong bits, doubtful or not.
+// Whether the line may be out of alignment, or partly a negative. A slip only shows at the marker
+// after it, so both ends count. Any line may have wrong bits, doubtful or not.
 pub fn Frame.is_doubtful(self) -> Bool {
-  @opening is not :on_time or (@closing is some(marker) and marker is not :on_time)
+  @opening is not :on_time or (@closing is some(marker) and marker is not :on_time) or @has_turn
 }
 
 // Returns the frame that the satellite sends for a scan line.

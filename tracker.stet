@@ -4,7 +4,8 @@
 part of flywheel
 
 // `opening` is the marker at the cursor, and `misses` counts the missed ones in a row up to there.
-type Mode = searching | locked(opening: Marker, misses: Size)
+// `is_inverted` is the polarity of the latest one that was found.
+type Mode = searching | locked(opening: Marker, misses: Size, is_inverted: Bool)
 
 type Tracker {
   settings: Settings,
@@ -59,7 +60,11 @@ spec fn Tracker.state(self) -> plain.State {
   opaque
   plain.State {
     cursor: @cursor,
-    lock: if @mode is :locked(opening, misses) { plain.Lock { opening, misses } } else { none },
+    lock: if @mode is :locked(opening, misses, is_inverted) {
+      plain.Lock { opening, misses, is_inverted }
+    } else {
+      none
+    },
     frames: plain.cuts_of(@frames_cut),
   }
 }
@@ -117,13 +122,14 @@ spec fn Tracker.follows(self, earlier: Tracker) -> Bool {
 }
 
 // Whether the latest frame is trusted only if it was neither coasted into nor realigned, and the
-// next marker is exactly a frame later, or hasn't arrived.
+// next marker is exactly a frame later in the same polarity, or hasn't arrived.
 spec fn Tracker.doubts_enough(self, bits: Stretch, earlier: Tracker) -> Bool {
   opaque
   next = @frame.position + 64 + 8 * @settings.line_size
   @frame.is_doubtful()
-    or ((earlier.mode is :searching | :locked(:on_time, _))
-      and (next + 64 > bits.end or (next >= bits.start and @has_expected_marker(bits, next))))
+    or ((earlier.mode is :searching | :locked(:on_time, _, _))
+      and (next + 64 > bits.end
+        or (next >= bits.start and @has_marker_as(bits, next, @frame.is_inverted))))
 }
 
 // Puts the next frame in `frame`, or returns false if that needs more input.
@@ -139,27 +145,31 @@ fn Tracker.advance(edit self, bits: Stretch) -> Bool {
   // that marker really is a frame later.
   claim if result and @frame.closing == :on_time {
     @cursor == @frame.position + 64 + 8 * @settings.line_size
-      and @has_expected_marker(bits, @cursor)
+      and @has_marker_as(bits, @cursor, @frame.is_inverted != @frame.has_turn)
   }
 
-  claim if result and @mode is :locked(opening, _) { @frame.closing == opening }
+  claim if result and @mode is :locked(opening, _, _) { @frame.closing == opening }
   claim if not result and (old self).is_locked() { @mode == old @mode }
   claim @came_from(old self, bits.stream) and (result or @is_waiting(bits.stream))
   claim @frames_cut == if result { old @frames_cut + [@frame] } else { old @frames_cut }
 
   if @mode is :searching { @search(bits) }
   spec before = @state()
-  :locked(opening, misses) = @mode else return false
-  closing = @look_for_marker(bits, @cursor + @settings.frame_bits()) else return false
+  :locked(opening, misses, is_inverted) = @mode else return false
+  expected = @cursor + @settings.frame_bits()
+  closing = @look_for_marker(bits, expected) else return false
+  has_turn =
+    closing is not :missed and is_inverted_at(bits, expected + slip_of(closing)) != is_inverted
 
-  @cut_frame(bits, opening, closing)
+  @cut_frame(bits, opening, closing, is_inverted, has_turn)
 
   // This is why a frame that closes on time can be trusted.
   prove if closing is :on_time {
-    @cursor == @frame.position + @settings.frame_bits() and @has_expected_marker(bits, @cursor)
+    @cursor == @frame.position + @settings.frame_bits()
+      and @has_marker_as(bits, @cursor, is_inverted != has_turn)
   }
 
-  @mode = mode_after(closing, misses, @settings.max_misses)
+  @mode = mode_after(closing, misses, @settings.max_misses, is_inverted != has_turn)
   prove plain.step(@settings, bits.stream, before) == @state()
   proof plain.steps_join(@settings, bits.stream, (old self).state(), before, @state())
   true
@@ -179,7 +189,7 @@ fn Tracker.look_for_marker(self, bits: Stretch, expected: Int) -> Marker? {
       == plain.marker_near(@settings, bits.stream, expected)
 
     if expected + slip + marker_bits > bits.end { return none }
-    if @has_expected_marker(bits, expected + slip) {
+    if @errors_at(bits, expected + slip) <= @settings.lock_tolerance {
       return if slip == 0 { :on_time } else { :slipped(slip) }
     }
   }
@@ -187,10 +197,10 @@ fn Tracker.look_for_marker(self, bits: Stretch, expected: Int) -> Marker? {
   :missed
 }
 
-fn mode_after(marker: Marker, misses: Size, max_misses: Size) -> Mode {
+fn mode_after(marker: Marker, misses: Size, max_misses: Size, is_inverted: Bool) -> Mode {
   match marker {
-    :on_time | :slipped(_) => :locked(marker, 0)
-    :missed if misses < max_misses => :locked(marker, misses + 1)
+    :on_time | :slipped(_) => :locked(marker, 0, is_inverted)
+    :missed if misses < max_misses => :locked(marker, misses + 1, is_inverted)
     :missed => :searching
   }
 }
@@ -204,12 +214,13 @@ fn Tracker.cut_last_frame(edit self, bits: Stretch) -> Bool {
   claim @frames_cut == if result { old @frames_cut + [@frame] } else { old @frames_cut }
   claim @state().frames == plain.finish(@settings, bits.stream, (old self).state()).frames
 
-  :locked(opening, _) = @mode else return false
+  :locked(opening, _, is_inverted) = @mode else return false
   expected = @cursor + @settings.frame_bits()
   if expected > bits.end { return false }
 
   // If the marker's own place has arrived, then the marker wasn't there.
-  @cut_frame(bits, opening, if expected + marker_bits <= bits.end { :missed } else { none })
+  closing: Marker? = if expected + marker_bits <= bits.end { :missed } else { none }
+  @cut_frame(bits, opening, closing, is_inverted, has_turn: false)
   true
 }
 
@@ -220,53 +231,91 @@ fn Tracker.search(edit self, bits: Stretch) {
   claim identical(self, Tracker { ..old self, mode: @mode, cursor: @cursor })
   claim @cursor >= old @cursor and (@is_locked() or @needs_input(bits))
   claim @cursor <= bits.end and @came_from(old self, bits.stream)
-  claim @mode is :locked(:on_time, 0) or (@mode is :searching and @is_waiting(bits.stream))
+  claim @mode is :locked(:on_time, 0, _) or (@mode is :searching and @is_waiting(bits.stream))
 
   // It runs on to the end of the input, and so has nothing to do until another frame has arrived.
   limit = bits.end - marker_bits + 1
   while @cursor + @settings.span_bits() <= bits.end {
     spec before = @state()
-    @cursor = bits.find_marker(@cursor, limit, @settings.search_tolerance, :upright_only) else limit
+    @cursor =
+      bits.find_marker(@cursor, limit, @settings.search_tolerance, @settings.polarity) else limit
     spec candidate = @state()
     proof plain.search_passes_over(@settings, bits.stream, before, @cursor)
     proof plain.steps_join(@settings, bits.stream, (old self).state(), before, candidate)
     if @cursor + @settings.span_bits() > bits.end { return }
 
-    if @is_verified(bits, @cursor) { @mode = :locked(:on_time, 0) } else { @cursor += 1 }
+    if @is_verified(bits, @cursor) {
+      @mode = :locked(:on_time, 0, is_inverted_at(bits, @cursor))
+    } else {
+      @cursor += 1
+    }
+
     proof plain.one_step(@settings, bits.stream, candidate, @state())
     if @is_locked() { return }
   }
 }
 
-// A marker is believed if it recurs a frame later, and nothing in between is as good a match. So
-// a look-alike in a clean stream's lines can't take the lock, even one that recurs, since a true
-// marker always lies between the two.
+// A marker is believed if it recurs a frame later in the same polarity, and nothing in between is
+// as good a match in any that counts. So a look-alike in a clean stream's lines can't take the
+// lock, even one that recurs, since a true marker always lies between the two.
 fn Tracker.is_verified(self, bits: Stretch, candidate: Size) -> Bool {
   require bits.start <= candidate, candidate + @settings.frame_bits() + marker_bits <= bits.end
-  require wrong_bits(bits.word_at(candidate)) <= @settings.search_tolerance
+  require @errors_at(bits, candidate) <= @settings.search_tolerance
   claim result == plain.is_verified(@settings, bits.stream, candidate)
 
   next = candidate + @settings.frame_bits()
-  @has_expected_marker(bits, next)
-    and bits.find_marker(candidate + 1, next, wrong_bits(bits.word_at(candidate)), :upright_only)
+  @has_marker_as(bits, next, is_inverted_at(bits, candidate))
+    and bits.find_marker(candidate + 1, next, @errors_at(bits, candidate), @settings.polarity)
       is none
 }
 
-fn Tracker.has_expected_marker(self, bits: Stretch, position: Int) -> Bool {
+// The wrong bits of a marker at a position, in whichever polarity that counts has fewer.
+fn Tracker.errors_at(self, bits: Stretch, position: Int) -> Int {
   require bits.start <= position <= bits.end - marker_bits
-  claim result == (errors_at(bits.stream, position) <= @settings.lock_tolerance)
+  claim result == fewest_errors(bits.stream, position, @settings.polarity)
 
-  wrong_bits(bits.word_at(position)) <= @settings.lock_tolerance
+  fewest_wrong_bits(bits.word_at(position), @settings.polarity)
+}
+
+// Whether an expected marker is at a position, in one polarity.
+fn Tracker.has_marker_as(self, bits: Stretch, position: Int, is_inverted: Bool) -> Bool {
+  require bits.start <= position <= bits.end - marker_bits
+  claim result == (errors_as(bits.stream, position, is_inverted) <= @settings.lock_tolerance)
+
+  word = bits.word_at(position)
+  wrong_bits(if is_inverted { ~word } else { word }) <= @settings.lock_tolerance
+}
+
+// The polarity of a marker that has been found. Most of an inverted one's bits are wrong.
+fn is_inverted_at(bits: Stretch, position: Int) -> Bool {
+  require bits.start <= position <= bits.end - marker_bits
+  claim result == plain.is_inverted_at(bits.stream, position)
+
+  wrong_bits(bits.word_at(position)) > marker_bits / 2
 }
 
 // Copies the frame at the cursor into `frame`, and moves the cursor to its closing marker.
-fn Tracker.cut_frame(edit self, bits: Stretch, opening: Marker, closing: Marker?) {
+fn Tracker.cut_frame(
+  edit self,
+  bits: Stretch,
+  opening: Marker,
+  closing: Marker?,
+  is_inverted: Bool,
+  has_turn: Bool,
+) {
   require bits.start <= @cursor
   require @cursor + @settings.frame_bits() + max(slip_of(closing), 0) <= bits.end
   require slip_of(closing).abs() <= @settings.max_slip
   claim @frames_cut == old @frames_cut + [@frame]
-  claim plain.cut_of(@frame)
-    == plain.cut(@settings, bits.stream, (old self).state(), opening, closing)
+  claim plain.cut_of(@frame) == plain.cut(
+    @settings,
+    bits.stream,
+    (old self).state(),
+    opening,
+    closing,
+    is_inverted,
+    has_turn,
+  )
 
   if @has_frame {
     @frame.row += frames_in(@cursor - @frame.position, @settings.frame_bits())
@@ -276,7 +325,9 @@ fn Tracker.cut_frame(edit self, bits: Stretch, opening: Marker, closing: Marker?
   @frame.position = @cursor
   @frame.opening = opening
   @frame.closing = closing
-  bits.read_line(@cursor + marker_bits, false, edit @frame.line)
+  @frame.is_inverted = is_inverted
+  @frame.has_turn = has_turn
+  bits.read_line(@cursor + marker_bits, is_inverted, edit @frame.line)
   @cursor += @settings.frame_bits() + slip_of(closing)
   @frames_cut = proof_only(@frames_cut + [@frame])
 }

@@ -143,7 +143,7 @@ proof fn search_finds_true_marker(
     lock_follows_true_markers(
       settings,
       stream,
-      State { cursor, lock: plain.Lock { opening: :on_time, misses: 0 } },
+      State { cursor, lock: plain.Lock { opening: :on_time, misses: 0, is_inverted: false } },
       lines,
       tail_size,
     )

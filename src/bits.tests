@@ -14,5 +14,9 @@ pub fn pack(bits: [Bool]) -> List<u8> {
   bytes
 }
 
+pub fn invert(edit bits: [Bool]) {
+  for edit bit in bits { bit = not bit }
+}
+
 expect unpack([0xa1]) == [true, false, true, false, false, false, false, true]
 expect pack([false, true, false]) == [0x5f]

@@ -5,10 +5,18 @@
 part proofs/plain
 
 import ../flywheel { Frame, Marker, Settings }
-import ./bit_stream { errors_at, line_at }
+import ./bit_stream { errors_as, errors_at, fewest_errors, line_at }
 
 // A Frame whose numbers have no limit.
-pub spec data Cut { row: Int, position: Int, opening: Marker, closing: Marker?, line: List<u8> }
+pub spec data Cut {
+  row: Int,
+  position: Int,
+  opening: Marker,
+  closing: Marker?,
+  line: List<u8>,
+  is_inverted: Bool,
+  has_turn: Bool,
+}
 
 pub spec fn cut_of(frame: Frame) -> Cut {
   Cut {
@@ -17,13 +25,16 @@ pub spec fn cut_of(frame: Frame) -> Cut {
     opening: frame.opening,
     closing: frame.closing,
     line: frame.line,
+    is_inverted: frame.is_inverted,
+    has_turn: frame.has_turn,
   }
 }
 
 pub spec fn cuts_of(frames: [Frame]) -> [Cut] { frames.map(frame => cut_of(frame)) }
 
-// The marker at the cursor, and how many in a row have been missed up to there.
-pub spec data Lock { opening: Marker, misses: Int }
+// The marker at the cursor, how many in a row have been missed up to there, and the polarity of the
+// latest that was found.
+pub spec data Lock { opening: Marker, misses: Int, is_inverted: Bool }
 
 // The cursor is the next position to search, or with a lock, where the next frame begins.
 pub spec data State { cursor: Int = 0, lock: Lock? = none, frames: List<Cut> = [] }
@@ -58,32 +69,52 @@ pub spec fn step(settings: Settings, stream: [Bool], state: State) -> State? {
   expected = state.cursor + frame_length(settings)
   closing = try marker_near(settings, stream, expected)
   misses = if closing is :missed { lock.misses + 1 } else { 0 }
+  cursor = expected + slip_of(closing)
+  is_inverted = if closing is :missed { lock.is_inverted } else { is_inverted_at(stream, cursor) }
+  has_turn = is_inverted != lock.is_inverted
   State {
-    cursor: expected + slip_of(closing),
-    lock: if misses <= settings.max_misses { Lock { opening: closing, misses } } else { none },
-    frames: state.frames + [cut(settings, stream, state, lock.opening, closing)],
+    cursor,
+    lock: if misses <= settings.max_misses {
+      Lock { opening: closing, misses, is_inverted }
+    } else {
+      none
+    },
+    frames: state.frames
+      + [cut(settings, stream, state, lock.opening, closing, lock.is_inverted, has_turn)],
   }
 }
 
 pub spec fn search(settings: Settings, stream: [Bool], state: State) -> State? {
   if state.cursor + 64 > stream.size { return none }
-  if errors_at(stream, state.cursor) <= settings.search_tolerance {
+  if fewest_errors(stream, state.cursor, settings.polarity) <= settings.search_tolerance {
     if state.cursor + frame_length(settings) + 64 > stream.size { return none }
     if is_verified(settings, stream, state.cursor) {
-      return State { ..state, lock: Lock { opening: :on_time, misses: 0 } }
+      is_inverted = is_inverted_at(stream, state.cursor)
+      return State { ..state, lock: Lock { opening: :on_time, misses: 0, is_inverted } }
     }
   }
 
   State { ..state, cursor: state.cursor + 1 }
 }
 
-// Whether a marker recurs a frame later, with nothing in between that's as good a match.
+// Whether the bits at a position are more like an inverted marker than an upright one.
+pub spec fn is_inverted_at(stream: [Bool], position: Int) -> Bool {
+  require 0 <= position <= stream.size - 64
+
+  errors_as(stream, position, true) < errors_as(stream, position, false)
+}
+
+// Whether a marker recurs a frame later in the same polarity, with nothing in between that's as
+// good a match.
 pub spec fn is_verified(settings: Settings, stream: [Bool], position: Int) -> Bool {
   require 0 <= position, position + frame_length(settings) + 64 <= stream.size
 
   next = position + frame_length(settings)
-  errors_at(stream, next) <= settings.lock_tolerance
-    and every other in position + 1..next { errors_at(stream, other) > errors_at(stream, position) }
+  errors_as(stream, next, is_inverted_at(stream, position)) <= settings.lock_tolerance
+    and every other in position + 1..next {
+      fewest_errors(stream, other, settings.polarity)
+        > fewest_errors(stream, position, settings.polarity)
+    }
 }
 
 // What's within reach of where a marker is expected, or none if the stream is too short to tell.
@@ -105,7 +136,7 @@ pub spec fn marker_from(settings: Settings, stream: [Bool], expected: Int, slip:
 
   if slip > settings.max_slip { return :missed }
   if expected + slip + 64 > stream.size { return none }
-  if errors_at(stream, expected + slip) <= settings.lock_tolerance {
+  if fewest_errors(stream, expected + slip, settings.polarity) <= settings.lock_tolerance {
     return if slip == 0 { :on_time } else { :slipped(slip) }
   }
 
@@ -123,6 +154,8 @@ pub spec fn cut(
   state: State,
   opening: Marker,
   closing: Marker?,
+  is_inverted: Bool,
+  has_turn: Bool,
 ) -> Cut {
   require state.cursor + frame_length(settings) <= stream.size
 
@@ -135,7 +168,9 @@ pub spec fn cut(
     position: state.cursor,
     opening,
     closing,
-    line: line_at(stream, state.cursor + 64, settings.line_size, false),
+    line: line_at(stream, state.cursor + 64, settings.line_size, is_inverted),
+    is_inverted,
+    has_turn,
   }
 }
 
@@ -156,5 +191,6 @@ pub spec fn finish(settings: Settings, stream: [Bool], state: State) -> State {
   if expected > stream.size { return ended }
 
   closing: Marker? = if expected + 64 <= stream.size { :missed } else { none }
-  State { ..ended, frames: state.frames + [cut(settings, stream, state, lock.opening, closing)] }
+  last = cut(settings, stream, state, lock.opening, closing, lock.is_inverted, has_turn: false)
+  State { ..ended, frames: state.frames + [last] }
 }

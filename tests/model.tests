@@ -2,38 +2,56 @@
 // bits. The plain version calls none of the package's code.
 import flywheel { Frame, Marker, Reach, Settings, Synchroniser, Tolerance }
 import random { Rng }
-import ../src/bits { pack, unpack }
+import ../src/bits { invert, pack, unpack }
 
 const marker = unpack([0x54, 0x4a, 0xc2, 0xef, 0xf8, 0x32, 0x9c, 0x6c])
 
-fn errors_at(stream: [Bool], at: Int) -> Int {
+fn errors_at(stream: [Bool], at: Int, is_inverted: Bool) -> Int {
   var errors = 0
-  for i in 0..64 { errors += Int(stream[at + i] != marker[i]) }
+  for i in 0..64 { errors += Int(stream[at + i] != (marker[i] != is_inverted)) }
   errors
 }
 
-fn plain_search(stream: [Bool], from: Int, settings: Settings) -> Int? {
+// The values of `is_inverted` to try.
+fn polarities(settings: Settings) -> List<Bool> {
+  if settings.polarity is :either { [false, true] } else { [false] }
+}
+
+// Returns where the lock is taken, and whether it's inverted.
+fn plain_search(stream: [Bool], from: Int, settings: Settings) -> (Int, Bool)? {
   length = 64 + 8 * settings.line_size
+  tried = polarities(settings)
   for at in from..=stream.size - length - 64 {
-    errors = errors_at(stream, at)
-    if errors > settings.search_tolerance { continue }
-    if errors_at(stream, at + length) > settings.lock_tolerance { continue }
-    if List.filled_by(length - 1, i => at + 1 + i).all(other => errors_at(stream, other) > errors) {
-      return at
+    for is_inverted in tried {
+      errors = errors_at(stream, at, is_inverted)
+      if errors > settings.search_tolerance { continue }
+      if errors_at(stream, at + length, is_inverted) > settings.lock_tolerance { continue }
+      between = List.filled_by(length - 1, i => at + 1 + i)
+      if between.all(other => tried.all(way => errors_at(stream, other, way) > errors)) {
+        return (at, is_inverted)
+      }
     }
   }
 
   none
 }
 
-fn plain_marker(stream: [Bool], expected: Int, settings: Settings) -> Marker? {
+// Returns what's there, and whether it's a turn.
+fn plain_marker(
+  stream: [Bool],
+  expected: Int,
+  was_inverted: Bool,
+  settings: Settings,
+) -> (Marker?, Bool) {
   for slip in -settings.max_slip..=min(settings.max_slip, stream.size - 64 - expected) {
-    if errors_at(stream, expected + slip) <= settings.lock_tolerance {
-      return if slip == 0 { :on_time } else { :slipped(slip) }
+    for is_inverted in polarities(settings) {
+      if errors_at(stream, expected + slip, is_inverted) <= settings.lock_tolerance {
+        return (if slip == 0 { :on_time } else { :slipped(slip) }, is_inverted != was_inverted)
+      }
     }
   }
 
-  if expected + 64 <= stream.size { :missed } else { none }
+  (if expected + 64 <= stream.size { :missed } else { none }, false)
 }
 
 fn plain_line(bits: [Bool]) -> List<u8> {
@@ -45,17 +63,18 @@ fn plain_frames(stream: [Bool], settings: Settings) -> List<Frame> {
   length = 64 + 8 * settings.line_size
   var frames = List<Frame>(), at = 0
   while plain_search(stream, at, settings) is some(found) {
-    at = found
-    var opening = Marker.on_time, misses = 0
+    at = found.0
+    var opening = Marker.on_time, misses = 0, is_inverted = found.1
     while misses <= settings.max_misses {
       if at + length > stream.size { return frames }
-      closing = plain_marker(stream, at + length, settings)
+      (closing, has_turn) = plain_marker(stream, at + length, is_inverted, settings)
       row = frames.last().map(last => last.row + rounded(at - last.position, length)) else 0
-      line = plain_line(stream[at + 64..at + length])
-      frames.push(Frame { row, position: at, opening, closing, line })
+      line = plain_line(stream[at + 64..at + length].map(bit => bit != is_inverted))
+      frames.push(Frame { row, position: at, opening, closing, line, is_inverted, has_turn })
 
       opening = closing else return frames
       misses = if opening is :missed { misses + 1 } else { 0 }
+      if has_turn { is_inverted = not is_inverted }
       at += length + if opening is :slipped(slip) { slip } else { 0 }
     }
   }
@@ -75,7 +94,8 @@ fn damaged_marker(edit rng: Rng, errors: Size) -> List<Bool> {
   bits
 }
 
-// Frames with every kind of harm: damaged markers, look-alikes, slips and stretches of noise.
+// Frames with every kind of harm: damaged markers, look-alikes, slips, turns and stretches of
+// noise.
 fn rough_stream(edit rng: Rng, line_size: Size) -> List<Bool> {
   var stream = noise(edit rng, rng.below(100))
   for _ in 0..rng.below(30) {
@@ -88,6 +108,7 @@ fn rough_stream(edit rng: Rng, line_size: Size) -> List<Bool> {
       3 => {
         at = stream.size - 64 - rng.below(8 * line_size)
         stream[at..at + 64].copy_from(damaged_marker(edit rng, rng.below(8)))
+        if at % 2 == 1 { invert(edit stream[at..at + 64]) }
       }
       else => {}
     }
@@ -96,6 +117,11 @@ fn rough_stream(edit rng: Rng, line_size: Size) -> List<Bool> {
   // It often ends near a marker, where the last frame's fate is decided.
   stream.extend(damaged_marker(edit rng, rng.below(17)) + noise(edit rng, 10))
   stream.truncate(stream.size - rng.below(if rng.chance(0.5) { 12 } else { 75 }))
+  if rng.chance(0.5) {
+    for _ in 0..rng.below(8) { invert(edit stream[rng.between(0, stream.size)..]) }
+    if rng.chance(0.5) { invert(edit stream) }
+  }
+
   stream
 }
 
@@ -139,6 +165,7 @@ fn any_settings(edit rng: Rng) -> Settings {
     lock_tolerance: rng.between(0, 12),
     max_slip: rng.between(0, 8),
     max_misses: rng.between(0, 5),
+    polarity: if rng.chance(0.75) { :either } else { :upright_only },
   }
 }
 

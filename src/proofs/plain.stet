@@ -61,7 +61,7 @@ pub proof fn run_takes_steps(settings: Settings, stream: [Bool], state: State) {
 pub proof fn search_passes_over(settings: Settings, stream: [Bool], state: State, to: Int) {
   require state.lock is none, state.cursor <= to <= stream.size - 63
   require every position in state.cursor..to {
-    errors_at(stream, position) > settings.search_tolerance
+    fewest_errors(stream, position, settings.polarity) > settings.search_tolerance
   }
 
   decreases to - state.cursor
@@ -123,8 +123,8 @@ proof fn step_stays(settings: Settings, short: [Bool], long: [Bool], state: Stat
 
   errors_stay(short, long)
   marker_stays(settings, short, long, state.cursor + frame_length(settings), -settings.max_slip)
-  if state.cursor + frame_length(settings) <= short.size {
-    line_stays(short, long, state.cursor + 64, settings.line_size, false)
+  if state.lock is some(lock) and state.cursor + frame_length(settings) <= short.size {
+    line_stays(short, long, state.cursor + 64, settings.line_size, lock.is_inverted)
   }
 }
 
