@@ -23,6 +23,13 @@ test "the marker is unlike itself at every nearby offset" {
   }
 }
 
+test "an inverted marker is unlike an upright one that's up to 10 bits away" {
+  for shift in 1..=10 {
+    overlap = u64.max_value() >> shift
+    expect ((~marker ^ (marker >> shift)) & overlap).count_ones() >= 26
+  }
+}
+
 test "a line that's full of markers doesn't send any" {
   line = List.filled_by(1024, i => marker.be_bytes()[i % 8])
   expect encode(line).find_all_bytes(marker.be_bytes()) == [0]

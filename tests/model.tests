@@ -253,11 +253,23 @@ fn keep_and_fail(edit frames: List<Frame>, frame: Frame) {
   fail DiskFull {}
 }
 
-// This needs no model, so it would catch a rule that the model has wrong too.
+// The tests from here on need no model, so they would catch a rule that the model has wrong too.
+test "inverting a rough stream changes nothing but its frames' polarity" (seed: u64) {
+  var rng = random.new(seed)
+  settings = Settings { ..any_settings(edit rng), polarity: :either }
+  var stream = rough_stream(edit rng, settings.line_size)
+  frames = receive(stream, settings, () => rng.below(1000))
+  invert(edit stream)
+  expect receive(stream, settings, () => rng.below(1000))
+    == frames.map(frame => Frame { ..frame, is_inverted: not frame.is_inverted })
+}
+
 test "no look-alike gets a wrong line out of a clean stream" (
   seed: u64,
   tolerance: Tolerance,
   max_slip: Reach,
+  is_inverted: Bool,
+  forges_inverted: Bool,
 ) {
   var rng = random.new(seed), sent = List<List<u8>>()
   column = rng.below(129)
@@ -266,16 +278,18 @@ test "no look-alike gets a wrong line out of a clean stream" (
     var bits = noise(edit rng, 192)
     if row < 4 or (row > 4 and rng.chance(0.5)) {
       bits[column..column + 64].copy_from(damaged_marker(edit rng, errors))
+      if forges_inverted { invert(edit bits[column..column + 64]) }
     }
 
     sent.push(plain_line(bits))
   }
 
   skipped = rng.below(600)
-  stream = unpack(sent.flat_map(line => flywheel.encode(line)))[skipped..]
+  var stream = copy unpack(sent.flat_map(line => flywheel.encode(line)))[skipped..]
+  if is_inverted { invert(edit stream) }
   settings = Settings { line_size: 24, search_tolerance: tolerance, max_slip }
   frames = receive(stream, settings, () => rng.below(1000))
   expect frames.size >= 4
   expect frames.map(frame => frame.line) == sent.last_items(frames.size)
-  expect not frames.any(frame => frame.is_doubtful())
+  expect not frames.any(frame => frame.is_doubtful() or frame.is_inverted != is_inverted)
 }
