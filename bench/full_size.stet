@@ -25,19 +25,27 @@ fn check(holds: Bool, problem: Str) {
   if not holds { panic("{problem}") }
 }
 
-// Sends 64 lines over and over, with `extra` stray bits after each 64th.
-fn run_frames(name: Str, extra: Size) {
+fn inverted(bytes: [u8]) -> List<u8> { bytes.map(byte => ~byte) }
+
+// Sends 64 lines over and over, with `extra` stray bits after each 64th. The first `inverted_count`
+// of them are inverted.
+fn run_frames(name: Str, extra: Size = 0, inverted_count: Size = 0) {
   var rng = random.new(1), count = 0, doubtful = 0
   lines = List.filled_by(64, _ => rng.bytes(usual.line_size))
-  chunk = lines.flat_map(line => flywheel.encode(line)) + [0]
+  sent = lines.flat_map(line => flywheel.encode(line)) + [0]
+  turn_at = inverted_count * usual.frame_bits() / 8
+  chunk = inverted(sent[..turn_at]) + sent[turn_at..]
   repeats = run(name, chunk, 64 * usual.frame_bits() + extra, usual, frame => {
     check(frame.row == count and frame.line == lines[count % 64], "a line is wrong")
+    check(frame.is_inverted == (count % 64 < inverted_count), "a polarity is wrong")
     count += 1
     doubtful += Int(frame.is_doubtful())
   })
 
   check(count == 64 * repeats, "lines were lost")
-  check(doubtful == if extra == 0 { 0 } else { 2 * (repeats - 1) }, "the wrong lines are doubtful")
+  slips = if extra == 0 { 0 } else { repeats - 1 }
+  turns = if inverted_count % 64 == 0 { 0 } else { 2 * repeats - 1 }
+  check(doubtful == 2 * slips + turns, "the wrong lines are doubtful")
 }
 
 fn run_junk(name: Str, chunk: [u8], settings: Settings) {
@@ -57,8 +65,10 @@ fn run_trickle() {
 }
 
 fn main() {
-  run_frames("clean frames", 0)
-  run_frames("frames with slips", 1)
+  run_frames("clean frames")
+  run_frames("frames with slips", extra: 1)
+  run_frames("inverted frames", inverted_count: 64)
+  run_frames("frames with turns", inverted_count: 32)
 
   var rng = random.new(2)
   noise = rng.bytes(1 << 20)
@@ -67,6 +77,8 @@ fn main() {
   run_junk("silence", List.filled(1 << 16, u8(0)), usual)
 
   // Every marker here recurs a frame later, and has to be turned down by its rivals.
-  run_junk("nothing but markers", List.filled_by(1 << 16, i => marker.be_bytes()[i % 8]), usual)
+  markers = List.filled_by(1 << 16, i => marker.be_bytes()[i % 8])
+  run_junk("nothing but markers", markers, usual)
+  run_junk("nothing but inverted markers", inverted(markers), usual)
   run_trickle()
 }

@@ -1,7 +1,7 @@
 // Times a station's work on whole passes, with a caller that reads every line. Three passes in four
 // come in chunks, as from a file, and the fourth in packets, as from a live receiver.
 //
-//   passes [ROUNDS]
+//   passes [ROUNDS [upright | inverted]]
 //
 // What was received goes to standard output, so that builds can be compared, and times to the log.
 import flywheel { Frame, Synchroniser }
@@ -40,7 +40,8 @@ fn receive(recording: [u8], least: Size, most: Size, edit rng: Rng, edit tally: 
 
 fn main() {
   rounds = Env.args().first()?.to_int() else 100
-  recordings = List.filled_by(4, seed => record_pass(seed))
+  flips: u8 = if Env.args().get(1) is some(word) and word == "inverted" { 0xff } else { 0 }
+  recordings = List.filled_by(4, seed => record_pass(seed).map(byte => byte ^ flips))
   var rng = random.new(1), tally = Tally {}, in_chunks = 0s, in_packets = 0s
   for round in 0..rounds {
     for i, recording in recordings {
