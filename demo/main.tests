@@ -18,3 +18,27 @@ test "in a simulated pass, lines keep their rows and the flywheel saves more of 
   expect survivors(rows, early) == early.count(fate => fate.slips == 0)
   expect survivors(rows, recording.fates) >= survivors(plain_rows, recording.fates) + 20
 }
+
+test "if the receiver turns, lines keep their rows and following either polarity saves more" {
+  var rng = random.new(1)
+  lines = List.filled_by(400, _ => rng.bytes(64))
+  recording = pass.record(lines, each(1, 2, 3), can_turn: true)
+  fates = recording.fates
+  expect fates[0].is_inverted
+  expect fates[..200].sum(fate => fate.turns) < fates[200..].sum(fate => fate.turns)
+
+  rows = receive(recording, Settings { ..either_polarity, line_size: 64 })
+  upright_rows = receive(recording, Settings { ..with_flywheel, line_size: 64 })
+  for i, fate in fates {
+    for received in [rows[i], upright_rows[i]] {
+      frame = received else continue
+      expect (frame.position - fate.position).abs() < 64
+      if fate.flips == 0 {
+        expect (survivors([frame], [fate]) == 1) == (frame.line == lines[i])
+      }
+    }
+  }
+
+  expect rows[0] is not none and upright_rows[0] is none
+  expect survivors(rows, fates) > survivors(upright_rows, fates) > 0
+}
