@@ -3,7 +3,7 @@
 ## Open questions
 - **Should the earlier of two matches count, even if the later one is the true marker?** Here it does,
   as the ticket on polarity says. But that ticket also keeps every rule, and one was that any slip in
-  reach is measured exactly. The two clash if a late marker has 11 or more wrong bits that happen to
+  reach is measured exactly. The two clash if a late marker has 10 or more wrong bits that happen to
   make an inverted marker 11 to 16 bits before it. The lock then goes astray, and its frames are
   doubtful until it's found again. That takes a `max_slip` over 5 and a `lock_tolerance` over 10, so
   the defaults are safe. The alternative is to wait for every place in reach and prefer the lock's own

@@ -18,41 +18,71 @@ pub proof fn frames_are_in_order(synchroniser: Synchroniser) {
 
 // What `Frame.is_doubtful` is the opposite of.
 pub spec fn is_trusted(frame: Cut) -> Bool {
-  frame.opening is :on_time and frame.closing is none | some(:on_time)
+  frame.opening is :on_time and frame.closing is none | some(:on_time) and not frame.has_turn
 }
 
 pub proof fn doubtful_is_not_trusted(frame: Frame) {
   claim frame.is_doubtful() == not is_trusted(plain.cut_of(frame))
 }
 
-// Whether the bits at a position would pass for a marker, by either tolerance.
-pub spec fn has_marker(settings: Settings, stream: [Bool], position: Int) -> Bool {
-  0 <= position <= stream.size - 64
-    and errors_at(stream, position) <= max(settings.search_tolerance, settings.lock_tolerance)
+// Whether the settings let a signal of a polarity be read.
+pub spec fn is_followed(settings: Settings, is_inverted: Bool) -> Bool {
+  settings.polarity is :either or not is_inverted
 }
 
-// Each line is the bits after its frame's marker, unscrambled.
+// Whether the bits at a position would pass for a marker of a polarity, by either tolerance.
+pub spec fn has_marker(
+  settings: Settings,
+  stream: [Bool],
+  position: Int,
+  is_inverted: Bool,
+) -> Bool {
+  0 <= position <= stream.size - 64
+    and is_followed(settings, is_inverted)
+    and errors_as(stream, position, is_inverted)
+      <= max(settings.search_tolerance, settings.lock_tolerance)
+}
+
+// Each line is the bits after its frame's marker, flipped back if it's inverted, and unscrambled.
 pub proof fn lines_are_as_received(settings: Settings, stream: [Bool]) {
   claim every frame in plain.frames(settings, stream) {
     0 <= frame.position <= stream.size - frame_length(settings)
-      and frame.line == line_at(stream, frame.position + 64, settings.line_size, false)
+      and frame.line == line_at(stream, frame.position + 64, settings.line_size, frame.is_inverted)
   }
 
   frames_are_sound(settings, stream)
 }
 
-// A trusted frame begins with a marker, and there's another exactly a frame later, unless the
-// stream ends first. So a frame that's coasted into or out of, or torn by a slip, is doubtful.
+// A trusted frame begins with a marker of its own polarity, and there's another exactly a frame
+// later, unless the stream ends first. So a frame that's coasted into or out of, torn by a slip or
+// spoiled by a turn is doubtful.
 pub proof fn trusted_frames_lie_between_markers(settings: Settings, stream: [Bool]) {
   claim every frame in plain.frames(settings, stream) {
     next = frame.position + frame_length(settings)
     if is_trusted(frame) {
-      has_marker(settings, stream, frame.position)
-        and (next + 64 > stream.size or has_marker(settings, stream, next))
+      has_marker(settings, stream, frame.position, frame.is_inverted)
+        and (next + 64 > stream.size or has_marker(settings, stream, next, frame.is_inverted))
     }
   }
 
   frames_are_sound(settings, stream)
+}
+
+// A frame has the polarity of its own marker, unless that was missed, and only has a turn if it
+// closes with a marker of the other one. With upright only, none is inverted or has a turn.
+pub proof fn polarity_goes_by_the_markers(settings: Settings, stream: [Bool], frame: Cut) {
+  require plain.frames(settings, stream).has(frame)
+
+  spec expected = frame.position + frame_length(settings)
+  claim frame.opening is :missed or has_marker(settings, stream, frame.position, frame.is_inverted)
+  claim frame.has_turn
+    == (frame.closing is some(marker)
+      and marker is not :missed
+      and has_marker(settings, stream, expected + slip_of(marker), not frame.is_inverted))
+  claim if settings.polarity is :upright_only { not frame.is_inverted and not frame.has_turn }
+
+  frames_are_sound(settings, stream)
+  found_marker_is_there(settings, stream, expected, -settings.max_slip)
 }
 
 // How many frames in a row were coasted into, at the end of a list.
@@ -66,24 +96,52 @@ pub spec fn coasted(frames: [Cut]) -> Int {
   }
 }
 
+// Whether a marker in reach loses to an earlier match. Only one of the other polarity that's 11 or
+// more bits before it can be one, and only with settings that are wider than the defaults.
+pub spec fn is_forestalled(
+  settings: Settings,
+  stream: [Bool],
+  expected: Int,
+  slip: Int,
+  is_inverted: Bool,
+) -> Bool {
+  require settings.max_slip <= expected, expected + slip + 64 <= stream.size
+
+  settings.polarity is :either
+    and settings.max_slip > 5
+    and settings.lock_tolerance > 10
+    and any early in -settings.max_slip..=slip - 11 {
+      errors_as(stream, expected + early, not is_inverted) <= settings.lock_tolerance
+    }
+}
+
 // A slip that's within reach is measured exactly once all of the marker after it has arrived, even
 // if that's damaged. A marker only counts as missed, or as yet to come, if there's none in reach.
-pub proof fn markers_in_reach_are_found(settings: Settings, stream: [Bool], frame: Cut, slip: Int) {
+pub proof fn markers_in_reach_are_found(
+  settings: Settings,
+  stream: [Bool],
+  frame: Cut,
+  slip: Int,
+  is_inverted: Bool,
+) {
   spec expected = frame.position + frame_length(settings)
 
   require plain.frames(settings, stream).has(frame), slip.abs() <= settings.max_slip
   require 0 <= frame.position, expected + slip + 64 <= stream.size
-  require errors_at(stream, expected + slip) <= settings.lock_tolerance
+  require is_followed(settings, is_inverted)
+  require errors_as(stream, expected + slip, is_inverted) <= settings.lock_tolerance
+  require not is_forestalled(settings, stream, expected, slip, is_inverted)
 
   claim frame.closing == if slip == 0 { Marker.on_time } else { Marker.slipped(slip) }
+  claim frame.has_turn == (is_inverted != frame.is_inverted)
 
   frames_are_sound(settings, stream)
-  only_marker_is_found(settings, stream, expected, -settings.max_slip, slip)
+  only_marker_is_found(settings, stream, expected, -settings.max_slip, slip, is_inverted)
 }
 
 // The lock is kept through a slip and through `max_misses` missed markers in a row. Then the next
 // frame comes out if all of it arrives. It opens as this one closed, so it's doubtful unless it
-// begins exactly a frame later.
+// begins exactly a frame later. Its polarity only differs after a turn.
 pub proof fn lock_is_kept(settings: Settings, stream: [Bool], i: Int, marker: Marker) {
   spec frames = plain.frames(settings, stream)
 
@@ -95,6 +153,7 @@ pub proof fn lock_is_kept(settings: Settings, stream: [Bool], i: Int, marker: Ma
   require next + frame_length(settings) <= stream.size
 
   claim i + 1 < frames.size and frames[i + 1].position == next and frames[i + 1].opening == marker
+  claim frames[i + 1].is_inverted == (frames[i].is_inverted != frames[i].has_turn)
 
   frames_are_sound(settings, stream)
 }
@@ -107,23 +166,36 @@ pub proof fn lock_is_lost(settings: Settings, stream: [Bool], first: Int) {
 
   require 0 <= first, last < frames.size
 
-  claim any i in first..=last { has_marker(settings, stream, frames[i].position) }
+  claim any i in first..=last {
+    has_marker(settings, stream, frames[i].position, frames[i].is_inverted)
+  }
 
   frames_are_sound(settings, stream)
   prove may_follow(settings, frames[..last], frames[last])
   run_before_coasting(frames[..last + 1])
 }
 
-// Whether there's a marker that the search should notice, and another a frame later.
-pub spec fn has_marker_pair(settings: Settings, stream: [Bool], at: Int) -> Bool {
+// Whether there's a marker that the search should notice, and another of the same polarity a frame
+// later.
+pub spec fn has_marker_pair(
+  settings: Settings,
+  stream: [Bool],
+  at: Int,
+  is_inverted: Bool,
+) -> Bool {
   0 <= at <= stream.size - frame_length(settings) - 64
-    and errors_at(stream, at) <= settings.search_tolerance
-    and errors_at(stream, at + frame_length(settings)) <= settings.lock_tolerance
+    and is_followed(settings, is_inverted)
+    and errors_as(stream, at, is_inverted) <= settings.search_tolerance
+    and errors_as(stream, at + frame_length(settings), is_inverted) <= settings.lock_tolerance
 }
 
 // Nothing comes out of noise, or of markers that don't recur.
 pub proof fn lock_needs_a_marker_pair(settings: Settings, stream: [Bool]) {
-  require every at in 0..stream.size { not has_marker_pair(settings, stream, at) }
+  require every at in 0..stream.size {
+    not has_marker_pair(settings, stream, at, false)
+      and not has_marker_pair(settings, stream, at, true)
+  }
+
   claim plain.frames(settings, stream).is_empty()
 
   search_finds_no_pair(settings, stream, 0)
@@ -138,29 +210,30 @@ pub spec fn is_covered(settings: Settings, frames: [Cut], at: Int) -> Bool {
 
 // However bad the signal has been, it's picked up when it returns. A pair of markers with no rival
 // between them begins a frame, unless a lock that's still held gives out a frame across it.
-pub proof fn lock_is_regained(settings: Settings, stream: [Bool], at: Int) {
-  require has_marker_pair(settings, stream, at)
+pub proof fn lock_is_regained(settings: Settings, stream: [Bool], at: Int, is_inverted: Bool) {
+  require has_marker_pair(settings, stream, at, is_inverted)
   require every other in at + 1..at + frame_length(settings) {
-    errors_at(stream, other) > errors_at(stream, at)
+    fewest_errors(stream, other, settings.polarity) > errors_as(stream, at, is_inverted)
   }
 
   claim is_covered(settings, plain.frames(settings, stream), at)
 
-  pair_is_not_passed_over(settings, stream, State {}, at)
+  pair_is_not_passed_over(settings, stream, State {}, at, is_inverted)
 }
 
 // The bits that the satellite sends for some lines.
 pub spec fn sent(lines: [List<u8>]) -> [Bool] { lines.flat_map(line => frame_for(line)) }
 
 // How many frames in a row, from the one at `at`, have a line that's forged to send a perfect
-// marker.
+// marker, in a polarity that's followed.
 pub spec fn forged_frames(settings: Settings, stream: [Bool], at: Int) -> Int {
   require at >= 0
   decreases stream.size - at
   claim result >= 0
 
   next = at + frame_length(settings)
-  if next + 64 <= stream.size and any other in at + 1..next { errors_at(stream, other) == 0 } {
+  if next + 64 <= stream.size
+      and any other in at + 1..next { fewest_errors(stream, other, settings.polarity) == 0 } {
     forged_frames(settings, stream, next) + 1
   } else {
     0
@@ -197,6 +270,6 @@ pub proof fn clean_stream_comes_out_as_sent(
 
 pub spec fn are_as_sent(frames: [Cut], lines: [List<u8>]) -> Bool {
   frames.size == lines.size and every i, frame in frames {
-    frame.line == lines[i] and frame.row == i and is_trusted(frame)
+    frame.line == lines[i] and frame.row == i and is_trusted(frame) and not frame.is_inverted
   }
 }

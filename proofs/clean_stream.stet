@@ -27,19 +27,22 @@ spec fn carries(
     and carries(settings, stream, at + frame_length(settings), lines[1..], tail_size)
 }
 
-// Whether, as far as the stream goes, there's a perfect marker at `at` and none just before it.
+// Whether, as far as the stream goes, there's a perfect marker at `at` and none of either polarity
+// just before it.
 spec fn begins_with_marker(stream: [Bool], at: Int) -> Bool {
   require at >= 0
 
   (at + 64 > stream.size or errors_at(stream, at) == 0)
-    and every early in max(at - 8, 0)..min(at, stream.size - 63) { errors_at(stream, early) > 12 }
+    and every early in max(at - 8, 0)..min(at, stream.size - 63) {
+      fewest_errors(stream, early, :either) > 12
+    }
 }
 
 proof fn perfect_marker_stands_alone(stream: [Bool], whole: [Bool], at: Int) {
   require stream.is_prefix_of(whole), 0 <= at <= whole.size - 64, errors_at(whole, at) == 0
   claim begins_with_marker(stream, at)
 
-  prove every early in max(at - 8, 0)..at { errors_at(whole, early) > 12 } by {
+  prove every early in max(at - 8, 0)..at { fewest_errors(whole, early, :either) > 12 } by {
     bit_stream.nearby_markers_clash(whole, early, at - early)
   }
 }
@@ -89,7 +92,7 @@ proof fn lock_follows_true_markers(
 ) {
   spec done = state.frames.size
 
-  require state.lock is some(lock) and lock.opening is :on_time
+  require state.lock is some(lock) and lock.opening is :on_time and not lock.is_inverted
   require done <= lines.size,
     are_as_sent(state.frames, lines[..done]),
     carries(settings, stream, state.cursor, lines[done..], tail_size)

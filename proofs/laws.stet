@@ -7,8 +7,14 @@ spec fn is_faithful(settings: Settings, stream: [Bool], frame: Cut) -> Bool {
   expected = frame.position + frame_length(settings)
   0 <= frame.position
     and expected <= stream.size
-    and frame.line == line_at(stream, frame.position + 64, settings.line_size, false)
-    and (frame.opening is :missed or has_marker(settings, stream, frame.position))
+    and frame.line == line_at(stream, frame.position + 64, settings.line_size, frame.is_inverted)
+    and is_followed(settings, frame.is_inverted)
+    and (frame.opening is :missed
+      or has_marker(settings, stream, frame.position, frame.is_inverted))
+    and frame.has_turn
+      == (frame.closing is some(marker)
+        and marker is not :missed
+        and has_marker(settings, stream, expected + slip_of(marker), not frame.is_inverted))
     and if plain.marker_near(settings, stream, expected) is some(marker) {
       frame.closing == marker
     } else if expected + 64 <= stream.size {
@@ -26,9 +32,18 @@ spec fn next_start(settings: Settings, frames: [Cut]) -> Int? {
   last.position + frame_length(settings) + slip_of(marker)
 }
 
-spec fn may_begin(settings: Settings, earlier: [Cut], position: Int, opening: Marker) -> Bool {
+spec fn may_begin(
+  settings: Settings,
+  earlier: [Cut],
+  position: Int,
+  opening: Marker,
+  is_inverted: Bool,
+) -> Bool {
   if next_start(settings, earlier) is some(next) {
-    position == next and earlier[earlier.size - 1].closing == opening
+    last = earlier[earlier.size - 1]
+    position == next
+      and last.closing == opening
+      and is_inverted == (last.is_inverted != last.has_turn)
   } else {
     opening is :on_time
   }
@@ -37,7 +52,7 @@ spec fn may_begin(settings: Settings, earlier: [Cut], position: Int, opening: Ma
 spec fn may_follow(settings: Settings, earlier: [Cut], frame: Cut) -> Bool {
   opaque
 
-  may_begin(settings, earlier, frame.position, frame.opening)
+  may_begin(settings, earlier, frame.position, frame.opening, frame.is_inverted)
 }
 
 spec fn are_sound(settings: Settings, stream: [Bool], frames: [Cut]) -> Bool {
@@ -50,8 +65,10 @@ spec fn are_sound(settings: Settings, stream: [Bool], frames: [Cut]) -> Bool {
 spec fn is_sound(settings: Settings, stream: [Bool], state: State) -> Bool {
   are_sound(settings, stream, state.frames)
     and if state.lock is some(lock) {
-      may_begin(settings, state.frames, state.cursor, lock.opening)
-        and (lock.opening is :missed or has_marker(settings, stream, state.cursor))
+      may_begin(settings, state.frames, state.cursor, lock.opening, lock.is_inverted)
+        and is_followed(settings, lock.is_inverted)
+        and (lock.opening is :missed
+          or has_marker(settings, stream, state.cursor, lock.is_inverted))
         and lock.misses == if lock.opening is :missed { coasted(state.frames) + 1 } else { 0 }
     } else {
       next_start(settings, state.frames) is none
@@ -62,7 +79,9 @@ proof fn found_marker_is_there(settings: Settings, stream: [Bool], expected: Int
   require expected >= settings.max_slip, slip >= -settings.max_slip
   decreases settings.max_slip + 1 - slip
   claim if plain.marker_from(settings, stream, expected, slip) is some(marker) {
-    marker is :missed or has_marker(settings, stream, expected + slip_of(marker))
+    marker is :missed
+      or fewest_errors(stream, expected + slip_of(marker), settings.polarity)
+        <= settings.lock_tolerance
   }
 
   if slip <= settings.max_slip { found_marker_is_there(settings, stream, expected, slip + 1) }
@@ -119,17 +138,20 @@ proof fn only_marker_is_found(
   expected: Int,
   from: Int,
   slip: Int,
+  is_inverted: Bool,
 ) {
   require expected >= settings.max_slip, -settings.max_slip <= from <= slip <= settings.max_slip
   require expected + slip + 64 <= stream.size
-  require errors_at(stream, expected + slip) <= settings.lock_tolerance
+  require is_followed(settings, is_inverted)
+  require errors_as(stream, expected + slip, is_inverted) <= settings.lock_tolerance
+  require not is_forestalled(settings, stream, expected, slip, is_inverted)
   decreases slip - from
   claim plain.marker_from(settings, stream, expected, from)
     == if slip == 0 { Marker.on_time } else { Marker.slipped(slip) }
 
   if from < slip {
     bit_stream.nearby_markers_clash(stream, expected + from, slip - from)
-    only_marker_is_found(settings, stream, expected, from + 1, slip)
+    only_marker_is_found(settings, stream, expected, from + 1, slip, is_inverted)
   }
 }
 
@@ -139,7 +161,12 @@ spec fn outcome(settings: Settings, stream: [Bool], state: State) -> [Cut] {
 }
 
 proof fn search_finds_no_pair(settings: Settings, stream: [Bool], cursor: Int) {
-  require cursor >= 0, every at in 0..stream.size { not has_marker_pair(settings, stream, at) }
+  require cursor >= 0,
+    every at in 0..stream.size {
+      not has_marker_pair(settings, stream, at, false)
+        and not has_marker_pair(settings, stream, at, true)
+    }
+
   decreases stream.size - cursor
   claim outcome(settings, stream, State { cursor }).is_empty()
 
@@ -148,8 +175,15 @@ proof fn search_finds_no_pair(settings: Settings, stream: [Bool], cursor: Int) {
   }
 }
 
-proof fn pair_is_not_passed_over(settings: Settings, stream: [Bool], state: State, at: Int) {
-  require has_marker_pair(settings, stream, at), plain.is_verified(settings, stream, at)
+proof fn pair_is_not_passed_over(
+  settings: Settings,
+  stream: [Bool],
+  state: State,
+  at: Int,
+  is_inverted: Bool,
+) {
+  require has_marker_pair(settings, stream, at, is_inverted),
+    plain.is_verified(settings, stream, at)
   require state.cursor <= at or is_covered(settings, state.frames, at)
   decreases plain.steps_left(stream, state)
   claim is_covered(settings, outcome(settings, stream, state), at)
@@ -162,6 +196,6 @@ proof fn pair_is_not_passed_over(settings: Settings, stream: [Bool], state: Stat
       bit_stream.nearby_markers_clash(stream, at, next.cursor - at)
     }
 
-    pair_is_not_passed_over(settings, stream, next, at)
+    pair_is_not_passed_over(settings, stream, next, at, is_inverted)
   }
 }

@@ -126,9 +126,7 @@ inline fn matches(block: [u8], nibble: Nibble, polarity: Polarity) -> Row {
   require block.size == block_size
   claim every k in 0..lanes {
     every phase in 0..8 {
-      errors = errors_in_nibble(block, k, phase, nibble)
-      digit(result[k], phase) + errors >= 1
-        and (polarity is :upright_only or digit(result[k], phase) + (4 - errors) >= 1)
+      is_marked(digit(result[k], phase), errors_in_nibble(block, k, phase, nibble), polarity)
     }
   }
 

@@ -132,10 +132,15 @@ pub proof fn line_is_read(
   }
 }
 
-// No two positions that are up to 16 bits apart can both pass for a marker, at any tolerance.
+// No two positions that are up to 16 bits apart can both pass for a marker of the same polarity, at
+// any tolerance. For markers of opposite polarities, that only holds up to 10 bits.
 pub proof fn nearby_markers_clash(stream: [Bool], position: Int, shift: Int) {
   require 0 <= position, 1 <= shift <= 16, position + shift + 64 <= stream.size
-  claim errors_at(stream, position) + errors_at(stream, position + shift) >= 26
+
+  spec sum = errors_at(stream, position) + errors_at(stream, position + shift)
+  spec difference = errors_at(stream, position) - errors_at(stream, position + shift)
+  claim 26 <= sum <= 128 - 26
+  claim 64 - difference.abs() >= if shift <= 10 { 26 } else { 22 }
 
   clashes_are_errors(stream, position, shift, 64 - shift)
   marker_is_unlike_itself(shift)
@@ -154,19 +159,24 @@ spec fn errors_in(stream: [Bool], position: Int, count: Int) -> Int {
 
 proof fn clashes_are_errors(stream: [Bool], position: Int, shift: Int, count: Int) {
   require 0 <= position, 0 <= shift, 0 <= count, position + shift + count <= stream.size
-  claim errors_in(stream, position, shift + count) + errors_in(stream, position + shift, count)
-    >= clashes(shift, count)
+
+  spec first = errors_in(stream, position, shift + count)
+  spec second = errors_in(stream, position + shift, count)
+  claim clashes(shift, count) <= first + second <= shift + 2 * count - clashes(shift, count)
+  claim -clashes(shift, count) <= first - second <= shift + clashes(shift, count)
 
   if count > 0 { clashes_are_errors(stream, position, shift, count - 1) }
 }
 
 proof fn marker_is_unlike_itself(shift: Int) {
   require 1 <= shift <= 16
-  claim clashes(shift, 64 - shift) >= 26
+
+  spec most = 64 - shift - if shift <= 10 { 26 } else { 22 }
+  claim 26 <= clashes(shift, 64 - shift) <= most
 
   word = marker ^ (marker <<% shift)
   top_ones_are_counted(word, 64 - shift)
-  prove (word >> shift).count_ones() >= 26 by { cases shift }
+  prove 26 <= (word >> shift).count_ones() <= most by { cases shift }
   prove every i in 0..64 - shift {
     has_bit(word, 63 - i) == (has_bit(marker, 63 - i) != has_bit(marker, 63 - shift - i))
   }

@@ -34,12 +34,22 @@ spec fn digit(byte: u8, phase: Phase) -> Int {
   Int((byte >> phase) & 1)
 }
 
+// Whether a digit is set if a nibble is all right, or all wrong and inverted markers count.
+spec fn is_marked(mark: Int, errors: Int, polarity: Polarity) -> Bool {
+  mark + errors >= 1 and (polarity is :upright_only or mark + (4 - errors) >= 1)
+}
+
 proof fn phases_are_listed(nibble: Nibble, polarity: Polarity) {
-  spec phases = phases_expecting[Int(polarity)][nibble]
   claim every phase in 0..8 {
-    value = expected_value(nibble, phase)
-    digit(phases[value], phase) == 1
-      and (polarity is :upright_only or digit(phases[value ^ 15], phase) == 1)
+    every value in 0..16 {
+      is_marked(
+        digit(phases_expecting[Int(polarity)][nibble][value], phase),
+        (u8(value) ^ expected_value(nibble, phase)).count_ones(),
+        polarity,
+      )
+    }
+  } by {
+    cases polarity, nibble
   }
 }
 
