@@ -221,6 +221,21 @@ pub proof fn lock_is_regained(settings: Settings, stream: [Bool], at: Int, is_in
   pair_is_not_passed_over(settings, stream, State {}, at, is_inverted)
 }
 
+pub spec fn inverted(stream: [Bool]) -> [Bool] { stream.map(bit => not bit) }
+
+// The same frames, each with the other polarity.
+pub spec fn turned_over(frames: [Cut]) -> [Cut] {
+  frames.map(frame => Cut { ..frame, is_inverted: not frame.is_inverted })
+}
+
+// Inverting any stream, however damaged, changes nothing but its frames' polarity.
+pub proof fn inverting_changes_only_polarity(settings: Settings, stream: [Bool]) {
+  require settings.polarity is :either
+  claim plain.frames(settings, inverted(stream)) == turned_over(plain.frames(settings, stream))
+
+  outcome_is_mirrored(settings, stream, inverted(stream), State {}, State {})
+}
+
 // The bits that the satellite sends for some lines.
 pub spec fn sent(lines: [List<u8>]) -> [Bool] { lines.flat_map(line => frame_for(line)) }
 
@@ -241,35 +256,41 @@ pub spec fn forged_frames(settings: Settings, stream: [Bool], at: Int) -> Int {
 }
 
 // On a clean stream, every whole frame from lock onwards comes out as sent, trusted and in its own
-// row. The stream may begin with anything that's shorter than a frame, such as the end of one, and
-// may stop anywhere in the frame for `unfinished`. The lock is taken at the first frame that isn't
-// forged, if there's a whole marker after it.
+// row, in any polarity that's followed. The stream may begin with anything that's shorter than a
+// frame, such as the end of one, and may stop anywhere in the frame for `unfinished`. The lock is
+// taken at the first frame that isn't forged, if there's a whole marker after it.
 pub proof fn clean_stream_comes_out_as_sent(
   settings: Settings,
   lead: [Bool],
   lines: [List<u8>],
   unfinished: [u8],
   tail_size: Int,
+  is_inverted: Bool,
 ) {
+  require is_followed(settings, is_inverted)
   require lead.size < frame_length(settings), 0 <= tail_size < frame_length(settings)
   require unfinished.size == settings.line_size,
     every line in lines { line.size == settings.line_size }
 
   spec stream = lead + sent(lines) + frame_for(unfinished)[..tail_size]
-  spec frames = plain.frames(settings, stream)
+  spec frames = plain.frames(settings, if is_inverted { inverted(stream) } else { stream })
   spec skipped = forged_frames(settings, stream, lead.size)
   claim if lines.size + Int(tail_size >= 64) - skipped >= 2 {
-    are_as_sent(frames, lines[skipped..])
+    are_as_sent(frames, lines[skipped..], is_inverted)
   } else {
     frames.is_empty()
   }
 
   sent_lines_are_carried(settings, lead, lines, unfinished, tail_size)
   search_finds_true_marker(settings, stream, 0, lead.size, lines, tail_size)
+  if is_inverted { inverting_changes_only_polarity(settings, stream) }
 }
 
-pub spec fn are_as_sent(frames: [Cut], lines: [List<u8>]) -> Bool {
+pub spec fn are_as_sent(frames: [Cut], lines: [List<u8>], is_inverted: Bool) -> Bool {
   frames.size == lines.size and every i, frame in frames {
-    frame.line == lines[i] and frame.row == i and is_trusted(frame) and not frame.is_inverted
+    frame.line == lines[i]
+      and frame.row == i
+      and is_trusted(frame)
+      and frame.is_inverted == is_inverted
   }
 }

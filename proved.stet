@@ -1,7 +1,7 @@
 // Claims about what a caller gets. Each function here calls the real synchroniser as a ground
 // station would, and nothing else uses them.
 
-part laws, proofs/laws, proofs/clean_stream
+part laws, proofs/laws, proofs/clean_stream, proofs/inversion
 
 import ./flywheel { Frame, Marker, Settings, Synchroniser }
 import ./src/bit_stream { bits_of, errors_as, errors_at, fewest_errors, frame_for, line_at }

@@ -94,12 +94,12 @@ proof fn lock_follows_true_markers(
 
   require state.lock is some(lock) and lock.opening is :on_time and not lock.is_inverted
   require done <= lines.size,
-    are_as_sent(state.frames, lines[..done]),
+    are_as_sent(state.frames, lines[..done], false),
     carries(settings, stream, state.cursor, lines[done..], tail_size)
   require done == 0 or state.frames[done - 1].position + frame_length(settings) == state.cursor
   decreases lines.size - state.frames.size
 
-  claim are_as_sent(outcome(settings, stream, state), lines)
+  claim are_as_sent(outcome(settings, stream, state), lines, false)
 
   expected = state.cursor + frame_length(settings)
   if done < lines.size {
@@ -128,7 +128,7 @@ proof fn search_finds_true_marker(
   spec frames = outcome(settings, stream, State { cursor })
   spec skipped = forged_frames(settings, stream, at)
   claim if lines.size + Int(tail_size >= 64) - skipped >= 2 {
-    are_as_sent(frames, lines[skipped..])
+    are_as_sent(frames, lines[skipped..], false)
   } else {
     frames.is_empty()
   }

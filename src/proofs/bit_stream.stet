@@ -214,3 +214,30 @@ pub proof fn bytes_are_the_frame(frame: [u8], line: [u8]) {
 
   prove every i in 0..64 { bit_at(frame, i) == has_bit(marker, 63 - i) }
 }
+
+pub proof fn flipping_swaps_errors(stream: [Bool], other: [Bool], position: Int) {
+  require 0 <= position <= stream.size - 64, other.size == stream.size
+  require every at in position..position + 64 { other[at] != stream[at] }
+  claim errors_at(other, position) == 64 - errors_at(stream, position)
+
+  prove every count in 0..=64 {
+    errors_in(other, position, count) == count - errors_in(stream, position, count)
+  }
+}
+
+pub proof fn flipping_keeps_line(
+  stream: [Bool],
+  other: [Bool],
+  position: Int,
+  size: Int,
+  is_inverted: Bool,
+) {
+  require 0 <= position, 0 <= size, position + 8 * size <= stream.size, other.size == stream.size
+  require every at in position..position + 8 * size { other[at] != stream[at] }
+  claim line_at(other, position, size, not is_inverted)
+    == line_at(stream, position, size, is_inverted)
+
+  prove every i in 0..size {
+    byte_in(other, position + 8 * i) == byte_in(stream, position + 8 * i) ^ 0xff
+  }
+}

@@ -1,0 +1,126 @@
+// Why the rules read an inverted stream as they do an upright one.
+
+part of proved
+
+// Whether two streams differ in every bit from a position on.
+spec fn are_opposite(stream: [Bool], other: [Bool], from: Int) -> Bool {
+  opaque
+
+  0 <= from
+    and stream.size == other.size
+    and every position in from..stream.size { other[position] != stream[position] }
+}
+
+proof fn errors_are_opposite(stream: [Bool], other: [Bool], from: Int) {
+  require are_opposite(stream, other, from)
+  claim every position in from..=stream.size - 64 {
+    errors_at(other, position) == 64 - errors_at(stream, position)
+  } by {
+    bit_stream.flipping_swaps_errors(stream, other, position)
+  }
+}
+
+proof fn marker_is_the_same(
+  settings: Settings,
+  stream: [Bool],
+  other: [Bool],
+  expected: Int,
+  slip: Int,
+) {
+  require settings.polarity is :either, expected >= settings.max_slip, slip >= -settings.max_slip
+  require are_opposite(stream, other, expected - settings.max_slip)
+  decreases settings.max_slip + 1 - slip
+  claim plain.marker_from(settings, other, expected, slip)
+    == plain.marker_from(settings, stream, expected, slip)
+
+  errors_are_opposite(stream, other, expected - settings.max_slip)
+  if slip <= settings.max_slip {
+    marker_is_the_same(settings, stream, other, expected, slip + 1)
+  }
+}
+
+// Whether two states would go on alike, but for their polarity.
+spec fn are_mirrored(state: State, mirror: State) -> Bool {
+  mirror.cursor == state.cursor
+    and mirror.lock
+      == if state.lock is some(lock) {
+        plain.Lock { ..lock, is_inverted: not lock.is_inverted }
+      } else {
+        none
+      }
+    and mirror.frames.size == state.frames.size
+    and if state.frames.last() is some(last) {
+      twin = mirror.frames[mirror.frames.size - 1]
+      twin.row == last.row and twin.position == last.position
+    }
+}
+
+// Whether two lists of frames have gained the same ones since two states, but for their polarity.
+spec fn grew_alike(state: State, mirror: State, frames: [Cut], twins: [Cut]) -> Bool {
+  state.frames.is_prefix_of(frames)
+    and twins == mirror.frames + turned_over(frames[state.frames.size..])
+}
+
+proof fn step_is_mirrored(
+  settings: Settings,
+  stream: [Bool],
+  other: [Bool],
+  state: State,
+  mirror: State,
+) {
+  require settings.polarity is :either,
+    are_opposite(stream, other, state.cursor),
+    are_mirrored(state, mirror)
+  claim if plain.step(settings, stream, state) is some(next) {
+    plain.step(settings, other, mirror) is some(twin)
+      and are_mirrored(next, twin)
+      and grew_alike(state, mirror, next.frames, twin.frames)
+  } else {
+    plain.step(settings, other, mirror) is none
+      and grew_alike(
+        state,
+        mirror,
+        plain.finish(settings, stream, state).frames,
+        plain.finish(settings, other, mirror).frames,
+      )
+  }
+
+  errors_are_opposite(stream, other, state.cursor)
+  expected = state.cursor + frame_length(settings)
+  if state.lock is some(lock) and expected <= stream.size {
+    bit_stream.flipping_keeps_line(
+      stream,
+      other,
+      state.cursor + 64,
+      settings.line_size,
+      lock.is_inverted,
+    )
+    marker_is_the_same(settings, stream, other, expected, -settings.max_slip)
+    found_marker_is_there(settings, stream, expected, -settings.max_slip)
+  }
+}
+
+proof fn outcome_is_mirrored(
+  settings: Settings,
+  stream: [Bool],
+  other: [Bool],
+  state: State,
+  mirror: State,
+) {
+  require settings.polarity is :either,
+    are_opposite(stream, other, state.cursor),
+    are_mirrored(state, mirror)
+  decreases plain.steps_left(stream, state)
+  claim grew_alike(
+    state,
+    mirror,
+    outcome(settings, stream, state),
+    outcome(settings, other, mirror),
+  )
+
+  step_is_mirrored(settings, stream, other, state, mirror)
+  if plain.step(settings, stream, state) is some(next)
+      and plain.step(settings, other, mirror) is some(twin) {
+    outcome_is_mirrored(settings, stream, other, next, twin)
+  }
+}
