@@ -236,6 +236,36 @@ pub proof fn inverting_changes_only_polarity(settings: Settings, stream: [Bool])
   outcome_is_mirrored(settings, stream, inverted(stream), State {}, State {})
 }
 
+// Say that the bits `before` leave it locked in frame `i`, and that the next marker is due to come
+// on time in the same polarity. If the signal turns there, that frame is doubtful, and no other
+// changes but for its polarity. So on a clean stream, all the others still come out as sent and
+// trusted.
+pub proof fn turn_spoils_one_line(
+  settings: Settings,
+  before: [Bool],
+  after: [Bool],
+  lock: plain.Lock,
+) {
+  spec state = plain.run(settings, before, State {})
+  spec i = state.frames.size
+  spec next = state.cursor + frame_length(settings)
+
+  require settings.polarity is :either, state.lock == lock
+  require before.size <= next <= before.size + after.size - 64
+  require errors_as(before + after, next, lock.is_inverted) <= settings.lock_tolerance
+
+  spec frames = plain.frames(settings, before + after)
+  spec turned = plain.frames(settings, before + inverted(after))
+  claim i < frames.size and turned.size == frames.size and turned[..i] == frames[..i]
+  claim turned[i] == Cut { ..frames[i], line: turned[i].line, has_turn: true }
+  claim not is_trusted(turned[i])
+  claim turned[i + 1..] == turned_over(frames[i + 1..])
+
+  plain.runs_join(settings, before, before + after, State {})
+  plain.runs_join(settings, before, before + inverted(after), State {})
+  turn_is_followed(settings, before + after, before + inverted(after), state, lock)
+}
+
 // The bits that the satellite sends for some lines.
 pub spec fn sent(lines: [List<u8>]) -> [Bool] { lines.flat_map(line => frame_for(line)) }
 

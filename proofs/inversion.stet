@@ -124,3 +124,33 @@ proof fn outcome_is_mirrored(
     outcome_is_mirrored(settings, stream, other, next, twin)
   }
 }
+
+// The next marker is found on time in both streams, and from there on they mirror each other.
+proof fn turn_is_followed(
+  settings: Settings,
+  stream: [Bool],
+  other: [Bool],
+  state: State,
+  lock: plain.Lock,
+) {
+  spec i = state.frames.size
+  spec expected = state.cursor + frame_length(settings)
+
+  require settings.polarity is :either, state.lock == lock
+  require are_opposite(stream, other, expected), expected + 64 <= stream.size
+  require errors_as(stream, expected, lock.is_inverted) <= settings.lock_tolerance
+
+  spec frames = outcome(settings, stream, state)
+  spec turned = outcome(settings, other, state)
+  claim i < frames.size and turned.size == frames.size and turned[..i] == frames[..i]
+  claim turned[i] == Cut { ..frames[i], line: turned[i].line, has_turn: true }
+  claim turned[i + 1..] == turned_over(frames[i + 1..])
+
+  errors_are_opposite(stream, other, expected)
+  only_marker_is_found(settings, stream, expected, -settings.max_slip, 0, lock.is_inverted)
+  only_marker_is_found(settings, other, expected, -settings.max_slip, 0, not lock.is_inverted)
+  if plain.step(settings, stream, state) is some(next)
+      and plain.step(settings, other, state) is some(twin) {
+    outcome_is_mirrored(settings, stream, other, next, twin)
+  }
+}
