@@ -3,7 +3,7 @@
 A frame synchroniser that turns a weather satellite's noisy bit stream back into scan lines. It
 searches every bit offset for a marker, verifies that the marker recurs a frame later, and locks.
 Then it coasts through damaged markers, realigns after slipped bits, and goes back to searching
-after too many misses.
+after too many misses. It reads an inverted signal too, and follows one that turns over.
 
 ## Using it
 Add it to your project with `stet add PATH_TO_THIS_FOLDER ground/flywheel`.
@@ -38,12 +38,16 @@ row 4: peaks
 For a chunk that ends inside a byte, call `push_bits(chunk, bit_count, emit)`.
 
 A frame has its `line`, its `row` in the picture, its bit `position` in the stream, and what was seen
-of the markers at its `opening` and `closing`: `:on_time`, `:slipped(bits)` or `:missed`. It's
-doubtful if either one slipped or was missed. That's about alignment alone. There's no checksum, so
-any line can have wrong bits. A sheared line is known to pass as trusted in these cases:
+of the markers at its `opening` and `closing`: `:on_time`, `:slipped(bits)` or `:missed`. If it
+`is_inverted`, its whole line has been flipped back, so that it reads as sent. If it `has_turn`, the
+marker after it had the other polarity, and part of its line may be a negative.
 
-- Two slips cancel inside it.
-- It's the last, and the stream ends before the marker that would show its slip.
+A frame is doubtful if it has a turn, or either marker slipped or was missed. That's about alignment
+and polarity alone. There's no checksum, so any line can have wrong bits. A line that's sheared, or
+partly a negative, is known to pass as trusted in these cases:
+
+- Two slips cancel inside it, or the signal turns twice inside it.
+- It's the last, and the stream ends before the marker that would show its slip or its turn.
 - Lines are forged to send a marker, and noise in the true ones lets the forgery take the lock.
 
 | Setting | Default | Range | What it is |
@@ -53,6 +57,7 @@ any line can have wrong bits. A sheared line is known to pass as trusted in thes
 | `lock_tolerance` | 12 | 0 to 12 | The wrong bits allowed in a marker that's expected |
 | `max_slip` | 4 | 0 to 8 | The bits to look to either side of an expected marker |
 | `max_misses` | 4 | 0 or more | The missed markers in a row to coast through |
+| `polarity` | `:either` | `:either` or `:upright_only` | Whether a marker with all of its bits flipped counts too |
 
 ## The format
 A frame is the 64-bit marker `544A C2EF F832 9C6C` and then one line, highest bit first, with no gap
@@ -85,18 +90,38 @@ of the picture. `--seed N` gives other noise.
         all      5.99%         45        732        161        107        853        766
 ```
 
+With `--turns`, the receiver starts inverted, and turns over more often as the signal fades. A line
+that's wholly or partly a negative doesn't survive. The table is then for following either polarity,
+and its last column and the left half of the picture are for upright only.
+
+```text
+                 wrong                                                                      upright
+      lines       bits      slips      turns    trusted   doubtful       lost   survived       only
+       0-99      0.00%          0          0        100          0          0        100          0
+    100-199      0.07%          0          1         97          3          0         99         58
+    200-299      0.03%          0          2         98          2          0         98         47
+    300-399      0.56%          2          7         78         22          0         91         72
+    400-499      1.02%          6          1         77         23          0         92         70
+    500-599      9.32%          5          7         55         34         11         74         42
+    600-699      3.93%          1          2         85         15          0         97         56
+    700-799      7.33%          7          6         78         22          0         88         33
+    800-899     13.80%          9          6         51         49          0         82         23
+    900-999     23.63%          9         10          1         29         70         20          0
+        all      5.97%         39         42        720        199         81        841        401
+```
+
 ## Speed and memory
 These are for one core of a Xeon, and a whole pass of 400 million bits that's already in memory, with
 noise at both ends and a caller that reads every line (bench/passes.stet). Just reading that much
-memory takes about 4 ms.
+memory takes about 4 ms. An inverted pass takes as long as an upright one.
 
 | Pushed in | With AVX-512 | With AVX2 |
 |-|-|-|
 | Chunks of 4 to 64 KB | 6 ms | 9 ms |
-| Packets of 16 to 256 bytes | 10 ms | 13 ms |
+| Packets of 16 to 256 bytes | 10 ms | 14 ms |
 
-With AVX-512, as many bits of noise take 7 ms, or 50 ms if `search_tolerance` is over 6, and a stream
-of nothing but markers takes 0.4 s (bench/full_size.stet). Pushing a byte at a time takes about 0.3 s.
+With AVX-512, as many bits of noise take 8 ms, or 60 ms if `search_tolerance` is over 6, and a stream
+of nothing but markers takes 0.5 s (bench/full_size.stet). Pushing a byte at a time takes about 0.3 s.
 
 A synchroniser holds a frame and a quarter of input and one line of output, about 2.4 KB, however
 large the chunks are. It reads a large chunk where it is, and only copies the ends.
@@ -113,23 +138,39 @@ of bits. For every stream and every setting, the tuned code is proved to follow 
   again. The other frames of the bits that `bits_read` counts each still come out once.
 - A push that fails stops a whole number of bytes into the chunk, or at its end, so you can resume.
 
-A rule could be wrong in both, so these are proved of the frames too (laws.stet):
+A rule could be wrong in both, so these are proved of the frames too (laws.stet). They hold in each
+polarity that's followed:
 
 - **Clean streams.** Wherever you tune in to undamaged frames from `encode`, and wherever they stop,
   each whole one from lock onwards comes out as sent, trusted and in its own row. The lock is taken
   at the first whole frame that has a marker after it and isn't forged to send a perfect marker.
-- **Lines.** On any stream, a line is the bits after its marker, unscrambled as described above.
+- **Lines.** On any stream, a line is the bits after its marker, flipped back if the frame is
+  inverted, and unscrambled as described above.
 - **Order.** Each frame is in a later row than the one before, and begins at least a frame less
   `max_slip` bits after it.
-- **Doubt.** A frame is only trusted if it begins with a marker, and there's another exactly a frame
-  later or the stream ends first. One that the lock realigned to is doubtful.
-- **Taking the lock.** Nothing comes out unless some marker recurs a frame later. One that does, with
-  nothing as good in between, begins a frame however bad the signal was before, unless a lock that's
-  still held gives out a frame across it.
+- **Doubt.** A frame is only trusted if it begins with a marker of its own polarity, and there's
+  another such exactly a frame later or the stream ends first. One that the lock realigned to is
+  doubtful.
+- **Polarity.** A frame has its own marker's polarity. If that was missed, it has the polarity of the
+  frame before. It has a turn just if it closes with a marker of the other one. With upright only, no
+  frame is inverted or has a turn.
+- **Taking the lock.** Nothing comes out unless some marker recurs a frame later in the same
+  polarity. One that does, with nothing as good in between, begins a frame however bad the signal was
+  before, unless a lock that's still held gives out a frame across it.
 - **Keeping it.** A slip of up to `max_slip` bits is measured exactly, if all of the marker after it
   arrives and is within `lock_tolerance`. After that, or up to `max_misses` misses in a row, the next
-  frame comes out if all of it arrives.
+  frame comes out if all of it arrives. The exception is a late marker that has a match of the other
+  polarity in reach, 11 or more bits before it, since the earlier counts. That takes `:either`, a
+  `max_slip` over 5 and a `lock_tolerance` over 10.
 - **Losing it.** No more than `max_misses` frames in a row begin without a marker.
+
+These two are proved for `:either`:
+
+- **Inverting.** If you invert every bit of any stream, however damaged, you get the same frames with
+  only their polarity changed.
+- **Turning.** If the signal turns inside a locked line, and the next marker would have been on time
+  in the lock's polarity, that frame has a turn and is doubtful. The frames before it are unchanged,
+  and those after it change only in polarity. So on a clean stream, the turn spoils that line alone.
 
 And whatever the signal:
 
@@ -166,5 +207,5 @@ it's tested as the program runs, and panics.
 - Each default threshold holds at its edge, and rows stay aligned with the picture across a lost
   lock.
 - The built code gets through 400 million bits of each kind of signal within 30 s, and gives the
-  frames that it gave before it was tuned (test/).
+  frames that it gave before it was tuned, from upright or inverted passes (test/).
 - A project that adds the package can prove and run the example above.
