@@ -82,7 +82,6 @@ pub proof fn polarity_goes_by_the_markers(settings: Settings, stream: [Bool], fr
   claim if settings.polarity is :upright_only { not frame.is_inverted and not frame.has_turn }
 
   frames_are_sound(settings, stream)
-  found_marker_is_there(settings, stream, expected, -settings.max_slip)
 }
 
 // How many frames in a row were coasted into, at the end of a list.
@@ -261,6 +260,7 @@ pub proof fn turn_spoils_one_line(
   claim not is_trusted(turned[i])
   claim turned[i + 1..] == turned_over(frames[i + 1..])
 
+  // Both streams pass through `state`.
   plain.runs_join(settings, before, before + after, State {})
   plain.runs_join(settings, before, before + inverted(after), State {})
   turn_is_followed(settings, before + after, before + inverted(after), state, lock)

@@ -135,7 +135,6 @@ proof fn search_finds_true_marker(
 
   state = State { cursor }
   length = frame_length(settings)
-  unfold plain.run(settings, stream, state)
   if cursor + length + 64 > stream.size {
     plain.waiting_holds_nothing_back(settings, stream, state)
   } else if cursor < at {

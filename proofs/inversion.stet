@@ -15,8 +15,6 @@ proof fn errors_are_opposite(stream: [Bool], other: [Bool], from: Int) {
   require are_opposite(stream, other, from)
   claim every position in from..=stream.size - 64 {
     errors_at(other, position) == 64 - errors_at(stream, position)
-  } by {
-    bit_stream.flipping_swaps_errors(stream, other, position)
   }
 }
 
@@ -146,7 +144,6 @@ proof fn turn_is_followed(
   claim turned[i] == Cut { ..frames[i], line: turned[i].line, has_turn: true }
   claim turned[i + 1..] == turned_over(frames[i + 1..])
 
-  errors_are_opposite(stream, other, expected)
   only_marker_is_found(settings, stream, expected, -settings.max_slip, 0, lock.is_inverted)
   only_marker_is_found(settings, other, expected, -settings.max_slip, 0, not lock.is_inverted)
   if plain.step(settings, stream, state) is some(next)

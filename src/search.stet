@@ -118,6 +118,7 @@ inline fn sift(
   claim is_first_marker(result, bytes, from, to, tolerance, polarity)
 
   for at in from / 8..to.ceil_div(8) by lanes {
+    // The blocks so far have no marker.
     invariant has_no_marker(bytes, from, min(8 * at, to), tolerance, polarity)
 
     bytes.prefetch(at + wire.prefetch_distance)

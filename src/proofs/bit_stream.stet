@@ -176,7 +176,7 @@ proof fn marker_is_unlike_itself(shift: Int) {
 
   word = marker ^ (marker <<% shift)
   top_ones_are_counted(word, 64 - shift)
-  prove 26 <= (word >> shift).count_ones() <= most by { cases shift }
+  prove 26 <= (word >> shift).count_ones() <= most
   prove every i in 0..64 - shift {
     has_bit(word, 63 - i) == (has_bit(marker, 63 - i) != has_bit(marker, 63 - shift - i))
   }
@@ -213,16 +213,6 @@ pub proof fn bytes_are_the_frame(frame: [u8], line: [u8]) {
   }
 
   prove every i in 0..64 { bit_at(frame, i) == has_bit(marker, 63 - i) }
-}
-
-pub proof fn flipping_swaps_errors(stream: [Bool], other: [Bool], position: Int) {
-  require 0 <= position <= stream.size - 64, other.size == stream.size
-  require every at in position..position + 64 { other[at] != stream[at] }
-  claim errors_at(other, position) == 64 - errors_at(stream, position)
-
-  prove every count in 0..=64 {
-    errors_in(other, position, count) == count - errors_in(stream, position, count)
-  }
 }
 
 pub proof fn flipping_keeps_line(

@@ -28,6 +28,8 @@ proof fn word_is_restored(source: [u8], skipped: Int, is_inverted: Bool, at: Siz
 
   prove every k in 0..8 { byte_of(blend, k) == byte_at(source, at + k, skipped) } by {
     loaded_byte(source, at, k)
+
+    // Its low bits come from the next byte.
     loaded_byte(source, at + 1, k)
     blended_byte(source.load_le64(at), source.load_le64(at + 1), skipped, k)
   }
