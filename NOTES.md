@@ -1,13 +1,15 @@
 # Notes
 
 ## Open questions
-- **Should the earlier of two matches count, even if the later one is the true marker?** Here it does,
-  as the ticket on polarity says. But that ticket also keeps every rule, and one was that any slip in
-  reach is measured exactly. The two clash if a late marker has 10 or more wrong bits that happen to
-  make an inverted marker 11 to 16 bits before it. The lock then goes astray, and its frames are
-  doubtful until it's found again. That takes a `max_slip` over 5 and a `lock_tolerance` over 10, so
-  the defaults are safe. The alternative is to wait for every place in reach and prefer the lock's own
-  polarity, which would hold back the frame before an early turn.
+- **With a reach over 8, should the nearer of two matches count?** The ticket on wide slips doesn't
+  say. Here it does. The earlier can't, since a line that ends like a marker would then shear a clean
+  stream, against rule 1. Nor does the better, or such a line would beat a marker that's on time with
+  one wrong bit. The price is that a wide slip is measured wrongly if something nearer passes for a
+  marker.
+- **Is a last line that ends like a marker clean, or did it lose a word?** If the stream ends less than
+  64 bits after the line, and those bits begin a perfect marker, the two can be the very same stream.
+  Here it's taken as clean, to keep rule 1, so that slip isn't reported and the line is trusted. If a
+  stream ends with a perfect early marker, that takes a slip of 63 or 64 bits.
 
 ## Rules that must always hold
 Each holds in both polarities.
@@ -24,6 +26,10 @@ Each holds in both polarities.
    frames, with only their polarity changed.
 8. If I follow either polarity, a turn inside a line of an otherwise clean, locked stream spoils that
    line alone, and the marker after it makes it doubtful.
+9. A slip that's found, however wide, makes the frames on both sides of it doubtful, and puts them in
+   neighbouring rows.
+10. A reach of 8 or less gives the frames that it gave before wider ones were allowed, as soon and as
+    fast.
 
 ## Other rules
 - Either polarity is followed by default. An inverted marker has all 64 bits flipped, and the same
@@ -37,23 +43,30 @@ Each holds in both polarities.
 - A lock doesn't give way to a better marker, even if a forgery has taken it.
 - A lone frame never comes out, since its marker can't be verified. The marker has to recur at exactly
   a frame's distance, so a slip in the first frame puts off the lock by a frame.
-- Each place in reach of an expected marker is tried in both polarities, and if two match, the earlier
-  counts. A marker of the other polarity is a turn, and the lock takes its polarity. A missed marker
-  leaves the polarity as it was.
+- Each place in reach of an expected marker is tried in both polarities, with the same tolerance. A
+  marker of the other polarity is a turn, and the lock takes its polarity. A missed marker leaves the
+  polarity as it was.
+- With a reach of 8 or less, the earlier of two matches counts, even if the later is the true marker.
+- With a reach over 8, the match that's nearest to the expected place counts, or the earlier of two
+  that are as near.
 - A frame is read in the lock's polarity at its own marker. If that's inverted, its whole line is
   flipped back. The part of a line that follows a turn isn't repaired.
 - The frame before a slipped or missed marker is doubtful, and so is the one before a turn. A turn
   alone doesn't make the next frame doubtful.
 - Lines have no checksum, so two slips that cancel, or two turns, leave a line trusted.
 - A frame comes out with the last bit of the marker after it, even an early one, or once every place
-  within `max_slip` has been tried. The last one needs `finish`, and is left out if any of it is
-  missing. It's trusted if it opened on time and the stream ends before the marker after it, but is
-  doubtful if the stream goes on for a marker's length with no marker on time.
+  within `max_slip` has been tried. With a reach over 8, it waits for every place unless that marker
+  is on time.
+- `finish` gives out the frames that are still waiting, by the places that did arrive. With a reach
+  over 8, there may be several. The last frame is left out if any of it is missing. It's trusted if it
+  opened on time and the stream ends before the marker after it, but is doubtful if the stream goes on
+  for a marker's length with no marker on time.
 - Coasted frames come out even if the lock is then lost, so up to `max_misses` doubtful lines of noise
   follow the end of a signal. The search resumes after them.
 - Any marker that's found, on time or slipped and in either polarity, resets the count of misses.
-- Row 0 is the first frame that comes out. Later rows go by the distance in bits from the frame
-  before, rounded to whole frames, so they're off if the receiver gains or loses over half a frame.
+- Row 0 is the first frame that comes out. The frame after a slip that's found is in the next row. Other
+  rows go by the distance in bits from the frame before, rounded to whole frames, so they're off if
+  the receiver gains or loses over half a frame that the lock doesn't follow.
 - Input that's pushed after `finish` is searched afresh, and its positions and rows carry on.
 - If `emit` fails, its frame counts as given out and isn't offered again. The rest of the chunk is left
   unread, and `bits_read` says where to resume. If it fails in `finish`, the stream may not have ended
