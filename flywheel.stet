@@ -31,6 +31,8 @@ pub data Settings {
 // The length of a frame, with its marker.
 pub fn Settings.frame_bits(self) -> Int { marker_bits + 8 * @line_size }
 
+fn Settings.has_wide_reach(self) -> Bool { @max_slip > wire.narrow_reach }
+
 // A frame and the marker after it.
 fn Settings.span_bits(self) -> Int { @frame_bits() + marker_bits }
 
@@ -41,8 +43,11 @@ fn Settings.least_span_bits(self) -> Int { @span_bits() - @max_slip }
 // too slow to do for every small chunk.
 fn Settings.slack_bytes(self) -> Int { @line_size / 4 + 1 }
 
-// The window also holds a frame and the marker after it, with a few bytes for a slip and odd bits.
-fn Settings.window_bytes(self) -> Int { @slack_bytes() + @line_size + 2 * marker_bytes + 2 }
+// The window also holds a frame and the marker after it, with room for a slip and for odd bits.
+fn Settings.window_bytes(self) -> Int {
+  slip_bytes = max(@max_slip, wire.narrow_reach).ceil_div(8)
+  @slack_bytes() + @line_size + 2 * marker_bytes + slip_bytes + 1
+}
 
 // What was seen where a marker was expected. One that slipped came that many bits late, or early if
 // the number is negative.
@@ -87,9 +92,12 @@ pub type Synchroniser {
 }
   claim @window.start <= @tracker.cursor <= @window.end
   claim @window.capacity() == @settings.window_bytes()
-  claim @window.capacity() + @tracker.frame.line.size <= 3 * (8 + @settings.line_size)  // 3 frames
   claim @tracker.settings == @settings
   claim @outlet.given == @tracker.frames_cut  // Each frame is given out once, as soon as it's cut.
+
+  // It holds three frames at most, or a byte more for the shortest lines at the widest reaches.
+  claim @window.capacity() + @tracker.frame.line.size
+    <= 3 * (8 + @settings.line_size) + Int(@settings.line_size == 1 and @settings.max_slip > 56)
 
 pub fn Synchroniser.new(settings: Settings = Settings {}) -> Synchroniser {
   claim result.settings == settings and result.stream().is_empty() and result.given().is_empty()

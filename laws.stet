@@ -3,8 +3,8 @@
 
 part of proved
 
-// Frames come out in order and never twice, whatever calls are made. Two can only share the few
-// bits that a slip drops.
+// Frames come out in order and never twice, whatever calls are made. Two can only share the bits
+// that a slip drops.
 pub proof fn frames_are_in_order(synchroniser: Synchroniser) {
   spec frames = synchroniser.given()
   spec spacing = frame_length(synchroniser.settings) - synchroniser.settings.max_slip

@@ -109,13 +109,14 @@ spec fn Tracker.needs_input(self, bits: Stretch) -> Bool {
 }
 
 // Whether the latest frame comes after an earlier state's, in a later row. The two may share only
-// the few bits that a slip can drop.
+// the bits that a slip can drop.
 spec fn Tracker.follows(self, earlier: Tracker) -> Bool {
   opaque
   @has_frame
     and if earlier.has_frame {
       @frame.row > earlier.frame.row
-        and @frame.position >= earlier.frame.position + 64 + 8 * @settings.line_size - 8
+        and @frame.position
+          >= earlier.frame.position + 64 + 8 * @settings.line_size - @settings.max_slip
     } else {
       @frame.row == 0
     }
@@ -175,8 +176,8 @@ fn Tracker.advance(edit self, bits: Stretch) -> Bool {
   true
 }
 
-// Tries each place within reach of an expected marker, in the order that they arrive. Returns none
-// if it runs out of input first, so the answer never depends on how much has arrived.
+// Tries each place within reach of an expected marker. Returns none if more input could change the
+// answer, so that it never depends on how much has arrived.
 fn Tracker.look_for_marker(self, bits: Stretch, expected: Int) -> Marker? {
   require bits.start + @settings.max_slip <= expected <= 1 << 61
   claim result is not none or expected + @settings.max_slip + marker_bits > bits.end
@@ -184,6 +185,13 @@ fn Tracker.look_for_marker(self, bits: Stretch, expected: Int) -> Marker? {
   claim slip_of(result).abs() <= @settings.max_slip
   claim result == plain.marker_near(@settings, bits.stream, expected)
 
+  if @settings.has_wide_reach() {
+    has_every_place = expected + @settings.max_slip + marker_bits <= bits.end
+    if not has_every_place and not @has_marker(bits, expected) { return none }
+    return @nearest_marker(bits, expected)
+  }
+
+  // With a narrow reach, the first match to arrive counts.
   for slip in -@settings.max_slip..=@settings.max_slip {
     invariant plain.marker_from(@settings, bits.stream, expected, slip)
       == plain.marker_near(@settings, bits.stream, expected)
@@ -192,6 +200,24 @@ fn Tracker.look_for_marker(self, bits: Stretch, expected: Int) -> Marker? {
     if @errors_at(bits, expected + slip) <= @settings.lock_tolerance {
       return if slip == 0 { :on_time } else { :slipped(slip) }
     }
+  }
+
+  :missed
+}
+
+// The nearest match among the places in reach that have arrived, or the earlier of two as near. So
+// nothing in a line can draw the lock away from a marker that's on time.
+fn Tracker.nearest_marker(self, bits: Stretch, expected: Int) -> Marker {
+  require bits.start + @settings.max_slip <= expected <= 1 << 61
+  claim result == plain.nearest_marker(@settings, bits.stream, expected, 0)
+
+  if @has_marker(bits, expected) { return :on_time }
+  for distance in 1..=@settings.max_slip {
+    invariant plain.nearest_marker(@settings, bits.stream, expected, distance)
+      == plain.nearest_marker(@settings, bits.stream, expected, 0)
+
+    if @has_marker(bits, expected - distance) { return :slipped(-distance) }
+    if @has_marker(bits, expected + distance) { return :slipped(distance) }
   }
 
   :missed
@@ -277,6 +303,14 @@ fn Tracker.errors_at(self, bits: Stretch, position: Int) -> Int {
   fewest_wrong_bits(bits.word_at(position), @settings.polarity)
 }
 
+// Whether all of an expected marker has arrived at a position, in any polarity that counts.
+fn Tracker.has_marker(self, bits: Stretch, position: Int) -> Bool {
+  require bits.start <= position
+  claim result == plain.is_match(@settings, bits.stream, position)
+
+  position <= bits.end - marker_bits and @errors_at(bits, position) <= @settings.lock_tolerance
+}
+
 // Whether an expected marker is at a position, in one polarity.
 fn Tracker.has_marker_as(self, bits: Stretch, position: Int, is_inverted: Bool) -> Bool {
   require bits.start <= position <= bits.end - marker_bits
@@ -317,8 +351,14 @@ fn Tracker.cut_frame(
     has_turn,
   )
 
+  // A slip can be over half of a short frame, so the distance doesn't give the row after one.
   if @has_frame {
-    @frame.row += frames_in(@cursor - @frame.position, @settings.frame_bits())
+    distance = @cursor - @frame.position
+    @frame.row += if opening is :slipped(_) {
+      1
+    } else {
+      frames_in(distance, @settings.frame_bits())
+    }
   }
 
   @has_frame = true

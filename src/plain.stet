@@ -121,10 +121,43 @@ pub spec fn is_verified(settings: Settings, stream: [Bool], position: Int) -> Bo
 pub spec fn marker_near(settings: Settings, stream: [Bool], expected: Int) -> Marker? {
   require expected >= settings.max_slip
 
-  marker_from(settings, stream, expected, -settings.max_slip)
+  if settings.max_slip <= 8 {
+    return marker_from(settings, stream, expected, -settings.max_slip)
+  }
+
+  if is_match(settings, stream, expected) { return :on_time }
+  if expected + settings.max_slip + 64 > stream.size { return none }
+  nearest_marker(settings, stream, expected, 0)
 }
 
-// The same, leaving out the places that are less than `slip` bits late.
+// Whether all of an expected marker is at a position.
+pub spec fn is_match(settings: Settings, stream: [Bool], position: Int) -> Bool {
+  0 <= position <= stream.size - 64
+    and fewest_errors(stream, position, settings.polarity) <= settings.lock_tolerance
+}
+
+// For a reach over 8, the nearest match that's at least `distance` bits to either side.
+pub spec fn nearest_marker(
+  settings: Settings,
+  stream: [Bool],
+  expected: Int,
+  distance: Int,
+) -> Marker {
+  require distance >= 0
+  decreases settings.max_slip + 1 - distance
+  claim slip_of(result).abs() <= settings.max_slip
+  claim result is :missed or is_match(settings, stream, expected + slip_of(result))
+
+  if distance > settings.max_slip { return :missed }
+  if is_match(settings, stream, expected - distance) {
+    return if distance == 0 { :on_time } else { :slipped(-distance) }
+  }
+
+  if is_match(settings, stream, expected + distance) { return :slipped(distance) }
+  nearest_marker(settings, stream, expected, distance + 1)
+}
+
+// For a reach of 8 or less, the earliest match that's at least `slip` bits late.
 pub spec fn marker_from(settings: Settings, stream: [Bool], expected: Int, slip: Int) -> Marker? {
   require expected >= settings.max_slip, slip >= -settings.max_slip
   decreases settings.max_slip + 1 - slip
@@ -161,7 +194,8 @@ pub spec fn cut(
 
   Cut {
     row: if state.frames.last() is some(last) {
-      last.row + rounded(state.cursor - last.position, frame_length(settings))
+      distance = state.cursor - last.position
+      last.row + if opening is :slipped(_) { 1 } else { rounded(distance, frame_length(settings)) }
     } else {
       0
     },

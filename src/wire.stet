@@ -11,11 +11,14 @@ pub const marker: u64 = 0x544a_c2ef_f832_9c6c
 pub const marker_bits = 64
 pub const marker_bytes = 8
 
-// How many of a marker's bits may be wrong, and how far to either side to look for it. Within these
-// limits, no two of the offsets that are tried can both pass for a marker of the same polarity.
+// How many of a marker's bits may be wrong, and how far to either side to look for it.
 pub type Tolerance = Int where 0 <= it <= 12
 pub type Reach = Int where 0 <= it <= max_reach
-pub const max_reach = 8
+pub const max_reach = 64
+
+// Within this reach, no two of the offsets that are tried can both pass for a marker of the same
+// polarity. Beyond it, a line's own bits can pass for one, even beside a perfect marker.
+pub const narrow_reach = 8
 
 // Which markers count. An inverted one has all of its bits flipped.
 pub type Polarity = either | upright_only

@@ -1,0 +1,207 @@
+// Slips of up to 64 bits. Most tests send five lines, in frames of 192 bits.
+import flywheel { Frame, Reach, Settings, Synchroniser }
+import ../src/bits { invert, pack, unpack }
+import ../src/wire
+
+const wide = Settings { line_size: 16, max_slip: 64 }
+const sent: List<List<u8>> = letters(16)
+
+fn letters(line_size: Size) -> List<List<u8>> {
+  "abcde".bytes.map(letter => List.filled(line_size, letter))
+}
+
+fn transmit(lines: [List<u8>] = sent) -> List<Bool> {
+  unpack(lines.flat_map(line => flywheel.encode(line)))
+}
+
+fn dropped(stream: [Bool], at: Size, count: Size) -> List<Bool> {
+  stream[..at] + stream[at + count..]
+}
+
+fn repeated(stream: [Bool], at: Size, count: Size) -> List<Bool> {
+  stream[..at + count] + stream[at..]
+}
+
+// Repeats some bits, or drops them if the count is negative.
+fn slipped(stream: [Bool], at: Size, count: Int) -> List<Bool> {
+  if count < 0 { dropped(stream, at, -count) } else { repeated(stream, at, count) }
+}
+
+fn receive(stream: [Bool], settings: Settings = wide) -> List<Frame> {
+  var synchroniser = Synchroniser(settings), frames = List<Frame>()
+  synchroniser.push_bits(pack(stream), stream.size, frame => frames.push(frame))
+  synchroniser.finish(frame => frames.push(frame))
+  frames
+}
+
+// Each frame's row and position, and then ? for doubt.
+fn summary(frames: [Frame]) -> Text {
+  frames.map(frame => "{frame.row}@{frame.position}{doubt_of(frame)}").join(" ")
+}
+
+fn doubt_of(frame: Frame) -> Str {
+  if frame.is_doubtful() { "?" } else { "" }
+}
+
+fn lines_of(frames: [Frame]) -> List<List<u8>> { frames.map(frame => frame.line) }
+
+fn without_row_2(lines: [List<u8>]) -> List<List<u8>> { lines[..2] + lines[3..] }
+
+test "losing 16 bits costs one line" {
+  frames = receive(dropped(transmit(), 480, 16))
+  expect summary(frames) == "0@0 1@192 2@384? 3@560? 4@752"
+  expect frames[2].line.starts_with("cccc") and frames[2].closing == :slipped(-16)
+  expect without_row_2(lines_of(frames)) == without_row_2(sent)
+}
+
+test "with the default reach, it costs the rest" {
+  frames = receive(dropped(transmit(), 480, 16), Settings { line_size: 16 })
+  expect summary(frames) == "0@0 1@192 2@384? 3@576?" and lines_of(frames[..2]) == sent[..2]
+  expect frames[2].closing == :missed and frames[3].closing == :missed
+  expect not lines_of(frames).has(sent[3]) and not lines_of(frames).has(sent[4])
+}
+
+test "a marker is found 64 bits early, and no earlier" {
+  frames = receive(dropped(transmit(), 480, 64))
+  expect summary(frames) == "0@0 1@192 2@384? 3@512? 4@704" and frames[2].closing == :slipped(-64)
+  expect without_row_2(lines_of(frames)) == without_row_2(sent)
+
+  beyond = receive(dropped(transmit(), 480, 65))
+  expect summary(beyond) == "0@0 1@192 2@384? 3@576?" and lines_of(beyond[..2]) == sent[..2]
+  expect beyond[2].closing == :missed and beyond[3].closing == :missed
+}
+
+test "a marker is found 64 bits late, unless the reach is less" {
+  stream = repeated(transmit(), 480, 64)
+  frames = receive(stream)
+  expect summary(frames) == "0@0 1@192 2@384? 3@640? 4@832" and frames[2].closing == :slipped(64)
+  expect without_row_2(lines_of(frames)) == without_row_2(sent)
+
+  beyond = receive(stream, Settings { ..wide, max_slip: 63 })
+  expect summary(beyond) == "0@0 1@192 2@384? 3@576? 4@768?" and lines_of(beyond[..2]) == sent[..2]
+  expect beyond[2..].all(frame => frame.closing == :missed)
+}
+
+test "a wide slip and a turn in one line are both found" {
+  var stream = dropped(transmit(), 480, 40)
+  invert(edit stream[480..])
+  frames = receive(stream)
+  expect summary(frames) == "0@0 1@192 2@384? 3@536? 4@728"
+  expect frames[2].closing == :slipped(-40) and frames[2].has_turn
+  expect frames.map(frame => frame.is_inverted) == [false, false, false, true, true]
+  expect without_row_2(lines_of(frames)) == without_row_2(sent)
+}
+
+test "a wide slip inside a marker is found at the next one" {
+  frames = receive(dropped(transmit(), 600, 16))
+  expect summary(frames) == "0@0 1@192 2@384? 3@576? 4@752?"
+  expect frames[3].opening == :missed and frames[3].closing == :slipped(-16)
+  expect lines_of(frames[..3] + frames[4..]) == sent[..3] + sent[4..]
+}
+
+test "a marker that moved may have twelve wrong bits, and no more" {
+  wrong = each(12, 13)
+  var stream = dropped(transmit(), 480, 16)
+  invert(edit stream[560..560 + wrong])
+  frames = receive(stream, Settings { ..wide, max_misses: 0 })
+  expect lines_of(frames[..2]) == sent[..2]
+  if wrong == 12 {
+    expect summary(frames) == "0@0 1@192 2@384? 3@560? 4@752"
+  } else {
+    expect summary(frames) == "0@0 1@192 2@384?" and frames[2].closing == :missed
+  }
+}
+
+test "the frame after a slip of over half a frame is in the next row" {
+  lines = ["ocean", "coast", "hills", "cloud", "peaks"].map(line => copy line.bytes)
+  stream = transmit(lines)
+  frames = receive(stream[..312] + List.filled(60, false) + stream[312..], Settings {
+    ..wide,
+    line_size: 5,
+  })
+
+  expect summary(frames) == "0@0 1@104 2@208? 3@372? 4@476"
+  expect lines_of(frames) == lines and frames[2].closing == :slipped(60)
+}
+
+test "a reach of 65 is refused, and the default is 4" {
+  expect Reach.of(64) == 64 and Reach.of(65) is none and Settings {}.max_slip == 4
+}
+
+test "a wide slip resets the count of misses" {
+  var stream = transmit(sent + sent[..2])
+  for at in [384, 768] { stream[at..at + 64].fill(false) }
+  expect summary(receive(dropped(stream, 480, 32), Settings { ..wide, max_misses: 1 }))
+    == "0@0 1@192? 2@384? 3@544? 4@736? 5@928 6@1120"
+}
+
+test "the search allows no slip, however wide the reach" {
+  expect summary(receive(dropped(transmit(), 100, 16))) == "0@176 1@368 2@560 3@752"
+}
+
+// With lines of 8 bytes or less, the marker after the next can be in reach too, and a better match.
+test "any slip in a line costs that line alone, however short it is" {
+  line_size = each(1, 2, 5, 7, 8, 9, 16)
+  wrong = each(0, 12)
+  lines = letters(line_size) + letters(line_size)
+  length = 64 + 8 * line_size
+  var stream = transmit(lines)
+  invert(edit stream[3 * length..3 * length + wrong])
+  for slip in -min(8 * line_size, 64)..=64 {
+    if slip == 0 { continue }
+    at = 3 * length + min(slip, 0)
+    frames = receive(
+      stream[..at] + List.filled(max(slip, 0), false) + stream[3 * length..],
+      Settings { ..wide, line_size },
+    )
+
+    expect frames[2].closing == :slipped(slip) and frames[3].opening == :slipped(slip)
+    expect without_row_2(lines_of(frames)) == without_row_2(lines)
+    for i, frame in frames {
+      expect frame.row == i and frame.is_doubtful() == (i is 2 | 3)
+    }
+  }
+}
+
+test "wherever a word is dropped or repeated, no line that it tears is trusted" {
+  count = each(-64, -32, -16, 16, 32, 64)
+  for at in 384..576 {
+    frames = receive(slipped(transmit(), at, count))
+    expect frames.size == 5 and frames[4].line == sent[4]
+    for i, frame in frames {
+      expect frame.row == i and (frame.is_doubtful() or frame.line == sent[i])
+    }
+  }
+}
+
+// A line that's made to send a marker at each end, in spite of the scrambling.
+fn forged_line(word: u64) -> List<u8> {
+  var line = concat([word.be_bytes(), word.be_bytes()])
+  wire.scramble(edit line)
+  line
+}
+
+test "look-alikes in reach don't draw the lock from a marker that's on time, even a damaged one" {
+  lines = sent[..1] + List.filled(3, forged_line(each(wire.marker, ~wire.marker))) + sent[4..]
+  var stream = transmit(lines)
+  invert(edit stream[576..576 + each(0, 12)])
+  frames = receive(stream)
+  expect summary(frames) == "0@0 1@192 2@384 3@576 4@768" and lines_of(frames) == lines
+}
+
+test "after a slip, the nearest match counts, or the earlier of two as near" {
+  stream = transmit(sent[..2] + [forged_line(wire.marker)] + sent[3..])
+
+  // The look-alike at the line's end is 64 bits before the true marker.
+  expect receive(repeated(stream, 480, 31))[2].closing == :slipped(31)
+  expect receive(repeated(stream, 480, 32))[2].closing == :slipped(-32)
+}
+
+test "a frame waits for every place in reach, unless the marker after it is on time" {
+  var synchroniser = Synchroniser(wide), times = List<Size>()
+  for i, bit in dropped(transmit(), 480, 16) {
+    synchroniser.push_bits(pack([bit]), 1, _ => times.push(i + 1))
+  }
+
+  expect times == [192 + 64, 384 + 64, 576 + 64 + 64, 752 + 64]
+}
