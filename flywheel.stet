@@ -267,22 +267,31 @@ fn Synchroniser.read_in_place<E>(edit self, bits: Stretch, emit: fn(Frame) fails
   @window.move_to(bits, @tracker.cursor)
 }
 
-// Ends the stream, and calls `emit` with the last frame if all of it arrived. Anything that's
+// Ends the stream, and calls `emit` with each whole frame that was still waiting. Anything that's
 // pushed afterwards is searched afresh.
+//
+// If `emit` fails, the stream may not have ended yet, so call this again.
 pub fn Synchroniser.finish<E>(edit self, emit: fn(Frame) fails E) fails E {
   spec ended = plain.finish(old @settings, (old self).stream(), (old self).due())
   claim terminates
   claim @settings == old @settings and @stream() == (old self).stream()
-  claim @due() == ended or (fails and @due() == (old self).due())
-  claim if succeeds { @is_up_to_date() }
+  claim if succeeds { @due() == ended and @is_up_to_date() }
 
-  @drain(emit)
-  proof plain.waiting_holds_nothing_back(@settings, @stream(), @tracker.state())
-  has_last_frame = @tracker.cut_last_frame(@window.stretch())
-  @tracker.mode = :searching
-  @tracker.cursor = @window.end
-  prove @tracker.state() == ended and plain.run(@settings, @window.stream, ended) == ended
-  if has_last_frame { @outlet.give(@tracker.frame, emit) }
+  // After a failure, another call comes to the same end. Only a wide reach can stop partway there.
+  claim plain.finish(@settings, @stream(), @due()) == ended
+  claim @due() == ended or @due() == (old self).due() or @settings.max_slip > 8
+
+  loop {
+    invariant @settings == old @settings and @stream() == (old self).stream()
+    invariant plain.finish(@settings, @stream(), @due()) == ended
+    invariant @due() == ended or @due() == (old self).due() or @settings.max_slip > 8
+    decreases @window.end - @tracker.cursor
+
+    @drain(emit)
+    proof plain.waiting_holds_nothing_back(@settings, @stream(), @tracker.state())
+    if not @tracker.wind_down(@window.stretch()) { return }
+    @outlet.give(@tracker.frame, emit)
+  }
 }
 
 // Moves as many more of a chunk's bits into the window as will fit. It has those in `start..end`.

@@ -157,23 +157,40 @@ fn Tracker.advance(edit self, bits: Stretch) -> Bool {
   if @mode is :searching { @search(bits) }
   spec before = @state()
   :locked(opening, misses, is_inverted) = @mode else return false
-  expected = @cursor + @settings.frame_bits()
-  closing = @look_for_marker(bits, expected) else return false
-  has_turn =
-    closing is not :missed and is_inverted_at(bits, expected + slip_of(closing)) != is_inverted
-
-  @cut_frame(bits, opening, closing, is_inverted, has_turn)
-
-  // This is why a frame that closes on time can be trusted.
-  prove if closing is :on_time {
-    @cursor == @frame.position + @settings.frame_bits()
-      and @has_marker_as(bits, @cursor, is_inverted != has_turn)
-  }
-
-  @mode = mode_after(closing, misses, @settings.max_misses, is_inverted != has_turn)
+  closing = @look_for_marker(bits, @cursor + @settings.frame_bits()) else return false
+  @close_frame(bits, opening, closing, misses, is_inverted)
   prove plain.step(@settings, bits.stream, before) == @state()
   proof plain.steps_join(@settings, bits.stream, (old self).state(), before, @state())
   true
+}
+
+// Puts the frame at the cursor in `frame`, and has the lock follow the marker that closes it.
+fn Tracker.close_frame(
+  edit self,
+  bits: Stretch,
+  opening: Marker,
+  closing: Marker?,
+  misses: Size,
+  is_inverted: Bool,
+) {
+  require bits.start <= @cursor, slip_of(closing).abs() <= @settings.max_slip
+  require @cursor + @settings.frame_bits() <= bits.end
+  require closing is none or @cursor + @settings.span_bits() + slip_of(closing) <= bits.end
+  proved require @mode == :locked(opening, misses, is_inverted)
+  claim @frames_cut == old @frames_cut + [@frame]
+  claim @state() == plain.closed(
+    @settings,
+    bits.stream,
+    (old self).state(),
+    plain.Lock { opening, misses, is_inverted },
+    closing,
+  )
+
+  next = @cursor + @settings.frame_bits() + slip_of(closing)
+  has_turn = closing is some(:on_time | :slipped(_)) and is_inverted_at(bits, next) != is_inverted
+
+  @cut_frame(bits, opening, closing, is_inverted, has_turn)
+  @mode = mode_after(closing, misses, @settings.max_misses, is_inverted != has_turn)
 }
 
 // Tries each place within reach of an expected marker. Returns none if more input could change the
@@ -223,7 +240,8 @@ fn Tracker.nearest_marker(self, bits: Stretch, expected: Int) -> Marker {
   :missed
 }
 
-fn mode_after(marker: Marker, misses: Size, max_misses: Size, is_inverted: Bool) -> Mode {
+fn mode_after(closing: Marker?, misses: Size, max_misses: Size, is_inverted: Bool) -> Mode {
+  marker = closing else return :searching
   match marker {
     :on_time | :slipped(_) => :locked(marker, 0, is_inverted)
     :missed if misses < max_misses => :locked(marker, misses + 1, is_inverted)
@@ -231,23 +249,46 @@ fn mode_after(marker: Marker, misses: Size, max_misses: Size, is_inverted: Bool)
   }
 }
 
-// Puts the frame that's waiting for its closing marker in `frame`, if there's a whole one.
-fn Tracker.cut_last_frame(edit self, bits: Stretch) -> Bool {
-  proved require bits.start <= @cursor <= bits.end
+// Once the stream has ended, puts a frame that's waiting for its closing marker in `frame`, if
+// there's a whole one. The lock is let go as soon as no other is left.
+fn Tracker.wind_down(edit self, bits: Stretch) -> Bool {
+  proved require bits.start <= @cursor <= bits.end, @is_waiting(bits.stream)
   claim never allocates
   claim if result { @follows(old self) and @doubts_enough(bits, old self) }
-  claim @settings == old @settings and @cursor <= bits.end
+  claim @settings == old @settings and old @cursor <= @cursor <= bits.end
   claim @frames_cut == if result { old @frames_cut + [@frame] } else { old @frames_cut }
-  claim @state().frames == plain.finish(@settings, bits.stream, (old self).state()).frames
 
-  :locked(opening, _, is_inverted) = @mode else return false
-  expected = @cursor + @settings.frame_bits()
-  if expected > bits.end { return false }
+  has_frame = @has_whole_frame(bits)
+  if has_frame and @mode is :locked(opening, misses, is_inverted) {
+    closing = @marker_at_end(bits, @cursor + @settings.frame_bits(), is_inverted)
+    @close_frame(bits, opening, closing, misses, is_inverted)
+  }
+
+  if not @has_whole_frame(bits) {
+    @mode = :searching
+    @cursor = bits.end
+  }
+
+  has_frame
+}
+
+fn Tracker.has_whole_frame(self, bits: Stretch) -> Bool {
+  @is_locked() and @cursor + @settings.frame_bits() <= bits.end
+}
+
+// What closes a frame if the stream ends before every place in reach has arrived.
+fn Tracker.marker_at_end(self, bits: Stretch, expected: Int, is_inverted: Bool) -> Marker? {
+  require bits.start + @settings.max_slip <= expected <= bits.end
+  claim result == plain.marker_at_end(@settings, bits.stream, expected, is_inverted)
+
+  // If the marker may yet be on time, an earlier match could just be the end of a clean line.
+  if @settings.has_wide_reach() and not bits.ends_inside_marker(expected, is_inverted) {
+    marker = @nearest_marker(bits, expected)
+    if marker is not :missed { return marker }
+  }
 
   // If the marker's own place has arrived, then the marker wasn't there.
-  closing: Marker? = if expected + marker_bits <= bits.end { :missed } else { none }
-  @cut_frame(bits, opening, closing, is_inverted, has_turn: false)
-  true
+  if expected + marker_bits <= bits.end { :missed } else { none }
 }
 
 // Moves the cursor until it locks, or comes too near the end of the input to verify a marker.

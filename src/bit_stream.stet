@@ -59,6 +59,17 @@ pub spec fn fewest_errors(stream: [Bool], position: Int, polarity: Polarity) -> 
   min(errors_as(stream, position, false), errors_as(stream, position, polarity is :either))
 }
 
+// Whether the stream ends before all of a marker at a position, and has none of its bits wrong.
+pub spec fn ends_inside_marker(stream: [Bool], position: Int, is_inverted: Bool) -> Bool {
+  opaque
+
+  require 0 <= position <= stream.size
+
+  stream.size < position + 64 and every i in 0..stream.size - position {
+    stream[position + i] == (has_bit(marker, 63 - i) != is_inverted)
+  }
+}
+
 // The line that begins at a position, flipped back if it's inverted, and unscrambled.
 pub spec fn line_at(stream: [Bool], position: Int, size: Int, is_inverted: Bool) -> [u8] {
   opaque

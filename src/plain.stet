@@ -5,7 +5,7 @@
 part proofs/plain
 
 import ../flywheel { Frame, Marker, Settings }
-import ./bit_stream { errors_as, errors_at, fewest_errors, line_at }
+import ./bit_stream { errors_as, errors_at, ends_inside_marker, fewest_errors, line_at }
 
 // A Frame whose numbers have no limit.
 pub spec data Cut {
@@ -52,6 +52,7 @@ pub spec fn run(settings: Settings, stream: [Bool], state: State) -> State {
   opaque
 
   decreases steps_left(stream, state)
+  claim result.cursor >= state.cursor
 
   next = step(settings, stream, state) else return state
   run(settings, stream, next)
@@ -66,8 +67,29 @@ pub spec fn step(settings: Settings, stream: [Bool], state: State) -> State? {
   }
 
   lock = state.lock else return search(settings, stream, state)
+  closing = try marker_near(settings, stream, state.cursor + frame_length(settings))
+  closed(settings, stream, state, lock, closing)
+}
+
+// Cuts the frame at the cursor, and follows the marker that closes it, if there's one.
+pub spec fn closed(
+  settings: Settings,
+  stream: [Bool],
+  state: State,
+  lock: Lock,
+  marker: Marker?,
+) -> State {
+  require state.cursor + frame_length(settings) <= stream.size
+  require if marker is some(found) {
+    state.cursor + frame_length(settings) + slip_of(found) + 64 <= stream.size
+  }
+
   expected = state.cursor + frame_length(settings)
-  closing = try marker_near(settings, stream, expected)
+  closing = marker else {
+    last = cut(settings, stream, state, lock.opening, none, lock.is_inverted, has_turn: false)
+    return State { cursor: expected, lock: none, frames: state.frames + [last] }
+  }
+
   misses = if closing is :missed { lock.misses + 1 } else { 0 }
   cursor = expected + slip_of(closing)
   is_inverted = if closing is :missed { lock.is_inverted } else { is_inverted_at(stream, cursor) }
@@ -217,14 +239,47 @@ pub spec fn rounded(distance: Int, length: Int) -> Int {
   distance / length + Int(2 * (distance % length) >= length)
 }
 
-// Ends the stream, with its last frame if all of that arrived.
+// Ends the stream, with each frame that's left if all of it arrived.
 pub spec fn finish(settings: Settings, stream: [Bool], state: State) -> State {
-  ended = State { cursor: stream.size, lock: none, frames: state.frames }
-  lock = state.lock else return ended
-  expected = state.cursor + frame_length(settings)
-  if expected > stream.size { return ended }
+  opaque
 
-  closing: Marker? = if expected + 64 <= stream.size { :missed } else { none }
-  last = cut(settings, stream, state, lock.opening, closing, lock.is_inverted, has_turn: false)
-  State { ..ended, frames: state.frames + [last] }
+  decreases max(stream.size - state.cursor, 0)
+
+  next = last_step(settings, stream, state) else return ended(stream, state)
+  finish(settings, stream, run(settings, stream, next))
+}
+
+pub spec fn ended(stream: [Bool], state: State) -> State {
+  State { cursor: stream.size, lock: none, frames: state.frames }
+}
+
+// Cuts a frame that the end of the stream has left waiting, or returns none if none is whole.
+pub spec fn last_step(settings: Settings, stream: [Bool], state: State) -> State? {
+  opaque
+
+  claim if result is some(next) { state.cursor < next.cursor <= stream.size }
+
+  lock = try state.lock
+  expected = state.cursor + frame_length(settings)
+  if expected > stream.size { return none }
+  closed(settings, stream, state, lock, marker_at_end(settings, stream, expected, lock.is_inverted))
+}
+
+// What closes a frame if the stream ends too soon for `marker_near` to tell.
+pub spec fn marker_at_end(
+  settings: Settings,
+  stream: [Bool],
+  expected: Int,
+  is_inverted: Bool,
+) -> Marker? {
+  require 0 <= expected <= stream.size
+
+  nearest = nearest_marker(settings, stream, expected, 0)
+  if settings.max_slip > 8
+      and nearest is not :missed
+      and not ends_inside_marker(stream, expected, is_inverted) {
+    return nearest
+  }
+
+  if expected + 64 <= stream.size { :missed } else { none }
 }

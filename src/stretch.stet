@@ -32,6 +32,28 @@ pub fn Stretch.word_at(self, position: Size) -> u64 {
   search.word_at(@bytes, position - @start)
 }
 
+// Whether it ends before all of a marker at a position, and has none of that marker's bits wrong.
+pub fn Stretch.ends_inside_marker(self, position: Size, is_inverted: Bool) -> Bool {
+  require @start <= position <= @end
+  claim result == bit_stream.ends_inside_marker(@stream, position, is_inverted)
+
+  if position + marker_bits <= @end { return false }
+  for i in 0..@end - position {
+    is_set = (wire.marker >> (marker_bits - 1 - i)) & 1 == 1
+    if @bit_at(position + i) != (is_set != is_inverted) { return false }
+  }
+
+  true
+}
+
+fn Stretch.bit_at(self, position: Size) -> Bool {
+  require @start <= position < @end
+  claim result == @stream[position]
+
+  offset = position - @start
+  (@bytes[offset / 8] >> (7 - offset % 8)) & 1 == 1
+}
+
 // Returns the first position in `from..to` at which a marker begins.
 pub fn Stretch.find_marker(
   self,

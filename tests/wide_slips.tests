@@ -205,3 +205,67 @@ test "a frame waits for every place in reach, unless the marker after it is on t
 
   expect times == [192 + 64, 384 + 64, 576 + 64 + 64, 752 + 64]
 }
+
+test "a wide slip is found even if the stream ends with the marker that moved" {
+  count = each(-62, -40, -16, -1, 1, 16, 63)
+  stream = slipped(transmit(), 480, count)
+  for end in 640 + count..=704 {
+    frames = receive(stream[..end])
+    expect summary(frames) == "0@0 1@192 2@384?" and frames[2].closing == :slipped(count)
+  }
+}
+
+test "a clean stream's last line is trusted wherever it stops, even if it ends like a marker" {
+  line_size = each(7, 8, 16)
+  var forged = List.filled(16, u8(0))
+  forged.store_be64(8, each(wire.marker, ~wire.marker))
+  var line = copy forged.last_items(line_size)
+  wire.scramble(edit line)
+  lines = letters(line_size)[..2] + [line]
+  var stream = transmit(lines + lines)
+  if each(false, true) { invert(edit stream) }
+  length = 64 + 8 * line_size
+  for end in 3 * length..4 * length {
+    frames = receive(stream[..end], Settings { ..wide, line_size })
+    expect lines_of(frames) == lines and not frames.any(frame => frame.is_doubtful())
+  }
+}
+
+test "so a stream that ends with a marker 63 or 64 bits early passes for clean" {
+  count = each(63, 64)
+  stream = dropped(transmit(), 480, count)
+  expect summary(receive(stream[..640 - count])) == "0@0 1@192 2@384"
+  expect summary(receive(stream[..584])) == "0@0 1@192 2@384?"
+}
+
+const shortest = Settings { ..wide, line_size: 1 }
+
+test "every whole frame that's still waiting comes out at the end" {
+  lines = letters(1)[..4]
+  frames = receive(dropped(transmit(lines), 208, 8), shortest)
+  expect summary(frames) == "0@0 1@72 2@144? 3@208?" and frames[3].line == lines[3]
+
+  var coasting = transmit(lines)
+  coasting[216..280].fill(false)
+  expect summary(receive(coasting[..288], Settings { ..shortest, max_slip: 9 }))
+    == "0@0 1@72 2@144? 3@216?"
+  expect lines_of(receive(coasting, shortest)) == lines
+}
+
+type DiskFull {}
+
+test "if emit fails with frames still waiting, finishing again gives out the rest" {
+  stream = dropped(transmit(letters(1)[..4]), 208, 8)
+  var synchroniser = Synchroniser(shortest), frames = List<Frame>()
+  synchroniser.push(pack(stream), frame => frames.push(frame))
+  for is_last in [false, true] {
+    expect synchroniser.finish(frame => {
+      frames.push(frame)
+      fail DiskFull {}
+    }) fails DiskFull {}
+
+    expect synchroniser.is_locked() != is_last
+  }
+
+  expect frames == receive(stream, shortest)
+}
