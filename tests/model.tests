@@ -43,7 +43,14 @@ fn plain_marker(
   was_inverted: Bool,
   settings: Settings,
 ) -> (Marker?, Bool) {
-  for slip in -settings.max_slip..=min(settings.max_slip, stream.size - 64 - expected) {
+  arrived = stream[expected..min(expected + 64, stream.size)].map(bit => bit != was_inverted)
+  if settings.max_slip > 8 and arrived.size < 64 and arrived == marker[..arrived.size] {
+    return (none, false)
+  }
+
+  var slips = List.filled_by(2 * settings.max_slip + 1, i => i - settings.max_slip)
+  if settings.max_slip > 8 { slips.sort_by(slip => (slip.abs(), slip)) }
+  for slip in slips.filter(slip => expected + slip + 64 <= stream.size) {
     for is_inverted in polarities(settings) {
       if errors_at(stream, expected + slip, is_inverted) <= settings.lock_tolerance {
         return (if slip == 0 { :on_time } else { :slipped(slip) }, is_inverted != was_inverted)
@@ -68,7 +75,8 @@ fn plain_frames(stream: [Bool], settings: Settings) -> List<Frame> {
     while misses <= settings.max_misses {
       if at + length > stream.size { return frames }
       (closing, has_turn) = plain_marker(stream, at + length, is_inverted, settings)
-      row = frames.last().map(last => last.row + rounded(at - last.position, length)) else 0
+      row = frames.last().map(last => last.row + rows_on(opening, at - last.position, length))
+        else 0
       line = plain_line(stream[at + 64..at + length].map(bit => bit != is_inverted))
       frames.push(Frame { row, position: at, opening, closing, line, is_inverted, has_turn })
 
@@ -82,7 +90,8 @@ fn plain_frames(stream: [Bool], settings: Settings) -> List<Frame> {
   frames
 }
 
-fn rounded(distance: Int, length: Int) -> Int {
+fn rows_on(opening: Marker, distance: Int, length: Int) -> Int {
+  if opening is :slipped(_) { return 1 }
   distance / length + Int(2 * (distance % length) >= length)
 }
 
@@ -96,14 +105,16 @@ fn damaged_marker(edit rng: Rng, errors: Size) -> List<Bool> {
 
 // Frames with every kind of harm: damaged markers, look-alikes, slips, turns and stretches of
 // noise.
-fn rough_stream(edit rng: Rng, line_size: Size) -> List<Bool> {
+fn rough_stream(edit rng: Rng, settings: Settings) -> List<Bool> {
+  line_size = settings.line_size
+  most_slipped = max(settings.max_slip, 8) + 2
   var stream = noise(edit rng, rng.below(100))
   for _ in 0..rng.below(30) {
     stream.extend(damaged_marker(edit rng, if rng.chance(0.5) { 0 } else { rng.below(17) }))
     stream.extend(noise(edit rng, 8 * line_size))
     match rng.below(12) {
-      0 => stream.truncate(stream.size - rng.between(1, 10))
-      1 => stream.extend(noise(edit rng, rng.between(1, 10)))
+      0 => stream.truncate(max(stream.size - rng.between(1, most_slipped), 0))
+      1 => stream.extend(noise(edit rng, rng.between(1, most_slipped)))
       2 => stream.extend(noise(edit rng, rng.below(1000)))
       3 => {
         at = stream.size - 64 - rng.below(8 * line_size)
@@ -115,8 +126,8 @@ fn rough_stream(edit rng: Rng, line_size: Size) -> List<Bool> {
   }
 
   // It often ends near a marker, where the last frame's fate is decided.
-  stream.extend(damaged_marker(edit rng, rng.below(17)) + noise(edit rng, 10))
-  stream.truncate(stream.size - rng.below(if rng.chance(0.5) { 12 } else { 75 }))
+  stream.extend(damaged_marker(edit rng, rng.below(17)) + noise(edit rng, most_slipped))
+  stream.truncate(stream.size - rng.below(most_slipped + if rng.chance(0.5) { 2 } else { 65 }))
   if rng.chance(0.5) {
     for _ in 0..rng.below(8) { invert(edit stream[rng.between(0, stream.size)..]) }
     if rng.chance(0.5) { invert(edit stream) }
@@ -129,20 +140,22 @@ fn rough_stream(edit rng: Rng, line_size: Size) -> List<Bool> {
 fn decided_at(frame: Frame, settings: Settings) -> Int {
   reach = match frame.closing {
     some(:on_time) | none => 0
-    some(:slipped(slip)) => slip
-    some(:missed) => settings.max_slip
+    some(:slipped(slip)) if settings.max_slip <= 8 => slip
+    some(:slipped(_) | :missed) => settings.max_slip
   }
 
   frame.position + 64 + 8 * settings.line_size + 64 + reach
 }
 
-// Also checks that each frame comes out with the chunk that decides it, and isn't held back.
+// Also checks that each frame comes out with the chunk that decides it and those before it, and
+// isn't held back.
 fn receive(stream: [Bool], settings: Settings, chunk_size: fn() -> Size) -> List<Frame> {
-  var synchroniser = Synchroniser(settings), frames = List<Frame>(), at = 0
+  var synchroniser = Synchroniser(settings), frames = List<Frame>(), at = 0, due_at = 0
   while at < stream.size {
     size = min(chunk_size(), stream.size - at)
     synchroniser.push_bits(pack(stream[at..at + size]), size, frame => {
-      expect at < decided_at(frame, settings) <= at + size
+      due_at = max(due_at, decided_at(frame, settings))
+      expect at < due_at <= at + size
       frames.push(frame)
     })
 
@@ -151,7 +164,8 @@ fn receive(stream: [Bool], settings: Settings, chunk_size: fn() -> Size) -> List
   }
 
   synchroniser.finish(frame => {
-    expect decided_at(frame, settings) > stream.size
+    due_at = max(due_at, decided_at(frame, settings))
+    expect due_at > stream.size
     frames.push(frame)
   })
 
@@ -160,10 +174,10 @@ fn receive(stream: [Bool], settings: Settings, chunk_size: fn() -> Size) -> List
 
 fn any_settings(edit rng: Rng) -> Settings {
   Settings {
-    line_size: rng.between(1, 48),
+    line_size: rng.between(1, if rng.chance(0.25) { 8 } else { 48 }),
     search_tolerance: rng.between(0, 12),
     lock_tolerance: rng.between(0, 12),
-    max_slip: rng.between(0, 8),
+    max_slip: if rng.chance(0.5) { rng.between(0, 8) } else { rng.between(9, 64) },
     max_misses: rng.between(0, 5),
     polarity: if rng.chance(0.75) { :either } else { :upright_only },
   }
@@ -172,7 +186,7 @@ fn any_settings(edit rng: Rng) -> Settings {
 test "a rough stream gives the plain version's frames, however it's cut" (seed: u64) {
   var rng = random.new(seed)
   settings = any_settings(edit rng)
-  stream = rough_stream(edit rng, settings.line_size)
+  stream = rough_stream(edit rng, settings)
   expected = plain_frames(stream, settings)
   expect receive(stream, settings, () => stream.size) == expected
   expect receive(stream, settings, () => 1) == expected
@@ -181,10 +195,10 @@ test "a rough stream gives the plain version's frames, however it's cut" (seed: 
   expect receive(stream, settings, () => rng.below(5000)) == expected
 }
 
-test "so does one with the default settings, in a file's chunks or a receiver's packets" {
+test "so does one with full-size lines, in a file's chunks or a receiver's packets" {
   var rng = random.new(each(1, 2, 3))
-  settings = Settings {}
-  stream = rough_stream(edit rng, settings.line_size)
+  settings = each(Settings {}, Settings { max_slip: 64 })
+  stream = rough_stream(edit rng, settings)
   expected = plain_frames(stream, settings)
   expect not expected.is_empty()
   expect receive(stream, settings, () => 8 * rng.between(4096, 8192)) == expected
@@ -196,7 +210,7 @@ type DiskFull {}
 test "so does a caller that resumes whenever its emit fails" (seed: u64) {
   var rng = random.new(seed), frames = List<Frame>()
   settings = any_settings(edit rng)
-  stream = rough_stream(edit rng, settings.line_size)
+  stream = rough_stream(edit rng, settings)
   var synchroniser = Synchroniser(settings)
   while synchroniser.bits_read() < stream.size {
     at = synchroniser.bits_read()
@@ -223,12 +237,14 @@ test "streams that follow a finish carry on its positions and rows, even if emit
   settings = any_settings(edit rng)
   var synchroniser = Synchroniser(settings)
   for _ in 0..3 {
-    bytes = pack(rough_stream(edit rng, settings.line_size))
+    bytes = pack(rough_stream(edit rng, settings))
     start = synchroniser.bits_read()
     for frame in plain_frames(unpack(bytes), settings) {
       position = start + frame.position
       length = 64 + 8 * settings.line_size
-      row = expected.last().map(last => last.row + rounded(position - last.position, length)) else 0
+      row = expected.last()
+          .map(last => last.row + rows_on(frame.opening, position - last.position, length))
+        else 0
       expected.push(Frame { ..frame, row, position })
     }
 
@@ -257,7 +273,7 @@ fn keep_and_fail(edit frames: List<Frame>, frame: Frame) {
 test "inverting a rough stream changes nothing but its frames' polarity" (seed: u64) {
   var rng = random.new(seed)
   settings = Settings { ..any_settings(edit rng), polarity: :either }
-  var stream = rough_stream(edit rng, settings.line_size)
+  var stream = rough_stream(edit rng, settings)
   frames = receive(stream, settings, () => rng.below(1000))
   invert(edit stream)
   expect receive(stream, settings, () => rng.below(1000))
