@@ -5,6 +5,7 @@ import random
 
 const total_bits = 400_000_000
 const usual = Settings {}
+const widest = Settings { max_slip: 64 }
 const marker: u64 = 0x544a_c2ef_f832_9c6c
 
 // Pushes the same chunk again and again, and returns how many times it did.
@@ -14,11 +15,13 @@ fn run(name: Str, chunk: [u8], chunk_bits: Size, settings: Settings, emit: fn(Fr
   start = Clock.monotonic()
   for _ in 0..repeats { synchroniser.push_bits(chunk, chunk_bits, emit) }
   synchroniser.finish(emit)
-  elapsed = Clock.monotonic() - start
+  report(name, Clock.monotonic() - start)
+  repeats
+}
 
+fn report(name: Str, elapsed: Duration) {
   Console.print("{name.pad_end(32)} {elapsed.ms()} ms")
   check(elapsed < 30s, "it took too long")
-  repeats
 }
 
 fn check(holds: Bool, problem: Str) {
@@ -29,13 +32,13 @@ fn inverted(bytes: [u8]) -> List<u8> { bytes.map(byte => ~byte) }
 
 // Sends 64 lines over and over, with `extra` stray bits after each 64th. The first `inverted_count`
 // of them are inverted.
-fn run_frames(name: Str, extra: Size = 0, inverted_count: Size = 0) {
+fn run_frames(name: Str, extra: Size = 0, inverted_count: Size = 0, settings: Settings = usual) {
   var rng = random.new(1), count = 0, doubtful = 0
   lines = List.filled_by(64, _ => rng.bytes(usual.line_size))
-  sent = lines.flat_map(line => flywheel.encode(line)) + [0]
+  sent = lines.flat_map(line => flywheel.encode(line)) + [0; 8]
   turn_at = inverted_count * usual.frame_bits() / 8
   chunk = inverted(sent[..turn_at]) + sent[turn_at..]
-  repeats = run(name, chunk, 64 * usual.frame_bits() + extra, usual, frame => {
+  repeats = run(name, chunk, 64 * usual.frame_bits() + extra, settings, frame => {
     check(frame.row == count and frame.line == lines[count % 64], "a line is wrong")
     check(frame.is_inverted == (count % 64 < inverted_count), "a polarity is wrong")
     count += 1
@@ -45,11 +48,28 @@ fn run_frames(name: Str, extra: Size = 0, inverted_count: Size = 0) {
   check(count == 64 * repeats, "lines were lost")
   slips = if extra == 0 { 0 } else { repeats - 1 }
   turns = if inverted_count % 64 == 0 { 0 } else { 2 * repeats - 1 }
-  check(doubtful == 2 * slips + turns, "the wrong lines are doubtful")
+
+  // If the stream ends with a marker's length of stray bits, the last frame closes with a miss.
+  check(doubtful == 2 * slips + turns + Int(extra == 64), "the wrong lines are doubtful")
 }
 
 fn run_junk(name: Str, chunk: [u8], settings: Settings) {
   _ = run(name, chunk, 8 * chunk.size, settings, _ => panic("it locked on junk"))
+}
+
+// The most work that a reach can make, with every place tried for each of the shortest frames.
+fn run_coasting() {
+  settings = Settings { ..widest, line_size: 1, max_misses: total_bits }
+  var synchroniser = Synchroniser(settings), count = 0
+  silence = List.filled(total_bits / 8, u8(0))
+  start = Clock.monotonic()
+  for chunk in [flywheel.encode([0]), flywheel.encode([0]), silence] {
+    synchroniser.push(chunk, _ => count += 1)
+  }
+
+  synchroniser.finish(_ => count += 1)
+  report("coasting, at the widest reach", Clock.monotonic() - start)
+  check(count == 2 + total_bits / settings.frame_bits(), "lines were lost")
 }
 
 // A push mustn't take longer just because the frames are long.
@@ -69,6 +89,8 @@ fn main() {
   run_frames("frames with slips", extra: 1)
   run_frames("inverted frames", inverted_count: 64)
   run_frames("frames with turns", inverted_count: 32)
+  run_frames("frames with wide slips", extra: 64, settings: widest)
+  run_coasting()
 
   var rng = random.new(2)
   noise = rng.bytes(1 << 20)
