@@ -45,7 +45,12 @@ fn Settings.slack_bytes(self) -> Int { @line_size / 4 + 1 }
 
 // The window also holds a frame and the marker after it, with room for a slip and for odd bits.
 fn Settings.window_bytes(self) -> Int {
-  slip_bytes = max(@max_slip, wire.narrow_reach).ceil_div(8)
+  claim 8 * result >= 8 * @slack_bytes() + @span_bits() + @max_slip + 6
+
+  // With the line, that's three frames at most, or a byte more for the shortest at a wide reach.
+  claim result + @line_size <= 3 * (8 + @line_size) + Int(@line_size == 1 and @max_slip > 56)
+
+  slip_bytes = if @has_wide_reach() { (@max_slip + 7) / 8 } else { 1 }
   @slack_bytes() + @line_size + 2 * marker_bytes + slip_bytes + 1
 }
 
@@ -90,14 +95,10 @@ pub type Synchroniser {
   tracker: Tracker,
   outlet: Outlet,
 }
-  claim @window.start <= @tracker.cursor <= @window.end
+  claim @window.start <= @tracker.cursor and @tracker.is_before(@window.end)
   claim @window.capacity() == @settings.window_bytes()
   claim @tracker.settings == @settings
   claim @outlet.given == @tracker.frames_cut  // Each frame is given out once, as soon as it's cut.
-
-  // It holds three frames at most, or a byte more for the shortest lines at the widest reaches.
-  claim @window.capacity() + @tracker.frame.line.size
-    <= 3 * (8 + @settings.line_size) + Int(@settings.line_size == 1 and @settings.max_slip > 56)
 
 pub fn Synchroniser.new(settings: Settings = Settings {}) -> Synchroniser {
   claim result.settings == settings and result.stream().is_empty() and result.given().is_empty()
@@ -265,6 +266,10 @@ fn Synchroniser.read_in_place<E>(edit self, bits: Stretch, emit: fn(Frame) fails
   }
 
   @window.move_to(bits, @tracker.cursor)
+
+  // The window takes any slipped marker that's at the cursor.
+  prove @window.end == bits.end or @tracker.cursor + marker_bits <= @window.end
+  prove @tracker.is_before(@window.end)
 }
 
 // Ends the stream, and calls `emit` with each whole frame that was still waiting. Anything that's
@@ -313,6 +318,7 @@ fn Synchroniser.refill(edit self, chunk: [u8], start: Size, end: Size) {
 // Gives out every frame that's complete in the window, and makes room to read on.
 fn Synchroniser.drain<E>(edit self, emit: fn(Frame) fails E) fails E {
   claim @window.end == old @window.end and @window.stream == old @window.stream
+  claim @tracker.cursor >= old @tracker.cursor
   claim @settings == old @settings and @due() == (old self).due() by {
     plain.steps_keep_the_outcome(@settings, @stream(), (old @tracker).state(), @tracker.state())
   }

@@ -95,8 +95,10 @@ pub spec fn coasted(frames: [Cut]) -> Int {
   }
 }
 
-// Whether a marker in reach loses to an earlier match. Only one of the other polarity that's 11 or
-// more bits before it can be one, and only with settings that are wider than the defaults.
+// Whether a marker in reach loses to another match. With a reach of 8 or less, only one of the
+// other polarity that's 11 or more bits before it can be one, and only with settings that are wider
+// than the defaults. With a reach over 8, it takes one that's 11 or more bits away from it and
+// nearer to the expected place, or as near and earlier.
 pub spec fn is_forestalled(
   settings: Settings,
   stream: [Bool],
@@ -105,6 +107,12 @@ pub spec fn is_forestalled(
   is_inverted: Bool,
 ) -> Bool {
   require settings.max_slip <= expected, expected + slip + 64 <= stream.size
+
+  if settings.max_slip > 8 {
+    return any other in -slip.abs()..slip.abs() {
+      (other - slip).abs() >= 11 and plain.is_match(settings, stream, expected + other)
+    }
+  }
 
   settings.polarity is :either
     and settings.max_slip > 5
@@ -131,11 +139,18 @@ pub proof fn markers_in_reach_are_found(
   require errors_as(stream, expected + slip, is_inverted) <= settings.lock_tolerance
   require not is_forestalled(settings, stream, expected, slip, is_inverted)
 
+  // A wide reach takes a stream for clean if it stops inside a perfect marker that's on time.
+  require settings.max_slip <= 8 or not ends_inside_marker(stream, expected, frame.is_inverted)
+
   claim frame.closing == if slip == 0 { Marker.on_time } else { Marker.slipped(slip) }
   claim frame.has_turn == (is_inverted != frame.is_inverted)
 
   frames_are_sound(settings, stream)
-  only_marker_is_found(settings, stream, expected, -settings.max_slip, slip, is_inverted)
+  if settings.max_slip <= 8 {
+    only_marker_is_found(settings, stream, expected, -settings.max_slip, slip, is_inverted)
+  } else {
+    nearest_marker_is_found(settings, stream, expected, 0, slip, is_inverted)
+  }
 }
 
 // The lock is kept through a slip and through `max_misses` missed markers in a row. Then the next

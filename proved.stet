@@ -4,7 +4,9 @@
 part laws, proofs/laws, proofs/clean_stream, proofs/inversion
 
 import ./flywheel { Frame, Marker, Settings, Synchroniser }
-import ./src/bit_stream { bits_of, errors_as, errors_at, fewest_errors, frame_for, line_at }
+import ./src/bit_stream {
+  bits_of, ends_inside_marker, errors_as, errors_at, fewest_errors, frame_for, line_at,
+}
 import ./src/outlet { Outlet }
 import ./src/plain { Cut, State, cuts_of, frame_length, slip_of }
 

@@ -25,6 +25,11 @@ type Tracker {
     @cursor >= @frame.position + @settings.frame_bits() - @settings.max_slip
   }
 
+  // Only a slip that was found takes it back at all, so any other frame is a whole row further on.
+  claim if @has_frame and @mode is not :locked(:slipped(_), _, _) {
+    @cursor >= @frame.position + @settings.frame_bits()
+  }
+
 spec fn are_in_order(frames: [Frame], settings: Settings) -> Bool {
   opaque
 
@@ -80,19 +85,25 @@ spec fn Tracker.is_waiting(self, stream: [Bool]) -> Bool {
   plain.is_waiting(@settings, stream, @state())
 }
 
+// Whether the cursor is in the bits before a position, along with any slipped marker that's at it.
+spec fn Tracker.is_before(self, end: Int) -> Bool {
+  @cursor + (if @mode is :locked(:slipped(_), _, _) { marker_bits } else { 0 }) <= end
+}
+
 // Gives out every frame that's complete.
 fn Tracker.drain<E>(edit self, bits: Stretch, edit outlet: Outlet, emit: fn(Frame) fails E)
     fails E {
-  proved require bits.start <= @cursor <= bits.end
+  proved require bits.start <= @cursor, @is_before(bits.end)
   proved require outlet.given == @frames_cut
   claim outlet.given == @frames_cut
-  claim old @cursor <= @cursor <= bits.end and @settings == old @settings
+  claim old @cursor <= @cursor and @is_before(bits.end) and @settings == old @settings
   claim @came_from(old self, bits.stream)
   claim if succeeds { @needs_input(bits) and @is_waiting(bits.stream) }
 
   loop {
     // This holds too if `emit` fails, which is why a caller can resume.
     invariant @came_from(old self, bits.stream) and outlet.given == @frames_cut
+    invariant old @cursor <= @cursor and @is_before(bits.end) and @settings == old @settings
     decreases bits.end - @cursor
 
     spec before = @state()
@@ -140,6 +151,7 @@ fn Tracker.advance(edit self, bits: Stretch) -> Bool {
   claim @settings == old @settings and old @cursor <= @cursor <= bits.end
   claim if result { @cursor > old @cursor } else { @needs_input(bits) }
   claim if result { @follows(old self) and @doubts_enough(bits, old self) }
+  claim if (old self).is_before(bits.end) { @is_before(bits.end) }
   claim result or (@frame == old @frame and @has_frame == old @has_frame)
 
   // The next frame opens with the marker that closed this one, and so inherits the doubt, unless
@@ -189,7 +201,23 @@ fn Tracker.close_frame(
   next = @cursor + @settings.frame_bits() + slip_of(closing)
   has_turn = closing is some(:on_time | :slipped(_)) and is_inverted_at(bits, next) != is_inverted
 
-  @cut_frame(bits, opening, closing, is_inverted, has_turn)
+  @frame.row = if not @has_frame {
+    0
+  } else if opening is :slipped(_) {
+    @frame.row + 1  // A slip can be over half of a short frame, so the distance is no guide.
+  } else {
+    @frame.row + frames_in(@cursor - @frame.position, @settings.frame_bits())
+  }
+
+  @has_frame = true
+  @frame.position = @cursor
+  @frame.opening = opening
+  @frame.closing = closing
+  @frame.is_inverted = is_inverted
+  @frame.has_turn = has_turn
+  bits.read_line(@cursor + marker_bits, is_inverted, edit @frame.line)
+  @frames_cut = proof_only(@frames_cut + [@frame])
+  @cursor = next
   @mode = mode_after(closing, misses, @settings.max_misses, is_inverted != has_turn)
 }
 
@@ -252,19 +280,28 @@ fn mode_after(closing: Marker?, misses: Size, max_misses: Size, is_inverted: Boo
 // Once the stream has ended, puts a frame that's waiting for its closing marker in `frame`, if
 // there's a whole one. The lock is let go as soon as no other is left.
 fn Tracker.wind_down(edit self, bits: Stretch) -> Bool {
-  proved require bits.start <= @cursor <= bits.end, @is_waiting(bits.stream)
+  proved require bits.start <= @cursor, @is_before(bits.end), @is_waiting(bits.stream)
   claim never allocates
   claim if result { @follows(old self) and @doubts_enough(bits, old self) }
-  claim @settings == old @settings and old @cursor <= @cursor <= bits.end
+  claim @settings == old @settings and old @cursor <= @cursor and @is_before(bits.end)
+  claim if result { @cursor > old @cursor }
   claim @frames_cut == if result { old @frames_cut + [@frame] } else { old @frames_cut }
+
+  spec ended = plain.finish(old @settings, bits.stream, (old self).state())
+  claim plain.finish(@settings, bits.stream, plain.run(@settings, bits.stream, @state())) == ended
+  claim if not result or @settings.max_slip <= 8 {
+    @state() == ended and plain.run(@settings, bits.stream, ended) == ended
+  }
 
   has_frame = @has_whole_frame(bits)
   if has_frame and @mode is :locked(opening, misses, is_inverted) {
     closing = @marker_at_end(bits, @cursor + @settings.frame_bits(), is_inverted)
     @close_frame(bits, opening, closing, misses, is_inverted)
+    prove plain.last_step(@settings, bits.stream, (old self).state()) == @state()
   }
 
   if not @has_whole_frame(bits) {
+    proof plain.nothing_is_left(@settings, bits.stream, @state())
     @mode = :searching
     @cursor = bits.end
   }
@@ -367,50 +404,6 @@ fn is_inverted_at(bits: Stretch, position: Int) -> Bool {
   claim result == plain.is_inverted_at(bits.stream, position)
 
   wrong_bits(bits.word_at(position)) > marker_bits / 2
-}
-
-// Copies the frame at the cursor into `frame`, and moves the cursor to its closing marker.
-fn Tracker.cut_frame(
-  edit self,
-  bits: Stretch,
-  opening: Marker,
-  closing: Marker?,
-  is_inverted: Bool,
-  has_turn: Bool,
-) {
-  require bits.start <= @cursor
-  require @cursor + @settings.frame_bits() + max(slip_of(closing), 0) <= bits.end
-  require slip_of(closing).abs() <= @settings.max_slip
-  claim @frames_cut == old @frames_cut + [@frame]
-  claim plain.cut_of(@frame) == plain.cut(
-    @settings,
-    bits.stream,
-    (old self).state(),
-    opening,
-    closing,
-    is_inverted,
-    has_turn,
-  )
-
-  // A slip can be over half of a short frame, so the distance doesn't give the row after one.
-  if @has_frame {
-    distance = @cursor - @frame.position
-    @frame.row += if opening is :slipped(_) {
-      1
-    } else {
-      frames_in(distance, @settings.frame_bits())
-    }
-  }
-
-  @has_frame = true
-  @frame.position = @cursor
-  @frame.opening = opening
-  @frame.closing = closing
-  @frame.is_inverted = is_inverted
-  @frame.has_turn = has_turn
-  bits.read_line(@cursor + marker_bits, is_inverted, edit @frame.line)
-  @cursor += @settings.frame_bits() + slip_of(closing)
-  @frames_cut = proof_only(@frames_cut + [@frame])
 }
 
 // The whole number of frames that's nearest to a distance in bits.

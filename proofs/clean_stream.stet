@@ -32,7 +32,12 @@ spec fn carries(
 spec fn begins_with_marker(stream: [Bool], at: Int) -> Bool {
   require at >= 0
 
-  (at + 64 > stream.size or errors_at(stream, at) == 0)
+  at <= stream.size
+    and (if at + 64 > stream.size {
+      ends_inside_marker(stream, at, false)
+    } else {
+      errors_at(stream, at) == 0
+    })
     and every early in max(at - 8, 0)..min(at, stream.size - 63) {
       fewest_errors(stream, early, :either) > 12
     }
@@ -40,8 +45,10 @@ spec fn begins_with_marker(stream: [Bool], at: Int) -> Bool {
 
 proof fn perfect_marker_stands_alone(stream: [Bool], whole: [Bool], at: Int) {
   require stream.is_prefix_of(whole), 0 <= at <= whole.size - 64, errors_at(whole, at) == 0
+  require at <= stream.size
   claim begins_with_marker(stream, at)
 
+  bit_stream.perfect_marker_has_its_bits(whole, at)
   prove every early in max(at - 8, 0)..at { fewest_errors(whole, early, :either) > 12 } by {
     bit_stream.nearby_markers_clash(whole, early, at - early)
   }
@@ -74,7 +81,7 @@ proof fn sent_lines_are_carried(
 }
 
 proof fn true_marker_is_on_time(settings: Settings, stream: [Bool], expected: Int, from: Int) {
-  require expected >= settings.max_slip, -settings.max_slip <= from <= 0
+  require expected >= settings.max_slip, -8 <= -settings.max_slip <= from <= 0
   require begins_with_marker(stream, expected)
   decreases -from
   claim plain.marker_from(settings, stream, expected, from)
@@ -102,12 +109,22 @@ proof fn lock_follows_true_markers(
   claim are_as_sent(outcome(settings, stream, state), lines, false)
 
   expected = state.cursor + frame_length(settings)
+  outcome_goes_by_steps(settings, stream, state)
   if done < lines.size {
-    true_marker_is_on_time(settings, stream, expected, -settings.max_slip)
+    if settings.max_slip <= 8 {
+      true_marker_is_on_time(settings, stream, expected, -settings.max_slip)
+    }
+
+    prove closing_at(settings, stream, expected, false)
+      == if expected + 64 <= stream.size { Marker.on_time } else { none }
   }
 
-  if plain.step(settings, stream, state) is some(next) {
-    lock_follows_true_markers(settings, stream, next, lines, tail_size)
+  if any_step(settings, stream, state) is some(next) {
+    if next.lock is none {
+      plain.nothing_is_left(settings, stream, next)
+    } else {
+      lock_follows_true_markers(settings, stream, next, lines, tail_size)
+    }
   }
 }
 
@@ -136,7 +153,7 @@ proof fn search_finds_true_marker(
   state = State { cursor }
   length = frame_length(settings)
   if cursor + length + 64 > stream.size {
-    plain.waiting_holds_nothing_back(settings, stream, state)
+    plain.nothing_is_left(settings, stream, state)
   } else if cursor < at {
     // Nothing here can be a better match than the true marker, which is less than a frame on.
     prove errors_at(stream, at) == 0 and not plain.is_verified(settings, stream, cursor)

@@ -37,6 +37,44 @@ proof fn marker_is_the_same(
   }
 }
 
+proof fn nearest_is_the_same(
+  settings: Settings,
+  stream: [Bool],
+  other: [Bool],
+  expected: Int,
+  distance: Int,
+) {
+  require settings.polarity is :either, distance >= 0
+  require are_opposite(stream, other, expected - settings.max_slip)
+  decreases settings.max_slip + 1 - distance
+  claim plain.nearest_marker(settings, other, expected, distance)
+    == plain.nearest_marker(settings, stream, expected, distance)
+
+  errors_are_opposite(stream, other, expected - settings.max_slip)
+  if distance <= settings.max_slip {
+    nearest_is_the_same(settings, stream, other, expected, distance + 1)
+  }
+}
+
+proof fn closing_is_the_same(
+  settings: Settings,
+  stream: [Bool],
+  other: [Bool],
+  expected: Int,
+  is_inverted: Bool,
+) {
+  require settings.polarity is :either, settings.max_slip <= expected <= stream.size
+  require are_opposite(stream, other, expected - settings.max_slip)
+  claim closing_at(settings, other, expected, not is_inverted)
+    == closing_at(settings, stream, expected, is_inverted)
+
+  errors_are_opposite(stream, other, expected - settings.max_slip)
+  marker_is_the_same(settings, stream, other, expected, -settings.max_slip)
+  nearest_is_the_same(settings, stream, other, expected, 0)
+  prove ends_inside_marker(other, expected, not is_inverted)
+    == ends_inside_marker(stream, expected, is_inverted)
+}
+
 // Whether two states would go on alike, but for their polarity.
 spec fn are_mirrored(state: State, mirror: State) -> Bool {
   mirror.cursor == state.cursor
@@ -69,18 +107,12 @@ proof fn step_is_mirrored(
   require settings.polarity is :either,
     are_opposite(stream, other, state.cursor),
     are_mirrored(state, mirror)
-  claim if plain.step(settings, stream, state) is some(next) {
-    plain.step(settings, other, mirror) is some(twin)
+  claim if any_step(settings, stream, state) is some(next) {
+    any_step(settings, other, mirror) is some(twin)
       and are_mirrored(next, twin)
       and grew_alike(state, mirror, next.frames, twin.frames)
   } else {
-    plain.step(settings, other, mirror) is none
-      and grew_alike(
-        state,
-        mirror,
-        plain.finish(settings, stream, state).frames,
-        plain.finish(settings, other, mirror).frames,
-      )
+    any_step(settings, other, mirror) is none
   }
 
   errors_are_opposite(stream, other, state.cursor)
@@ -93,8 +125,8 @@ proof fn step_is_mirrored(
       settings.line_size,
       lock.is_inverted,
     )
-    marker_is_the_same(settings, stream, other, expected, -settings.max_slip)
-    found_marker_is_there(settings, stream, expected, -settings.max_slip)
+    closing_is_the_same(settings, stream, other, expected, lock.is_inverted)
+    closing_marker_is_there(settings, stream, expected, lock.is_inverted)
   }
 }
 
@@ -117,8 +149,10 @@ proof fn outcome_is_mirrored(
   )
 
   step_is_mirrored(settings, stream, other, state, mirror)
-  if plain.step(settings, stream, state) is some(next)
-      and plain.step(settings, other, mirror) is some(twin) {
+  outcome_goes_by_steps(settings, stream, state)
+  outcome_goes_by_steps(settings, other, mirror)
+  if any_step(settings, stream, state) is some(next)
+      and any_step(settings, other, mirror) is some(twin) {
     outcome_is_mirrored(settings, stream, other, next, twin)
   }
 }
@@ -144,10 +178,18 @@ proof fn turn_is_followed(
   claim turned[i] == Cut { ..frames[i], line: turned[i].line, has_turn: true }
   claim turned[i + 1..] == turned_over(frames[i + 1..])
 
-  only_marker_is_found(settings, stream, expected, -settings.max_slip, 0, lock.is_inverted)
-  only_marker_is_found(settings, other, expected, -settings.max_slip, 0, not lock.is_inverted)
-  if plain.step(settings, stream, state) is some(next)
-      and plain.step(settings, other, state) is some(twin) {
+  if settings.max_slip <= 8 {
+    only_marker_is_found(settings, stream, expected, -settings.max_slip, 0, lock.is_inverted)
+    only_marker_is_found(settings, other, expected, -settings.max_slip, 0, not lock.is_inverted)
+  }
+
+  errors_are_opposite(stream, other, expected)
+  prove closing_at(settings, stream, expected, lock.is_inverted) == Marker.on_time
+  prove closing_at(settings, other, expected, lock.is_inverted) == Marker.on_time
+  outcome_goes_by_steps(settings, stream, state)
+  outcome_goes_by_steps(settings, other, state)
+  if any_step(settings, stream, state) is some(next)
+      and any_step(settings, other, state) is some(twin) {
     outcome_is_mirrored(settings, stream, other, next, twin)
   }
 }

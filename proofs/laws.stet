@@ -15,12 +15,56 @@ spec fn is_faithful(settings: Settings, stream: [Bool], frame: Cut) -> Bool {
       == (frame.closing is some(marker)
         and marker is not :missed
         and has_marker(settings, stream, expected + slip_of(marker), not frame.is_inverted))
-    and if plain.marker_near(settings, stream, expected) is some(marker) {
-      frame.closing == marker
-    } else if expected + 64 <= stream.size {
-      frame.closing == Marker.missed
+    and frame.closing == closing_at(settings, stream, expected, frame.is_inverted)
+}
+
+// What closes a frame, whether or not the stream ends near it.
+spec fn closing_at(
+  settings: Settings,
+  stream: [Bool],
+  expected: Int,
+  is_inverted: Bool,
+) -> Marker? {
+  require settings.max_slip <= expected <= stream.size
+
+  if plain.marker_near(settings, stream, expected) is some(marker) { return marker }
+  plain.marker_at_end(settings, stream, expected, is_inverted)
+}
+
+// The next step in a stream that's known to have ended.
+spec fn any_step(settings: Settings, stream: [Bool], state: State) -> State? {
+  opaque
+
+  claim if result is some(next) {
+    next.cursor >= state.cursor
+      and 0 <= plain.steps_left(stream, next) < plain.steps_left(stream, state)
+  }
+
+  lock = state.lock else return plain.search(settings, stream, state)
+  expected = state.cursor + frame_length(settings)
+  if expected > stream.size { return none }
+  plain.closed(
+    settings,
+    stream,
+    state,
+    lock,
+    closing_at(settings, stream, expected, lock.is_inverted),
+  )
+}
+
+proof fn outcome_goes_by_steps(settings: Settings, stream: [Bool], state: State) {
+  claim outcome(settings, stream, state)
+    == if any_step(settings, stream, state) is some(next) {
+      outcome(settings, stream, next)
     } else {
-      frame.closing is none
+      state.frames
+    }
+
+  prove any_step(settings, stream, state)
+    == if plain.step(settings, stream, state) is none {
+      plain.last_step(settings, stream, state)
+    } else {
+      plain.step(settings, stream, state)
     }
 }
 
@@ -87,29 +131,49 @@ proof fn found_marker_is_there(settings: Settings, stream: [Bool], expected: Int
   if slip <= settings.max_slip { found_marker_is_there(settings, stream, expected, slip + 1) }
 }
 
+proof fn closing_marker_is_there(
+  settings: Settings,
+  stream: [Bool],
+  expected: Int,
+  is_inverted: Bool,
+) {
+  require settings.max_slip <= expected <= stream.size
+  claim if closing_at(settings, stream, expected, is_inverted) is some(marker) {
+    slip_of(marker).abs() <= settings.max_slip
+      and (marker is :missed or plain.is_match(settings, stream, expected + slip_of(marker)))
+  }
+
+  found_marker_is_there(settings, stream, expected, -settings.max_slip)
+}
+
 proof fn step_is_sound(settings: Settings, stream: [Bool], state: State, next: State) {
-  require is_sound(settings, stream, state), plain.step(settings, stream, state) == next
+  require is_sound(settings, stream, state), any_step(settings, stream, state) == next
   claim is_sound(settings, stream, next)
 
-  if state.lock is not none {
-    found_marker_is_there(
+  if state.lock is some(lock) {
+    closing_marker_is_there(
       settings,
       stream,
       state.cursor + frame_length(settings),
-      -settings.max_slip,
+      lock.is_inverted,
     )
   }
 }
 
-proof fn run_is_sound(settings: Settings, stream: [Bool], state: State) {
+proof fn outcome_is_sound(settings: Settings, stream: [Bool], state: State) {
   require is_sound(settings, stream, state)
   decreases plain.steps_left(stream, state)
-  claim is_sound(settings, stream, plain.run(settings, stream, state))
-  claim plain.step(settings, stream, plain.run(settings, stream, state)) is none
 
-  if plain.step(settings, stream, state) is some(next) {
+  spec frames = outcome(settings, stream, state)
+  claim are_sound(settings, stream, frames)
+  claim if next_start(settings, frames) is some(next) {
+    next + frame_length(settings) > stream.size
+  }
+
+  outcome_goes_by_steps(settings, stream, state)
+  if any_step(settings, stream, state) is some(next) {
     step_is_sound(settings, stream, state, next)
-    run_is_sound(settings, stream, next)
+    outcome_is_sound(settings, stream, next)
   }
 }
 
@@ -121,7 +185,7 @@ proof fn frames_are_sound(settings: Settings, stream: [Bool]) {
     next + frame_length(settings) > stream.size
   }
 
-  run_is_sound(settings, stream, State {})
+  outcome_is_sound(settings, stream, State {})
 }
 
 proof fn run_before_coasting(frames: [Cut]) {
@@ -140,7 +204,8 @@ proof fn only_marker_is_found(
   slip: Int,
   is_inverted: Bool,
 ) {
-  require expected >= settings.max_slip, -settings.max_slip <= from <= slip <= settings.max_slip
+  require expected >= settings.max_slip,
+    -settings.max_slip <= from <= slip <= settings.max_slip <= 8
   require expected + slip + 64 <= stream.size
   require is_followed(settings, is_inverted)
   require errors_as(stream, expected + slip, is_inverted) <= settings.lock_tolerance
@@ -152,6 +217,53 @@ proof fn only_marker_is_found(
   if from < slip {
     bit_stream.nearby_markers_clash(stream, expected + from, slip - from)
     only_marker_is_found(settings, stream, expected, from + 1, slip, is_inverted)
+  }
+}
+
+// The same for a wide reach, and any place that's nearer.
+proof fn nearest_marker_is_found(
+  settings: Settings,
+  stream: [Bool],
+  expected: Int,
+  distance: Int,
+  slip: Int,
+  is_inverted: Bool,
+) {
+  require 8 < settings.max_slip <= expected, 0 <= distance <= slip.abs() <= settings.max_slip
+  require expected + slip + 64 <= stream.size
+  require is_followed(settings, is_inverted)
+  require errors_as(stream, expected + slip, is_inverted) <= settings.lock_tolerance
+  require not is_forestalled(settings, stream, expected, slip, is_inverted)
+  decreases slip.abs() - distance
+  claim plain.nearest_marker(settings, stream, expected, distance)
+    == if slip == 0 { Marker.on_time } else { Marker.slipped(slip) }
+
+  if slip != -distance {
+    other_place_is_no_match(settings, stream, expected, -distance, slip, is_inverted)
+  }
+
+  if distance < slip.abs() {
+    other_place_is_no_match(settings, stream, expected, distance, slip, is_inverted)
+    nearest_marker_is_found(settings, stream, expected, distance + 1, slip, is_inverted)
+  }
+}
+
+proof fn other_place_is_no_match(
+  settings: Settings,
+  stream: [Bool],
+  expected: Int,
+  other: Int,
+  slip: Int,
+  is_inverted: Bool,
+) {
+  require 8 < settings.max_slip <= expected, slip.abs() <= settings.max_slip
+  require -slip.abs() <= other < slip.abs(), other != slip, expected + slip + 64 <= stream.size
+  require errors_as(stream, expected + slip, is_inverted) <= settings.lock_tolerance
+  require not is_forestalled(settings, stream, expected, slip, is_inverted)
+  claim not plain.is_match(settings, stream, expected + other)
+
+  if (other - slip).abs() < 11 and expected + other + 64 <= stream.size {
+    bit_stream.nearby_markers_clash(stream, expected + min(other, slip), (other - slip).abs())
   }
 }
 
@@ -170,7 +282,8 @@ proof fn search_finds_no_pair(settings: Settings, stream: [Bool], cursor: Int) {
   decreases stream.size - cursor
   claim outcome(settings, stream, State { cursor }).is_empty()
 
-  if plain.step(settings, stream, State { cursor }) is some(next) {
+  outcome_goes_by_steps(settings, stream, State { cursor })
+  if any_step(settings, stream, State { cursor }) is not none {
     search_finds_no_pair(settings, stream, cursor + 1)
   }
 }
@@ -188,14 +301,37 @@ proof fn pair_is_not_passed_over(
   decreases plain.steps_left(stream, state)
   claim is_covered(settings, outcome(settings, stream, state), at)
 
-  if plain.step(settings, stream, state) is some(next) {
-    // A late marker can't carry the cursor past this one, since the two would clash.
+  outcome_goes_by_steps(settings, stream, state)
+  if any_step(settings, stream, state) is some(next) {
+    // A late marker can't carry the cursor past this one. With a narrow reach the two would clash.
+    // With a wide one, this is nearer, so it would have counted unless the other is its rival.
     expected = state.cursor + frame_length(settings)
-    if state.lock is not none and expected <= at < next.cursor {
-      found_marker_is_there(settings, stream, expected, -settings.max_slip)
-      bit_stream.nearby_markers_clash(stream, at, next.cursor - at)
+    if state.lock is some(lock) and expected <= at < next.cursor {
+      closing_marker_is_there(settings, stream, expected, lock.is_inverted)
+      if settings.max_slip <= 8 {
+        bit_stream.nearby_markers_clash(stream, at, next.cursor - at)
+      } else {
+        prove plain.is_match(settings, stream, at)
+        no_match_is_nearer(settings, stream, expected, 0, at - expected)
+      }
     }
 
     pair_is_not_passed_over(settings, stream, next, at, is_inverted)
+  }
+}
+
+proof fn no_match_is_nearer(
+  settings: Settings,
+  stream: [Bool],
+  expected: Int,
+  distance: Int,
+  late: Int,
+) {
+  require 0 <= distance <= late, plain.is_match(settings, stream, expected + late)
+  decreases late - distance
+  claim slip_of(plain.nearest_marker(settings, stream, expected, distance)) <= late
+
+  if distance < late {
+    no_match_is_nearer(settings, stream, expected, distance + 1, late)
   }
 }

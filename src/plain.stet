@@ -142,6 +142,10 @@ pub spec fn is_verified(settings: Settings, stream: [Bool], position: Int) -> Bo
 // What's within reach of where a marker is expected, or none if the stream is too short to tell.
 pub spec fn marker_near(settings: Settings, stream: [Bool], expected: Int) -> Marker? {
   require expected >= settings.max_slip
+  claim if result is none { expected + settings.max_slip + 64 > stream.size }
+  claim if result is some(marker) {
+    slip_of(marker).abs() <= settings.max_slip and expected + slip_of(marker) + 64 <= stream.size
+  }
 
   if settings.max_slip <= 8 {
     return marker_from(settings, stream, expected, -settings.max_slip)

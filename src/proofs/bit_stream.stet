@@ -182,6 +182,11 @@ proof fn marker_is_unlike_itself(shift: Int) {
   }
 }
 
+pub proof fn perfect_marker_has_its_bits(stream: [Bool], at: Int) {
+  require 0 <= at <= stream.size - 64, errors_at(stream, at) == 0
+  claim every i in 0..64 { stream[at + i] == has_bit(marker, 63 - i) }
+}
+
 proof fn frame_has_bits(line: [u8]) {
   claim every i in 0..64 { frame_for(line)[i] == has_bit(marker, 63 - i) }
   claim every i in 0..8 * line.size {

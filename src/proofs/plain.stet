@@ -86,6 +86,19 @@ pub proof fn waiting_holds_nothing_back(settings: Settings, stream: [Bool], stat
   }
 }
 
+// With no whole frame waiting, and no room to take a lock, the stream just ends.
+pub proof fn nothing_is_left(settings: Settings, stream: [Bool], state: State) {
+  require state.cursor + frame_length(settings) + (if state.lock is none { 64 } else { 0 })
+    > stream.size
+
+  spec end = ended(stream, state)
+  claim finish(settings, stream, state) == end
+  claim finish(settings, stream, run(settings, stream, state)) == end
+  claim run(settings, stream, end) == end and finish(settings, stream, end) == end
+
+  waiting_holds_nothing_back(settings, stream, state)
+}
+
 proof fn errors_stay(short: [Bool], long: [Bool]) {
   require short.is_prefix_of(long)
   claim every position in 0..=short.size - 64 {
@@ -112,6 +125,22 @@ proof fn marker_stays(settings: Settings, short: [Bool], long: [Bool], expected:
   if slip <= settings.max_slip { marker_stays(settings, short, long, expected, slip + 1) }
 }
 
+proof fn nearest_stays(
+  settings: Settings,
+  short: [Bool],
+  long: [Bool],
+  expected: Int,
+  distance: Int,
+) {
+  require short.is_prefix_of(long), distance >= 0, expected + settings.max_slip + 64 <= short.size
+  decreases settings.max_slip + 1 - distance
+  claim nearest_marker(settings, short, expected, distance)
+    == nearest_marker(settings, long, expected, distance)
+
+  errors_stay(short, long)
+  if distance <= settings.max_slip { nearest_stays(settings, short, long, expected, distance + 1) }
+}
+
 // Later bits never change a step, and no step looks further than a frame, a slip and a marker.
 proof fn step_stays(settings: Settings, short: [Bool], long: [Bool], state: State) {
   require short.is_prefix_of(long)
@@ -122,7 +151,12 @@ proof fn step_stays(settings: Settings, short: [Bool], long: [Bool], state: Stat
   }
 
   errors_stay(short, long)
-  marker_stays(settings, short, long, state.cursor + frame_length(settings), -settings.max_slip)
+  expected = state.cursor + frame_length(settings)
+  marker_stays(settings, short, long, expected, -settings.max_slip)
+  if expected + settings.max_slip + 64 <= short.size {
+    nearest_stays(settings, short, long, expected, 0)
+  }
+
   if state.lock is some(lock) and state.cursor + frame_length(settings) <= short.size {
     line_stays(short, long, state.cursor + 64, settings.line_size, lock.is_inverted)
   }
