@@ -47,7 +47,8 @@ and polarity alone. There's no checksum, so any line can have wrong bits. A line
 partly a negative, is known to pass as trusted in these cases:
 
 - Two slips cancel inside it, or the signal turns twice inside it.
-- It's the last, and the stream ends before the marker that would show its slip or its turn.
+- It's the last, and the stream ends before the marker that would show its slip or its turn. With a
+  `max_slip` over 8, the same goes if it ends just after an early one, as described below.
 - Lines are forged to send a marker, and noise in the true ones lets the forgery take the lock.
 
 | Setting | Default | Range | What it is |
@@ -55,9 +56,25 @@ partly a negative, is known to pass as trusted in these cases:
 | `line_size` | 1024 | 1 or more | The bytes in a scan line |
 | `search_tolerance` | 6 | 0 to 12 | The wrong bits allowed in a marker that could be anywhere |
 | `lock_tolerance` | 12 | 0 to 12 | The wrong bits allowed in a marker that's expected |
-| `max_slip` | 4 | 0 to 8 | The bits to look to either side of an expected marker |
+| `max_slip` | 4 | 0 to 64 | The bits to look to either side of an expected marker |
 | `max_misses` | 4 | 0 or more | The missed markers in a row to coast through |
 | `polarity` | `:either` | `:either` or `:upright_only` | Whether a marker with all of its bits flipped counts too |
+
+### Wide slips
+If your receiver drops or repeats whole words, set `max_slip` to their size. A slip that's found is
+reported in the same way however wide it is, and the frame after it is in the next row. A `max_slip`
+over 8 has these limits:
+
+- If two places match, the nearer to the expected one counts, or the earlier if they're as near. With
+  8 or less, the earlier always counts. So a look-alike in a line never beats a marker that's on time,
+  but it can beat one that slipped further, or stand in for one that's ruined.
+- Unless the next marker is on time, a frame waits until every place in reach has arrived. So with
+  short lines, `finish` may give out several frames.
+- If the stream ends less than 64 bits after the last frame's expected end, and those bits begin a
+  perfect marker, an early slip isn't reported. A clean line that ends like a marker looks the same.
+- With lines of under 8 bytes, losing more bits than a line has can pass for a late slip, and later
+  rows are then one too low.
+- The search allows no slip, so a marker still has to recur at exactly a frame's distance.
 
 ## The format
 A frame is the 64-bit marker `544A C2EF F832 9C6C` and then one line, highest bit first, with no gap
@@ -122,6 +139,7 @@ memory takes about 4 ms. An inverted pass takes as long as an upright one.
 
 With AVX-512, as many bits of noise take 8 ms, or 60 ms if `search_tolerance` is over 6, and a stream
 of nothing but markers takes 0.5 s (bench/full_size.stet). Pushing a byte at a time takes about 0.3 s.
+Coasting through as many bits with one-byte lines and a `max_slip` of 64 takes 1.5 s.
 
 A synchroniser holds a frame and a quarter of input and one line of output, about 2.4 KB, however
 large the chunks are. It reads a large chunk where it is, and only copies the ends.
@@ -159,9 +177,11 @@ polarity that's followed:
   before, unless a lock that's still held gives out a frame across it.
 - **Keeping it.** A slip of up to `max_slip` bits is measured exactly, if all of the marker after it
   arrives and is within `lock_tolerance`. After that, or up to `max_misses` misses in a row, the next
-  frame comes out if all of it arrives. The exception is a late marker that has a match of the other
-  polarity in reach, 11 or more bits before it, since the earlier counts. That takes `:either`, a
-  `max_slip` over 5 and a `lock_tolerance` over 10.
+  frame comes out if all of it arrives. With a `max_slip` of 8 or less, the exception is a late
+  marker that has a match of the other polarity in reach, 11 or more bits before it. That takes
+  `:either`, a `max_slip` over 5 and a `lock_tolerance` over 10. Over 8, the exceptions are a match
+  that counts first and is 11 or more bits from the marker, and a stream that stops inside a perfect
+  marker that's on time.
 - **Losing it.** No more than `max_misses` frames in a row begin without a marker.
 
 These two are proved for `:either`:
@@ -177,7 +197,7 @@ And whatever the signal:
 - It never crashes or hangs, unless `emit` does or there's no memory for a new synchroniser's
   buffers. The one exception is a deliberate panic after 2^56 bits.
 - Its buffers keep the size that they start with, which is at most three frames and 73 bytes of
-  padding. `push`, `push_bits` and `finish` never allocate, unless `emit` does.
+  padding, or a byte more for one-byte lines with a `max_slip` over 56. `push`, `push_bits` and `finish` never allocate, unless `emit` does.
 
 ## Where the proofs stop
 - A claim can't ask what a closure was given, so the claims are about a record that's kept by the one
@@ -203,6 +223,7 @@ it's tested as the program runs, and panics.
 ## What's only tested
 - The frames match those of a second plain version, on generated streams with every kind of damage
   (tests/model.tests). None comes out before the chunk that decides it.
+- The frame after a slip is in the very next row (tests/wide_slips.tests).
 - The caller gets `emit`'s own failure, and `emit` isn't called again before that.
 - Each default threshold holds at its edge, and rows stay aligned with the picture across a lost
   lock.
