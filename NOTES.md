@@ -66,7 +66,8 @@ Each holds in both polarities.
 - Any marker that's found, on time or slipped and in either polarity, resets the count of misses.
 - Row 0 is the first frame that comes out. The frame after a slip that's found is in the next row. Other
   rows go by the distance in bits from the frame before, rounded to whole frames, so they're off if
-  the receiver gains or loses over half a frame that the lock doesn't follow.
+  the receiver gains or loses over half a frame that the lock doesn't follow. With a reach over 8,
+  a slip that was found is left out of that distance.
 - Input that's pushed after `finish` is searched afresh, and its positions and rows carry on.
 - If `emit` fails, its frame counts as given out and isn't offered again. The rest of the chunk is left
   unread, and `bits_read` says where to resume. If it fails in `finish`, the stream may not have ended

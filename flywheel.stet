@@ -95,7 +95,7 @@ pub type Synchroniser {
   tracker: Tracker,
   outlet: Outlet,
 }
-  claim @window.start <= @tracker.cursor and @tracker.is_before(@window.end)
+  claim @window.start <= @tracker.cursor <= @window.end
   claim @window.capacity() == @settings.window_bytes()
   claim @tracker.settings == @settings
   claim @outlet.given == @tracker.frames_cut  // Each frame is given out once, as soon as it's cut.
@@ -266,10 +266,6 @@ fn Synchroniser.read_in_place<E>(edit self, bits: Stretch, emit: fn(Frame) fails
   }
 
   @window.move_to(bits, @tracker.cursor)
-
-  // The window takes any slipped marker that's at the cursor.
-  prove @window.end == bits.end or @tracker.cursor + marker_bits <= @window.end
-  prove @tracker.is_before(@window.end)
 }
 
 // Ends the stream, and calls `emit` with each whole frame that was still waiting. Anything that's

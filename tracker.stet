@@ -20,14 +20,10 @@ type Tracker {
   claim @frame.row <= if @has_frame { @frame.position } else { 0 }
   claim @frame.line.size == @settings.line_size
 
-  // The cursor never goes back into a frame that has been given out, further than a slip can reach.
+  // The cursor never goes back into a frame that has been given out, further than its slip.
   claim if @has_frame {
-    @cursor >= @frame.position + @settings.frame_bits() - @settings.max_slip
-  }
-
-  // Only a slip that was found takes it back at all, so any other frame is a whole row further on.
-  claim if @has_frame and @mode is not :locked(:slipped(_), _, _) {
-    @cursor >= @frame.position + @settings.frame_bits()
+    @cursor >= @frame.position + @settings.frame_bits() + slip_of(@frame.closing)
+      and slip_of(@frame.closing).abs() <= @settings.max_slip
   }
 
 spec fn are_in_order(frames: [Frame], settings: Settings) -> Bool {
@@ -85,25 +81,19 @@ spec fn Tracker.is_waiting(self, stream: [Bool]) -> Bool {
   plain.is_waiting(@settings, stream, @state())
 }
 
-// Whether the cursor is in the bits before a position, along with any slipped marker that's at it.
-spec fn Tracker.is_before(self, end: Int) -> Bool {
-  @cursor + (if @mode is :locked(:slipped(_), _, _) { marker_bits } else { 0 }) <= end
-}
-
 // Gives out every frame that's complete.
 fn Tracker.drain<E>(edit self, bits: Stretch, edit outlet: Outlet, emit: fn(Frame) fails E)
     fails E {
-  proved require bits.start <= @cursor, @is_before(bits.end)
+  proved require bits.start <= @cursor <= bits.end
   proved require outlet.given == @frames_cut
   claim outlet.given == @frames_cut
-  claim old @cursor <= @cursor and @is_before(bits.end) and @settings == old @settings
+  claim old @cursor <= @cursor <= bits.end and @settings == old @settings
   claim @came_from(old self, bits.stream)
   claim if succeeds { @needs_input(bits) and @is_waiting(bits.stream) }
 
   loop {
     // This holds too if `emit` fails, which is why a caller can resume.
     invariant @came_from(old self, bits.stream) and outlet.given == @frames_cut
-    invariant old @cursor <= @cursor and @is_before(bits.end) and @settings == old @settings
     decreases bits.end - @cursor
 
     spec before = @state()
@@ -151,7 +141,6 @@ fn Tracker.advance(edit self, bits: Stretch) -> Bool {
   claim @settings == old @settings and old @cursor <= @cursor <= bits.end
   claim if result { @cursor > old @cursor } else { @needs_input(bits) }
   claim if result { @follows(old self) and @doubts_enough(bits, old self) }
-  claim if (old self).is_before(bits.end) { @is_before(bits.end) }
   claim result or (@frame == old @frame and @has_frame == old @has_frame)
 
   // The next frame opens with the marker that closed this one, and so inherits the doubt, unless
@@ -201,12 +190,10 @@ fn Tracker.close_frame(
   next = @cursor + @settings.frame_bits() + slip_of(closing)
   has_turn = closing is some(:on_time | :slipped(_)) and is_inverted_at(bits, next) != is_inverted
 
-  @frame.row = if not @has_frame {
-    0
-  } else if opening is :slipped(_) {
-    @frame.row + 1  // A slip can be over half of a short frame, so the distance is no guide.
-  } else {
-    @frame.row + frames_in(@cursor - @frame.position, @settings.frame_bits())
+  // A wide slip can be over half of a short frame, so it isn't counted in the distance.
+  if @has_frame {
+    slip = if @settings.has_wide_reach() { slip_of(@frame.closing) } else { 0 }
+    @frame.row += frames_in(@cursor - @frame.position - slip, @settings.frame_bits())
   }
 
   @has_frame = true
@@ -280,10 +267,10 @@ fn mode_after(closing: Marker?, misses: Size, max_misses: Size, is_inverted: Boo
 // Once the stream has ended, puts a frame that's waiting for its closing marker in `frame`, if
 // there's a whole one. The lock is let go as soon as no other is left.
 fn Tracker.wind_down(edit self, bits: Stretch) -> Bool {
-  proved require bits.start <= @cursor, @is_before(bits.end), @is_waiting(bits.stream)
+  proved require bits.start <= @cursor <= bits.end, @is_waiting(bits.stream)
   claim never allocates
   claim if result { @follows(old self) and @doubts_enough(bits, old self) }
-  claim @settings == old @settings and old @cursor <= @cursor and @is_before(bits.end)
+  claim @settings == old @settings and old @cursor <= @cursor <= bits.end
   claim if result { @cursor > old @cursor }
   claim @frames_cut == if result { old @frames_cut + [@frame] } else { old @frames_cut }
 

@@ -87,7 +87,7 @@ spec fn are_mirrored(state: State, mirror: State) -> Bool {
     and mirror.frames.size == state.frames.size
     and if state.frames.last() is some(last) {
       twin = mirror.frames[mirror.frames.size - 1]
-      twin.row == last.row and twin.position == last.position
+      twin.row == last.row and twin.position == last.position and twin.closing == last.closing
     }
 }
 

@@ -220,8 +220,13 @@ pub spec fn cut(
 
   Cut {
     row: if state.frames.last() is some(last) {
-      distance = state.cursor - last.position
-      last.row + if opening is :slipped(_) { 1 } else { rounded(distance, frame_length(settings)) }
+      slip = if settings.max_slip > 8 and last.closing is some(marker) {
+        slip_of(marker)
+      } else {
+        0
+      }
+
+      last.row + rounded(state.cursor - last.position - slip, frame_length(settings))
     } else {
       0
     },

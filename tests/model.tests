@@ -75,8 +75,7 @@ fn plain_frames(stream: [Bool], settings: Settings) -> List<Frame> {
     while misses <= settings.max_misses {
       if at + length > stream.size { return frames }
       (closing, has_turn) = plain_marker(stream, at + length, is_inverted, settings)
-      row = frames.last().map(last => last.row + rows_on(opening, at - last.position, length))
-        else 0
+      row = frames.last().map(last => row_after(last, at, settings)) else 0
       line = plain_line(stream[at + 64..at + length].map(bit => bit != is_inverted))
       frames.push(Frame { row, position: at, opening, closing, line, is_inverted, has_turn })
 
@@ -90,9 +89,11 @@ fn plain_frames(stream: [Bool], settings: Settings) -> List<Frame> {
   frames
 }
 
-fn rows_on(opening: Marker, distance: Int, length: Int) -> Int {
-  if opening is :slipped(_) { return 1 }
-  distance / length + Int(2 * (distance % length) >= length)
+fn row_after(last: Frame, position: Int, settings: Settings) -> Int {
+  length = 64 + 8 * settings.line_size
+  var distance = position - last.position
+  if settings.max_slip > 8 and last.closing is some(:slipped(slip)) { distance -= slip }
+  last.row + distance / length + Int(2 * (distance % length) >= length)
 }
 
 fn noise(edit rng: Rng, size: Size) -> List<Bool> { List.filled_by(size, _ => rng.chance(0.5)) }
@@ -241,10 +242,7 @@ test "streams that follow a finish carry on its positions and rows, even if emit
     start = synchroniser.bits_read()
     for frame in plain_frames(unpack(bytes), settings) {
       position = start + frame.position
-      length = 64 + 8 * settings.line_size
-      row = expected.last()
-          .map(last => last.row + rows_on(frame.opening, position - last.position, length))
-        else 0
+      row = expected.last().map(last => row_after(last, position, settings)) else 0
       expected.push(Frame { ..frame, row, position })
     }
 
