@@ -169,6 +169,8 @@ polarity that's followed:
 - **Doubt.** A frame is only trusted if it begins with a marker of its own polarity, and there's
   another such exactly a frame later or the stream ends first. One that the lock realigned to is
   doubtful.
+- **Slips.** A slip that's found, however wide, makes the frames on both sides of it doubtful, and
+  puts them in neighbouring rows.
 - **Polarity.** A frame has its own marker's polarity. If that was missed, it has the polarity of the
   frame before. It has a turn just if it closes with a marker of the other one. With upright only, no
   frame is inverted or has a turn.
@@ -197,7 +199,8 @@ And whatever the signal:
 - It never crashes or hangs, unless `emit` does or there's no memory for a new synchroniser's
   buffers. The one exception is a deliberate panic after 2^56 bits.
 - Its buffers keep the size that they start with, which is at most three frames and 73 bytes of
-  padding, or a byte more for one-byte lines with a `max_slip` over 56. `push`, `push_bits` and `finish` never allocate, unless `emit` does.
+  padding, or a byte more for one-byte lines with a `max_slip` over 56. `push`, `push_bits` and
+  `finish` never allocate, unless `emit` does.
 
 ## Where the proofs stop
 - A claim can't ask what a closure was given, so the claims are about a record that's kept by the one
@@ -223,7 +226,6 @@ it's tested as the program runs, and panics.
 ## What's only tested
 - The frames match those of a second plain version, on generated streams with every kind of damage
   (tests/model.tests). None comes out before the chunk that decides it.
-- The frame after a slip is in the very next row (tests/wide_slips.tests).
 - The caller gets `emit`'s own failure, and `emit` isn't called again before that.
 - Each default threshold holds at its edge, and rows stay aligned with the picture across a lost
   lock.

@@ -189,6 +189,20 @@ pub proof fn lock_is_lost(settings: Settings, stream: [Bool], first: Int) {
   run_before_coasting(frames[..last + 1])
 }
 
+// A slip that's found, however wide, makes the frames on both sides of it doubtful, and puts them
+// in neighbouring rows.
+pub proof fn slip_lies_between_doubtful_neighbours(settings: Settings, stream: [Bool], i: Int) {
+  spec frames = plain.frames(settings, stream)
+
+  require 0 <= i < frames.size - 1, frames[i].closing is some(:slipped(_))
+
+  claim not is_trusted(frames[i]) and not is_trusted(frames[i + 1])
+  claim frames[i + 1].row == frames[i].row + 1
+
+  frames_are_sound(settings, stream)
+  prove may_follow(settings, frames[..i + 1], frames[i + 1])
+}
+
 // Whether there's a marker that the search should notice, and another of the same polarity a frame
 // later.
 pub spec fn has_marker_pair(

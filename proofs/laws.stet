@@ -97,6 +97,7 @@ spec fn may_follow(settings: Settings, earlier: [Cut], frame: Cut) -> Bool {
   opaque
 
   may_begin(settings, earlier, frame.position, frame.opening, frame.is_inverted)
+    and (next_start(settings, earlier) is none or frame.row == earlier[earlier.size - 1].row + 1)
 }
 
 spec fn are_sound(settings: Settings, stream: [Bool], frames: [Cut]) -> Bool {
@@ -110,6 +111,7 @@ spec fn is_sound(settings: Settings, stream: [Bool], state: State) -> Bool {
   are_sound(settings, stream, state.frames)
     and if state.lock is some(lock) {
       may_begin(settings, state.frames, state.cursor, lock.opening, lock.is_inverted)
+        and slip_of(lock.opening).abs() <= settings.max_slip
         and is_followed(settings, lock.is_inverted)
         and (lock.opening is :missed
           or has_marker(settings, stream, state.cursor, lock.is_inverted))
@@ -157,7 +159,15 @@ proof fn step_is_sound(settings: Settings, stream: [Bool], state: State, next: S
       state.cursor + frame_length(settings),
       lock.is_inverted,
     )
+
+    slip = if settings.max_slip > 8 { 0 } else { slip_of(lock.opening) }
+    small_slip_is_rounded_away(frame_length(settings), slip)
   }
+}
+
+proof fn small_slip_is_rounded_away(length: Int, slip: Int) {
+  require 2 * slip.abs() < length
+  claim plain.rounded(length + slip, length) == 1
 }
 
 proof fn outcome_is_sound(settings: Settings, stream: [Bool], state: State) {
