@@ -285,6 +285,8 @@ pub fn Synchroniser.finish<E>(edit self, emit: fn(Frame) fails E) fails E {
   loop {
     invariant @settings == old @settings and @stream() == (old self).stream()
     invariant plain.finish(@settings, @stream(), @due()) == ended
+
+    // A narrow reach leaves one frame at most, and the stream has ended before that is given out.
     invariant @due() == ended or @due() == (old self).due() or @settings.max_slip > 8
     decreases @window.end - @tracker.cursor
 

@@ -200,7 +200,6 @@ pub proof fn slip_lies_between_doubtful_neighbours(settings: Settings, stream: [
   claim frames[i + 1].row == frames[i].row + 1
 
   frames_are_sound(settings, stream)
-  prove may_follow(settings, frames[..i + 1], frames[i + 1])
 }
 
 // Whether there's a marker that the search should notice, and another of the same polarity a frame

@@ -18,25 +18,6 @@ proof fn errors_are_opposite(stream: [Bool], other: [Bool], from: Int) {
   }
 }
 
-proof fn marker_is_the_same(
-  settings: Settings,
-  stream: [Bool],
-  other: [Bool],
-  expected: Int,
-  slip: Int,
-) {
-  require settings.polarity is :either, expected >= settings.max_slip, slip >= -settings.max_slip
-  require are_opposite(stream, other, expected - settings.max_slip)
-  decreases settings.max_slip + 1 - slip
-  claim plain.marker_from(settings, other, expected, slip)
-    == plain.marker_from(settings, stream, expected, slip)
-
-  errors_are_opposite(stream, other, expected - settings.max_slip)
-  if slip <= settings.max_slip {
-    marker_is_the_same(settings, stream, other, expected, slip + 1)
-  }
-}
-
 proof fn nearest_is_the_same(
   settings: Settings,
   stream: [Bool],
@@ -69,7 +50,6 @@ proof fn closing_is_the_same(
     == closing_at(settings, stream, expected, is_inverted)
 
   errors_are_opposite(stream, other, expected - settings.max_slip)
-  marker_is_the_same(settings, stream, other, expected, -settings.max_slip)
   nearest_is_the_same(settings, stream, other, expected, 0)
   prove ends_inside_marker(other, expected, not is_inverted)
     == ends_inside_marker(stream, expected, is_inverted)

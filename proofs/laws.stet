@@ -159,15 +159,7 @@ proof fn step_is_sound(settings: Settings, stream: [Bool], state: State, next: S
       state.cursor + frame_length(settings),
       lock.is_inverted,
     )
-
-    slip = if settings.max_slip > 8 { 0 } else { slip_of(lock.opening) }
-    small_slip_is_rounded_away(frame_length(settings), slip)
   }
-}
-
-proof fn small_slip_is_rounded_away(length: Int, slip: Int) {
-  require 2 * slip.abs() < length
-  claim plain.rounded(length + slip, length) == 1
 }
 
 proof fn outcome_is_sound(settings: Settings, stream: [Bool], state: State) {
@@ -292,7 +284,6 @@ proof fn search_finds_no_pair(settings: Settings, stream: [Bool], cursor: Int) {
   decreases stream.size - cursor
   claim outcome(settings, stream, State { cursor }).is_empty()
 
-  outcome_goes_by_steps(settings, stream, State { cursor })
   if any_step(settings, stream, State { cursor }) is not none {
     search_finds_no_pair(settings, stream, cursor + 1)
   }
@@ -321,7 +312,6 @@ proof fn pair_is_not_passed_over(
       if settings.max_slip <= 8 {
         bit_stream.nearby_markers_clash(stream, at, next.cursor - at)
       } else {
-        prove plain.is_match(settings, stream, at)
         no_match_is_nearer(settings, stream, expected, 0, at - expected)
       }
     }

@@ -95,8 +95,6 @@ pub proof fn nothing_is_left(settings: Settings, stream: [Bool], state: State) {
   claim finish(settings, stream, state) == end
   claim finish(settings, stream, run(settings, stream, state)) == end
   claim run(settings, stream, end) == end and finish(settings, stream, end) == end
-
-  waiting_holds_nothing_back(settings, stream, state)
 }
 
 proof fn errors_stay(short: [Bool], long: [Bool]) {
