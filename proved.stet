@@ -40,6 +40,9 @@ export fn make_every_call(bytes: [u8], bit_count: Size, bad_row: Int) fails Refu
 }
 
 // Second, no call of `give` goes without a call of `emit`. Nor is a failure of `emit` ever hidden.
+//
+// The proofs for `push` and `push_bits` follow `accept` through every loop, which is at the limit
+// of the search. Keep their files in proofs/found/, since even `--thorough` may fail without them.
 fn push_and_accept(edit synchroniser: Synchroniser, bytes: [u8], bad_row: Int) {
   claim accept.calls.size == Outlet.give.calls.size
   claim fails == (accept failed _)
