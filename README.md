@@ -43,10 +43,11 @@ of the markers at its `opening` and `closing`: `:on_time`, `:slipped(bits)` or `
 marker after it had the other polarity, and part of its line may be a negative.
 
 A frame is doubtful if it has a turn, or either marker slipped or was missed. That's about alignment
-and polarity alone. There's no checksum, so any line can have wrong bits. A line that's sheared, or
-partly a negative, is known to pass as trusted in these cases:
+and polarity alone. There's no checksum, so any line can have wrong bits. A line that's sheared,
+spliced or partly a negative is known to pass as trusted in these cases:
 
 - Two slips cancel inside it, or the signal turns twice inside it.
+- Exactly a frame's length, or several, is lost inside it. Later rows are then too low as well.
 - It's the last, and the stream ends before the marker that would show its slip or its turn. With a
   `max_slip` over 8, the same goes if it ends just after an early one, as described below.
 - Lines are forged to send a marker, and noise in the true ones lets the forgery take the lock.
@@ -72,8 +73,9 @@ over 8 has these limits:
   short lines, `finish` may give out several frames.
 - If the stream ends less than 64 bits after the last frame's expected end, and those bits begin a
   perfect marker, an early slip isn't reported. A clean line that ends like a marker looks the same.
-- With lines of under 8 bytes, losing more bits than a line has can pass for a late slip, and later
-  rows are then one too low.
+- Losing or repeating a frame's length, give or take `max_slip`, can pass for a smaller slip. Later
+  rows are then one too low, or one too high. With lines of 8 bytes or less, one word can be enough,
+  and with the very shortest, a line that was repeated can come out twice.
 - The search allows no slip, so a marker still has to recur at exactly a frame's distance.
 
 ## The format
@@ -150,11 +152,12 @@ of bits. For every stream and every setting, the tuned code is proved to follow 
 
 - `emit` is called once for each of those rules' frames, in order, however the input is cut into
   chunks. That goes right down to the chunks' bytes, and covers all of the vector code.
-- A push that succeeds holds back no frame that its bits decide, and leaves `is_locked` as the rules
-  have it.
+- A push that succeeds gives out every frame that those rules have ready, and leaves `is_locked` as
+  they have it.
 - A call fails if `emit` does, and for no other reason. The frame that it failed on isn't offered
   again. The other frames of the bits that `bits_read` counts each still come out once.
 - A push that fails stops a whole number of bytes into the chunk, or at its end, so you can resume.
+  If `finish` fails, calling it again gives out the rest.
 
 A rule could be wrong in both, so these are proved of the frames too (laws.stet). They hold in each
 polarity that's followed:
@@ -174,25 +177,27 @@ polarity that's followed:
 - **Polarity.** A frame has its own marker's polarity. If that was missed, it has the polarity of the
   frame before. It has a turn just if it closes with a marker of the other one. With upright only, no
   frame is inverted or has a turn.
-- **Taking the lock.** Nothing comes out unless some marker recurs a frame later in the same
-  polarity. One that does, with nothing as good in between, begins a frame however bad the signal was
-  before, unless a lock that's still held gives out a frame across it.
-- **Keeping it.** A slip of up to `max_slip` bits is measured exactly, if all of the marker after it
-  arrives and is within `lock_tolerance`. After that, or up to `max_misses` misses in a row, the next
-  frame comes out if all of it arrives. With a `max_slip` of 8 or less, the exception is a late
-  marker that has a match of the other polarity in reach, 11 or more bits before it. That takes
-  `:either`, a `max_slip` over 5 and a `lock_tolerance` over 10. Over 8, the exceptions are a match
-  that counts first and is 11 or more bits from the marker, and a stream that stops inside a perfect
-  marker that's on time.
+- **Taking the lock.** Nothing comes out of a stream in which no marker recurs a frame later in the
+  same polarity. A marker that does, with nothing as good in between, begins a frame however bad the
+  signal was before, unless an earlier lock gives out a frame across it.
+- **Keeping it.** After a marker that's found, or up to `max_misses` misses in a row, the next frame
+  comes out if all of it arrives.
 - **Losing it.** No more than `max_misses` frames in a row begin without a marker.
+- **Measuring a slip.** A slip of up to `max_slip` bits is measured exactly, if all of the marker after
+  it arrives and is within `lock_tolerance`. With the default settings there's no exception. Otherwise:
+  - With a `max_slip` of 6 to 8, a late marker can lose to an earlier match of the other polarity. That
+    takes `:either` and a `lock_tolerance` over 10.
+  - With a `max_slip` over 8, a marker can lose to a match that's nearer to the expected place, or as
+    near and earlier. And a stream that stops inside a perfect marker that's on time is taken as clean.
 
 These two are proved for `:either`:
 
 - **Inverting.** If you invert every bit of any stream, however damaged, you get the same frames with
   only their polarity changed.
-- **Turning.** If the signal turns inside a locked line, and the next marker would have been on time
-  in the lock's polarity, that frame has a turn and is doubtful. The frames before it are unchanged,
-  and those after it change only in polarity. So on a clean stream, the turn spoils that line alone.
+- **Turning.** Say that the lock is held, the frame before has come out, and the next marker is going
+  to be on time in the lock's polarity. If the signal turns inside the line, that frame has a turn and
+  is doubtful. The frames before it are unchanged, and those after it change only in polarity. So on a
+  clean stream, a turn in any line but the first or the last spoils that line alone, and marks it.
 
 And whatever the signal:
 
@@ -203,6 +208,10 @@ And whatever the signal:
   `finish` never allocate, unless `emit` does.
 
 ## Where the proofs stop
+- On a damaged stream, the laws are about the bits that arrived, and a marker is anything within
+  tolerance of one. They don't say that a line is as it was sent, or in its true row of the picture.
+  Nor do they stop a line that the receiver repeated from coming out twice. "Using it" has the known
+  cases.
 - A claim can't ask what a closure was given, so the claims are about a record that's kept by the one
   function that calls `emit`. It's proved that each call of `emit` comes from there, and that each
   recorded frame has one. That the code in between doesn't wrap `emit` in something that alters the
