@@ -47,3 +47,56 @@ bits count from 0.
 7. **A forged marker can take the lock and keep it.** Send five frames whose lines each send a perfect
    marker from their fifth byte, and flip one bit in each of the first two true markers. Four wrong
    lines come out, all trusted. It takes lines that are made to defeat the scrambler.
+
+## 2027-01-07, at 00a9281: one small bug in the demo, and none in the package
+I looked where the review above didn't, from callers that aren't committed.
+
+- **Other builds.** 1,000 damaged streams, with lines of 1 to 5,000 bytes, gave the same 7,705 frames
+  in a release, a development build, one without AVX-512, JavaScript and Wasm.
+- **The version before wide slips (5af5ba3).** The 594 of those streams with a reach of 8 or less gave
+  the same frames. In 108 timed mixes of signal, line size, reach and chunk size, frames came out in
+  the same chunks, and took 0.89 to 1.13 times as long, with a median of 0.99.
+- **Importers.** A station whose `emit` writes and can fail was proved and released. Another read 19
+  billion bits from a pipe, with every row, position and line right, in under 14 MB.
+- **The demo's counts.** I compared its frames with the lines that were sent, on 400 seeds with and
+  without `--turns`. Every row was right, and the only spoiled lines that were trusted had two slips
+  or two turns. Extreme seeds work, and bad picture paths are reported.
+- **Ordinary pictures that resemble a marker.** I searched flat lines and ramps. See gap 1.
+
+### Bug
+1. **The demo leaves out of "survived" a line that's whole, if its marker had a slip or a turn in it.**
+   It's minor: about one line in a pass, on a few seeds in a hundred, and I found none on the default.
+   - Input: `tmp/demo --seed 91 --turns --picture tmp/pass.bmp`.
+   - Right answer: 95 of lines 200-299 survive. README.md says that a line does "if it comes out in its
+     own row with every pixel in place, however speckled". In the right half of the picture, only rows
+     215, 248, 258, 274 and 287 are spoiled. Row 290, which opened 1 bit late, is the line that was sent,
+     with one wrong bit in each of pixels 30, 107, 403, 567 and 978.
+   - What it did: it printed 94. Row 599 of `--seed 45`, without `--turns`, is left out in the same way.
+
+### Gaps for the owner to decide
+Settings are the defaults unless it says otherwise, and bits count from 0.
+
+1. **A picture that nobody forged can capture the lock, and then every line is wrong and trusted.**
+   README.md lists this only for forged lines. Send 100 frames of the test ramp whose byte i is
+   (246 + i) mod 256. Each has an inverted marker with 12 wrong bits, 3,190 bits from its start.
+   - With a `search_tolerance` of 12, flip the first 13 bits of the second marker. All 99 lines that
+     come out are wrong and trusted, though every later marker is perfect.
+   - With the defaults, drop bits 20,000 to 23,189. The last 96 lines are wrong and trusted.
+
+   It's rare. It needs the same look-alike in line after line, and of the 1,280 flat lines and gentle
+   ramps of 1,024 bytes that I tried, only this one and its negative have one. It follows from "A lock
+   doesn't give way to a better marker" in NOTES.md. Should it give way, or at least doubt such lines?
+2. **Repeating exactly a frame's length splices two lines, or gives one twice, with no warning.**
+   README.md's list of lines that pass as trusted has only the loss of that length. Lines here have 16
+   bytes, and are `a`s, `b`s and so on.
+   - Send bits 480 to 671 twice. Row 3 is `ddddcccccccccccc` and trusted, and later rows are one too high.
+   - Send bits 384 to 575 twice. The `c`s are rows 2 and 3, both trusted.
+3. **`stet prove deps` fails in a project that adds the package.** `stet add` suggests that command, and
+   `stet doc REVIEW.packages` tells users to have CI run it. In a new project with the README's example,
+   it gives up after over four minutes, on the claims at proved.stet:47 and 48. A comment there says
+   that they need their files in proofs/found/, and `stet add` reports that it doesn't copy that folder.
+   I don't count it as a bug, since README.md promises only a plain `stet prove`, which passes.
+4. **The demo counts lines of pure noise as having survived.** With the default seed, rows 550 to 553
+   are coasted through behind the mast, and each has about 4,100 of its 8,192 bits wrong. They're 4 of
+   the flywheel's 853 lines, and of its lead of 87. Some such rows count on 374 of 400 seeds. README.md
+   does say "however speckled", and the ticket keeps the table as it is. Should a line with no signal count?
