@@ -1,15 +1,7 @@
 # Notes
 
 ## Open questions
-- **With a reach over 8, should the nearer of two matches count?** The ticket on wide slips doesn't
-  say. Here it does. The earlier can't, since a line that ends like a marker would then shear a clean
-  stream, against rule 1. Nor does the better, or such a line would beat a marker that's on time with
-  one wrong bit. The price is that a wide slip is measured wrongly if something nearer passes for a
-  marker.
-- **Is a last line that ends like a marker clean, or did it lose a word?** If the stream ends less than
-  64 bits after the line, and those bits begin a perfect marker, the two can be the very same stream.
-  Here it's taken as clean, to keep rule 1, so that slip isn't reported and the line is trusted. If a
-  stream ends with a perfect early marker, that takes a slip of 63 or 64 bits.
+None.
 
 ## Rules that must always hold
 Each holds in both polarities.
@@ -48,7 +40,9 @@ Each holds in both polarities.
   polarity as it was.
 - With a reach of 8 or less, the earlier of two matches counts, even if the later is the true marker.
 - With a reach over 8, the match that's nearest to the expected place counts, or the earlier of two
-  that are as near.
+  that are as near. So a wide slip is measured wrongly if something nearer passes for a marker.
+- A stream that stops inside a perfect marker that's on time is clean. With a reach over 8, that holds
+  even if its last line ends like a marker, so a slip that looks the same isn't reported.
 - A frame is read in the lock's polarity at its own marker. If that's inverted, its whole line is
   flipped back. The part of a line that follows a turn isn't repaired.
 - The frame before a slipped or missed marker is doubtful, and so is the one before a turn. A turn
