@@ -1,0 +1,16 @@
+#!/bin/sh
+# Runs whole simulated passes through the built demo, and checks how many lines survive.
+set -e
+mkdir -p tmp
+stet build demo/main.stet -o tmp/demo
+
+# Compares the last two columns of some lines' row in $table.
+survivors() {
+  found=$(echo "$table" | awk -v lines="$1" '$1 == lines { print $(NF - 1), $NF }')
+  [ "$found" = "$2" ] || { echo "lines $1 have survivors $found, and not $2"; exit 1; }
+}
+
+# Lines 550 to 553 are coasted through behind the mast.
+table=$(tmp/demo)
+survivors 500-599 "76 70"
+survivors all "849 766"
