@@ -42,3 +42,27 @@ test "if the receiver turns, lines keep their rows and following either polarity
   expect rows[0] is not none and upright_rows[0] is none
   expect survivors(rows, fates) > survivors(upright_rows, fates) > 0
 }
+
+fn wrong_bits(line: [u8], sent: [u8]) -> Int {
+  var wrong = 0
+  for i, byte in line { wrong += (byte ^ sent[i]).count_ones() }
+  wrong
+}
+
+// The faintest line has 35% of its bits wrong, if it's in a burst too. Noise or a shear gives 50%.
+test "a line that's counted as having survived resembles the one that was sent" (
+  seed: u32,
+  can_turn: Bool,
+) {
+  var rng = random.new(seed)
+  lines = List.filled_by(60, _ => rng.bytes(256))
+  recording = pass.record(lines, seed, can_turn)
+  for settings in [either_polarity, with_flywheel, without_flywheel] {
+    for i, row in receive(recording, Settings { ..settings, line_size: 256 }) {
+      frame = row else continue
+      if survivors([frame], [recording.fates[i]]) == 1 {
+        expect 100 * wrong_bits(frame.line, lines[i]) < 43 * 8 * 256
+      }
+    }
+  }
+}
