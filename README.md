@@ -90,8 +90,8 @@ n × n × `0x9E3779B1`. `flywheel.encode(line)` makes a frame.
 
 This sends 1,000 lines of a cyclone through worsening noise, slips, bursts of interference and a
 blackout behind a mast. A line survives if it comes out in its own row with every pixel in place,
-however speckled. The last column is for no coasting and no realigning, which is also the left half
-of the picture. `--seed N` gives other noise.
+however speckled, unless it was sent behind the mast. The last column is for no coasting and no
+realigning, which is also the left half of the picture. `--seed N` gives other noise.
 
 ```text
                  wrong                                                         without a
@@ -101,12 +101,12 @@ of the picture. `--seed N` gives other noise.
     200-299      0.16%          0         96          4          0        100         98
     300-399      0.52%          0         91          9          0        100         95
     400-499      0.93%          0         86         14          0        100         93
-    500-599      9.09%          7         59         28         13         80         70
+    500-599      9.09%          7         59         28         13         76         70
     600-699      3.98%          7         76         24          0         94         85
     700-799      7.59%          8         71         29          0         92         79
     800-899     13.93%         12         54         46          0         86         46
     900-999     23.70%         11          1          5         94          1          1
-        all      5.99%         45        732        161        107        853        766
+        all      5.99%         45        732        161        107        849        766
 ```
 
 With `--turns`, the receiver starts inverted, and turns over more often as the signal fades. A line

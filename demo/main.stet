@@ -49,12 +49,12 @@ fn receive(recording: Recording, settings: Settings) -> List<Frame?> {
 }
 
 // A line survives if it's in its own row with every pixel in place and no part a negative, however
-// speckled it is.
+// speckled it is. Behind the mast there's only noise.
 fn survivors(rows: [Frame?], fates: [Fate]) -> Int {
   var count = 0
   for i, fate in fates {
     frame = rows[i] else continue
-    is_whole = fate.slips == 0 and fate.turns == 0
+    is_whole = fate.slips == 0 and fate.turns == 0 and not fate.is_behind_mast
     count += Int(
       is_whole and frame.position == fate.position and frame.is_inverted == fate.is_inverted
     )

@@ -10,6 +10,7 @@ import random { Rng }
 pub data Fate {
   position: Size,
   is_inverted: Bool,
+  is_behind_mast: Bool,
   flips: Size = 0,
   slips: Size = 0,
   turns: Size = 0,
@@ -35,15 +36,11 @@ pub fn record(lines: [List<u8>], seed: Int, can_turn: Bool = false) -> Recording
   recording
 }
 
-// The chance that a bit is flipped. `progress` runs from 0, overhead, to 1 at the horizon.
-fn error_rate(progress: F64) -> F64 {
-  is_behind_mast = 0.55 <= progress < 0.565
-  if is_behind_mast { 0.5 } else { 0.3 * progress.powi(5) }
-}
-
+// `progress` runs from 0, overhead, to 1 at the horizon.
 fn Recording.add_frame(edit self, frame: [u8], progress: F64, can_turn: Bool, edit rng: Rng) {
   length = 8 * frame.size
-  flip_chance = error_rate(progress)
+  is_behind_mast = 0.55 <= progress < 0.565
+  flip_chance = if is_behind_mast { 0.5 } else { 0.3 * progress.powi(5) }
   slip_chance = 0.12 * progress * progress / F64(length)
   turn_chance = 0.06 * progress / F64(length)
 
@@ -51,7 +48,7 @@ fn Recording.add_frame(edit self, frame: [u8], progress: F64, can_turn: Bool, ed
   has_burst = progress > 0.1 and rng.chance(0.1 * progress)
   burst_end = if has_burst { rng.below(length / 4) } else { 0 }
 
-  var fate = Fate { position: @bit_count, is_inverted: @is_inverted }
+  var fate = Fate { position: @bit_count, is_inverted: @is_inverted, is_behind_mast }
   for i in 0..length {
     if can_turn and rng.chance(turn_chance) {
       @is_inverted = not @is_inverted

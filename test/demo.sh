@@ -14,3 +14,7 @@ survivors() {
 table=$(tmp/demo)
 survivors 500-599 "76 70"
 survivors all "849 766"
+
+# README.md has that table and the one with turns.
+[ "$table
+$(tmp/demo --turns)" = "$(grep -E '^ +(wrong|lines|[0-9]+-[0-9]+|all) ' README.md)" ]
