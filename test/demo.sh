@@ -18,3 +18,14 @@ survivors all "849 766"
 # README.md has that table and the one with turns.
 [ "$table
 $(tmp/demo --turns)" = "$(grep -E '^ +(wrong|lines|[0-9]+-[0-9]+|all) ' README.md)" ]
+
+# Line 290 is whole, though a bit slipped in its marker.
+table=$(tmp/demo --seed 91 --turns)
+survivors 200-299 "95 33"
+survivors 500-599 "78 27"
+survivors all "853 409"
+
+# So is line 599.
+table=$(tmp/demo --seed 45)
+survivors 500-599 "83 78"
+survivors all "898 772"
