@@ -66,3 +66,21 @@ test "a line that's counted as having survived resembles the one that was sent" 
     }
   }
 }
+
+// With lines this short, half of the slips and turns fall in a marker.
+test "a line that comes out as sent is counted, and one with more than its speckles isn't" (
+  seed: u32,
+  can_turn: Bool,
+) {
+  var rng = random.new(seed)
+  lines = List.filled_by(400, _ => rng.bytes(8))
+  recording = pass.record(lines, seed, can_turn)
+  for settings in [either_polarity, with_flywheel, without_flywheel] {
+    for i, row in receive(recording, Settings { ..settings, line_size: 8 }) {
+      frame = row else continue
+      fate = recording.fates[i]
+      wrong = wrong_bits(frame.line, lines[i])
+      expect if survivors([frame], [fate]) == 1 { wrong <= fate.flips } else { wrong > 0 }
+    }
+  }
+}
