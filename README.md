@@ -90,8 +90,9 @@ n × n × `0x9E3779B1`. `flywheel.encode(line)` makes a frame.
 
 This sends 1,000 lines of a cyclone through worsening noise, slips, bursts of interference and a
 blackout behind a mast. A line survives if it comes out in its own row with every pixel in place,
-however speckled, unless it was sent behind the mast. The last column is for no coasting and no
-realigning, which is also the left half of the picture. `--seed N` gives other noise.
+however speckled and whatever became of its marker, unless it was sent behind the mast. The last
+column is for no coasting and no realigning, which is also the left half of the picture. `--seed N`
+gives other noise.
 
 ```text
                  wrong                                                         without a

@@ -54,10 +54,7 @@ fn survivors(rows: [Frame?], fates: [Fate]) -> Int {
   var count = 0
   for i, fate in fates {
     frame = rows[i] else continue
-    is_whole = fate.slips == 0 and fate.turns == 0 and not fate.is_behind_mast
-    count += Int(
-      is_whole and frame.position == fate.position and frame.is_inverted == fate.is_inverted
-    )
+    count += Int(frame.line == fate.speckled and not fate.is_behind_mast)
   }
 
   count

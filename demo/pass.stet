@@ -11,6 +11,7 @@ pub data Fate {
   position: Size,
   is_inverted: Bool,
   is_behind_mast: Bool,
+  speckled: List<u8>,  // its line with the flipped bits, and no other harm
   flips: Size = 0,
   slips: Size = 0,
   turns: Size = 0,
@@ -30,14 +31,16 @@ pub fn record(lines: [List<u8>], seed: Int, can_turn: Bool = false) -> Recording
   // The receiver is switched on before the satellite's first frame.
   for _ in 0..rng.between(1000, 5000) { recording.add(rng.chance(0.5)) }
   for row, line in lines {
-    recording.add_frame(flywheel.encode(line), F64(row) / F64(lines.size), can_turn, edit rng)
+    recording.add_frame(line, F64(row) / F64(lines.size), can_turn, edit rng)
   }
 
   recording
 }
 
 // `progress` runs from 0, overhead, to 1 at the horizon.
-fn Recording.add_frame(edit self, frame: [u8], progress: F64, can_turn: Bool, edit rng: Rng) {
+fn Recording.add_frame(edit self, line: [u8], progress: F64, can_turn: Bool, edit rng: Rng) {
+  frame = flywheel.encode(line)
+  marker_size = frame.size - line.size
   length = 8 * frame.size
   is_behind_mast = 0.55 <= progress < 0.565
   flip_chance = if is_behind_mast { 0.5 } else { 0.3 * progress.powi(5) }
@@ -48,7 +51,13 @@ fn Recording.add_frame(edit self, frame: [u8], progress: F64, can_turn: Bool, ed
   has_burst = progress > 0.1 and rng.chance(0.1 * progress)
   burst_end = if has_burst { rng.below(length / 4) } else { 0 }
 
-  var fate = Fate { position: @bit_count, is_inverted: @is_inverted, is_behind_mast }
+  var fate = Fate {
+    position: @bit_count,
+    is_inverted: @is_inverted,
+    is_behind_mast,
+    speckled: line,
+  }
+
   for i in 0..length {
     if can_turn and rng.chance(turn_chance) {
       @is_inverted = not @is_inverted
@@ -59,6 +68,10 @@ fn Recording.add_frame(edit self, frame: [u8], progress: F64, can_turn: Bool, ed
     bit = ((frame[i / 8] >> (7 - i % 8)) & 1 == 1) != is_flipped
     copies = if not rng.chance(slip_chance) { 1 } else if rng.chance(0.5) { 0 } else { 2 }
     for _ in 0..copies { @add(bit != @is_inverted) }
+    if is_flipped and i / 8 >= marker_size {
+      fate.speckled[i / 8 - marker_size] ^= u8(0x80) >> (i % 8)
+    }
+
     fate.flips += Int(is_flipped)
     fate.slips += Int(copies != 1)
   }
