@@ -1,5 +1,7 @@
 // Slips of up to 64 bits. Most tests send five lines, in frames of 192 bits.
-import flywheel { Frame, Reach, Settings, Synchroniser }
+import flywheel { Frame, LineSize, Reach, Settings, Synchroniser }
+import sim
+import tasks
 import ../src/bits { invert, pack, unpack }
 import ../src/wire
 
@@ -126,6 +128,27 @@ test "the frame after a slip of over half a frame is in the next row" {
 
 test "a reach of 65 is refused, and the default is 4" {
   expect Reach.of(64) == 64 and Reach.of(65) is none and Settings {}.max_slip == 4
+}
+
+// Returns none if they're refused, which is a panic.
+fn allowed_settings(line_size: LineSize, max_slip: Reach) -> Settings? {
+  sim.allow_panics(1)
+  tasks.isolated(() => Settings { line_size, max_slip }) catch _ { return none }
+}
+
+test "a reach of half a frame or more is refused" {
+  for (line_size, widest) in [(1, 35), (2, 39), (5, 51), (8, 63), (9, 64)] {
+    for max_slip in 0..=64 {
+      expect (allowed_settings(line_size, max_slip) is none) == (max_slip > widest)
+    }
+  }
+}
+
+test "with the widest reach that's allowed, a short line that's repeated comes out once" {
+  lines = letters(2) + [copy "ff".bytes]
+  frames = receive(repeated(transmit(lines), 176, 39), Settings { line_size: 2, max_slip: 39 })
+  expect summary(frames) == "0@0 1@80 2@160? 3@279? 4@359 5@439"
+  expect frames[2].closing == :slipped(39) and lines_of(frames[3..]) == lines[3..]
 }
 
 test "a wide slip resets the count of misses" {
