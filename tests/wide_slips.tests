@@ -1,5 +1,6 @@
 // Slips of up to 64 bits. Most tests send five lines, in frames of 192 bits.
 import flywheel { Frame, LineSize, Reach, Settings, Synchroniser }
+import random
 import sim
 import tasks
 import ../src/bits { invert, pack, unpack }
@@ -149,6 +150,26 @@ test "with the widest reach that's allowed, a short line that's repeated comes o
   frames = receive(repeated(transmit(lines), 176, 39), Settings { line_size: 2, max_slip: 39 })
   expect summary(frames) == "0@0 1@80 2@160? 3@279? 4@359 5@439"
   expect frames[2].closing == :slipped(39) and lines_of(frames[3..]) == lines[3..]
+}
+
+test "whatever settings are allowed, a slip in reach leaves each line in its own row, once" (
+  seed: u64,
+) {
+  var rng = random.new(seed)
+  line_size = rng.between(1, 10)
+  settings = allowed_settings(line_size, rng.between(0, 64)) else return
+  length = settings.frame_bits()
+  lines = letters(line_size) + letters(line_size)
+  stream = transmit(lines)
+  for _ in 0..30 {
+    count = rng.between(-settings.max_slip, settings.max_slip)
+    frames = receive(slipped(stream, rng.between(2 * length, 3 * length), count), settings)
+    expect frames.size == lines.size
+    for i, frame in frames {
+      expect frame.row == i and [0, count].has(frame.position - i * length)
+      expect if frame.is_doubtful() { 1 <= i <= 5 } else { frame.line == lines[i] }
+    }
+  }
 }
 
 test "a wide slip resets the count of misses" {
