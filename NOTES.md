@@ -1,7 +1,10 @@
 # Notes
 
 ## Open questions
-None.
+- **Should short lines be refused outright if the receiver slips whole words?** Lines of 7 bytes or
+  less can't be given a reach of 64, but such a word can still pass for a smaller slip. With 2-byte
+  lines and a reach of 39, sending bits 176 to 239 twice still gives `cc` twice. Those are the bits of
+  a slip that has to be followed, so README.md gives it as a limit on slips beyond the reach.
 
 ## Rules that must always hold
 Each holds in both polarities.
@@ -35,6 +38,7 @@ Each holds in both polarities.
 - A lock doesn't give way to a better marker, even if a forgery has taken it.
 - A lone frame never comes out, since its marker can't be verified. The marker has to recur at exactly
   a frame's distance, so a slip in the first frame puts off the lock by a frame.
+- Settings with a reach of half a frame or more, counting the marker, are refused as they're built.
 - Each place in reach of an expected marker is tried in both polarities, with the same tolerance. A
   marker of the other polarity is a turn, and the lock takes its polarity. A missed marker leaves the
   polarity as it was.

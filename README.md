@@ -47,7 +47,7 @@ and polarity alone. There's no checksum, so any line can have wrong bits. A line
 spliced or partly a negative is known to pass as trusted in these cases:
 
 - Two slips cancel inside it, or the signal turns twice inside it.
-- Exactly a frame's length, or several, is lost inside it. Later rows are then too low as well.
+- Exactly a frame's length, or several, is lost or repeated inside it. Later rows are then off as well.
 - It's the last, and the stream ends before the marker that would show its slip or its turn. With a
   `max_slip` over 8, the same goes if it ends just after an early one, as described below.
 - Lines are forged to send a marker, and noise in the true ones lets the forgery take the lock.
@@ -57,14 +57,15 @@ spliced or partly a negative is known to pass as trusted in these cases:
 | `line_size` | 1024 | 1 or more | The bytes in a scan line |
 | `search_tolerance` | 6 | 0 to 12 | The wrong bits allowed in a marker that could be anywhere |
 | `lock_tolerance` | 12 | 0 to 12 | The wrong bits allowed in a marker that's expected |
-| `max_slip` | 4 | 0 to 64 | The bits to look to either side of an expected marker |
+| `max_slip` | 4 | 0 to 64, and under half a frame | The bits to look to either side of an expected marker |
 | `max_misses` | 4 | 0 or more | The missed markers in a row to coast through |
 | `polarity` | `:either` | `:either` or `:upright_only` | Whether a marker with all of its bits flipped counts too |
 
 ### Wide slips
-If your receiver drops or repeats whole words, set `max_slip` to their size. A slip that's found is
-reported in the same way however wide it is, and the frame after it is in the next row. A `max_slip`
-over 8 has these limits:
+If your receiver drops or repeats whole words, set `max_slip` to their size. It has to be under half
+a frame, counting the marker, so the most is 31 + 4 × `line_size` for lines of 8 bytes or less: 35 for
+one byte, and 63 for eight. A slip that's found is reported in the same way however wide it is, and the
+frame after it is in the next row. A `max_slip` over 8 has these limits:
 
 - If two places match, the nearer to the expected one counts, or the earlier if they're as near. With
   8 or less, the earlier always counts. So a look-alike in a line never beats a marker that's on time,
@@ -73,9 +74,9 @@ over 8 has these limits:
   short lines, `finish` may give out several frames.
 - If the stream ends less than 64 bits after the last frame's expected end, and those bits begin a
   perfect marker, an early slip isn't reported. A clean line that ends like a marker looks the same.
-- Losing or repeating a frame's length, give or take `max_slip`, can pass for a smaller slip. Later
-  rows are then one too low, or one too high. With lines of 8 bytes or less, one word can be enough,
-  and with the very shortest, a line that was repeated can come out twice.
+- A slip that's beyond the reach can pass for one within it, if it's a frame's length give or take
+  `max_slip`. Later rows are then one too low, or one too high, and a line that was repeated can come
+  out twice.
 - The search allows no slip, so a marker still has to recur at exactly a frame's distance.
 
 ## The format
@@ -142,7 +143,7 @@ memory takes about 4 ms. An inverted pass takes as long as an upright one.
 
 With AVX-512, as many bits of noise take 8 ms, or 60 ms if `search_tolerance` is over 6, and a stream
 of nothing but markers takes 0.5 s (bench/full_size.stet). Pushing a byte at a time takes about 0.3 s.
-Coasting through as many bits with one-byte lines and a `max_slip` of 64 takes 1.5 s.
+Coasting through as many bits with one-byte lines and a `max_slip` of 35 takes 1 s.
 
 A synchroniser holds a frame and a quarter of input and one line of output, about 2.4 KB, however
 large the chunks are. It reads a large chunk where it is, and only copies the ends.
@@ -205,8 +206,7 @@ And whatever the signal:
 - It never crashes or hangs, unless `emit` does or there's no memory for a new synchroniser's
   buffers. The one exception is a deliberate panic after 2^56 bits.
 - Its buffers keep the size that they start with, which is at most three frames and 73 bytes of
-  padding, or a byte more for one-byte lines with a `max_slip` over 56. `push`, `push_bits` and
-  `finish` never allocate, unless `emit` does.
+  padding. `push`, `push_bits` and `finish` never allocate, unless `emit` does.
 
 ## Where the proofs stop
 - On a damaged stream, the laws are about the bits that arrived, and a marker is anything within
@@ -230,13 +230,14 @@ And whatever the signal:
 These are a caller's mistakes, and no signal can cause them. Where the compiler can't rule one out,
 it's tested as the program runs, and panics.
 
-- A setting is outside its range.
+- A setting is outside its range, or `max_slip` is half a frame or more.
 - `push_bits` is asked for more bits than its chunk has.
 
 ## What's only tested
 - The frames match those of a second plain version, on generated streams with every kind of damage
   (tests/model.tests). None comes out before the chunk that decides it.
 - The caller gets `emit`'s own failure, and `emit` isn't called again before that.
+- With any settings, one slip that's within reach leaves each line in its own row, once.
 - Each default threshold holds at its edge, and rows stay aligned with the picture across a lost
   lock.
 - The built code gets through 400 million bits of each kind of signal within 30 s, and gives the

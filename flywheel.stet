@@ -19,6 +19,7 @@ pub type Tolerance = wire.Tolerance
 pub type Reach = wire.Reach
 pub type Polarity = wire.Polarity
 
+// The reach is under half a frame, or the markers of two frames could both be within it.
 pub data Settings {
   line_size: LineSize = 1024,       // the bytes in a scan line
   search_tolerance: Tolerance = 6,  // the wrong bits allowed in a marker that could be anywhere
@@ -26,7 +27,7 @@ pub data Settings {
   max_slip: Reach = 4,              // the bits to look to either side of an expected marker
   max_misses: Size = 4,             // the missed markers in a row to coast through
   polarity: Polarity = :either,     // whether to follow an inverted signal too
-}
+} where 2 * max_slip < marker_bits + 8 * line_size
 
 // The length of a frame, with its marker.
 pub fn Settings.frame_bits(self) -> Int { marker_bits + 8 * @line_size }
@@ -47,8 +48,8 @@ fn Settings.slack_bytes(self) -> Int { @line_size / 4 + 1 }
 fn Settings.window_bytes(self) -> Int {
   claim 8 * result >= 8 * @slack_bytes() + @span_bits() + @max_slip + 6
 
-  // With the line, that's three frames at most, or a byte more for the shortest at a wide reach.
-  claim result + @line_size <= 3 * (8 + @line_size) + Int(@line_size == 1 and @max_slip > 56)
+  // With the line, that's three frames at most.
+  claim result + @line_size <= 3 * (8 + @line_size)
 
   slip_bytes = if @has_wide_reach() { (@max_slip + 7) / 8 } else { 1 }
   @slack_bytes() + @line_size + 2 * marker_bytes + slip_bytes + 1

@@ -190,7 +190,7 @@ fn Tracker.close_frame(
   next = @cursor + @settings.frame_bits() + slip_of(closing)
   has_turn = closing is some(:on_time | :slipped(_)) and is_inverted_at(bits, next) != is_inverted
 
-  // A wide slip can be over half of a short frame, so it isn't counted in the distance.
+  // A wide slip can be nearly half of a short frame, so it isn't counted in the distance.
   if @has_frame {
     slip = if @settings.has_wide_reach() { slip_of(@frame.closing) } else { 0 }
     @frame.row += frames_in(@cursor - @frame.position - slip, @settings.frame_bits())

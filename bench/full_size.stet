@@ -59,7 +59,7 @@ fn run_junk(name: Str, chunk: [u8], settings: Settings) {
 
 // The most work that a reach can make, with every place tried for each of the shortest frames.
 fn run_coasting() {
-  settings = Settings { ..widest, line_size: 1, max_misses: total_bits }
+  settings = Settings { line_size: 1, max_slip: 35, max_misses: total_bits }
   var synchroniser = Synchroniser(settings), count = 0
   silence = List.filled(total_bits / 8, u8(0))
   start = Clock.monotonic()

@@ -174,11 +174,13 @@ fn receive(stream: [Bool], settings: Settings, chunk_size: fn() -> Size) -> List
 }
 
 fn any_settings(edit rng: Rng) -> Settings {
+  line_size = rng.between(1, if rng.chance(0.25) { 8 } else { 48 })
+  widest = min(31 + 4 * line_size, 64)
   Settings {
-    line_size: rng.between(1, if rng.chance(0.25) { 8 } else { 48 }),
+    line_size,
     search_tolerance: rng.between(0, 12),
     lock_tolerance: rng.between(0, 12),
-    max_slip: if rng.chance(0.5) { rng.between(0, 8) } else { rng.between(9, 64) },
+    max_slip: if rng.chance(0.5) { rng.between(0, 8) } else { rng.between(9, widest) },
     max_misses: rng.between(0, 5),
     polarity: if rng.chance(0.75) { :either } else { :upright_only },
   }

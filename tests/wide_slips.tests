@@ -9,6 +9,10 @@ import ../src/wire
 const wide = Settings { line_size: 16, max_slip: 64 }
 const sent: List<List<u8>> = letters(16)
 
+fn widest_for(line_size: LineSize) -> Settings {
+  Settings { line_size, max_slip: min(31 + 4 * line_size, 64) }
+}
+
 fn letters(line_size: Size) -> List<List<u8>> {
   "abcde".bytes.map(letter => List.filled(line_size, letter))
 }
@@ -115,16 +119,12 @@ test "a marker that moved may have twelve wrong bits, and no more" {
   }
 }
 
-test "the frame after a slip of over half a frame is in the next row" {
+test "the frame after a slip of nearly half a frame is in the next row" {
   lines = ["ocean", "coast", "hills", "cloud", "peaks"].map(line => copy line.bytes)
   stream = transmit(lines)
-  frames = receive(stream[..312] + List.filled(60, false) + stream[312..], Settings {
-    ..wide,
-    line_size: 5,
-  })
-
-  expect summary(frames) == "0@0 1@104 2@208? 3@372? 4@476"
-  expect lines_of(frames) == lines and frames[2].closing == :slipped(60)
+  frames = receive(stream[..312] + List.filled(51, false) + stream[312..], widest_for(5))
+  expect summary(frames) == "0@0 1@104 2@208? 3@363? 4@467"
+  expect lines_of(frames) == lines and frames[2].closing == :slipped(51)
 }
 
 test "a reach of 65 is refused, and the default is 4" {
@@ -183,7 +183,6 @@ test "the search allows no slip, however wide the reach" {
   expect summary(receive(dropped(transmit(), 100, 16))) == "0@176 1@368 2@560 3@752"
 }
 
-// With lines of 8 bytes or less, the marker after the next can be in reach too, and a better match.
 test "any slip in a line costs that line alone, however short it is" {
   line_size = each(1, 2, 5, 7, 8, 9, 16)
   wrong = each(0, 12)
@@ -191,13 +190,12 @@ test "any slip in a line costs that line alone, however short it is" {
   length = 64 + 8 * line_size
   var stream = transmit(lines)
   invert(edit stream[3 * length..3 * length + wrong])
-  for slip in -min(8 * line_size, 64)..=64 {
+  settings = widest_for(line_size)
+  for slip in -min(8 * line_size, settings.max_slip)..=settings.max_slip {
     if slip == 0 { continue }
     at = 3 * length + min(slip, 0)
-    frames = receive(
-      stream[..at] + List.filled(max(slip, 0), false) + stream[3 * length..],
-      Settings { ..wide, line_size },
-    )
+    frames =
+      receive(stream[..at] + List.filled(max(slip, 0), false) + stream[3 * length..], settings)
 
     expect frames[2].closing == :slipped(slip) and frames[3].opening == :slipped(slip)
     expect without_row_2(lines_of(frames)) == without_row_2(lines)
@@ -260,7 +258,7 @@ test "a wide slip is found even if the stream ends with the marker that moved" {
 }
 
 test "a clean stream's last line is trusted wherever it stops, even if it ends like a marker" {
-  line_size = each(7, 8, 16)
+  line_size = each(7, 8, 9, 16)
   var forged = List.filled(16, u8(0))
   forged.store_be64(8, each(wire.marker, ~wire.marker))
   var line = copy forged.last_items(line_size)
@@ -270,7 +268,7 @@ test "a clean stream's last line is trusted wherever it stops, even if it ends l
   if each(false, true) { invert(edit stream) }
   length = 64 + 8 * line_size
   for end in 3 * length..4 * length {
-    frames = receive(stream[..end], Settings { ..wide, line_size })
+    frames = receive(stream[..end], widest_for(line_size))
     expect lines_of(frames) == lines and not frames.any(frame => frame.is_doubtful())
   }
 }
@@ -282,7 +280,7 @@ test "so a stream that ends with a marker 63 or 64 bits early passes for clean" 
   expect summary(receive(stream[..584])) == "0@0 1@192 2@384?"
 }
 
-const shortest = Settings { ..wide, line_size: 1 }
+const shortest = widest_for(1)
 
 test "every whole frame that's still waiting comes out at the end" {
   lines = letters(1)[..4]
