@@ -68,6 +68,35 @@ pub proof fn trusted_frames_lie_between_markers(settings: Settings, stream: [Boo
   frames_are_sound(settings, stream)
 }
 
+// Whether the marker at a position is weak, and the line of the frame at `start` holds a perfect
+// one, in a polarity that's followed.
+pub spec fn is_outshone(settings: Settings, stream: [Bool], start: Int, position: Int) -> Bool {
+  require 0 <= start <= stream.size - frame_length(settings), 0 <= position <= stream.size - 64
+
+  fewest_errors(stream, position, :either) > 6
+    and any other in start + 64..=start + frame_length(settings) - 64 {
+      fewest_errors(stream, other, settings.polarity) == 0
+    }
+}
+
+// A lock can't follow weak look-alikes past perfect markers. A frame whose line holds a perfect
+// marker is never trusted if the marker after it is weak, and never slips or turns to a weak one.
+pub proof fn outshone_marker_is_not_followed(settings: Settings, stream: [Bool], frame: Cut) {
+  spec expected = frame.position + frame_length(settings)
+
+  require plain.frames(settings, stream).has(frame)
+
+  claim if is_trusted(frame) and expected + 64 <= stream.size {
+    not is_outshone(settings, stream, frame.position, expected)
+  }
+
+  claim if frame.closing is some(marker) and marker is not :missed {
+    not is_outshone(settings, stream, frame.position, expected + slip_of(marker))
+  }
+
+  frames_are_sound(settings, stream)
+}
+
 // A frame has the polarity of its own marker, unless that was missed, and only has a turn if it
 // closes with a marker of the other one. With upright only, none is inverted or has a turn.
 pub proof fn polarity_goes_by_the_markers(settings: Settings, stream: [Bool], frame: Cut) {

@@ -1,5 +1,6 @@
 // A marker with more than 6 wrong bits counts as missed if the line before it holds a perfect one.
 import flywheel { Frame, Settings, Synchroniser }
+import random
 import ../src/bits { invert, pack, unpack }
 import ../src/wire
 
@@ -53,6 +54,34 @@ test "a ramp doesn't keep a lock that the search gave to its look-alike" {
   expect frames[0].is_inverted and not frames[0].is_doubtful()
   for i, frame in frames[1..6] { expect frame.row == 1 + i and frame.closing == :missed }
   expect are_ramps(frames[6..], 7) and frames[6].position == 57_792
+}
+
+test "if a loss moves the lock to any weak look-alike, the lines that are trusted are as sent" (
+  seed: u64,
+) {
+  var rng = random.new(seed), look_alike = copy marker
+  for i in rng.sample(List.filled_by(64, i => i), rng.between(7, 12)) {
+    look_alike[i] = not look_alike[i]
+  }
+
+  if rng.chance(0.5) { invert(edit look_alike) }
+  settings = Settings {
+    line_size: rng.between(24, 48),
+    max_slip: rng.between(0, if rng.chance(0.5) { 8 } else { 31 }),
+    max_misses: rng.between(0, 4),
+  }
+
+  length = settings.frame_bits()
+  column = rng.between(64, length - 64)
+  var stream = transmit(List.filled_by(12, _ => rng.bytes(settings.line_size)))
+  for row in 0..12 { stream[row * length + column..][..64].copy_from(look_alike) }
+  lines = receive(stream, settings).map(frame => frame.line)
+  expect lines.size == 12
+
+  // The loss comes after the third marker, and leaves a look-alike where the fourth was due.
+  frames = receive(stream[..2 * length + 64] + stream[2 * length + 64 + column..], settings)
+  for frame in frames { expect frame.is_doubtful() or lines.has(frame.line) }
+  expect frames.last_items(2).map(frame => frame.line) == lines[10..]
 }
 
 // The rest send five lines, in frames of 192 bits. Row 2's line is bits 448 to 575.
