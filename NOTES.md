@@ -25,6 +25,10 @@ Each holds in both polarities.
    neighbouring rows.
 10. A reach of 8 or less gives the frames that it gave before wider ones were allowed, as soon and as
     fast.
+11. A frame whose line holds a perfect marker is never trusted if the marker after it is weak, with
+    more than 6 wrong bits. That marker counts as missed. On just those frames, this outranks rules 5
+    and 8 to 10, and the rules below on slips and turns.
+12. Rule 11 holds no frame back, and doesn't slow a clean stream.
 
 ## Other rules
 - Either polarity is followed by default. An inverted marker has all 64 bits flipped, and the same
@@ -35,7 +39,9 @@ Each holds in both polarities.
   polarity. So on a clean stream, lines that are forged to send a perfect marker put off the lock for
   as long as they last, and never give wrong frames. They don't disturb a lock that's already held.
 - The lock begins at the first of its two markers, so verifying costs no frame.
-- A lock doesn't give way to a better marker, even if a forgery has taken it.
+- A lock doesn't move to a better marker, even if a forgery has taken it. Rule 11 only gives it misses.
+- Rule 11 is applied to the one marker that's found, and no other place in reach is then tried. If the
+  stream ends before any is found, it doesn't apply.
 - A lone frame never comes out, since its marker can't be verified. The marker has to recur at exactly
   a frame's distance, so a slip in the first frame puts off the lock by a frame.
 - Settings with a reach of half a frame or more, counting the marker, are refused as they're built.
@@ -54,7 +60,7 @@ Each holds in both polarities.
 - Lines have no checksum, so two slips that cancel, or two turns, leave a line trusted.
 - A frame comes out with the last bit of the marker after it, even an early one, or once every place
   within `max_slip` has been tried. With a reach over 8, it waits for every place unless that marker
-  is on time.
+  is on time. A weak marker that counts as missed takes no longer than one that doesn't.
 - `finish` gives out the frames that are still waiting, by the places that did arrive. With a reach
   over 8, there may be several. The last frame is left out if any of it is missing. It's trusted if it
   opened on time and the stream ends before the marker after it, but is doubtful if the stream goes on

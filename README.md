@@ -50,7 +50,8 @@ spliced or partly a negative is known to pass as trusted in these cases:
 - Exactly a frame's length, or several, is lost or repeated inside it. Later rows are then off as well.
 - It's the last, and the stream ends before the marker that would show its slip or its turn. With a
   `max_slip` over 8, the same goes if it ends just after an early one, as described below.
-- Lines are forged to send a marker, and noise in the true ones lets the forgery take the lock.
+- The picture has a look-alike of the marker in line after line, forged or by chance, and noise or a
+  slip gives it the lock. "Weak markers" says when it can keep it.
 
 | Setting | Default | Range | What it is |
 |-|-|-|-|
@@ -61,6 +62,17 @@ spliced or partly a negative is known to pass as trusted in these cases:
 | `max_misses` | 4 | 0 or more | The missed markers in a row to coast through |
 | `polarity` | `:either` | `:either` or `:upright_only` | Whether a marker with all of its bits flipped counts too |
 
+### Weak markers
+A marker is weak if it has more than 6 wrong bits. If the one that's found after a frame is weak, and
+that frame's line holds a perfect marker, the weak one is *outshone*, and counts as missed. The perfect
+one has to lie wholly inside the line as it was received, at any bit offset, in a polarity that's
+followed. No slip or turn is reported, the lock coasts, and too many misses in a row lose it. That frees
+a lock that has strayed to a look-alike in the picture, such as a test ramp can have. It has these limits:
+
+- A look-alike that isn't weak can still keep the lock, and its lines are then wrong and trusted. So
+  can a weak one that overlaps the true marker, or while the true markers have wrong bits too.
+- Lines that are forged to send a perfect marker can cost a lock whose true markers are weak.
+
 ### Wide slips
 If your receiver drops or repeats whole words, set `max_slip` to their size. It has to be under half
 a frame, counting the marker, so the most is 31 + 4 × `line_size` for lines of 8 bytes or less: 35 for
@@ -68,8 +80,8 @@ one byte, and 63 for eight. A slip that's found is reported in the same way howe
 frame after it is in the next row. A `max_slip` over 8 has these limits:
 
 - If two places match, the nearer to the expected one counts, or the earlier if they're as near. With
-  8 or less, the earlier always counts. So a look-alike in a line never beats a marker that's on time,
-  but it can beat one that slipped further, or stand in for one that's ruined.
+  8 or less, the earlier always counts. So a look-alike in a line never draws the lock from a marker
+  that's on time, but it can beat one that slipped further, or stand in for one that's ruined.
 - Unless the next marker is on time, a frame waits until every place in reach has arrived. So with
   short lines, `finish` may give out several frames.
 - If the stream ends less than 64 bits after the last frame's expected end, and those bits begin a
@@ -143,7 +155,8 @@ memory takes about 4 ms. An inverted pass takes as long as an upright one.
 
 With AVX-512, as many bits of noise take 8 ms, or 60 ms if `search_tolerance` is over 6, and a stream
 of nothing but markers takes 0.5 s (bench/full_size.stet). Pushing a byte at a time takes about 0.3 s.
-Coasting through as many bits with one-byte lines and a `max_slip` of 35 takes 1 s.
+Coasting through as many bits with one-byte lines and a `max_slip` of 35 takes 1 s. If every marker
+is weak and every line is full of look-alikes, it takes 0.1 s.
 
 A synchroniser holds a frame and a quarter of input and one line of output, about 2.4 KB, however
 large the chunks are. It reads a large chunk where it is, and only copies the ends.
@@ -174,6 +187,8 @@ polarity that's followed:
 - **Doubt.** A frame is only trusted if it begins with a marker of its own polarity, and there's
   another such exactly a frame later or the stream ends first. One that the lock realigned to is
   doubtful.
+- **Weak markers.** A frame whose line holds a perfect marker is never trusted if all of the marker
+  after it arrives and is weak. Nor does it report a slip or a turn to a weak one.
 - **Slips.** A slip that's found, however wide, makes the frames on both sides of it doubtful, and
   puts them in neighbouring rows.
 - **Polarity.** A frame has its own marker's polarity. If that was missed, it has the polarity of the
@@ -183,10 +198,11 @@ polarity that's followed:
   same polarity. A marker that does, with nothing as good in between, begins a frame however bad the
   signal was before, unless an earlier lock gives out a frame across it.
 - **Keeping it.** After a marker that's found, or up to `max_misses` misses in a row, the next frame
-  comes out if all of it arrives.
+  comes out if all of it arrives. A marker that's outshone is one of those misses.
 - **Losing it.** No more than `max_misses` frames in a row begin without a marker.
 - **Measuring a slip.** A slip of up to `max_slip` bits is measured exactly, if all of the marker after
-  it arrives and is within `lock_tolerance`. With the default settings there's no exception. Otherwise:
+  it arrives and is within `lock_tolerance`, unless it's outshone, and then it's missed. With the
+  default settings there's no other exception. Otherwise:
   - With a `max_slip` of 6 to 8, a late marker can lose to an earlier match of the other polarity. That
     takes `:either` and a `lock_tolerance` over 10.
   - With a `max_slip` over 8, a marker can lose to a match that's nearer to the expected place, or as
@@ -197,9 +213,10 @@ These two are proved for `:either`:
 - **Inverting.** If you invert every bit of any stream, however damaged, you get the same frames with
   only their polarity changed.
 - **Turning.** Say that the lock is held, the frame before has come out, and the next marker is going
-  to be on time in the lock's polarity. If the signal turns inside the line, that frame has a turn and
-  is doubtful. The frames before it are unchanged, and those after it change only in polarity. So on a
-  clean stream, a turn in any line but the first or the last spoils that line alone, and marks it.
+  to be on time in the lock's polarity, and isn't outshone with the turn or without it. If the signal
+  turns inside the line, that frame has a turn and is doubtful. The frames before it are unchanged, and
+  those after it change only in polarity. So on a clean stream, a turn in any line but the first or the
+  last spoils that line alone, and marks it.
 
 And whatever the signal:
 
@@ -237,6 +254,8 @@ it's tested as the program runs, and panics.
 - The frames match those of a second plain version, on generated streams with every kind of damage
   (tests/model.tests). None comes out before the chunk that decides it.
 - The caller gets `emit`'s own failure, and `emit` isn't called again before that.
+- A lock that a loss has moved to a weak look-alike trusts none of its lines, and returns to the true
+  markers if those are perfect.
 - With any settings, one slip that's within reach leaves each line in its own row, once.
 - Each default threshold holds at its edge, and rows stay aligned with the picture across a lost
   lock.

@@ -152,7 +152,8 @@ pub spec fn is_forestalled(
 }
 
 // A slip that's within reach is measured exactly once all of the marker after it has arrived, even
-// if that's damaged. A marker only counts as missed, or as yet to come, if there's none in reach.
+// if that's damaged. A marker only counts as yet to come if there's none in reach, and as missed
+// if there's none or it's outshone.
 pub proof fn markers_in_reach_are_found(
   settings: Settings,
   stream: [Bool],
@@ -171,8 +172,17 @@ pub proof fn markers_in_reach_are_found(
   // A wide reach takes a stream for clean if it stops inside a perfect marker that's on time.
   require settings.max_slip <= 8 or not ends_inside_marker(stream, expected, frame.is_inverted)
 
-  claim frame.closing == if slip == 0 { Marker.on_time } else { Marker.slipped(slip) }
-  claim frame.has_turn == (is_inverted != frame.is_inverted)
+  spec counts = not is_outshone(settings, stream, frame.position, expected + slip)
+  claim frame.closing
+    == if not counts {
+      Marker.missed
+    } else if slip == 0 {
+      Marker.on_time
+    } else {
+      Marker.slipped(slip)
+    }
+
+  claim frame.has_turn == (counts and is_inverted != frame.is_inverted)
 
   frames_are_sound(settings, stream)
   if settings.max_slip <= 8 {
@@ -293,9 +303,9 @@ pub proof fn inverting_changes_only_polarity(settings: Settings, stream: [Bool])
 }
 
 // Say that the bits `before` leave it locked in frame `i`, and that the next marker is due to come
-// on time in the same polarity. If the signal turns there, that frame is doubtful, and no other
-// changes but for its polarity. So on a clean stream, all the others still come out as sent and
-// trusted.
+// on time in the same polarity, and isn't outshone with the turn or without it. If the signal turns
+// there, that frame is doubtful, and no other changes but for its polarity. So on a clean stream,
+// all the others still come out as sent and trusted.
 pub proof fn turn_spoils_one_line(
   settings: Settings,
   before: [Bool],
@@ -309,6 +319,8 @@ pub proof fn turn_spoils_one_line(
   require settings.polarity is :either, state.lock == lock
   require before.size <= next <= before.size + after.size - 64
   require errors_as(before + after, next, lock.is_inverted) <= settings.lock_tolerance
+  require not is_outshone(settings, before + after, state.cursor, next)
+  require not is_outshone(settings, before + inverted(after), state.cursor, next)
 
   spec frames = plain.frames(settings, before + after)
   spec turned = plain.frames(settings, before + inverted(after))

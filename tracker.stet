@@ -158,8 +158,8 @@ fn Tracker.advance(edit self, bits: Stretch) -> Bool {
   if @mode is :searching { @search(bits) }
   spec before = @state()
   :locked(opening, misses, is_inverted) = @mode else return false
-  closing = @look_for_marker(bits, @cursor + @settings.frame_bits()) else return false
-  @close_frame(bits, opening, closing, misses, is_inverted)
+  found = @look_for_marker(bits, @cursor + @settings.frame_bits()) else return false
+  @close_frame(bits, opening, found, misses, is_inverted)
   prove plain.step(@settings, bits.stream, before) == @state()
   proof plain.steps_join(@settings, bits.stream, (old self).state(), before, @state())
   true
@@ -170,13 +170,13 @@ fn Tracker.close_frame(
   edit self,
   bits: Stretch,
   opening: Marker,
-  closing: Marker?,
+  found: Marker?,
   misses: Size,
   is_inverted: Bool,
 ) {
-  require bits.start <= @cursor, slip_of(closing).abs() <= @settings.max_slip
+  require bits.start <= @cursor, slip_of(found).abs() <= @settings.max_slip
   require @cursor + @settings.frame_bits() <= bits.end
-  require closing is none or @cursor + @settings.span_bits() + slip_of(closing) <= bits.end
+  require found is none or @cursor + @settings.span_bits() + slip_of(found) <= bits.end
   proved require @mode == :locked(opening, misses, is_inverted)
   claim @frames_cut == old @frames_cut + [@frame]
   claim @state() == plain.closed(
@@ -184,11 +184,19 @@ fn Tracker.close_frame(
     bits.stream,
     (old self).state(),
     plain.Lock { opening, misses, is_inverted },
-    closing,
+    plain.unless_outshone(@settings, bits.stream, old @cursor, found),
   )
 
-  next = @cursor + @settings.frame_bits() + slip_of(closing)
-  has_turn = closing is some(:on_time | :slipped(_)) and is_inverted_at(bits, next) != is_inverted
+  expected = @cursor + @settings.frame_bits()
+  var closing = found, next = expected + slip_of(found), has_turn = false
+  if found is some(:on_time | :slipped(_)) {
+    // A weak marker that's outshone by one in the line is likelier to be part of the picture.
+    if is_weak_at(bits, next) and @holds_perfect_marker(bits) {
+      (closing, next) = (:missed, expected)
+    } else {
+      has_turn = is_inverted_at(bits, next) != is_inverted
+    }
+  }
 
   // A wide slip can be nearly half of a short frame, so it isn't counted in the distance.
   if @has_frame {
@@ -206,6 +214,16 @@ fn Tracker.close_frame(
   @frames_cut = proof_only(@frames_cut + [@frame])
   @cursor = next
   @mode = mode_after(closing, misses, @settings.max_misses, is_inverted != has_turn)
+}
+
+// Whether a perfect marker lies wholly inside the line of the frame at the cursor.
+fn Tracker.holds_perfect_marker(self, bits: Stretch) -> Bool {
+  require bits.start <= @cursor, @cursor + @settings.frame_bits() <= bits.end
+  claim result == plain.holds_perfect_marker(@settings, bits.stream, @cursor)
+
+  first = @cursor + marker_bits
+  last = @cursor + @settings.frame_bits() - marker_bits
+  first <= last and bits.find_marker(first, last + 1, 0, @settings.polarity) is not none
 }
 
 // Tries each place within reach of an expected marker. Returns none if more input could change the
@@ -282,8 +300,8 @@ fn Tracker.wind_down(edit self, bits: Stretch) -> Bool {
 
   has_frame = @has_whole_frame(bits)
   if has_frame and @mode is :locked(opening, misses, is_inverted) {
-    closing = @marker_at_end(bits, @cursor + @settings.frame_bits(), is_inverted)
-    @close_frame(bits, opening, closing, misses, is_inverted)
+    found = @marker_at_end(bits, @cursor + @settings.frame_bits(), is_inverted)
+    @close_frame(bits, opening, found, misses, is_inverted)
     prove plain.last_step(@settings, bits.stream, (old self).state()) == @state()
   }
 
@@ -391,6 +409,14 @@ fn is_inverted_at(bits: Stretch, position: Int) -> Bool {
   claim result == plain.is_inverted_at(bits.stream, position)
 
   wrong_bits(bits.word_at(position)) > marker_bits / 2
+}
+
+// Whether a marker that has been found is weak, whichever its polarity.
+fn is_weak_at(bits: Stretch, position: Int) -> Bool {
+  require bits.start <= position <= bits.end - marker_bits
+  claim result == (fewest_errors(bits.stream, position, :either) > 6)
+
+  fewest_wrong_bits(bits.word_at(position), :either) > wire.strong_tolerance
 }
 
 // The whole number of frames that's nearest to a distance in bits.

@@ -72,6 +72,23 @@ fn run_coasting() {
   check(count == 2 + total_bits / settings.frame_bits(), "lines were lost")
 }
 
+// Every line has to be searched for a perfect marker, and is packed with ones that have a wrong
+// bit.
+fn run_weak_markers() {
+  var synchroniser = Synchroniser(), trusted = 0
+  line = List.filled_by(usual.line_size, i => (marker ^ 1).be_bytes()[i % 8])
+  count = total_bits / usual.frame_bits()
+  start = Clock.monotonic()
+  for row in 0..count {
+    sent = concat([(if row == 0 { marker } else { marker ^ 0xfff }).be_bytes(), line])
+    synchroniser.push(sent, frame => trusted += Int(not frame.is_doubtful()))
+  }
+
+  synchroniser.finish(frame => trusted += Int(not frame.is_doubtful()))
+  report("weak markers and look-alikes", Clock.monotonic() - start)
+  check(trusted == count, "lines were lost or doubted")
+}
+
 // A push mustn't take longer just because the frames are long.
 fn run_trickle() {
   var synchroniser = Synchroniser(Settings { line_size: 1_000_000 })
@@ -91,6 +108,7 @@ fn main() {
   run_frames("frames with turns", inverted_count: 32)
   run_frames("frames with wide slips", extra: 64, settings: widest)
   run_coasting()
+  run_weak_markers()
 
   var rng = random.new(2)
   noise = rng.bytes(1 << 20)

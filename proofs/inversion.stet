@@ -106,6 +106,8 @@ proof fn step_is_mirrored(
       lock.is_inverted,
     )
     closing_is_the_same(settings, stream, other, expected, lock.is_inverted)
+    prove plain.holds_perfect_marker(settings, other, state.cursor)
+      == plain.holds_perfect_marker(settings, stream, state.cursor)
     closing_marker_is_there(settings, stream, expected, lock.is_inverted)
   }
 }
@@ -151,6 +153,8 @@ proof fn turn_is_followed(
   require settings.polarity is :either, state.lock == lock
   require are_opposite(stream, other, expected), expected + 64 <= stream.size
   require errors_as(stream, expected, lock.is_inverted) <= settings.lock_tolerance
+  require not is_outshone(settings, stream, state.cursor, expected)
+  require not is_outshone(settings, other, state.cursor, expected)
 
   spec frames = outcome(settings, stream, state)
   spec turned = outcome(settings, other, state)

@@ -15,10 +15,15 @@ spec fn is_faithful(settings: Settings, stream: [Bool], frame: Cut) -> Bool {
       == (frame.closing is some(marker)
         and marker is not :missed
         and has_marker(settings, stream, expected + slip_of(marker), not frame.is_inverted))
-    and frame.closing == closing_at(settings, stream, expected, frame.is_inverted)
+    and frame.closing == plain.unless_outshone(
+      settings,
+      stream,
+      frame.position,
+      closing_at(settings, stream, expected, frame.is_inverted),
+    )
 }
 
-// What closes a frame, whether or not the stream ends near it.
+// What's found after a frame, whether or not the stream ends near it.
 spec fn closing_at(
   settings: Settings,
   stream: [Bool],
@@ -43,12 +48,13 @@ spec fn any_step(settings: Settings, stream: [Bool], state: State) -> State? {
   lock = state.lock else return plain.search(settings, stream, state)
   expected = state.cursor + frame_length(settings)
   if expected > stream.size { return none }
+  found = closing_at(settings, stream, expected, lock.is_inverted)
   plain.closed(
     settings,
     stream,
     state,
     lock,
-    closing_at(settings, stream, expected, lock.is_inverted),
+    plain.unless_outshone(settings, stream, state.cursor, found),
   )
 }
 

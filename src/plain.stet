@@ -67,8 +67,42 @@ pub spec fn step(settings: Settings, stream: [Bool], state: State) -> State? {
   }
 
   lock = state.lock else return search(settings, stream, state)
-  closing = try marker_near(settings, stream, state.cursor + frame_length(settings))
-  closed(settings, stream, state, lock, closing)
+  found = try marker_near(settings, stream, state.cursor + frame_length(settings))
+  closed(settings, stream, state, lock, unless_outshone(settings, stream, state.cursor, found))
+}
+
+// What a marker that's found after the frame at `start` counts as. One with more than 6 wrong bits
+// is missed if the frame's line holds a perfect one.
+pub spec fn unless_outshone(
+  settings: Settings,
+  stream: [Bool],
+  start: Int,
+  found: Marker?,
+) -> Marker? {
+  require 0 <= start <= stream.size - frame_length(settings)
+  require if found is some(marker) {
+    start + frame_length(settings) + slip_of(marker) + 64 <= stream.size
+  }
+
+  if found is some(marker)
+      and marker is not :missed
+      and fewest_errors(stream, start + frame_length(settings) + slip_of(marker), :either) > 6
+      and holds_perfect_marker(settings, stream, start) {
+    return :missed
+  }
+
+  found
+}
+
+// Whether a perfect marker lies wholly inside the line of the frame at `start`.
+pub spec fn holds_perfect_marker(settings: Settings, stream: [Bool], start: Int) -> Bool {
+  opaque
+
+  require 0 <= start <= stream.size - frame_length(settings)
+
+  any position in start + 64..=start + frame_length(settings) - 64 {
+    fewest_errors(stream, position, settings.polarity) == 0
+  }
 }
 
 // Cuts the frame at the cursor, and follows the marker that closes it, if there's one.
@@ -80,7 +114,7 @@ pub spec fn closed(
   marker: Marker?,
 ) -> State {
   require state.cursor + frame_length(settings) <= stream.size
-  require if marker is some(found) {
+  require if marker is some(found) and found is not :missed {
     state.cursor + frame_length(settings) + slip_of(found) + 64 <= stream.size
   }
 
@@ -271,7 +305,8 @@ pub spec fn last_step(settings: Settings, stream: [Bool], state: State) -> State
   lock = try state.lock
   expected = state.cursor + frame_length(settings)
   if expected > stream.size { return none }
-  closed(settings, stream, state, lock, marker_at_end(settings, stream, expected, lock.is_inverted))
+  found = marker_at_end(settings, stream, expected, lock.is_inverted)
+  closed(settings, stream, state, lock, unless_outshone(settings, stream, state.cursor, found))
 }
 
 // What closes a frame if the stream ends too soon for `marker_near` to tell.

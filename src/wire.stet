@@ -20,6 +20,9 @@ pub const max_reach = 64
 // polarity. Beyond it, a line's own bits can pass for one, even beside a perfect marker.
 pub const narrow_reach = 8
 
+// A marker with more wrong bits than this is weak.
+pub const strong_tolerance = 6
+
 // Which markers count. An inverted one has all of its bits flipped.
 pub type Polarity = either | upright_only
 

@@ -61,6 +61,18 @@ fn plain_marker(
   (if expected + 64 <= stream.size { :missed } else { none }, false)
 }
 
+// Whether a marker that's found after the frame at a position is weak, and its line holds a perfect
+// one.
+fn is_outshone(stream: [Bool], at: Int, found: Marker?, settings: Settings) -> Bool {
+  if found is none | some(:missed) { return false }
+  end = at + 64 + 8 * settings.line_size
+  next = end + if found is some(:slipped(slip)) { slip } else { 0 }
+  if errors_at(stream, next, false) <= 6 or errors_at(stream, next, true) <= 6 { return false }
+  any other in at + 64..=end - 64 {
+    polarities(settings).any(way => errors_at(stream, other, way) == 0)
+  }
+}
+
 fn plain_line(bits: [Bool]) -> List<u8> {
   bytes = pack(bits)
   List.filled_by(bytes.size, i => bytes[i] ^ u8((i + 1) * (i + 1) * 0x9e37_79b1 / (1 << 24) % 256))
@@ -74,7 +86,8 @@ fn plain_frames(stream: [Bool], settings: Settings) -> List<Frame> {
     var opening = Marker.on_time, misses = 0, is_inverted = found.1
     while misses <= settings.max_misses {
       if at + length > stream.size { return frames }
-      (closing, has_turn) = plain_marker(stream, at + length, is_inverted, settings)
+      var (closing, has_turn) = plain_marker(stream, at + length, is_inverted, settings)
+      if is_outshone(stream, at, closing, settings) { (closing, has_turn) = (:missed, false) }
       row = frames.last().map(last => row_after(last, at, settings)) else 0
       line = plain_line(stream[at + 64..at + length].map(bit => bit != is_inverted))
       frames.push(Frame { row, position: at, opening, closing, line, is_inverted, has_turn })
@@ -122,6 +135,11 @@ fn rough_stream(edit rng: Rng, settings: Settings) -> List<Bool> {
         stream[at..at + 64].copy_from(damaged_marker(edit rng, rng.below(8)))
         if at % 2 == 1 { invert(edit stream[at..at + 64]) }
       }
+      4 if line_size >= 8 => {
+        at = stream.size - rng.between(64, 8 * line_size)
+        stream[at..at + 64].copy_from(marker)
+        if rng.chance(0.5) { invert(edit stream[at..at + 64]) }
+      }
       else => {}
     }
   }
@@ -137,15 +155,17 @@ fn rough_stream(edit rng: Rng, settings: Settings) -> List<Bool> {
   stream
 }
 
-// How much of the stream it takes to know what closes a frame.
-fn decided_at(frame: Frame, settings: Settings) -> Int {
-  reach = match frame.closing {
+// How much of the stream it takes to know what closes a frame. A marker that's outshone takes no
+// longer than if it had counted.
+fn decided_at(frame: Frame, stream: [Bool], settings: Settings) -> Int {
+  expected = frame.position + 64 + 8 * settings.line_size
+  reach = match plain_marker(stream, expected, frame.is_inverted, settings).0 {
     some(:on_time) | none => 0
     some(:slipped(slip)) if settings.max_slip <= 8 => slip
     some(:slipped(_) | :missed) => settings.max_slip
   }
 
-  frame.position + 64 + 8 * settings.line_size + 64 + reach
+  expected + 64 + reach
 }
 
 // Also checks that each frame comes out with the chunk that decides it and those before it, and
@@ -155,7 +175,7 @@ fn receive(stream: [Bool], settings: Settings, chunk_size: fn() -> Size) -> List
   while at < stream.size {
     size = min(chunk_size(), stream.size - at)
     synchroniser.push_bits(pack(stream[at..at + size]), size, frame => {
-      due_at = max(due_at, decided_at(frame, settings))
+      due_at = max(due_at, decided_at(frame, stream, settings))
       expect at < due_at <= at + size
       frames.push(frame)
     })
@@ -165,7 +185,7 @@ fn receive(stream: [Bool], settings: Settings, chunk_size: fn() -> Size) -> List
   }
 
   synchroniser.finish(frame => {
-    due_at = max(due_at, decided_at(frame, settings))
+    due_at = max(due_at, decided_at(frame, stream, settings))
     expect due_at > stream.size
     frames.push(frame)
   })

@@ -224,11 +224,18 @@ fn forged_line(word: u64) -> List<u8> {
 }
 
 test "look-alikes in reach don't draw the lock from a marker that's on time, even a damaged one" {
-  lines = sent[..1] + List.filled(3, forged_line(each(wire.marker, ~wire.marker))) + sent[4..]
+  flaw: u64 = each(0, 1)
+  wrong = each(0, 6, 12)
+  forged = forged_line(each(wire.marker, ~wire.marker) ^ flaw)
+  lines = sent[..1] + List.filled(3, forged) + sent[4..]
   var stream = transmit(lines)
-  invert(edit stream[576..576 + each(0, 12)])
+  invert(edit stream[576..576 + wrong])
   frames = receive(stream)
-  expect summary(frames) == "0@0 1@192 2@384 3@576 4@768" and lines_of(frames) == lines
+
+  // A perfect look-alike makes a weak marker a miss.
+  doubt = if flaw == 0 and wrong == 12 { "?" } else { "" }
+  expect summary(frames) == "0@0 1@192 2@384{doubt} 3@576{doubt} 4@768"
+  expect lines_of(frames) == lines
 }
 
 test "after a slip, the nearest match counts, or the earlier of two as near" {

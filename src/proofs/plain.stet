@@ -157,6 +157,8 @@ proof fn step_stays(settings: Settings, short: [Bool], long: [Bool], state: Stat
 
   if state.lock is some(lock) and state.cursor + frame_length(settings) <= short.size {
     line_stays(short, long, state.cursor + 64, settings.line_size, lock.is_inverted)
+    prove holds_perfect_marker(settings, short, state.cursor)
+      == holds_perfect_marker(settings, long, state.cursor)
   }
 }
 
