@@ -150,8 +150,8 @@ memory takes about 4 ms. An inverted pass takes as long as an upright one.
 
 | Pushed in | With AVX-512 | With AVX2 |
 |-|-|-|
-| Chunks of 4 to 64 KB | 6 ms | 9 ms |
-| Packets of 16 to 256 bytes | 10 ms | 14 ms |
+| Chunks of 4 to 64 KB | 6 ms | 10 ms |
+| Packets of 16 to 256 bytes | 10 ms | 15 ms |
 
 With AVX-512, as many bits of noise take 8 ms, or 60 ms if `search_tolerance` is over 6, and a stream
 of nothing but markers takes 0.5 s (bench/full_size.stet). Pushing a byte at a time takes about 0.3 s.

@@ -63,11 +63,20 @@ pub fn find_marker(
   claim is_first_marker(result, bytes, from, to, tolerance, polarity)
   claim same as plain_find_marker
 
-  if tolerance <= sieves.max_wrong_nibbles {
+  if tolerance == 0 {
+    find_perfect(bytes, from, to, polarity)
+  } else if tolerance <= sieves.max_wrong_nibbles {
     find_by_nibbles(bytes, from, to, tolerance, polarity)
   } else {
     find_by_bits(bytes, from, to, tolerance, polarity)
   }
+}
+
+simd fn find_perfect(bytes: [u8], from: Size, to: Size, polarity: Polarity) -> Size? {
+  require to / 8 + padding < bytes.size
+  claim is_first_marker(result, bytes, from, to, 0, polarity)
+
+  sift(bytes, from, to, 0, polarity, block => sieves.by_first_nibbles(block, polarity))
 }
 
 simd fn find_by_nibbles(

@@ -104,6 +104,42 @@ pub inline fn by_nibbles(block: [u8], polarity: Polarity) -> u64 {
   masks.bitmask_x64(k => majority(fours_h[k], fours_i[k], fours_j[k]) != 0)
 }
 
+// The quickest sieve, for a perfect marker. It asks for six nibbles to be exactly right, and noise
+// gets through at one offset in 262,000.
+pub inline fn by_first_nibbles(block: [u8], polarity: Polarity) -> u64 {
+  require block.size == block_size
+  claim keeps_markers(result, block, 0, polarity)
+
+  a = all_of(matches(block, 0, polarity), matches(block, 1, polarity), matches(block, 2, polarity))
+  b = all_of(matches(block, 3, polarity), matches(block, 4, polarity), matches(block, 5, polarity))
+  prove every k in 0..lanes {
+    every phase in 0..8 {
+      if may_be_marker(sampled_errors(block, k, phase, sampled_nibbles), 0, polarity) {
+        (a[k] & b[k]) != 0
+      }
+    }
+  } by {
+    unfold sampled_errors(block, k, phase, sampled_nibbles) 15
+    two_set_overlap(a[k], b[k], phase)
+  }
+
+  masks.bitmask_x64(k => (a[k] & b[k]) != 0)
+}
+
+// The phases that all three have in each lane.
+inline fn all_of(a: Row, b: Row, c: Row) -> Row {
+  claim every k in 0..lanes {
+    every phase in 0..8 {
+      digit(result[k], phase)
+        == min(digit(a[k], phase), min(digit(b[k], phase), digit(c[k], phase)))
+    }
+  }
+
+  var row = [u8(0); lanes]
+  for k in 0..lanes { row[k] = a[k] & b[k] & c[k] }
+  row
+}
+
 // For each polarity, each nibble and each of its 16 values, a bit for each phase that expects that
 // value.
 const phases_expecting = [list_phases(:either), list_phases(:upright_only)]

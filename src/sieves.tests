@@ -22,3 +22,12 @@ test "the quick sieve keeps a marker with any six nibbles wrong, and none with s
     expect is_kept == (spoiled.count_ones() <= max_wrong_nibbles)
   }
 }
+
+test "the quickest sieve keeps a marker just if its first six nibbles are right" {
+  (polarity, is_inverted) = each((Polarity.upright_only, false), (Polarity.either, true))
+  phase = each(0..8)
+  for spoiled in 0..256 {
+    block = spoiled_block(phase, u16(spoiled)).map(byte => if is_inverted { ~byte } else { byte })
+    expect (by_first_nibbles(block, polarity) & 1 == 1) == (spoiled % 64 == 0)
+  }
+}

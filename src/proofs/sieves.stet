@@ -12,6 +12,7 @@ pub spec fn sampled_value(bytes: [u8], at: Int, nibble: Nibble) -> u8 {
 
 spec fn errors_in_nibble(bytes: [u8], at: Int, phase: Phase, nibble: Nibble) -> Int {
   require 0 <= at, at + 7 < bytes.size
+  claim result <= 4
 
   (sampled_value(bytes, at, nibble) ^ expected_value(nibble, phase)).count_ones()
 }
@@ -66,6 +67,10 @@ proof fn errors_are_listed(phase: Phase, nibble: Nibble) {
 
 proof fn two_set_majority(a: u8, b: u8, c: u8, phase: Phase) {
   claim if digit(a, phase) + digit(b, phase) + digit(c, phase) >= 2 { majority(a, b, c) != 0 }
+}
+
+proof fn two_set_overlap(a: u8, b: u8, phase: Phase) {
+  claim if digit(a, phase) + digit(b, phase) == 2 { (a & b) != 0 }
 }
 
 // What a word that begins in a phase has in one of the sampled nibbles.
