@@ -29,6 +29,7 @@ Each holds in both polarities.
     more than 6 wrong bits. That marker counts as missed. On just those frames, this outranks rules 5
     and 8 to 10, and the rules below on slips and turns.
 12. Rule 11 holds no frame back, and doesn't slow a clean stream.
+13. `stet prove deps` passes in my own project, with nothing copied by hand.
 
 ## Other rules
 - Either polarity is followed by default. An inverted marker has all 64 bits flipped, and the same

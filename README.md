@@ -236,7 +236,7 @@ And whatever the signal:
   frame is only tested.
 - Claims about `emit` are proved for the closures that this package passes, some of which fail. Your
   own `stet prove` goes through the package's main claims again, which takes about half a minute the
-  first time.
+  first time. `stet prove deps` proves them all, in about a minute and a half.
 - The laws are about one stream, from a new synchroniser to its `finish`. For what's pushed after
   `finish`, it's proved that each call follows the plain rules and that frames stay in order.
 - The code and the claims share the marker's constant, which a test compares with the one above.
@@ -261,4 +261,6 @@ it's tested as the program runs, and panics.
   lock.
 - The built code gets through 400 million bits of each kind of signal within 30 s, and gives the
   frames that it gave before it was tuned, from upright or inverted passes (test/).
-- A project that adds the package can prove and run the example above.
+- A project that adds the package can prove and run the example above. The scripts in slow/, which
+  have to be run by hand, check that it can prove all of the package's claims too.
+- The simulated pass prints the tables above, and counts just the lines that come out whole.

@@ -30,7 +30,7 @@ pub data Refused {}
 claim before accept(_, _) inside Outlet.give { not accept called }
 
 // Only an export or a main can have such a rule.
-export fn make_every_call(bytes: [u8], bit_count: Size, bad_row: Int) fails Refused {
+export fn make_every_call(bytes: [u8], bit_count: Size, bad_row: Int) {
   require bit_count <= 8 * bytes.size
 
   var synchroniser = Synchroniser()
@@ -40,14 +40,15 @@ export fn make_every_call(bytes: [u8], bit_count: Size, bad_row: Int) fails Refu
 }
 
 // Second, no call of `give` goes without a call of `emit`. Nor is a failure of `emit` ever hidden.
-//
-// The proofs for `push` and `push_bits` follow `accept` through every loop, which is at the limit
-// of the search. Keep their files in proofs/found/, since even `--thorough` may fail without them.
 fn push_and_accept(edit synchroniser: Synchroniser, bytes: [u8], bad_row: Int) {
-  claim accept.calls.size == Outlet.give.calls.size
-  claim fails == (accept failed _)
+  claim before call_ends(_) { accept.calls.size == Outlet.give.calls.size }
+  claim before call_ends(has_failed) { has_failed == (accept failed _) }
 
-  synchroniser.push(bytes, frame => accept(frame, bad_row))
+  synchroniser.push(bytes, frame => accept(frame, bad_row)) catch _ {
+    return call_ends(has_failed: true)
+  }
+
+  call_ends(has_failed: false)
 }
 
 fn push_bits_and_accept(
@@ -57,18 +58,30 @@ fn push_bits_and_accept(
   bad_row: Int,
 ) {
   require bit_count <= 8 * bytes.size
-  claim accept.calls.size == Outlet.give.calls.size
-  claim fails == (accept failed _)
+  claim before call_ends(_) { accept.calls.size == Outlet.give.calls.size }
+  claim before call_ends(has_failed) { has_failed == (accept failed _) }
 
-  synchroniser.push_bits(bytes, bit_count, frame => accept(frame, bad_row))
+  synchroniser.push_bits(bytes, bit_count, frame => accept(frame, bad_row)) catch _ {
+    return call_ends(has_failed: true)
+  }
+
+  call_ends(has_failed: false)
 }
 
 fn finish_and_accept(edit synchroniser: Synchroniser, bad_row: Int) {
-  claim accept.calls.size == Outlet.give.calls.size
-  claim fails == (accept failed _)
+  claim before call_ends(_) { accept.calls.size == Outlet.give.calls.size }
+  claim before call_ends(has_failed) { has_failed == (accept failed _) }
 
-  synchroniser.finish(frame => accept(frame, bad_row))
+  synchroniser.finish(frame => accept(frame, bad_row)) catch _ {
+    return call_ends(has_failed: true)
+  }
+
+  call_ends(has_failed: false)
 }
+
+// Marks the end of a call, so that those claims can be rules. A rule is far easier to prove through
+// the loops, which matters since a project that adds the package doesn't get proofs/found/.
+fn call_ends(has_failed: Bool) { _ = has_failed }
 
 // Third, `give` records the frame that it hands over.
 pub fn give_one(edit outlet: Outlet, frame: Frame, edit received: List<Frame>) {
