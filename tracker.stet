@@ -160,6 +160,8 @@ fn Tracker.advance(edit self, bits: Stretch) -> Bool {
   :locked(opening, misses, is_inverted) = @mode else return false
   found = @look_for_marker(bits, @cursor + @settings.frame_bits()) else return false
   @close_frame(bits, opening, found, misses, is_inverted)
+
+  // Finding the marker and closing the frame make one step of the plain rules.
   prove plain.step(@settings, bits.stream, before) == @state()
   proof plain.steps_join(@settings, bits.stream, (old self).state(), before, @state())
   true

@@ -121,6 +121,7 @@ proof fn lock_follows_true_markers(
 
   if any_step(settings, stream, state) is some(next) {
     if next.lock is none {
+      // The lock is only let go at the end of the stream.
       plain.nothing_is_left(settings, stream, next)
     } else {
       lock_follows_true_markers(settings, stream, next, lines, tail_size)

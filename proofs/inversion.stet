@@ -131,6 +131,8 @@ proof fn outcome_is_mirrored(
   )
 
   step_is_mirrored(settings, stream, other, state, mirror)
+
+  // Each stream's outcome is that of its next step.
   outcome_goes_by_steps(settings, stream, state)
   outcome_goes_by_steps(settings, other, mirror)
   if any_step(settings, stream, state) is some(next)
