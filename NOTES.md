@@ -27,7 +27,7 @@ Each holds in both polarities.
     fast.
 11. A frame whose line holds a perfect marker is never trusted if the marker after it is weak, with
     more than 6 wrong bits. That marker counts as missed. On just those frames, this outranks rules 5
-    and 8 to 10, and the rules below on slips and turns.
+    and 8 to 10, and the rules below on slips, turns and misses.
 12. Rule 11 holds no frame back, and doesn't slow a clean stream.
 13. `stet prove deps` passes in my own project, with nothing copied by hand.
 

@@ -70,7 +70,7 @@ followed. No slip or turn is reported, the lock coasts, and too many misses in a
 a lock that has strayed to a look-alike in the picture, such as a test ramp can have. It has these limits:
 
 - A look-alike that isn't weak can still keep the lock, and its lines are then wrong and trusted. So
-  can a weak one that overlaps the true marker, or while the true markers have wrong bits too.
+  can a weak one, if it overlaps the true marker, or for as long as the true markers aren't perfect.
 - Lines that are forged to send a perfect marker can cost a lock whose true markers are weak.
 
 ### Wide slips
@@ -254,9 +254,9 @@ it's tested as the program runs, and panics.
 - The frames match those of a second plain version, on generated streams with every kind of damage
   (tests/model.tests). None comes out before the chunk that decides it.
 - The caller gets `emit`'s own failure, and `emit` isn't called again before that.
-- A lock that a loss has moved to a weak look-alike trusts none of its lines, and returns to the true
-  markers if those are perfect.
-- With any settings, one slip that's within reach leaves each line in its own row, once.
+- If a loss moves the lock to a weak look-alike that's wholly inside each line, and the true markers are
+  perfect, no wrong line is trusted and the lock returns to them.
+- However short the lines are, one slip that's within reach leaves each in its own row, once.
 - Each default threshold holds at its edge, and rows stay aligned with the picture across a lost
   lock.
 - The built code gets through 400 million bits of each kind of signal within 30 s, and gives the
