@@ -54,7 +54,8 @@ fn survivors(rows: [Frame?], fates: [Fate]) -> Int {
   var count = 0
   for i, fate in fates {
     frame = rows[i] else continue
-    count += Int(frame.line == fate.speckled and not fate.is_behind_mast)
+    is_whole = every x, pixel in frame.line { (pixel ^ fate.line[x]) & ~fate.speckles[x] == 0 }
+    count += Int(is_whole and not fate.is_behind_mast)
   }
 
   count

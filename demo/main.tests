@@ -67,11 +67,19 @@ test "a line that's counted as having survived resembles the one that was sent" 
   }
 }
 
-// With lines this short, half of the slips and turns fall in a marker.
 test "a line that comes out as sent is counted, and one with more than its speckles isn't" (
   seed: u32,
   can_turn: Bool,
 ) {
+  check_short_lines(seed, can_turn)
+}
+
+test "so is line 284 of this pass, where a doubled bit pushes out the only wrong one" {
+  check_short_lines(6_866_839, can_turn: false)
+}
+
+// With lines this short, half of the slips and turns fall in a marker.
+fn check_short_lines(seed: Int, can_turn: Bool) {
   var rng = random.new(seed)
   lines = List.filled_by(400, _ => rng.bytes(8))
   recording = pass.record(lines, seed, can_turn)

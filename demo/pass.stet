@@ -11,7 +11,8 @@ pub data Fate {
   position: Size,
   is_inverted: Bool,
   is_behind_mast: Bool,
-  speckled: List<u8>,  // its line with the flipped bits, and no other harm
+  line: List<u8>,      // as it was sent
+  speckles: List<u8>,  // the bits of the line that were flipped
   flips: Size = 0,
   slips: Size = 0,
   turns: Size = 0,
@@ -55,7 +56,8 @@ fn Recording.add_frame(edit self, line: [u8], progress: F64, can_turn: Bool, edi
     position: @bit_count,
     is_inverted: @is_inverted,
     is_behind_mast,
-    speckled: line,
+    line,
+    speckles: List.filled(line.size, u8(0)),
   }
 
   for i in 0..length {
@@ -69,7 +71,7 @@ fn Recording.add_frame(edit self, line: [u8], progress: F64, can_turn: Bool, edi
     copies = if not rng.chance(slip_chance) { 1 } else if rng.chance(0.5) { 0 } else { 2 }
     for _ in 0..copies { @add(bit != @is_inverted) }
     if is_flipped and i / 8 >= marker_size {
-      fate.speckled[i / 8 - marker_size] ^= u8(0x80) >> (i % 8)
+      fate.speckles[i / 8 - marker_size] |= u8(0x80) >> (i % 8)
     }
 
     fate.flips += Int(is_flipped)
