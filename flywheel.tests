@@ -1,5 +1,8 @@
 import random
-import ./src/bits { pack, unpack }
+import ./src/bits { pack }
+import ./tests/helpers {
+  doubts, dropped, emit_times, forged_line, keep_and_fail, lines_of, receive, slipped, transmit,
+}
 
 // Most tests use short frames, of 256 bits.
 const short = Settings { line_size: 24 }
@@ -10,15 +13,6 @@ fn random_lines(count: Size, size: Size = 24, seed: Int = 1) -> List<List<u8>> {
   List.filled_by(count, _ => rng.bytes(size))
 }
 
-fn transmit(lines: [List<u8>]) -> List<Bool> { unpack(lines.flat_map(line => encode(line))) }
-
-fn receive(stream: [Bool], settings: Settings = short) -> List<Frame> {
-  var synchroniser = Synchroniser(settings), frames = List<Frame>()
-  synchroniser.push_bits(pack(stream), stream.size, frame => frames.push(frame))
-  synchroniser.finish(frame => frames.push(frame))
-  frames
-}
-
 // Flips some bits of a frame's marker.
 fn damage(edit stream: [Bool], frame: Size, wrong: Size) {
   for i in 0..wrong {
@@ -27,20 +21,7 @@ fn damage(edit stream: [Bool], frame: Size, wrong: Size) {
   }
 }
 
-// Doubles some bits at a position, or drops them if the count is negative.
-fn slip(edit stream: List<Bool>, at: Size, count: Int) {
-  for _ in 0..count.abs() {
-    if count > 0 { stream.insert(at, stream[at]) } else { stream.remove(at) }
-  }
-}
-
 fn starts(frames: [Frame]) -> List<Size> { frames.map(frame => frame.position) }
-
-fn doubts(frames: [Frame]) -> Text {
-  frames.map(frame => if frame.is_doubtful() { "?" } else { "." }).join("")
-}
-
-fn lines_of(frames: [Frame]) -> List<List<u8>> { frames.map(frame => frame.line) }
 
 test "a clean stream comes out as sent, at any line size" (seed: u32) {
   for line_size in [1, 2, 7, 8, 9, 33, 1024] {
@@ -54,7 +35,7 @@ test "tuning in at any bit gives every whole frame" {
   lines = random_lines(5)
   stream = transmit(lines)
   for skipped in 1..=frame_bits {
-    frames = receive(stream[skipped..])
+    frames = receive(stream[skipped..], short)
     expect lines_of(frames) == lines[1..]
     expect frames[0].position == frame_bits - skipped
   }
@@ -72,46 +53,40 @@ test "stopping at any bit gives every whole frame, once a second marker has arri
 
 test "a marker that doesn't recur a frame later gives no lock" {
   stream = transmit(random_lines(2))
-  expect receive([]) == []
-  expect receive(stream[..frame_bits]) == []
-  expect receive(stream[..frame_bits] + [false] + stream[frame_bits..]) == []
+  expect receive([], short) == []
+  expect receive(stream[..frame_bits], short) == []
+  expect receive(stream[..frame_bits] + [false] + stream[frame_bits..], short) == []
 }
 
 test "the search allows six wrong bits, and no more" {
   wrong = each(6, 7)
   var stream = transmit(random_lines(3))
   damage(edit stream, 0, wrong)
-  expect starts(receive(stream)) == if wrong == 6 { [0, 256, 512] } else { [256, 512] }
+  expect starts(receive(stream, short)) == if wrong == 6 { [0, 256, 512] } else { [256, 512] }
 }
 
 test "verifying allows twelve wrong bits, and no more" {
   wrong = each(12, 13)
   var stream = transmit(random_lines(4))
   damage(edit stream, 1, wrong)
-  expect starts(receive(stream)) == if wrong == 12 { [0, 256, 512, 768] } else { [512, 768] }
+  expect starts(receive(stream, short)) == if wrong == 12 { [0, 256, 512, 768] } else { [512, 768] }
 }
 
-// Returns a line that's made to send a marker in spite of the scrambling.
-fn forged_line() -> List<u8> {
-  var line = List.filled(24, u8(0))
-  line.store_be64(9, wire.marker)
-  wire.scramble(edit line)
-  line
-}
+const forged = forged_line(24, 9, wire.marker.be_bytes())
 
 test "a look-alike that recurs in the lines can't take the lock" {
-  lines = List.filled(4, forged_line()) + random_lines(3)
-  frames = receive(transmit(lines)[each(0, 1, 100, 136, 137)..])
+  lines = List.filled(4, forged) + random_lines(3)
+  frames = receive(transmit(lines)[each(0, 1, 100, 136, 137)..], short)
   expect lines_of(frames) == lines[4..]
 }
 
 test "a look-alike doesn't disturb a lock" {
-  lines = random_lines(1) + List.filled(4, forged_line())
-  expect lines_of(receive(transmit(lines))) == lines
+  lines = random_lines(1) + List.filled(4, forged)
+  expect lines_of(receive(transmit(lines), short)) == lines
 }
 
 test "a frame that's cut short by the end of the stream is left out" {
-  expect starts(receive(transmit(random_lines(3))[..3 * frame_bits - 1])) == [0, 256]
+  expect starts(receive(transmit(random_lines(3))[..3 * frame_bits - 1], short)) == [0, 256]
 }
 
 test "finishing twice gives the last frame once, and a new stream can follow" {
@@ -131,7 +106,7 @@ test "a lock allows twelve wrong bits, and coasts through thirteen" {
   lines = random_lines(6)
   var stream = transmit(lines)
   damage(edit stream, 3, wrong)
-  frames = receive(stream)
+  frames = receive(stream, short)
   expect lines_of(frames) == lines
   expect doubts(frames) == if wrong == 12 { "......" } else { "..??.." }
 }
@@ -140,7 +115,7 @@ test "four misses in a row are coasted through, again and again" {
   lines = random_lines(14)
   var stream = transmit(lines)
   for frame in [2, 3, 4, 5, 7, 8, 9, 10] { damage(edit stream, frame, 30) }
-  frames = receive(stream)
+  frames = receive(stream, short)
   expect lines_of(frames) == lines
   expect doubts(frames) == ".??????????..."
 }
@@ -149,7 +124,7 @@ test "a fifth miss goes back to searching" {
   lines = random_lines(10)
   var stream = transmit(lines)
   for frame in 2..7 { damage(edit stream, frame, 30) }
-  frames = receive(stream)
+  frames = receive(stream, short)
   expect lines_of(frames) == lines[..6] + lines[7..]
   expect doubts(frames) == ".?????..."
 }
@@ -163,7 +138,7 @@ test "with no coasting, the first miss goes back to searching" {
 test "a last frame that was coasted into is doubtful" {
   var stream = transmit(random_lines(3))
   damage(edit stream, 2, 30)
-  expect doubts(receive(stream)) == ".??"
+  expect doubts(receive(stream, short)) == ".??"
 }
 
 test "a slip within reach costs only the line that it's in, even with a damaged marker" {
@@ -172,7 +147,7 @@ test "a slip within reach costs only the line that it's in, even with a damaged 
     lines = random_lines(6)
     var stream = transmit(lines)
     damage(edit stream, 3, wrong)
-    slip(edit stream, 2 * frame_bits + 100, count)
+    stream = slipped(stream, 2 * frame_bits + 100, count)
     frames =
       receive(stream, if count.abs() == 8 { Settings { ..short, max_slip: 8 } } else { short })
     expect lines_of(frames[..2] + frames[3..]) == lines[..2] + lines[3..]
@@ -185,9 +160,7 @@ test "wherever one bit slips, no line that it tears is trusted" {
   lines = random_lines(6)
   count = each(-1, 1)
   for at in 2 * frame_bits..3 * frame_bits {
-    var stream = transmit(lines)
-    slip(edit stream, at, count)
-    frames = receive(stream)
+    frames = receive(slipped(transmit(lines), at, count), short)
     expect frames.size == 6 and lines_of(frames[3..]) == lines[3..]
     for i, frame in frames { expect frame.is_doubtful() or frame.line == lines[i] }
   }
@@ -197,8 +170,8 @@ test "a slip while coasting is caught at the next good marker, which forgives th
   lines = random_lines(13)
   var stream = transmit(lines)
   for frame in [2, 3, 4, 5, 7, 8, 9, 10] { damage(edit stream, frame, 30) }
-  slip(edit stream, 3 * frame_bits + 100, -2)
-  frames = receive(stream)
+  stream = slipped(stream, 3 * frame_bits + 100, -2)
+  frames = receive(stream, short)
   expect frames[6].opening == :slipped(-2)
   expect lines_of(frames[6..]) == lines[6..]
 }
@@ -206,9 +179,7 @@ test "a slip while coasting is caught at the next good marker, which forgives th
 test "a slip that's out of reach is found by searching again" {
   count = each(-5, 5)
   lines = random_lines(11)
-  var stream = transmit(lines)
-  slip(edit stream, frame_bits + 100, count)
-  frames = receive(stream)
+  frames = receive(slipped(transmit(lines), frame_bits + 100, count), short)
   expect doubts(frames[..6]) == ".?????"
   expect lines_of(frames[6..]) == if count > 0 { lines[6..] } else { lines[7..] }
 }
@@ -216,23 +187,21 @@ test "a slip that's out of reach is found by searching again" {
 test "a last frame is doubtful if the stream ends just after its closing marker was missed" {
   var stream = transmit(random_lines(3))
   damage(edit stream, 2, 30)
-  expect doubts(receive(stream[..2 * frame_bits + 64])) == ".?"
+  expect doubts(receive(stream[..2 * frame_bits + 64], short)) == ".?"
 }
 
 test "an early marker shows its slip, even if the stream ends with it" {
-  dropped = each(1, 4)
-  var stream = transmit(random_lines(4))
-  slip(edit stream, 2 * frame_bits + 100, -dropped)
-  for spare in 0..=2 * dropped {
-    frames = receive(stream[..3 * frame_bits - dropped + 64 + spare])
-    expect doubts(frames) == "..?" and frames[2].closing == :slipped(-dropped)
+  count = each(1, 4)
+  stream = dropped(transmit(random_lines(4)), 2 * frame_bits + 100, count)
+  for spare in 0..=2 * count {
+    frames = receive(stream[..3 * frame_bits - count + 64 + spare], short)
+    expect doubts(frames) == "..?" and frames[2].closing == :slipped(-count)
   }
 }
 
 test "the shortest of frames comes out after an early marker, even if the stream ends with it" {
   lines = random_lines(4, size: 1)
-  var stream = transmit(lines)
-  slip(edit stream, 2 * 72 + 64, -8)
+  stream = dropped(transmit(lines), 2 * 72 + 64, 8)
   frames = receive(stream, Settings { line_size: 1, max_slip: 8 })
   expect doubts(frames) == "..??" and frames[3].line == lines[3]
 }
@@ -241,22 +210,16 @@ test "rows leave a gap for the lines that a fade swallowed, even if bits slipped
   lines = random_lines(20)
   var stream = transmit(lines)
   for frame in 3..15 { damage(edit stream, frame, 30) }
-  slip(edit stream, 9 * frame_bits, each(-127, 0, 127))
-  frames = receive(stream[100..])
+  stream = slipped(stream, 9 * frame_bits, each(-127, 0, 127))
+  frames = receive(stream[100..], short)
   expect frames.map(frame => frame.row) == [0, 1, 2, 3, 4, 5, 14, 15, 16, 17, 18]
   for frame in frames { expect frame.line == lines[frame.row + 1] }
 }
 
 test "a frame comes out with the last bit of the marker after it" {
-  var synchroniser = Synchroniser(short), times = List<Size>()
-  for i, bit in transmit(random_lines(3)) {
-    synchroniser.push_bits(pack([bit]), 1, _ => times.push(i + 1))
-  }
-
-  expect times == [256 + 64, 512 + 64]
+  expect emit_times(transmit(random_lines(3)), short) == [256 + 64, 512 + 64]
 }
 
-type DiskFull {}
 type BadRow { row: Int }
 
 test "a failure of emit comes straight back to the caller, with no frame after it" {
@@ -289,8 +252,7 @@ test "a caller whose emit fails can carry on, and no frame is lost or repeated" 
   var synchroniser = Synchroniser(short), frames = List<Frame>()
   while synchroniser.bits_read() < 8 * stream.size {
     synchroniser.push(stream[synchroniser.bits_read() / 8..], frame => {
-      frames.push(frame)
-      fail DiskFull {}
+      keep_and_fail(edit frames, frame)
     }) catch _ {}
   }
 

@@ -2,6 +2,7 @@
 // bits. The plain version calls none of the package's code.
 import flywheel { Frame, Marker, Reach, Settings, Synchroniser, Tolerance }
 import random { Rng }
+import ./helpers { DiskFull, keep_and_fail, lines_of, transmit }
 import ../src/bits { invert, pack, unpack }
 
 const marker = unpack([0x54, 0x4a, 0xc2, 0xef, 0xf8, 0x32, 0x9c, 0x6c])
@@ -13,14 +14,14 @@ fn errors_at(stream: [Bool], at: Int, is_inverted: Bool) -> Int {
 }
 
 // The values of `is_inverted` to try.
-fn polarities(settings: Settings) -> List<Bool> {
+fn polarities_to_try(settings: Settings) -> List<Bool> {
   if settings.polarity is :either { [false, true] } else { [false] }
 }
 
 // Returns where the lock is taken, and whether it's inverted.
 fn plain_search(stream: [Bool], from: Int, settings: Settings) -> (Int, Bool)? {
   length = 64 + 8 * settings.line_size
-  tried = polarities(settings)
+  tried = polarities_to_try(settings)
   for at in from..=stream.size - length - 64 {
     for is_inverted in tried {
       errors = errors_at(stream, at, is_inverted)
@@ -51,7 +52,7 @@ fn plain_marker(
   var slips = List.filled_by(2 * settings.max_slip + 1, i => i - settings.max_slip)
   if settings.max_slip > 8 { slips.sort_by(slip => (slip.abs(), slip)) }
   for slip in slips.filter(slip => expected + slip + 64 <= stream.size) {
-    for is_inverted in polarities(settings) {
+    for is_inverted in polarities_to_try(settings) {
       if errors_at(stream, expected + slip, is_inverted) <= settings.lock_tolerance {
         return (if slip == 0 { :on_time } else { :slipped(slip) }, is_inverted != was_inverted)
       }
@@ -69,7 +70,7 @@ fn is_outshone(stream: [Bool], at: Int, found: Marker?, settings: Settings) -> B
   next = end + if found is some(:slipped(slip)) { slip } else { 0 }
   if errors_at(stream, next, false) <= 6 or errors_at(stream, next, true) <= 6 { return false }
   any other in at + 64..=end - 64 {
-    polarities(settings).any(way => errors_at(stream, other, way) == 0)
+    polarities_to_try(settings).any(way => errors_at(stream, other, way) == 0)
   }
 }
 
@@ -170,7 +171,7 @@ fn decided_at(frame: Frame, stream: [Bool], settings: Settings) -> Int {
 
 // Also checks that each frame comes out with the chunk that decides it and those before it, and
 // isn't held back.
-fn receive(stream: [Bool], settings: Settings, chunk_size: fn() -> Size) -> List<Frame> {
+fn receive_in_chunks(stream: [Bool], settings: Settings, chunk_size: fn() -> Size) -> List<Frame> {
   var synchroniser = Synchroniser(settings), frames = List<Frame>(), at = 0, due_at = 0
   while at < stream.size {
     size = min(chunk_size(), stream.size - at)
@@ -211,11 +212,11 @@ test "a rough stream gives the plain version's frames, however it's cut" (seed: 
   settings = any_settings(edit rng)
   stream = rough_stream(edit rng, settings)
   expected = plain_frames(stream, settings)
-  expect receive(stream, settings, () => stream.size) == expected
-  expect receive(stream, settings, () => 1) == expected
-  expect receive(stream, settings, () => 8 * rng.below(100)) == expected
-  expect receive(stream, settings, () => rng.below(1000)) == expected
-  expect receive(stream, settings, () => rng.below(5000)) == expected
+  expect receive_in_chunks(stream, settings, () => stream.size) == expected
+  expect receive_in_chunks(stream, settings, () => 1) == expected
+  expect receive_in_chunks(stream, settings, () => 8 * rng.below(100)) == expected
+  expect receive_in_chunks(stream, settings, () => rng.below(1000)) == expected
+  expect receive_in_chunks(stream, settings, () => rng.below(5000)) == expected
 }
 
 test "so does one with full-size lines, in a file's chunks or a receiver's packets" {
@@ -224,11 +225,9 @@ test "so does one with full-size lines, in a file's chunks or a receiver's packe
   stream = rough_stream(edit rng, settings)
   expected = plain_frames(stream, settings)
   expect not expected.is_empty()
-  expect receive(stream, settings, () => 8 * rng.between(4096, 8192)) == expected
-  expect receive(stream, settings, () => 8 * rng.between(16, 256)) == expected
+  expect receive_in_chunks(stream, settings, () => 8 * rng.between(4096, 8192)) == expected
+  expect receive_in_chunks(stream, settings, () => 8 * rng.between(16, 256)) == expected
 }
-
-type DiskFull {}
 
 test "so does a caller that resumes whenever its emit fails" (seed: u64) {
   var rng = random.new(seed), frames = List<Frame>()
@@ -284,19 +283,14 @@ test "streams that follow a finish carry on its positions and rows, even if emit
   }
 }
 
-fn keep_and_fail(edit frames: List<Frame>, frame: Frame) {
-  frames.push(frame)
-  fail DiskFull {}
-}
-
 // The tests from here on need no model, so they would catch a rule that the model has wrong too.
 test "inverting a rough stream changes nothing but its frames' polarity" (seed: u64) {
   var rng = random.new(seed)
   settings = Settings { ..any_settings(edit rng), polarity: :either }
   var stream = rough_stream(edit rng, settings)
-  frames = receive(stream, settings, () => rng.below(1000))
+  frames = receive_in_chunks(stream, settings, () => rng.below(1000))
   invert(edit stream)
-  expect receive(stream, settings, () => rng.below(1000))
+  expect receive_in_chunks(stream, settings, () => rng.below(1000))
     == frames.map(frame => Frame { ..frame, is_inverted: not frame.is_inverted })
 }
 
@@ -321,11 +315,11 @@ test "no look-alike gets a wrong line out of a clean stream" (
   }
 
   skipped = rng.below(600)
-  var stream = copy unpack(sent.flat_map(line => flywheel.encode(line)))[skipped..]
+  var stream = copy transmit(sent)[skipped..]
   if is_inverted { invert(edit stream) }
   settings = Settings { line_size: 24, search_tolerance: tolerance, max_slip }
-  frames = receive(stream, settings, () => rng.below(1000))
+  frames = receive_in_chunks(stream, settings, () => rng.below(1000))
   expect frames.size >= 4
-  expect frames.map(frame => frame.line) == sent.last_items(frames.size)
+  expect lines_of(frames) == sent.last_items(frames.size)
   expect not frames.any(frame => frame.is_doubtful() or frame.is_inverted != is_inverted)
 }

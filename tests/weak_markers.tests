@@ -1,25 +1,11 @@
 // A marker with more than 6 wrong bits counts as missed if the line before it holds a perfect one.
-import flywheel { Frame, Settings, Synchroniser }
+import flywheel { Frame, Settings }
 import random
-import ../src/bits { invert, pack, unpack }
+import ./helpers { doubts, dropped, emit_times, letter_lines, lines_of, receive, transmit }
+import ../src/bits { invert, unpack }
 import ../src/wire
 
 const marker = unpack(wire.marker.be_bytes())
-
-fn transmit(lines: [List<u8>]) -> List<Bool> {
-  unpack(lines.flat_map(line => flywheel.encode(line)))
-}
-
-fn receive(stream: [Bool], settings: Settings) -> List<Frame> {
-  var synchroniser = Synchroniser(settings), frames = List<Frame>()
-  synchroniser.push_bits(pack(stream), stream.size, frame => frames.push(frame))
-  synchroniser.finish(frame => frames.push(frame))
-  frames
-}
-
-fn doubts(frames: [Frame]) -> Text {
-  frames.map(frame => if frame.is_doubtful() { "?" } else { "." }).join("")
-}
 
 // Its frame has an inverted marker with 12 wrong bits, 3,190 bits from the start.
 const ramp = List.filled_by(1024, i => u8((246 + i) % 256))
@@ -36,7 +22,7 @@ fn are_ramps(frames: [Frame], first_row: Int) -> Bool {
 
 test "a ramp doesn't capture the lock after a loss that lands on its look-alike" {
   stream = transmit(List.filled(100, ramp))
-  frames = receive(stream[..20_000] + stream[23_190..], Settings {})
+  frames = receive(dropped(stream, 20_000, 3190), Settings {})
   expect frames.size == 99 and are_ramps(frames[..2], 0)
   for i, frame in frames[2..7] {
     expect frame.row == 2 + i and frame.position == 16_512 + 8256 * i
@@ -75,18 +61,18 @@ test "if a loss moves the lock to any weak look-alike, the lines that are truste
   column = rng.between(64, length - 64)
   var stream = transmit(List.filled_by(12, _ => rng.bytes(settings.line_size)))
   for row in 0..12 { stream[row * length + column..][..64].copy_from(look_alike) }
-  lines = receive(stream, settings).map(frame => frame.line)
+  lines = lines_of(receive(stream, settings))
   expect lines.size == 12
 
   // The loss comes after the third marker, and leaves a look-alike where the fourth was due.
-  frames = receive(stream[..2 * length + 64] + stream[2 * length + 64 + column..], settings)
+  frames = receive(dropped(stream, 2 * length + 64, column), settings)
   for frame in frames { expect frame.is_doubtful() or lines.has(frame.line) }
-  expect frames.last_items(2).map(frame => frame.line) == lines[10..]
+  expect lines_of(frames.last_items(2)) == lines[10..]
 }
 
 // The rest send five lines, in frames of 192 bits. Row 2's line is bits 448 to 575.
 const short = Settings { line_size: 16 }
-const sent: List<List<u8>> = "abcde".bytes.map(letter => List.filled(16, letter))
+const sent: List<List<u8>> = letter_lines("abcde", 16)
 
 // Puts a perfect marker at a position, and flips some bits of the marker after row 2.
 fn forged(at: Size = 481, wrong: Size = 7) -> List<Bool> {
@@ -136,13 +122,7 @@ test "a weak marker that's missed shows no slip and no turn" {
 }
 
 test "its frame still comes out with that marker's last bit, even if that's early" {
-  stream = forged()
-  var synchroniser = Synchroniser(short), times = List<Size>()
-  for i, bit in stream[..560] + stream[563..] {
-    synchroniser.push_bits(pack([bit]), 1, _ => times.push(i + 1))
-  }
-
-  expect times == [192 + 64, 384 + 64, 573 + 64, 765 + 64]
+  expect emit_times(dropped(forged(), 560, 3), short) == [192 + 64, 384 + 64, 573 + 64, 765 + 64]
 }
 
 test "it's missed too if the stream ends with it" {
