@@ -74,7 +74,7 @@ test "a line that comes out as sent is counted, and one with more than its speck
   check_short_lines(seed, can_turn)
 }
 
-test "so is line 284 of this pass, where a doubled bit pushes out the only wrong one" {
+test "a line is counted if a doubled bit pushes out its only wrong one, as in row 284 of this pass" {
   check_short_lines(6_866_839, can_turn: false)
 }
 

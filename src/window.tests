@@ -31,7 +31,7 @@ test "a window agrees with a plain list of bits" (steps: List<Step>, seed: u32) 
   }
 }
 
-test "forgetting makes room" {
+test "forgetting spent bytes makes room in a window" {
   var window = Window.new(3)
   window.append([1, 2, 3], 17)
   expect window.room() == 0

@@ -219,7 +219,7 @@ test "a rough stream gives the plain version's frames, however it's cut" (seed: 
   expect receive_in_chunks(stream, settings, () => rng.below(5000)) == expected
 }
 
-test "so does one with full-size lines, in a file's chunks or a receiver's packets" {
+test "full-size lines give the plain version's frames, in a file's chunks or a receiver's packets" {
   var rng = random.new(each(1, 2, 3))
   settings = each(Settings {}, Settings { max_slip: 64 })
   stream = rough_stream(edit rng, settings)
@@ -229,7 +229,7 @@ test "so does one with full-size lines, in a file's chunks or a receiver's packe
   expect receive_in_chunks(stream, settings, () => 8 * rng.between(16, 256)) == expected
 }
 
-test "so does a caller that resumes whenever its emit fails" (seed: u64) {
+test "a caller that resumes whenever its emit fails gets the plain version's frames" (seed: u64) {
   var rng = random.new(seed), frames = List<Frame>()
   settings = any_settings(edit rng)
   stream = rough_stream(edit rng, settings)

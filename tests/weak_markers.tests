@@ -1,4 +1,5 @@
-// A marker with more than 6 wrong bits counts as missed if the line before it holds a perfect one.
+// A marker with more than 6 wrong bits is weak. If the line before it holds a perfect one, it's
+// outshone, and counts as missed.
 import flywheel { Frame, Settings }
 import random
 import ./helpers { doubts, dropped, emit_times, letter_lines, lines_of, receive, transmit }
@@ -94,21 +95,23 @@ test "a weak marker is missed after a line that holds a perfect one, anywhere an
   }
 }
 
-test "six wrong bits aren't weak" { expect doubts(receive(forged(wrong: 6), short)) == "....." }
+test "a marker with six wrong bits isn't weak, so it isn't outshone" {
+  expect doubts(receive(forged(wrong: 6), short)) == "....."
+}
 
-test "the marker in the line has to be perfect" {
+test "a marker in the line that has a wrong bit doesn't outshine a weak one" {
   var stream = forged()
   invert(edit stream[481..=481])
   expect doubts(receive(stream, short)) == "....."
 }
 
-test "it has to be in a polarity that's followed" {
+test "with upright only, an inverted marker in the line doesn't outshine a weak one" {
   var stream = forged()
   invert(edit stream[481..=544])
   expect doubts(receive(stream, Settings { ..short, polarity: :upright_only })) == "....."
 }
 
-test "it has to lie wholly inside the line" {
+test "a perfect marker that's partly outside the line doesn't outshine a weak one" {
   expect doubts(receive(forged(at: each(447, 513)), short)) == "....."
 }
 
@@ -121,11 +124,11 @@ test "a weak marker that's missed shows no slip and no turn" {
   expect frames[3].position == 576 and not frames[3].is_inverted and frames[3].has_turn
 }
 
-test "its frame still comes out with that marker's last bit, even if that's early" {
+test "a frame comes out with the last bit of an outshone marker, even an early one" {
   expect emit_times(dropped(forged(), 560, 3), short) == [192 + 64, 384 + 64, 573 + 64, 765 + 64]
 }
 
-test "it's missed too if the stream ends with it" {
+test "an outshone marker is missed even if the stream ends with it" {
   stream = forged(at: 448)
   (count, max_slip) = each((3, 4), (16, 64))
   frames = receive(stream[..520] + stream[520 + count..640], Settings { ..short, max_slip })

@@ -19,14 +19,14 @@ fn widest_for(line_size: LineSize) -> Settings {
 
 fn without_row_2(lines: [List<u8>]) -> List<List<u8>> { lines[..2] + lines[3..] }
 
-test "losing 16 bits costs one line" {
+test "with a wide reach, losing 16 bits costs one line" {
   frames = receive(dropped(transmit(sent), 480, 16), wide)
   expect places(frames) == "0@0 1@192 2@384? 3@560? 4@752"
   expect frames[2].line.starts_with("cccc") and frames[2].closing == :slipped(-16)
   expect without_row_2(lines_of(frames)) == without_row_2(sent)
 }
 
-test "with the default reach, it costs the rest" {
+test "with the default reach, losing 16 bits costs the lines after it too" {
   frames = receive(dropped(transmit(sent), 480, 16), Settings { line_size: 16 })
   expect places(frames) == "0@0 1@192 2@384? 3@576?" and lines_of(frames[..2]) == sent[..2]
   expect frames[2].closing == :missed and frames[3].closing == :missed
@@ -234,7 +234,7 @@ test "a clean stream's last line is trusted wherever it stops, even if it ends l
   }
 }
 
-test "so a stream that ends with a marker 63 or 64 bits early passes for clean" {
+test "a stream that ends with a marker 63 or 64 bits early passes for clean" {
   count = each(63, 64)
   stream = dropped(transmit(sent), 480, count)
   expect places(receive(stream[..640 - count], wide)) == "0@0 1@192 2@384"
