@@ -29,3 +29,17 @@ survivors all "853 409"
 table=$(tmp/demo --seed 45)
 survivors 500-599 "83 78"
 survivors all "898 772"
+
+# A seed that isn't an integer is refused, with no table.
+status=0
+problem=$(tmp/demo --seed x 2>&1 >tmp/refused.txt) || status=$?
+[ "$status" = 2 ]
+[ "$problem" = "demo: --seed has to be an integer (see --help)" ]
+[ ! -s tmp/refused.txt ]
+
+# The picture is a BMP of 2,080 by 1,000 pixels.
+rm -f tmp/demo.bmp
+tmp/demo --picture tmp/demo.bmp >/dev/null
+[ "$(head -c 2 tmp/demo.bmp)" = BM ]
+[ "$(od -A n -t u4 -j 18 -N 8 tmp/demo.bmp | awk '{ print $1, $2 }')" = "2080 1000" ]
+[ "$(wc -c <tmp/demo.bmp)" -eq 6240054 ]
