@@ -1,5 +1,9 @@
 // The flywheel itself, which keeps no input. Each step is shown a stretch that has the cursor in
 // it.
+//
+// Two things that are claimed here reach a caller. Each step keeps to the plain rules, which is
+// what laws.stet builds on, and the frames stay in order. The other claims only serve to show that
+// no index is out of range, that every loop ends and that nothing allocates.
 
 part of flywheel
 
@@ -15,12 +19,18 @@ type Tracker {
   has_frame: Bool,  // false until the first frame is cut
   frames_cut: ProofOnly<List<Frame>>,
 }
+  // This holds after `finish` too, where the laws about a single stream stop.
   claim are_in_order(@frames_cut, @settings)
+
+  // The next row is counted from `frame`, and the next line is read into it.
   claim @frames_cut.last() == if @has_frame { @frame } else { none }
-  claim @frame.row <= if @has_frame { @frame.position } else { 0 }
   claim @frame.line.size == @settings.line_size
 
+  // A row can't overflow, since a position can't.
+  claim @frame.row <= if @has_frame { @frame.position } else { 0 }
+
   // The cursor never goes back into a frame that has been given out, further than its slip.
+  // That's what keeps the next one in order.
   claim if @has_frame {
     @cursor >= @frame.position + @settings.frame_bits() + slip_of(@frame.closing)
       and slip_of(@frame.closing).abs() <= @settings.max_slip
@@ -109,49 +119,16 @@ spec fn Tracker.needs_input(self, bits: Stretch) -> Bool {
   bits.end - @cursor < @settings.frame_bits() + marker_bits + @settings.max_slip
 }
 
-// Whether the latest frame comes after an earlier state's, in a later row. The two may share only
-// the bits that a slip can drop.
-spec fn Tracker.follows(self, earlier: Tracker) -> Bool {
-  opaque
-  @has_frame
-    and if earlier.has_frame {
-      @frame.row > earlier.frame.row
-        and @frame.position
-          >= earlier.frame.position + 64 + 8 * @settings.line_size - @settings.max_slip
-    } else {
-      @frame.row == 0
-    }
-}
-
-// Whether the latest frame is trusted only if it was neither coasted into nor realigned, and the
-// next marker is exactly a frame later in the same polarity, or hasn't arrived.
-spec fn Tracker.doubts_enough(self, bits: Stretch, earlier: Tracker) -> Bool {
-  opaque
-  next = @frame.position + 64 + 8 * @settings.line_size
-  @frame.is_doubtful()
-    or ((earlier.mode is :searching | :locked(:on_time, _, _))
-      and (next + 64 > bits.end
-        or (next >= bits.start and @has_marker_as(bits, next, @frame.is_inverted))))
-}
-
 // Puts the next frame in `frame`, or returns false if that needs more input.
 fn Tracker.advance(edit self, bits: Stretch) -> Bool {
   proved require bits.start <= @cursor <= bits.end
   claim never allocates
+
+  // Each frame moves the cursor on, so `drain` ends, and leaves room in the window when it does.
   claim @settings == old @settings and old @cursor <= @cursor <= bits.end
   claim if result { @cursor > old @cursor } else { @needs_input(bits) }
-  claim if result { @follows(old self) and @doubts_enough(bits, old self) }
-  claim result or (@frame == old @frame and @has_frame == old @has_frame)
 
-  // The next frame opens with the marker that closed this one, and so inherits the doubt, unless
-  // that marker really is a frame later.
-  claim if result and @frame.closing == :on_time {
-    @cursor == @frame.position + 64 + 8 * @settings.line_size
-      and @has_marker_as(bits, @cursor, @frame.is_inverted != @frame.has_turn)
-  }
-
-  claim if result and @mode is :locked(opening, _, _) { @frame.closing == opening }
-  claim if not result and (old self).is_locked() { @mode == old @mode }
+  // It cuts the plain rules' next frame, and only stops where they have to wait.
   claim @came_from(old self, bits.stream) and (result or @is_waiting(bits.stream))
   claim @frames_cut == if result { old @frames_cut + [@frame] } else { old @frames_cut }
 
@@ -289,13 +266,17 @@ fn mode_after(closing: Marker?, misses: Size, max_misses: Size, is_inverted: Boo
 fn Tracker.wind_down(edit self, bits: Stretch) -> Bool {
   proved require bits.start <= @cursor <= bits.end, @is_waiting(bits.stream)
   claim never allocates
-  claim if result { @follows(old self) and @doubts_enough(bits, old self) }
+
+  // Each frame moves the cursor on, so `finish` ends.
   claim @settings == old @settings and old @cursor <= @cursor <= bits.end
   claim if result { @cursor > old @cursor }
-  claim @frames_cut == if result { old @frames_cut + [@frame] } else { old @frames_cut }
 
+  // It cuts the plain rules' next frame, and stays on the way to where they end the stream.
   spec ended = plain.finish(old @settings, bits.stream, (old self).state())
+  claim @frames_cut == if result { old @frames_cut + [@frame] } else { old @frames_cut }
   claim plain.finish(@settings, bits.stream, plain.run(@settings, bits.stream, @state())) == ended
+
+  // It reaches that end when no frame is left, which takes a single call with a narrow reach.
   claim if not result or @settings.max_slip <= 8 {
     @state() == ended and plain.run(@settings, bits.stream, ended) == ended
   }
