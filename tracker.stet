@@ -7,13 +7,15 @@
 
 part of flywheel
 
-// `opening` is the marker at the cursor, and `misses` counts the missed ones in a row up to there.
-// `is_inverted` is the polarity of the latest one that was found.
-type Mode = searching | locked(opening: Marker, misses: Size, is_inverted: Bool)
+type Lock {
+  opening: Marker,    // the marker at the cursor
+  misses: Size,       // how many in a row have been missed, up to that one
+  is_inverted: Bool,  // the polarity of the latest one that was found
+}
 
 type Tracker {
   settings: Settings,
-  mode: Mode,
+  lock: Lock?,      // none while it's searching
   cursor: Size,     // the next position to search, or when locked, where the next frame begins
   frame: Frame,     // the latest frame, whose line is reused for the next
   has_frame: Bool,  // false until the first frame is cut
@@ -50,7 +52,7 @@ spec fn are_in_order(frames: [Frame], settings: Settings) -> Bool {
 fn Tracker.new(settings: Settings) -> Tracker {
   Tracker {
     settings,
-    mode: :searching,
+    lock: none,
     cursor: 0,
     frame: Frame {
       row: 0,
@@ -64,18 +66,18 @@ fn Tracker.new(settings: Settings) -> Tracker {
   }
 }
 
-fn Tracker.is_locked(self) -> Bool { @mode is not :searching }
+fn Tracker.is_locked(self) -> Bool { @lock is not none }
+
+spec fn Lock.as_plain(self) -> plain.Lock {
+  plain.Lock { opening: @opening, misses: @misses, is_inverted: @is_inverted }
+}
 
 // Where the plain rules would be.
 spec fn Tracker.state(self) -> plain.State {
   opaque
   plain.State {
     cursor: @cursor,
-    lock: if @mode is :locked(opening, misses, is_inverted) {
-      plain.Lock { opening, misses, is_inverted }
-    } else {
-      none
-    },
+    lock: if @lock is some(lock) { lock.as_plain() } else { none },
     frames: plain.cuts_of(@frames_cut),
   }
 }
@@ -132,11 +134,11 @@ fn Tracker.advance(edit self, bits: Stretch) -> Bool {
   claim @came_from(old self, bits.stream) and (result or @is_waiting(bits.stream))
   claim @frames_cut == if result { old @frames_cut + [@frame] } else { old @frames_cut }
 
-  if @mode is :searching { @search(bits) }
+  if not @is_locked() { @search(bits) }
   spec before = @state()
-  :locked(opening, misses, is_inverted) = @mode else return false
+  lock = @lock else return false
   found = @look_for_marker(bits, @cursor + @settings.frame_bits()) else return false
-  @close_frame(bits, opening, found, misses, is_inverted)
+  @close_frame(bits, lock, found)
 
   // Finding the marker and closing the frame make one step of the plain rules.
   prove plain.step(@settings, bits.stream, before) == @state()
@@ -145,54 +147,47 @@ fn Tracker.advance(edit self, bits: Stretch) -> Bool {
 }
 
 // Puts the frame at the cursor in `frame`, and has the lock follow the marker that closes it.
-fn Tracker.close_frame(
-  edit self,
-  bits: Stretch,
-  opening: Marker,
-  found: Marker?,
-  misses: Size,
-  is_inverted: Bool,
-) {
-  require bits.start <= @cursor, slip_of(found).abs() <= @settings.max_slip
-  require @cursor + @settings.frame_bits() <= bits.end
-  require found is none or @cursor + @settings.span_bits() + slip_of(found) <= bits.end
-  proved require @mode == :locked(opening, misses, is_inverted)
+fn Tracker.close_frame(edit self, bits: Stretch, lock: Lock, found: Marker?) {
+  proved require @lock == lock, @can_close(bits, found)
   claim @frames_cut == old @frames_cut + [@frame]
   claim @state() == plain.closed(
     @settings,
     bits.stream,
     (old self).state(),
-    plain.Lock { opening, misses, is_inverted },
+    lock.as_plain(),
     plain.unless_outshone(@settings, bits.stream, old @cursor, found),
   )
 
-  expected = @cursor + @settings.frame_bits()
-  var closing = found, next = expected + slip_of(found), has_turn = false
-  if found is some(:on_time | :slipped(_)) {
-    // A weak marker that's outshone by one in the line is likelier to be part of the picture.
-    if is_weak_at(bits, next) and @holds_perfect_marker(bits) {
-      (closing, next) = (:missed, expected)
-    } else {
-      has_turn = is_inverted_at(bits, next) != is_inverted
-    }
-  }
+  closing = @unless_outshone(bits, found)
+  has_turn = closing is some(:on_time | :slipped(_))
+    and is_inverted_at(bits, @position_of(closing)) != lock.is_inverted
 
-  // A wide slip can be nearly half of a short frame, so it isn't counted in the distance.
-  if @has_frame {
-    slip = if @settings.has_wide_reach() { slip_of(@frame.closing) } else { 0 }
-    @frame.row += frames_in(@cursor - @frame.position - slip, @settings.frame_bits())
-  }
+  @cut_frame(bits, lock, closing, has_turn)
+  @lock = lock.after(closing, has_turn, @settings.max_misses)
+}
 
-  @has_frame = true
-  @frame.position = @cursor
-  @frame.opening = opening
-  @frame.closing = closing
-  @frame.is_inverted = is_inverted
-  @frame.has_turn = has_turn
-  bits.read_line(@cursor + marker_bits, is_inverted, edit @frame.line)
-  @frames_cut = proof_only(@frames_cut + [@frame])
-  @cursor = next
-  @mode = mode_after(closing, misses, @settings.max_misses, is_inverted != has_turn)
+// Where a marker that closes the frame at the cursor begins, or was expected to.
+fn Tracker.position_of(self, closing: Marker?) -> Int {
+  @cursor + @settings.frame_bits() + slip_of(closing)
+}
+
+// Whether all of the frame at the cursor has arrived, and so has what was found in reach after it.
+fn Tracker.can_close(self, bits: Stretch, found: Marker?) -> Bool {
+  bits.start <= @cursor
+    and @cursor + @settings.frame_bits() <= bits.end
+    and slip_of(found).abs() <= @settings.max_slip
+    and (found is none or @position_of(found) + marker_bits <= bits.end)
+}
+
+// What the marker that's found after the frame at the cursor counts as. A weak one is missed if the
+// line holds a perfect one, since it's then likelier to be part of the picture.
+fn Tracker.unless_outshone(self, bits: Stretch, found: Marker?) -> Marker? {
+  proved require @can_close(bits, found)
+  claim result == plain.unless_outshone(@settings, bits.stream, @cursor, found)
+
+  if found is none | some(:missed) { return found }
+  if is_weak_at(bits, @position_of(found)) and @holds_perfect_marker(bits) { return :missed }
+  found
 }
 
 // Whether a perfect marker lies wholly inside the line of the frame at the cursor.
@@ -203,6 +198,47 @@ fn Tracker.holds_perfect_marker(self, bits: Stretch) -> Bool {
   first = @cursor + marker_bits
   last = @cursor + @settings.frame_bits() - marker_bits
   first <= last and bits.find_marker(first, last + 1, 0, @settings.polarity) is not none
+}
+
+// Puts the frame at the cursor in `frame`, and moves the cursor on to the marker that closes it.
+fn Tracker.cut_frame(edit self, bits: Stretch, lock: Lock, closing: Marker?, has_turn: Bool) {
+  proved require bits.start <= @cursor, @cursor + @settings.frame_bits() <= bits.end
+  proved require slip_of(closing).abs() <= @settings.max_slip, @position_of(closing) <= bits.end
+
+  next = @position_of(closing)
+  @frame.row = @next_row()
+  @frame.position = @cursor
+  @frame.opening = lock.opening
+  @frame.closing = closing
+  @frame.is_inverted = lock.is_inverted
+  @frame.has_turn = has_turn
+  bits.read_line(@cursor + marker_bits, lock.is_inverted, edit @frame.line)
+  @has_frame = true
+  @frames_cut = proof_only(@frames_cut + [@frame])
+  @cursor = next
+}
+
+// The row of the frame at the cursor, by its distance from the one before.
+fn Tracker.next_row(self) -> Size {
+  proved require @cursor + @settings.frame_bits() <= 1 << 56  // Its end is a position too.
+
+  if not @has_frame { return 0 }
+
+  // With a wide reach, the slip that closed that frame is left out of the distance. A slip is under
+  // half a frame, so this only changes a row if `finish` came next, and skipped more bits after it.
+  slip = if @settings.has_wide_reach() { slip_of(@frame.closing) } else { 0 }
+  @frame.row + frames_in(@cursor - @frame.position - slip, @settings.frame_bits())
+}
+
+// The lock once a frame has closed, or none if the stream has ended or there are too many misses.
+fn Lock.after(self, closing: Marker?, has_turn: Bool, max_misses: Size) -> Lock? {
+  opening = try closing
+  is_inverted = @is_inverted != has_turn
+  match opening {
+    :on_time | :slipped(_) => Lock { opening, misses: 0, is_inverted }
+    :missed if @misses < max_misses => Lock { opening, misses: @misses + 1, is_inverted }
+    :missed => none
+  }
 }
 
 // Tries each place within reach of an expected marker. Returns none if more input could change the
@@ -252,15 +288,6 @@ fn Tracker.nearest_marker(self, bits: Stretch, expected: Int) -> Marker {
   :missed
 }
 
-fn mode_after(closing: Marker?, misses: Size, max_misses: Size, is_inverted: Bool) -> Mode {
-  marker = closing else return :searching
-  match marker {
-    :on_time | :slipped(_) => :locked(marker, 0, is_inverted)
-    :missed if misses < max_misses => :locked(marker, misses + 1, is_inverted)
-    :missed => :searching
-  }
-}
-
 // Once the stream has ended, puts a frame that's waiting for its closing marker in `frame`, if
 // there's a whole one. The lock is let go as soon as no other is left.
 fn Tracker.wind_down(edit self, bits: Stretch) -> Bool {
@@ -282,15 +309,15 @@ fn Tracker.wind_down(edit self, bits: Stretch) -> Bool {
   }
 
   has_frame = @has_whole_frame(bits)
-  if has_frame and @mode is :locked(opening, misses, is_inverted) {
-    found = @marker_at_end(bits, @cursor + @settings.frame_bits(), is_inverted)
-    @close_frame(bits, opening, found, misses, is_inverted)
+  if has_frame and @lock is some(lock) {
+    found = @marker_at_end(bits, @cursor + @settings.frame_bits(), lock.is_inverted)
+    @close_frame(bits, lock, found)
     prove plain.last_step(@settings, bits.stream, (old self).state()) == @state()
   }
 
   if not @has_whole_frame(bits) {
     proof plain.nothing_is_left(@settings, bits.stream, @state())
-    @mode = :searching
+    @lock = none
     @cursor = bits.end
   }
 
@@ -319,11 +346,15 @@ fn Tracker.marker_at_end(self, bits: Stretch, expected: Int, is_inverted: Bool) 
 // Moves the cursor until it locks, or comes too near the end of the input to verify a marker.
 fn Tracker.search(edit self, bits: Stretch) {
   proved require bits.start <= @cursor <= bits.end
-  require @mode is :searching
-  claim identical(self, Tracker { ..old self, mode: @mode, cursor: @cursor })
+  require not @is_locked()
+  claim identical(self, Tracker { ..old self, lock: @lock, cursor: @cursor })
   claim @cursor >= old @cursor and (@is_locked() or @needs_input(bits))
   claim @cursor <= bits.end and @came_from(old self, bits.stream)
-  claim @mode is :locked(:on_time, 0, _) or (@mode is :searching and @is_waiting(bits.stream))
+  claim if @lock is some(lock) {
+    lock.opening is :on_time and lock.misses == 0
+  } else {
+    @is_waiting(bits.stream)
+  }
 
   // It runs on to the end of the input, and so has nothing to do until another frame has arrived.
   limit = bits.end - marker_bits + 1
@@ -337,7 +368,7 @@ fn Tracker.search(edit self, bits: Stretch) {
     if @cursor + @settings.span_bits() > bits.end { return }
 
     if @is_verified(bits, @cursor) {
-      @mode = :locked(:on_time, 0, is_inverted_at(bits, @cursor))
+      @lock = Lock { opening: :on_time, misses: 0, is_inverted: is_inverted_at(bits, @cursor) }
     } else {
       @cursor += 1
     }
