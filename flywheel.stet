@@ -32,7 +32,7 @@ pub data Settings {
 // The length of a frame, with its marker.
 pub fn Settings.frame_bits(self) -> Int { marker_bits + 8 * @line_size }
 
-fn Settings.has_wide_reach(self) -> Bool { @max_slip > wire.narrow_reach }
+fn Settings.has_wide_reach(self) -> Bool { @max_slip > wire.max_narrow_reach }
 
 // A frame and the marker after it.
 fn Settings.span_bits(self) -> Int { @frame_bits() + marker_bits }
@@ -281,14 +281,14 @@ pub fn Synchroniser.finish<E>(edit self, emit: fn(Frame) fails E) fails E {
 
   // After a failure, another call comes to the same end. Only a wide reach can stop partway there.
   claim plain.finish(@settings, @stream(), @due()) == ended
-  claim @due() == ended or @due() == (old self).due() or @settings.max_slip > 8
+  claim @due() == ended or @due() == (old self).due() or plain.has_wide_reach(@settings)
 
   loop {
     invariant @settings == old @settings and @stream() == (old self).stream()
     invariant plain.finish(@settings, @stream(), @due()) == ended
 
     // A narrow reach leaves one frame at most, and the stream has ended before that is given out.
-    invariant @due() == ended or @due() == (old self).due() or @settings.max_slip > 8
+    invariant @due() == ended or @due() == (old self).due() or plain.has_wide_reach(@settings)
     decreases @window.end - @tracker.cursor
 
     @drain(emit)

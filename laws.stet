@@ -3,6 +3,15 @@
 
 part of proved
 
+// The laws have their own copies of the rules' numbers, so that a wrong rule can't change them too.
+const max_narrow_reach = 8
+const weak_threshold = 6  // A marker with more wrong bits than this is weak.
+
+// No two places that are nearer to each other than this can both pass for a marker.
+const min_rival_distance = 11
+
+pub spec fn has_wide_reach(settings: Settings) -> Bool { settings.max_slip > max_narrow_reach }
+
 // Frames come out in order and never twice, whatever calls are made. Two can only share the bits
 // that a slip drops.
 pub proof fn frames_are_in_order(synchroniser: Synchroniser) {
@@ -73,7 +82,7 @@ pub proof fn trusted_frames_lie_between_markers(settings: Settings, stream: [Boo
 pub spec fn is_outshone(settings: Settings, stream: [Bool], start: Int, position: Int) -> Bool {
   require 0 <= start <= stream.size - frame_length(settings), 0 <= position <= stream.size - 64
 
-  fewest_errors(stream, position, :either) > 6
+  fewest_errors(stream, position, :either) > weak_threshold
     and any other in start + 64..=start + frame_length(settings) - 64 {
       fewest_errors(stream, other, settings.polarity) == 0
     }
@@ -124,10 +133,9 @@ pub spec fn coasted(frames: [Cut]) -> Int {
   }
 }
 
-// Whether a marker in reach loses to another match. With a reach of 8 or less, only one of the
-// other polarity that's 11 or more bits before it can be one, and only with settings that are wider
-// than the defaults. With a reach over 8, it takes one that's 11 or more bits away from it and
-// nearer to the expected place, or as near and earlier.
+// Whether a marker in reach loses to a rival match. In a wide reach, the rival has to be nearer to
+// the expected place, or as near and earlier. In a narrow one, it has to be earlier and of the
+// other polarity, which takes a wider reach than the default and one of the two highest tolerances.
 pub spec fn is_forestalled(
   settings: Settings,
   stream: [Bool],
@@ -137,16 +145,17 @@ pub spec fn is_forestalled(
 ) -> Bool {
   require settings.max_slip <= expected, expected + slip + 64 <= stream.size
 
-  if settings.max_slip > 8 {
+  if has_wide_reach(settings) {
     return any other in -slip.abs()..slip.abs() {
-      (other - slip).abs() >= 11 and plain.is_match(settings, stream, expected + other)
+      (other - slip).abs() >= min_rival_distance
+        and plain.is_match(settings, stream, expected + other)
     }
   }
 
   settings.polarity is :either
-    and settings.max_slip > 5
+    and 2 * settings.max_slip >= min_rival_distance
     and settings.lock_tolerance > 10
-    and any early in -settings.max_slip..=slip - 11 {
+    and any early in -settings.max_slip..=slip - min_rival_distance {
       errors_as(stream, expected + early, not is_inverted) <= settings.lock_tolerance
     }
 }
@@ -170,7 +179,8 @@ pub proof fn markers_in_reach_are_found(
   require not is_forestalled(settings, stream, expected, slip, is_inverted)
 
   // A wide reach takes a stream for clean if it stops inside a perfect marker that's on time.
-  require settings.max_slip <= 8 or not ends_inside_marker(stream, expected, frame.is_inverted)
+  require not has_wide_reach(settings)
+    or not ends_inside_marker(stream, expected, frame.is_inverted)
 
   spec counts = not is_outshone(settings, stream, frame.position, expected + slip)
   claim frame.closing
@@ -185,10 +195,17 @@ pub proof fn markers_in_reach_are_found(
   claim frame.has_turn == (counts and is_inverted != frame.is_inverted)
 
   frames_are_sound(settings, stream)
-  if settings.max_slip <= 8 {
-    only_marker_is_found(settings, stream, expected, -settings.max_slip, slip, is_inverted)
+  if not has_wide_reach(settings) {
+    marker_in_narrow_reach_is_found(
+      settings,
+      stream,
+      expected,
+      -settings.max_slip,
+      slip,
+      is_inverted,
+    )
   } else {
-    nearest_marker_is_found(settings, stream, expected, 0, slip, is_inverted)
+    marker_in_wide_reach_is_found(settings, stream, expected, 0, slip, is_inverted)
   }
 }
 

@@ -250,16 +250,26 @@ fn Tracker.look_for_marker(self, bits: Stretch, expected: Int) -> Marker? {
   claim slip_of(result).abs() <= @settings.max_slip
   claim result == plain.marker_near(@settings, bits.stream, expected)
 
-  if @settings.has_wide_reach() {
-    has_every_place = expected + @settings.max_slip + marker_bits <= bits.end
-    if not has_every_place and not @has_marker(bits, expected) { return none }
-    return @nearest_marker(bits, expected)
-  }
+  if not @settings.has_wide_reach() { return @earliest_in_narrow_reach(bits, expected) }
 
-  // With a narrow reach, the first match to arrive counts.
+  // A wide reach waits for every place, unless the marker is on time.
+  has_every_place = expected + @settings.max_slip + marker_bits <= bits.end
+  if not has_every_place and not @has_marker(bits, expected) { return none }
+  @nearest_in_wide_reach(bits, expected)
+}
+
+// The first match to arrive, or none if the input ends before it's known which that is.
+fn Tracker.earliest_in_narrow_reach(self, bits: Stretch, expected: Int) -> Marker? {
+  require bits.start + @settings.max_slip <= expected <= 1 << 61
+  claim result is not none or expected + @settings.max_slip + marker_bits > bits.end
+  claim if result is not none { expected + slip_of(result) + marker_bits <= bits.end }
+  claim slip_of(result).abs() <= @settings.max_slip
+  claim result
+    == plain.earliest_in_narrow_reach(@settings, bits.stream, expected, -@settings.max_slip)
+
   for slip in -@settings.max_slip..=@settings.max_slip {
-    invariant plain.marker_from(@settings, bits.stream, expected, slip)
-      == plain.marker_near(@settings, bits.stream, expected)
+    invariant plain.earliest_in_narrow_reach(@settings, bits.stream, expected, slip)
+      == plain.earliest_in_narrow_reach(@settings, bits.stream, expected, -@settings.max_slip)
 
     if expected + slip + marker_bits > bits.end { return none }
     if @errors_at(bits, expected + slip) <= @settings.lock_tolerance {
@@ -272,14 +282,14 @@ fn Tracker.look_for_marker(self, bits: Stretch, expected: Int) -> Marker? {
 
 // The nearest match among the places in reach that have arrived, or the earlier of two as near. So
 // nothing in a line can draw the lock away from a marker that's on time.
-fn Tracker.nearest_marker(self, bits: Stretch, expected: Int) -> Marker {
+fn Tracker.nearest_in_wide_reach(self, bits: Stretch, expected: Int) -> Marker {
   require bits.start + @settings.max_slip <= expected <= 1 << 61
-  claim result == plain.nearest_marker(@settings, bits.stream, expected, 0)
+  claim result == plain.nearest_in_wide_reach(@settings, bits.stream, expected, 0)
 
   if @has_marker(bits, expected) { return :on_time }
   for distance in 1..=@settings.max_slip {
-    invariant plain.nearest_marker(@settings, bits.stream, expected, distance)
-      == plain.nearest_marker(@settings, bits.stream, expected, 0)
+    invariant plain.nearest_in_wide_reach(@settings, bits.stream, expected, distance)
+      == plain.nearest_in_wide_reach(@settings, bits.stream, expected, 0)
 
     if @has_marker(bits, expected - distance) { return :slipped(-distance) }
     if @has_marker(bits, expected + distance) { return :slipped(distance) }
@@ -304,7 +314,7 @@ fn Tracker.wind_down(edit self, bits: Stretch) -> Bool {
   claim plain.finish(@settings, bits.stream, plain.run(@settings, bits.stream, @state())) == ended
 
   // It reaches that end when no frame is left, which takes a single call with a narrow reach.
-  claim if not result or @settings.max_slip <= 8 {
+  claim if not result or not plain.has_wide_reach(@settings) {
     @state() == ended and plain.run(@settings, bits.stream, ended) == ended
   }
 
@@ -335,7 +345,7 @@ fn Tracker.marker_at_end(self, bits: Stretch, expected: Int, is_inverted: Bool) 
 
   // If the marker may yet be on time, an earlier match could just be the end of a clean line.
   if @settings.has_wide_reach() and not bits.ends_inside_marker(expected, is_inverted) {
-    marker = @nearest_marker(bits, expected)
+    marker = @nearest_in_wide_reach(bits, expected)
     if marker is not :missed { return marker }
   }
 
@@ -428,9 +438,9 @@ fn is_inverted_at(bits: Stretch, position: Int) -> Bool {
 // Whether a marker that has been found is weak, whichever its polarity.
 fn is_weak_at(bits: Stretch, position: Int) -> Bool {
   require bits.start <= position <= bits.end - marker_bits
-  claim result == (fewest_errors(bits.stream, position, :either) > 6)
+  claim result == plain.is_weak_at(bits.stream, position)
 
-  fewest_wrong_bits(bits.word_at(position), :either) > wire.strong_tolerance
+  fewest_wrong_bits(bits.word_at(position), :either) > wire.weak_threshold
 }
 
 // The whole number of frames that's nearest to a distance in bits.

@@ -28,7 +28,7 @@ spec fn carries(
 }
 
 // Whether, as far as the stream goes, there's a perfect marker at `at` and none of either polarity
-// just before it.
+// within a narrow reach before it.
 spec fn begins_with_marker(stream: [Bool], at: Int) -> Bool {
   require at >= 0
 
@@ -38,7 +38,7 @@ spec fn begins_with_marker(stream: [Bool], at: Int) -> Bool {
     } else {
       errors_at(stream, at) == 0
     })
-    and every early in max(at - 8, 0)..min(at, stream.size - 63) {
+    and every early in max(at - max_narrow_reach, 0)..min(at, stream.size - 63) {
       fewest_errors(stream, early, :either) > 12
     }
 }
@@ -49,7 +49,9 @@ proof fn perfect_marker_stands_alone(stream: [Bool], whole: [Bool], at: Int) {
   claim begins_with_marker(stream, at)
 
   bit_stream.perfect_marker_has_its_bits(whole, at)
-  prove every early in max(at - 8, 0)..at { fewest_errors(whole, early, :either) > 12 } by {
+  prove every early in max(at - max_narrow_reach, 0)..at {
+    fewest_errors(whole, early, :either) > 12
+  } by {
     bit_stream.nearby_markers_clash(whole, early, at - early)
   }
 }
@@ -80,14 +82,17 @@ proof fn sent_lines_are_carried(
   }
 }
 
-proof fn true_marker_is_on_time(settings: Settings, stream: [Bool], expected: Int, from: Int) {
-  require expected >= settings.max_slip, -8 <= -settings.max_slip <= from <= 0
+proof fn true_marker_is_earliest(settings: Settings, stream: [Bool], expected: Int, from: Int) {
+  require not has_wide_reach(settings), expected >= settings.max_slip
+  require -settings.max_slip <= from <= 0
   require begins_with_marker(stream, expected)
   decreases -from
-  claim plain.marker_from(settings, stream, expected, from)
+  claim plain.earliest_in_narrow_reach(settings, stream, expected, from)
     == if expected + 64 <= stream.size { Marker.on_time } else { none }
 
-  if from < 0 { true_marker_is_on_time(settings, stream, expected, from + 1) }
+  if from < 0 {
+    true_marker_is_earliest(settings, stream, expected, from + 1)
+  }
 }
 
 proof fn lock_follows_true_markers(
@@ -111,8 +116,8 @@ proof fn lock_follows_true_markers(
   expected = state.cursor + frame_length(settings)
   outcome_goes_by_steps(settings, stream, state)
   if done < lines.size {
-    if settings.max_slip <= 8 {
-      true_marker_is_on_time(settings, stream, expected, -settings.max_slip)
+    if not has_wide_reach(settings) {
+      true_marker_is_earliest(settings, stream, expected, -settings.max_slip)
     }
 
     prove closing_at(settings, stream, expected, false)

@@ -28,8 +28,8 @@ proof fn nearest_is_the_same(
   require settings.polarity is :either, distance >= 0
   require are_opposite(stream, other, expected - settings.max_slip)
   decreases settings.max_slip + 1 - distance
-  claim plain.nearest_marker(settings, other, expected, distance)
-    == plain.nearest_marker(settings, stream, expected, distance)
+  claim plain.nearest_in_wide_reach(settings, other, expected, distance)
+    == plain.nearest_in_wide_reach(settings, stream, expected, distance)
 
   errors_are_opposite(stream, other, expected - settings.max_slip)
   if distance <= settings.max_slip {
@@ -164,9 +164,23 @@ proof fn turn_is_followed(
   claim turned[i] == Cut { ..frames[i], line: turned[i].line, has_turn: true }
   claim turned[i + 1..] == turned_over(frames[i + 1..])
 
-  if settings.max_slip <= 8 {
-    only_marker_is_found(settings, stream, expected, -settings.max_slip, 0, lock.is_inverted)
-    only_marker_is_found(settings, other, expected, -settings.max_slip, 0, not lock.is_inverted)
+  if not has_wide_reach(settings) {
+    marker_in_narrow_reach_is_found(
+      settings,
+      stream,
+      expected,
+      -settings.max_slip,
+      0,
+      lock.is_inverted,
+    )
+    marker_in_narrow_reach_is_found(
+      settings,
+      other,
+      expected,
+      -settings.max_slip,
+      0,
+      not lock.is_inverted,
+    )
   }
 
   errors_are_opposite(stream, other, expected)

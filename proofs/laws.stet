@@ -127,16 +127,16 @@ spec fn is_sound(settings: Settings, stream: [Bool], state: State) -> Bool {
     }
 }
 
-proof fn found_marker_is_there(settings: Settings, stream: [Bool], expected: Int, slip: Int) {
+proof fn earliest_is_a_match(settings: Settings, stream: [Bool], expected: Int, slip: Int) {
   require expected >= settings.max_slip, slip >= -settings.max_slip
   decreases settings.max_slip + 1 - slip
-  claim if plain.marker_from(settings, stream, expected, slip) is some(marker) {
+  claim if plain.earliest_in_narrow_reach(settings, stream, expected, slip) is some(marker) {
     marker is :missed
       or fewest_errors(stream, expected + slip_of(marker), settings.polarity)
         <= settings.lock_tolerance
   }
 
-  if slip <= settings.max_slip { found_marker_is_there(settings, stream, expected, slip + 1) }
+  if slip <= settings.max_slip { earliest_is_a_match(settings, stream, expected, slip + 1) }
 }
 
 proof fn closing_marker_is_there(
@@ -151,7 +151,7 @@ proof fn closing_marker_is_there(
       and (marker is :missed or plain.is_match(settings, stream, expected + slip_of(marker)))
   }
 
-  found_marker_is_there(settings, stream, expected, -settings.max_slip)
+  earliest_is_a_match(settings, stream, expected, -settings.max_slip)
 }
 
 proof fn step_is_sound(settings: Settings, stream: [Bool], state: State, next: State) {
@@ -204,7 +204,7 @@ proof fn run_before_coasting(frames: [Cut]) {
 }
 
 // No earlier place passes for a marker, since it would clash with the one at `slip`.
-proof fn only_marker_is_found(
+proof fn marker_in_narrow_reach_is_found(
   settings: Settings,
   stream: [Bool],
   expected: Int,
@@ -212,24 +212,24 @@ proof fn only_marker_is_found(
   slip: Int,
   is_inverted: Bool,
 ) {
-  require expected >= settings.max_slip,
-    -settings.max_slip <= from <= slip <= settings.max_slip <= 8
+  require not has_wide_reach(settings), expected >= settings.max_slip
+  require -settings.max_slip <= from <= slip <= settings.max_slip
   require expected + slip + 64 <= stream.size
   require is_followed(settings, is_inverted)
   require errors_as(stream, expected + slip, is_inverted) <= settings.lock_tolerance
   require not is_forestalled(settings, stream, expected, slip, is_inverted)
   decreases slip - from
-  claim plain.marker_from(settings, stream, expected, from)
+  claim plain.earliest_in_narrow_reach(settings, stream, expected, from)
     == if slip == 0 { Marker.on_time } else { Marker.slipped(slip) }
 
   if from < slip {
     bit_stream.nearby_markers_clash(stream, expected + from, slip - from)
-    only_marker_is_found(settings, stream, expected, from + 1, slip, is_inverted)
+    marker_in_narrow_reach_is_found(settings, stream, expected, from + 1, slip, is_inverted)
   }
 }
 
 // The same for a wide reach, and any place that's nearer.
-proof fn nearest_marker_is_found(
+proof fn marker_in_wide_reach_is_found(
   settings: Settings,
   stream: [Bool],
   expected: Int,
@@ -237,13 +237,14 @@ proof fn nearest_marker_is_found(
   slip: Int,
   is_inverted: Bool,
 ) {
-  require 8 < settings.max_slip <= expected, 0 <= distance <= slip.abs() <= settings.max_slip
+  require has_wide_reach(settings), expected >= settings.max_slip
+  require 0 <= distance <= slip.abs() <= settings.max_slip
   require expected + slip + 64 <= stream.size
   require is_followed(settings, is_inverted)
   require errors_as(stream, expected + slip, is_inverted) <= settings.lock_tolerance
   require not is_forestalled(settings, stream, expected, slip, is_inverted)
   decreases slip.abs() - distance
-  claim plain.nearest_marker(settings, stream, expected, distance)
+  claim plain.nearest_in_wide_reach(settings, stream, expected, distance)
     == if slip == 0 { Marker.on_time } else { Marker.slipped(slip) }
 
   if slip != -distance {
@@ -252,7 +253,7 @@ proof fn nearest_marker_is_found(
 
   if distance < slip.abs() {
     other_place_is_no_match(settings, stream, expected, distance, slip, is_inverted)
-    nearest_marker_is_found(settings, stream, expected, distance + 1, slip, is_inverted)
+    marker_in_wide_reach_is_found(settings, stream, expected, distance + 1, slip, is_inverted)
   }
 }
 
@@ -264,13 +265,14 @@ proof fn other_place_is_no_match(
   slip: Int,
   is_inverted: Bool,
 ) {
-  require 8 < settings.max_slip <= expected, slip.abs() <= settings.max_slip
+  require has_wide_reach(settings), expected >= settings.max_slip
+  require slip.abs() <= settings.max_slip
   require -slip.abs() <= other < slip.abs(), other != slip, expected + slip + 64 <= stream.size
   require errors_as(stream, expected + slip, is_inverted) <= settings.lock_tolerance
   require not is_forestalled(settings, stream, expected, slip, is_inverted)
   claim not plain.is_match(settings, stream, expected + other)
 
-  if (other - slip).abs() < 11 and expected + other + 64 <= stream.size {
+  if (other - slip).abs() < min_rival_distance and expected + other + 64 <= stream.size {
     bit_stream.nearby_markers_clash(stream, expected + min(other, slip), (other - slip).abs())
   }
 }
@@ -315,7 +317,7 @@ proof fn pair_is_not_passed_over(
     expected = state.cursor + frame_length(settings)
     if state.lock is some(lock) and expected <= at < next.cursor {
       closing_marker_is_there(settings, stream, expected, lock.is_inverted)
-      if settings.max_slip <= 8 {
+      if not has_wide_reach(settings) {
         bit_stream.nearby_markers_clash(stream, at, next.cursor - at)
       } else {
         no_match_is_nearer(settings, stream, expected, 0, at - expected)
@@ -335,7 +337,7 @@ proof fn no_match_is_nearer(
 ) {
   require 0 <= distance <= late, plain.is_match(settings, stream, expected + late)
   decreases late - distance
-  claim slip_of(plain.nearest_marker(settings, stream, expected, distance)) <= late
+  claim slip_of(plain.nearest_in_wide_reach(settings, stream, expected, distance)) <= late
 
   if distance < late {
     no_match_is_nearer(settings, stream, expected, distance + 1, late)

@@ -7,6 +7,10 @@ part proofs/plain
 import ../flywheel { Frame, Marker, Settings }
 import ./bit_stream { errors_as, errors_at, ends_inside_marker, fewest_errors, line_at }
 
+// The code has its own copies of these, so that one wrong number can't change both.
+const max_narrow_reach = 8
+const weak_threshold = 6
+
 // A Frame whose numbers have no limit.
 pub spec data Cut {
   row: Int,
@@ -42,6 +46,9 @@ pub spec data State { cursor: Int = 0, lock: Lock? = none, frames: List<Cut> = [
 
 pub spec fn frame_length(settings: Settings) -> Int { 64 + 8 * settings.line_size }
 
+// In a narrow reach the earliest match counts, and in a wide one the nearest does.
+pub spec fn has_wide_reach(settings: Settings) -> Bool { settings.max_slip > max_narrow_reach }
+
 // The frames of a whole stream.
 pub spec fn frames(settings: Settings, stream: [Bool]) -> [Cut] {
   finish(settings, stream, run(settings, stream, State {})).frames
@@ -71,8 +78,8 @@ pub spec fn step(settings: Settings, stream: [Bool], state: State) -> State? {
   closed(settings, stream, state, lock, unless_outshone(settings, stream, state.cursor, found))
 }
 
-// What a marker that's found after the frame at `start` counts as. One with more than 6 wrong bits
-// is missed if the frame's line holds a perfect one.
+// What a marker that's found after the frame at `start` counts as. A weak one is missed if the
+// frame's line holds a perfect one.
 pub spec fn unless_outshone(
   settings: Settings,
   stream: [Bool],
@@ -86,12 +93,18 @@ pub spec fn unless_outshone(
 
   if found is some(marker)
       and marker is not :missed
-      and fewest_errors(stream, start + frame_length(settings) + slip_of(marker), :either) > 6
+      and is_weak_at(stream, start + frame_length(settings) + slip_of(marker))
       and holds_perfect_marker(settings, stream, start) {
     return :missed
   }
 
   found
+}
+
+pub spec fn is_weak_at(stream: [Bool], position: Int) -> Bool {
+  require 0 <= position <= stream.size - 64
+
+  fewest_errors(stream, position, :either) > weak_threshold
 }
 
 // Whether a perfect marker lies wholly inside the line of the frame at `start`.
@@ -181,13 +194,13 @@ pub spec fn marker_near(settings: Settings, stream: [Bool], expected: Int) -> Ma
     slip_of(marker).abs() <= settings.max_slip and expected + slip_of(marker) + 64 <= stream.size
   }
 
-  if settings.max_slip <= 8 {
-    return marker_from(settings, stream, expected, -settings.max_slip)
+  if not has_wide_reach(settings) {
+    return earliest_in_narrow_reach(settings, stream, expected, -settings.max_slip)
   }
 
   if is_match(settings, stream, expected) { return :on_time }
   if expected + settings.max_slip + 64 > stream.size { return none }
-  nearest_marker(settings, stream, expected, 0)
+  nearest_in_wide_reach(settings, stream, expected, 0)
 }
 
 // Whether all of an expected marker is at a position.
@@ -196,8 +209,8 @@ pub spec fn is_match(settings: Settings, stream: [Bool], position: Int) -> Bool 
     and fewest_errors(stream, position, settings.polarity) <= settings.lock_tolerance
 }
 
-// For a reach over 8, the nearest match that's at least `distance` bits to either side.
-pub spec fn nearest_marker(
+// The nearest match that's at least `distance` bits to either side.
+pub spec fn nearest_in_wide_reach(
   settings: Settings,
   stream: [Bool],
   expected: Int,
@@ -214,11 +227,16 @@ pub spec fn nearest_marker(
   }
 
   if is_match(settings, stream, expected + distance) { return :slipped(distance) }
-  nearest_marker(settings, stream, expected, distance + 1)
+  nearest_in_wide_reach(settings, stream, expected, distance + 1)
 }
 
-// For a reach of 8 or less, the earliest match that's at least `slip` bits late.
-pub spec fn marker_from(settings: Settings, stream: [Bool], expected: Int, slip: Int) -> Marker? {
+// The earliest match that's at least `slip` bits late.
+pub spec fn earliest_in_narrow_reach(
+  settings: Settings,
+  stream: [Bool],
+  expected: Int,
+  slip: Int,
+) -> Marker? {
   require expected >= settings.max_slip, slip >= -settings.max_slip
   decreases settings.max_slip + 1 - slip
   claim if result is none { expected + settings.max_slip + 64 > stream.size }
@@ -233,7 +251,7 @@ pub spec fn marker_from(settings: Settings, stream: [Bool], expected: Int, slip:
     return if slip == 0 { :on_time } else { :slipped(slip) }
   }
 
-  marker_from(settings, stream, expected, slip + 1)
+  earliest_in_narrow_reach(settings, stream, expected, slip + 1)
 }
 
 pub spec fn slip_of(marker: Marker) -> Int {
@@ -254,7 +272,7 @@ pub spec fn cut(
 
   Cut {
     row: if state.frames.last() is some(last) {
-      slip = if settings.max_slip > 8 and last.closing is some(marker) {
+      slip = if has_wide_reach(settings) and last.closing is some(marker) {
         slip_of(marker)
       } else {
         0
@@ -318,8 +336,8 @@ pub spec fn marker_at_end(
 ) -> Marker? {
   require 0 <= expected <= stream.size
 
-  nearest = nearest_marker(settings, stream, expected, 0)
-  if settings.max_slip > 8
+  nearest = nearest_in_wide_reach(settings, stream, expected, 0)
+  if has_wide_reach(settings)
       and nearest is not :missed
       and not ends_inside_marker(stream, expected, is_inverted) {
     return nearest

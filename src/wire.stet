@@ -18,10 +18,10 @@ pub const max_reach = 64
 
 // Within this reach, no two of the offsets that are tried can both pass for a marker of the same
 // polarity. Beyond it, a line's own bits can pass for one, even beside a perfect marker.
-pub const narrow_reach = 8
+pub const max_narrow_reach = 8
 
 // A marker with more wrong bits than this is weak.
-pub const strong_tolerance = 6
+pub const weak_threshold = 6
 
 // Which markers count. An inverted one has all of its bits flipped.
 pub type Polarity = either | upright_only

@@ -13,6 +13,8 @@ fn errors_at(stream: [Bool], at: Int, is_inverted: Bool) -> Int {
   errors
 }
 
+fn has_wide_reach(settings: Settings) -> Bool { settings.max_slip > 8 }
+
 // The values of `is_inverted` to try.
 fn polarities_to_try(settings: Settings) -> List<Bool> {
   if settings.polarity is :either { [false, true] } else { [false] }
@@ -45,12 +47,12 @@ fn plain_marker(
   settings: Settings,
 ) -> (Marker?, Bool) {
   arrived = stream[expected..min(expected + 64, stream.size)].map(bit => bit != was_inverted)
-  if settings.max_slip > 8 and arrived.size < 64 and arrived == marker[..arrived.size] {
+  if has_wide_reach(settings) and arrived.size < 64 and arrived == marker[..arrived.size] {
     return (none, false)
   }
 
   var slips = List.filled_by(2 * settings.max_slip + 1, i => i - settings.max_slip)
-  if settings.max_slip > 8 { slips.sort_by(slip => (slip.abs(), slip)) }
+  if has_wide_reach(settings) { slips.sort_by(slip => (slip.abs(), slip)) }
   for slip in slips.filter(slip => expected + slip + 64 <= stream.size) {
     for is_inverted in polarities_to_try(settings) {
       if errors_at(stream, expected + slip, is_inverted) <= settings.lock_tolerance {
@@ -68,7 +70,8 @@ fn is_outshone(stream: [Bool], at: Int, found: Marker?, settings: Settings) -> B
   if found is none | some(:missed) { return false }
   end = at + 64 + 8 * settings.line_size
   next = end + if found is some(:slipped(slip)) { slip } else { 0 }
-  if errors_at(stream, next, false) <= 6 or errors_at(stream, next, true) <= 6 { return false }
+  is_weak = min(errors_at(stream, next, false), errors_at(stream, next, true)) > 6
+  if not is_weak { return false }
   any other in at + 64..=end - 64 {
     polarities_to_try(settings).any(way => errors_at(stream, other, way) == 0)
   }
@@ -106,7 +109,7 @@ fn plain_frames(stream: [Bool], settings: Settings) -> List<Frame> {
 fn row_after(last: Frame, position: Int, settings: Settings) -> Int {
   length = 64 + 8 * settings.line_size
   var distance = position - last.position
-  if settings.max_slip > 8 and last.closing is some(:slipped(slip)) { distance -= slip }
+  if has_wide_reach(settings) and last.closing is some(:slipped(slip)) { distance -= slip }
   last.row + distance / length + Int(2 * (distance % length) >= length)
 }
 
@@ -162,7 +165,7 @@ fn decided_at(frame: Frame, stream: [Bool], settings: Settings) -> Int {
   expected = frame.position + 64 + 8 * settings.line_size
   reach = match plain_marker(stream, expected, frame.is_inverted, settings).0 {
     some(:on_time) | none => 0
-    some(:slipped(slip)) if settings.max_slip <= 8 => slip
+    some(:slipped(slip)) if not has_wide_reach(settings) => slip
     some(:slipped(_) | :missed) => settings.max_slip
   }
 

@@ -109,18 +109,18 @@ pub proof fn line_stays(short: [Bool], long: [Bool], position: Int, size: Int, i
   claim line_at(short, position, size, is_inverted) == line_at(long, position, size, is_inverted)
 }
 
-proof fn marker_stays(settings: Settings, short: [Bool], long: [Bool], expected: Int, slip: Int) {
+proof fn earliest_stays(settings: Settings, short: [Bool], long: [Bool], expected: Int, slip: Int) {
   require short.is_prefix_of(long), expected >= settings.max_slip, slip >= -settings.max_slip
   decreases settings.max_slip + 1 - slip
 
-  spec found = marker_from(settings, short, expected, slip)
+  spec found = earliest_in_narrow_reach(settings, short, expected, slip)
   claim if found is none {
     expected + settings.max_slip + 64 > short.size
   } else {
-    found == marker_from(settings, long, expected, slip)
+    found == earliest_in_narrow_reach(settings, long, expected, slip)
   }
 
-  if slip <= settings.max_slip { marker_stays(settings, short, long, expected, slip + 1) }
+  if slip <= settings.max_slip { earliest_stays(settings, short, long, expected, slip + 1) }
 }
 
 proof fn nearest_stays(
@@ -132,8 +132,8 @@ proof fn nearest_stays(
 ) {
   require short.is_prefix_of(long), distance >= 0, expected + settings.max_slip + 64 <= short.size
   decreases settings.max_slip + 1 - distance
-  claim nearest_marker(settings, short, expected, distance)
-    == nearest_marker(settings, long, expected, distance)
+  claim nearest_in_wide_reach(settings, short, expected, distance)
+    == nearest_in_wide_reach(settings, long, expected, distance)
 
   errors_stay(short, long)
   if distance <= settings.max_slip { nearest_stays(settings, short, long, expected, distance + 1) }
@@ -150,7 +150,7 @@ proof fn step_stays(settings: Settings, short: [Bool], long: [Bool], state: Stat
 
   errors_stay(short, long)
   expected = state.cursor + frame_length(settings)
-  marker_stays(settings, short, long, expected, -settings.max_slip)
+  earliest_stays(settings, short, long, expected, -settings.max_slip)
   if expected + settings.max_slip + 64 <= short.size {
     nearest_stays(settings, short, long, expected, 0)
   }
