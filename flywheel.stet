@@ -16,8 +16,15 @@ import ./src/wire { fewest_wrong_bits, marker_bits, marker_bytes, wrong_bits }
 
 pub type LineSize = Size where it >= 1
 pub type Tolerance = wire.Tolerance
-pub type Reach = wire.Reach
 pub type Polarity = wire.Polarity
+
+// How many bits to look to either side of an expected marker.
+pub type Reach = Int where 0 <= it <= max_reach
+const max_reach = 64
+
+// In a narrow reach, no two places can both pass for a marker of the same polarity, so the earliest
+// match counts. In a wide one, a line's own bits can pass for one, so the nearest match counts.
+const max_narrow_reach = 8
 
 // The reach is under half a frame, or the markers of two frames could both be within it.
 pub data Settings {
@@ -32,7 +39,7 @@ pub data Settings {
 // The length of a frame, with its marker.
 pub fn Settings.frame_bits(self) -> Int { marker_bits + 8 * @line_size }
 
-fn Settings.has_wide_reach(self) -> Bool { @max_slip > wire.max_narrow_reach }
+fn Settings.has_wide_reach(self) -> Bool { @max_slip > max_narrow_reach }
 
 // A frame and the marker after it.
 fn Settings.span_bits(self) -> Int { @frame_bits() + marker_bits }
@@ -58,7 +65,7 @@ fn Settings.window_bytes(self) -> Int {
 // What was seen where a marker was expected. One that slipped came that many bits late, or early if
 // the number is negative.
 pub type Marker = on_time | slipped(Slip) | missed
-pub type Slip = Int where -wire.max_reach <= it <= wire.max_reach
+pub type Slip = Int where -max_reach <= it <= max_reach
 
 fn slip_of(marker: Marker?) -> Slip {
   if marker is some(:slipped(slip)) { slip } else { 0 }

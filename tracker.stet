@@ -7,6 +7,9 @@
 
 part of flywheel
 
+// A marker with more wrong bits than this is weak.
+const weak_threshold = 6
+
 type Lock {
   opening: Marker,    // the marker at the cursor
   misses: Size,       // how many in a row have been missed, up to that one
@@ -440,7 +443,7 @@ fn is_weak_at(bits: Stretch, position: Int) -> Bool {
   require bits.start <= position <= bits.end - marker_bits
   claim result == plain.is_weak_at(bits.stream, position)
 
-  fewest_wrong_bits(bits.word_at(position), :either) > wire.weak_threshold
+  fewest_wrong_bits(bits.word_at(position), :either) > weak_threshold
 }
 
 // The whole number of frames that's nearest to a distance in bits.

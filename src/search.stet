@@ -8,6 +8,7 @@ part proofs/search
 import masks
 import ./sieves { block_size, lanes }
 import ./wire { Polarity, Tolerance, fewest_wrong_bits, wrong_bits }
+import ./prefetch
 
 // How many bytes must follow the one that an offset is in. What they hold beyond the marker's 64
 // bits makes no difference.
@@ -130,7 +131,7 @@ inline fn sift(
     // The blocks so far have no marker.
     invariant has_no_marker(bytes, from, min(8 * at, to), tolerance, polarity)
 
-    bytes.prefetch(at + wire.prefetch_distance)
+    bytes.prefetch(at + prefetch.distance)
     var suspects = sieve(bytes[at..at + block_size])
     proof sieve_is_sound(bytes, at, to, tolerance, polarity, suspects)
     while suspects != 0 {

@@ -4,6 +4,7 @@
 import ./bit_stream { bit_at, bit_of, bits_of, holds }
 import ./stretch { Stretch, padding }
 import ./wire
+import ./prefetch
 
 // It holds the bits from `start` up to `end`. Whatever follows them in `bytes` is junk.
 pub type Window {
@@ -90,7 +91,7 @@ simd fn copy_packet(packet: [u8], edit out: [u8]) {
   claim out == packet
 
   // Packets are often cut from one buffer, and then this is where later ones are.
-  for at in 0..max_packet_size by 64 { packet.prefetch(at + wire.prefetch_distance) }
+  for at in 0..max_packet_size by 64 { packet.prefetch(at + prefetch.distance) }
   for piece in 0..8 {
     // The pieces leave no gap.
     invariant every i in 0..min(piece * piece_size, packet.size) { out[i] == packet[i] }

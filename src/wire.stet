@@ -1,9 +1,12 @@
-// The frame format. Frames follow each other with no gap, and each byte is sent highest bit first.
+// The frame format, and how bits that arrive are compared with its marker. Frames follow each other
+// with no gap, and each byte is sent highest bit first.
 //
 //   8 bytes    the marker
 //   the rest   one scan line, with each byte XORed with `mask_byte` of its index
 
 part proofs/wire
+
+import ./prefetch
 
 // Shifted by any distance from 1 to 16 bits, the marker differs from itself in at least 26 of the
 // bits that overlap. That's what keeps a damaged marker from being mistaken for a slipped one.
@@ -11,23 +14,11 @@ pub const marker: u64 = 0x544a_c2ef_f832_9c6c
 pub const marker_bits = 64
 pub const marker_bytes = 8
 
-// How many of a marker's bits may be wrong, and how far to either side to look for it.
+// How many of a marker's bits may be wrong.
 pub type Tolerance = Int where 0 <= it <= 12
-pub type Reach = Int where 0 <= it <= max_reach
-pub const max_reach = 64
-
-// Within this reach, no two of the offsets that are tried can both pass for a marker of the same
-// polarity. Beyond it, a line's own bits can pass for one, even beside a perfect marker.
-pub const max_narrow_reach = 8
-
-// A marker with more wrong bits than this is weak.
-pub const weak_threshold = 6
 
 // Which markers count. An inverted one has all of its bits flipped.
 pub type Polarity = either | upright_only
-
-// How far ahead of its work a loop asks for input, in bytes.
-pub const prefetch_distance = 4096
 
 // How many of the 64 bits differ from the marker's.
 pub inline fn wrong_bits(word: u64) -> Int { (word ^ marker).count_ones() }
@@ -79,7 +70,7 @@ pub simd fn read_line(source: [u8], skipped: Int, is_inverted: Bool, edit line: 
   rows = min(line.size, listed_masks) / 64
   for row in 0..rows {
     at = 64 * row
-    source.prefetch(at + prefetch_distance)
+    source.prefetch(at + prefetch.distance)
     var high = [u64(0); 8], low = [u64(0); 8], words = [u64(0); 8]
     for k in 0..8 { high[k] = source.load_le64(at + 8 * k) <<% skipped }
     for k in 0..8 { low[k] = source.load_le64(at + 1 + 8 * k) >> (8 - skipped) }
