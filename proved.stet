@@ -29,7 +29,7 @@ pub data Refused {}
 // fails. First, `emit` is only ever called by `Outlet.give`, and at most once each time.
 claim before accept(_, _) inside Outlet.give { not accept called }
 
-// Only an export or a main can have such a rule.
+// A claim at the top level, like that one, only covers what an export or a main calls.
 export fn make_every_call(bytes: [u8], bit_count: Size, bad_row: Int) {
   require bit_count <= 8 * bytes.size
 
@@ -79,8 +79,9 @@ fn finish_and_accept(edit synchroniser: Synchroniser, bad_row: Int) {
   call_ends(has_failed: false)
 }
 
-// Marks the end of a call, so that those claims can be rules. A rule is far easier to prove through
-// the loops, which matters since a project that adds the package doesn't get proofs/found/.
+// Marks the end of a call, so that those claims can take the form `claim before`. That's far easier
+// to prove through the loops than a claim on the function's return, which matters since a project
+// that adds the package doesn't get proofs/found/.
 fn call_ends(has_failed: Bool) { _ = has_failed }
 
 // Third, `give` records the frame that it hands over.

@@ -64,8 +64,9 @@ pub fn find_marker(
   claim is_first_marker(result, bytes, from, to, tolerance, polarity)
   claim same as plain_find_marker
 
+  // The fewer wrong bits are allowed, the less a sieve has to do.
   if tolerance == 0 {
-    find_perfect(bytes, from, to, polarity)
+    find_by_first_nibbles(bytes, from, to, polarity)
   } else if tolerance <= sieves.max_wrong_nibbles {
     find_by_nibbles(bytes, from, to, tolerance, polarity)
   } else {
@@ -73,7 +74,7 @@ pub fn find_marker(
   }
 }
 
-simd fn find_perfect(bytes: [u8], from: Size, to: Size, polarity: Polarity) -> Size? {
+simd fn find_by_first_nibbles(bytes: [u8], from: Size, to: Size, polarity: Polarity) -> Size? {
   require to / 8 + padding < bytes.size
   claim is_first_marker(result, bytes, from, to, 0, polarity)
 

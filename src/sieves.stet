@@ -2,7 +2,8 @@
 // and returns a bit for each of its first 64 bytes, which is set if a marker may begin inside it.
 //
 // At whichever of a byte's 8 bits a marker begins, which is its phase, it covers the next seven
-// bytes whole. A sieve looks at just the fourteen nibbles of those.
+// bytes whole. Their fourteen nibbles are the samples. `by_nibbles` and `by_bits` look at all of
+// them, and `by_first_nibbles` at the first six.
 
 part proofs/sieves
 
@@ -60,9 +61,9 @@ inline fn look_up(block: [u8], nibble: Nibble, entries: [u8; 16]) -> Row {
 
 pub const max_wrong_nibbles = 6
 
-// The quick sieve, for a tolerance of up to six. Six wrong bits leave at least eight of the
-// fourteen nibbles exactly right. One count serves both polarities, by letting an inverted nibble
-// match too, and noise then gets through at one offset in 11,000.
+// The sieve for a tolerance of up to six. Six wrong bits leave at least eight of the fourteen
+// nibbles exactly right. One count serves both polarities, by letting an inverted nibble match too,
+// and noise then gets through at one offset in 11,000.
 //
 // Each bit of a lane stands for a phase, so one lookup tries a nibble in all eight. The matches are
 // then counted as a circuit would, with a row for each binary digit.
@@ -104,7 +105,7 @@ pub inline fn by_nibbles(block: [u8], polarity: Polarity) -> u64 {
   masks.bitmask_x64(k => majority(fours_h[k], fours_i[k], fours_j[k]) != 0)
 }
 
-// The quickest sieve, for a perfect marker. It asks for six nibbles to be exactly right, and noise
+// The sieve for a perfect marker. It asks for the first six nibbles to be exactly right, and noise
 // gets through at one offset in 262,000.
 pub inline fn by_first_nibbles(block: [u8], polarity: Polarity) -> u64 {
   require block.size == block_size

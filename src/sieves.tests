@@ -13,7 +13,7 @@ fn spoiled_block(phase: Phase, spoiled: u16) -> List<u8> {
   pack(bits)
 }
 
-test "the quick sieve keeps a marker with any six nibbles wrong, and none with seven" {
+test "by_nibbles keeps a marker with any six nibbles wrong, and none with seven" {
   (polarity, is_inverted) = each((Polarity.upright_only, false), (Polarity.either, true))
   for spoiled in 0..1 << sampled_nibbles {
     block = spoiled_block(spoiled % 8, u16(spoiled))
@@ -23,7 +23,7 @@ test "the quick sieve keeps a marker with any six nibbles wrong, and none with s
   }
 }
 
-test "the quickest sieve keeps a marker just if its first six nibbles are right" {
+test "by_first_nibbles keeps a marker just if its first six nibbles are right" {
   (polarity, is_inverted) = each((Polarity.upright_only, false), (Polarity.either, true))
   phase = each(0..8)
   for spoiled in 0..256 {
