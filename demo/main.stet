@@ -10,12 +10,60 @@ import ./scene
 const line_count = 1000
 const lines_per_stage = 100
 
-const with_flywheel = Settings { line_size: scene.width, polarity: :upright_only }
+const either_polarity = Settings { line_size: scene.width }
+const upright_only = Settings { ..either_polarity, polarity: :upright_only }
 
-// For comparison, this goes back to searching as soon as a marker isn't where it should be.
-const without_flywheel = Settings { ..with_flywheel, max_slip: 0, max_misses: 0 }
+// This goes back to searching as soon as a marker isn't where it should be.
+const without_flywheel = Settings { ..upright_only, max_slip: 0, max_misses: 0 }
 
-const either_polarity = Settings { ..with_flywheel, polarity: :either }
+// A column of the table, with the two lines of its heading.
+table Column                | upper: Str  | lower: Str {
+  lines                     | ""          | "lines"
+  wrong_bits                | "wrong"     | "bits"
+  slips                     | ""          | "slips"
+  turns                     | ""          | "turns"
+  trusted                   | ""          | "trusted"
+  doubtful                  | ""          | "doubtful"
+  lost                      | ""          | "lost"
+  survived                  | ""          | "survived"
+  survived_without_flywheel | "without a" | "flywheel"
+  survived_upright_only     | "upright"   | "only"
+}
+
+// A pass is received twice. The baseline only shows in the table's last column, and in the left
+// half of the picture.
+type Comparison { settings: Settings, baseline: Settings, columns: List<Column> }
+
+const steady_comparison = Comparison {
+  settings: upright_only,
+  baseline: without_flywheel,
+  columns: [
+    :lines,
+    :wrong_bits,
+    :slips,
+    :trusted,
+    :doubtful,
+    :lost,
+    :survived,
+    :survived_without_flywheel,
+  ],
+}
+
+const turning_comparison = Comparison {
+  settings: either_polarity,
+  baseline: upright_only,
+  columns: [
+    :lines,
+    :wrong_bits,
+    :slips,
+    :turns,
+    :trusted,
+    :doubtful,
+    :lost,
+    :survived,
+    :survived_upright_only,
+  ],
+}
 
 // Simulates a weather satellite's pass, and shows how many scan lines survive.
 data Options {
@@ -61,61 +109,60 @@ fn survivors(rows: [Frame?], fates: [Fate]) -> Int {
   count
 }
 
-const turns_column = 3
+// The lines that one row of the table is about.
+type Stage { name: Text, fates: [Fate], rows: [Frame?], baseline_rows: [Frame?] }
 
-fn print_row(take cells: List<Text>, shows_turns: Bool) {
-  if not shows_turns { _ = cells.remove(turns_column) }
-  Console.print(cells.map(cell => cell.pad_start(11)).join(""))
+fn Stage.cell(self, column: Column) -> Text {
+  match column {
+    :lines => @name
+    :wrong_bits => "{(100.0 * @error_rate()).to_fixed(2)}%"
+    :slips => "{@fates.sum(fate => fate.slips)}"
+    :turns => "{@fates.sum(fate => fate.turns)}"
+    :trusted => "{@rows.count(row => row is some(frame) and not frame.is_doubtful())}"
+    :doubtful => "{@rows.count(row => row is some(frame) and frame.is_doubtful())}"
+    :lost => "{@rows.count(row => row is none)}"
+    :survived => "{survivors(@rows, @fates)}"
+    :survived_without_flywheel | :survived_upright_only => "{survivors(@baseline_rows, @fates)}"
+  }
 }
 
-fn print_stage(name: Str, fates: [Fate], rows: [Frame?], plain_rows: [Frame?], shows_turns: Bool) {
-  error_rate = F64(fates.sum(fate => fate.flips)) / F64(fates.size * with_flywheel.frame_bits())
-  print_row(
-    [
-      name,
-      "{(100.0 * error_rate).to_fixed(2)}%",
-      "{fates.sum(fate => fate.slips)}",
-      "{fates.sum(fate => fate.turns)}",
-      "{rows.count(row => row is some(frame) and not frame.is_doubtful())}",
-      "{rows.count(row => row is some(frame) and frame.is_doubtful())}",
-      "{rows.count(row => row is none)}",
-      "{survivors(rows, fates)}",
-      "{survivors(plain_rows, fates)}",
-    ],
-    shows_turns,
-  )
+fn Stage.error_rate(self) -> F64 {
+  F64(@fates.sum(fate => fate.flips)) / F64(@fates.size * either_polarity.frame_bits())
 }
 
-fn print_report(fates: [Fate], rows: [Frame?], plain_rows: [Frame?], shows_turns: Bool) {
-  (upper, lower) = if shows_turns { ("upright", "only") } else { ("without a", "flywheel") }
-  print_row(["", "wrong", "", "", "", "", "", "", upper], shows_turns)
-  print_row(
-    ["lines", "bits", "slips", "turns", "trusted", "doubtful", "lost", "survived", lower],
-    shows_turns,
-  )
+fn print_row(columns: [Column], cell: fn(Column) -> Text) {
+  Console.print(columns.map(column => cell(column).pad_start(11)).join(""))
+}
+
+fn print_table(columns: [Column], fates: [Fate], rows: [Frame?], baseline_rows: [Frame?]) {
+  print_row(columns, column => column.upper)
+  print_row(columns, column => column.lower)
   for from in 0..fates.size by lines_per_stage {
     to = from + lines_per_stage
-    print_stage(
-      "{from}-{to - 1}",
-      fates[from..to],
-      rows[from..to],
-      plain_rows[from..to],
-      shows_turns,
-    )
+    stage = Stage {
+      name: "{from}-{to - 1}",
+      fates: fates[from..to],
+      rows: rows[from..to],
+      baseline_rows: baseline_rows[from..to],
+    }
+
+    print_row(columns, column => stage.cell(column))
   }
 
-  print_stage("all", fates, rows, plain_rows, shows_turns)
+  whole_pass = Stage { name: "all", fates, rows, baseline_rows }
+  print_row(columns, column => whole_pass.cell(column))
 }
 
 fn main() -> u8 {
   options = cli.read<Options>("demo") catch e { return cli.report(e) }
   recording =
     pass.record(List.filled_by(line_count, row => scene.line(row)), options.seed, options.turns)
-  rows = receive(recording, if options.turns { either_polarity } else { with_flywheel })
-  plain_rows = receive(recording, if options.turns { with_flywheel } else { without_flywheel })
-  print_report(recording.fates, rows, plain_rows, options.turns)
+  comparison = if options.turns { turning_comparison } else { steady_comparison }
+  rows = receive(recording, comparison.settings)
+  baseline_rows = receive(recording, comparison.baseline)
+  print_table(comparison.columns, recording.fates, rows, baseline_rows)
   if options.picture is some(file) {
-    io.save(file.path(), picture.side_by_side(plain_rows, rows, scene.width))
+    io.save(file.path(), picture.side_by_side(baseline_rows, rows, scene.width))
   }
 
   0

@@ -5,7 +5,7 @@ test "in a simulated pass, lines keep their rows and the flywheel saves more of 
   lines = List.filled_by(400, _ => rng.bytes(64))
   recording = pass.record(lines, each(1, 2, 3))
   rows = receive(recording, Settings { line_size: 64 })
-  plain_rows = receive(recording, Settings { ..without_flywheel, line_size: 64 })
+  baseline_rows = receive(recording, Settings { ..without_flywheel, line_size: 64 })
 
   for i, fate in recording.fates {
     frame = rows[i] else continue
@@ -16,7 +16,7 @@ test "in a simulated pass, lines keep their rows and the flywheel saves more of 
   // Until the mast, the only lines that don't survive are those that a slip tore.
   early = recording.fates[..220]
   expect survivors(rows, early) == early.count(fate => fate.slips == 0)
-  expect survivors(rows, recording.fates) >= survivors(plain_rows, recording.fates) + 20
+  expect survivors(rows, recording.fates) >= survivors(baseline_rows, recording.fates) + 20
 }
 
 test "if the receiver turns, lines keep their rows and following either polarity saves more" {
@@ -28,7 +28,7 @@ test "if the receiver turns, lines keep their rows and following either polarity
   expect fates[..200].sum(fate => fate.turns) < fates[200..].sum(fate => fate.turns)
 
   rows = receive(recording, Settings { ..either_polarity, line_size: 64 })
-  upright_rows = receive(recording, Settings { ..with_flywheel, line_size: 64 })
+  upright_rows = receive(recording, Settings { ..upright_only, line_size: 64 })
   for i, fate in fates {
     for received in [rows[i], upright_rows[i]] {
       frame = received else continue
@@ -49,22 +49,35 @@ fn wrong_bits(line: [u8], sent: [u8]) -> Int {
   wrong
 }
 
+// Sends random lines through a pass, and receives it in each of the demo's ways. Calls `check` for
+// each frame, with its fate, whether it's counted as having survived, and its wrong bits.
+fn check_frames(
+  count: Size,
+  line_size: flywheel.LineSize,
+  seed: Int,
+  can_turn: Bool,
+  check: fn(Fate, Bool, Int),
+) {
+  var rng = random.new(seed)
+  lines = List.filled_by(count, _ => rng.bytes(line_size))
+  recording = pass.record(lines, seed, can_turn)
+  for settings in [either_polarity, upright_only, without_flywheel] {
+    for i, row in receive(recording, Settings { ..settings, line_size }) {
+      frame = row else continue
+      fate = recording.fates[i]
+      check(fate, survivors([frame], [fate]) == 1, wrong_bits(frame.line, lines[i]))
+    }
+  }
+}
+
 // The faintest line has 35% of its bits wrong, if it's in a burst too. Noise or a shear gives 50%.
 test "a line that's counted as having survived resembles the one that was sent" (
   seed: u32,
   can_turn: Bool,
 ) {
-  var rng = random.new(seed)
-  lines = List.filled_by(60, _ => rng.bytes(256))
-  recording = pass.record(lines, seed, can_turn)
-  for settings in [either_polarity, with_flywheel, without_flywheel] {
-    for i, row in receive(recording, Settings { ..settings, line_size: 256 }) {
-      frame = row else continue
-      if survivors([frame], [recording.fates[i]]) == 1 {
-        expect 100 * wrong_bits(frame.line, lines[i]) < 43 * 8 * 256
-      }
-    }
-  }
+  check_frames(60, 256, seed, can_turn, (_, is_counted, wrong) => {
+    if is_counted { expect 100 * wrong < 43 * 8 * 256 }
+  })
 }
 
 test "a line that comes out as sent is counted, and one with more than its speckles isn't" (
@@ -80,15 +93,7 @@ test "a line is counted if a doubled bit pushes out its only wrong one, as in ro
 
 // With lines this short, half of the slips and turns fall in a marker.
 fn check_short_lines(seed: Int, can_turn: Bool) {
-  var rng = random.new(seed)
-  lines = List.filled_by(400, _ => rng.bytes(8))
-  recording = pass.record(lines, seed, can_turn)
-  for settings in [either_polarity, with_flywheel, without_flywheel] {
-    for i, row in receive(recording, Settings { ..settings, line_size: 8 }) {
-      frame = row else continue
-      fate = recording.fates[i]
-      wrong = wrong_bits(frame.line, lines[i])
-      expect if survivors([frame], [fate]) == 1 { wrong <= fate.flips } else { wrong > 0 }
-    }
-  }
+  check_frames(400, 8, seed, can_turn, (fate, is_counted, wrong) => {
+    expect if is_counted { wrong <= fate.flips } else { wrong > 0 }
+  })
 }
