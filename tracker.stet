@@ -161,10 +161,7 @@ fn Tracker.close_frame(edit self, bits: Stretch, lock: Lock, found: Marker?) {
     plain.unless_outshone(@settings, bits.stream, old @cursor, found),
   )
 
-  closing = @unless_outshone(bits, found)
-  has_turn = closing is some(:on_time | :slipped(_))
-    and is_inverted_at(bits, @position_of(closing)) != lock.is_inverted
-
+  (closing, has_turn) = @judge_marker(bits, lock, found)
   @cut_frame(bits, lock, closing, has_turn)
   @lock = lock.after(closing, has_turn, @settings.max_misses)
 }
@@ -182,15 +179,18 @@ fn Tracker.can_close(self, bits: Stretch, found: Marker?) -> Bool {
     and (found is none or @position_of(found) + marker_bits <= bits.end)
 }
 
-// What the marker that's found after the frame at the cursor counts as. A weak one is missed if the
-// line holds a perfect one, since it's then likelier to be part of the picture.
-fn Tracker.unless_outshone(self, bits: Stretch, found: Marker?) -> Marker? {
+// What the marker that's found after the frame at the cursor counts as, and whether it's a turn.
+// One function answers both so that the marker is only read once, which shows with short lines.
+fn Tracker.judge_marker(self, bits: Stretch, lock: Lock, found: Marker?) -> (Marker?, Bool) {
   proved require @can_close(bits, found)
-  claim result == plain.unless_outshone(@settings, bits.stream, @cursor, found)
+  claim result.0 == plain.unless_outshone(@settings, bits.stream, @cursor, found)
 
-  if found is none | some(:missed) { return found }
-  if is_weak_at(bits, @position_of(found)) and @holds_perfect_marker(bits) { return :missed }
-  found
+  if found is none | some(:missed) { return (found, false) }
+  position = @position_of(found)
+
+  // A weak marker that's outshone by one in the line is likelier to be part of the picture.
+  if is_weak_at(bits, position) and @holds_perfect_marker(bits) { return (:missed, false) }
+  (found, is_inverted_at(bits, position) != lock.is_inverted)
 }
 
 // Whether a perfect marker lies wholly inside the line of the frame at the cursor.
