@@ -1,9 +1,10 @@
 // The flywheel itself, which keeps no input. Each step is shown a stretch that has the cursor in
 // it.
 //
-// Two things that are claimed here reach a caller. Each step keeps to the plain rules, which is
-// what laws.stet builds on, and the frames stay in order. The other claims only serve to show that
-// no index is out of range, that every loop ends and that nothing allocates.
+// Three things that are claimed here matter to a caller. Each step keeps to the plain rules, which
+// is what laws.stet builds on. Each frame that's cut is given out once, and the frames stay in
+// order. The other claims support those, or show that no index is out of range, that every loop
+// ends and that nothing allocates.
 
 part of flywheel
 
