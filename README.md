@@ -1,12 +1,14 @@
 # flywheel
 
-A frame synchroniser that turns a weather satellite's noisy bit stream back into scan lines. It
-searches every bit offset for a marker, verifies that the marker recurs a frame later, and locks.
-Then it coasts through damaged markers, realigns after slipped bits, and goes back to searching
-after too many misses. It reads an inverted signal too, and follows one that turns over.
+This package turns a weather satellite's noisy bit stream back into scan lines, for a ground station
+that's written in Stet. The satellite sends each line in a *frame*, which begins with a fixed 64-bit
+*marker*. The package finds those markers, keeps the lines aligned as the signal fades, and tells you
+which lines to doubt. It gets through hundreds of millions of bits in a second, and holds only a few
+frames.
 
 ## Using it
-Add it to your project with `stet add PATH_TO_THIS_FOLDER ground/flywheel`.
+Add it to your project with `stet add PATH_TO_THIS_FOLDER ground/flywheel`. Then put this in
+src/main.stet, and run it with `stet run src/main.stet`.
 
 ```stet
 import ground/flywheel { Frame, Settings, Synchroniser }
@@ -27,6 +29,9 @@ fn main() {
   synchroniser.finish(frame => show(frame))  // The last frame only comes out here.
 }
 ```
+
+It prints every line, and doubts the two on either side of the ruined marker.
+
 ```text
 row 0: ocean
 row 1: coast
@@ -35,61 +40,62 @@ row 3: cloud (doubtful)
 row 4: peaks
 ```
 
-For a chunk that ends inside a byte, call `push_bits(chunk, bit_count, emit)`.
+Give `push` each chunk as it arrives, in any size, and call `finish` when the stream ends. Both call
+your function, `emit`, with each frame that's ready. For a chunk that ends inside a byte, call
+`push_bits(chunk, bit_count, emit)`.
 
-A frame has its `line`, its `row` in the picture, its bit `position` in the stream, and what was seen
-of the markers at its `opening` and `closing`: `:on_time`, `:slipped(bits)` or `:missed`. If it
-`is_inverted`, its whole line has been flipped back, so that it reads as sent. If it `has_turn`, the
-marker after it had the other polarity, and part of its line may be a negative.
+If `emit` fails, so does the call, and that frame isn't offered again. The rest of the chunk is left
+unread, and `bits_read` says where to resume. If `finish` fails, call it again.
 
-A frame is doubtful if it has a turn, or either marker slipped or was missed. That's about alignment
-and polarity alone. There's no checksum, so any line can have wrong bits. A line that's sheared,
-spliced or partly a negative is known to pass as trusted in these cases:
+## How it works
+The synchroniser *searches* every bit offset for a marker, and allows a few wrong bits. If the marker
+recurs exactly a frame later, it *locks*, and from then on it expects a marker after each line. These
+are the things that can go wrong there:
 
-- Two slips cancel inside it, or the signal turns twice inside it.
-- Exactly a frame's length, or several, is lost or repeated inside it. Later rows are then off as well.
-- It's the last, and the stream ends before the marker that would show its slip or its turn. With a
-  `max_slip` over 8, the same goes if it ends just after an early one, as described below.
-- The picture has a look-alike of the marker in line after line, forged or by chance, and noise or a
-  slip gives it the lock. "Weak markers" says when it can keep it.
+- A **slip** is when the receiver drops or repeats some bits, so that the next marker comes early or
+  late. The **reach** is how many bits the synchroniser looks to either side of the expected place. It
+  realigns to a marker that it finds in reach, and the frame that begins there is in the next row.
+- A **miss** is when no marker is found in reach. The synchroniser *coasts*, which means that it cuts
+  the next frame where it was expected. After too many misses in a row, it goes back to searching.
+- A **turn** is when the receiver starts or stops flipping every bit. The signal's *polarity* is
+  *inverted* while the bits are flipped, and *upright* otherwise. By default, both are followed.
+- A **look-alike** is a part of a line that passes for a marker, by chance or because the line was
+  forged. A test ramp can have one in every line, and the lock can stray to those.
 
+To free a lock that has strayed, a marker with more than 6 wrong bits is called *weak*. If the one
+that's found after a frame is weak, and that frame's line holds a perfect marker, the weak one is
+*outshone*. It then counts as a miss, and no slip or turn is reported. The perfect one has to lie wholly
+inside the line as it was received, at any bit offset, in a polarity that's followed.
+
+## What a frame tells you
+A `Frame` has its `line`, its `row` in the picture and its bit `position` in the stream. Its `opening`
+and `closing` say what was seen of the markers before and after the line, which is `:on_time`,
+`:slipped(bits)` or `:missed`. The `closing` is none if the stream ended first.
+
+If it `is_inverted`, its whole line has been flipped back, so that it reads as sent. If it `has_turn`,
+the marker after it had the other polarity. The part of its line after the turn isn't repaired, and so
+may be a negative.
+
+A frame is *doubtful* if it has a turn, or either of its markers slipped or was missed. Otherwise it's
+*trusted*. That's about alignment and polarity alone, so read "Limits" before you rely on it.
+
+## Settings
 | Setting | Default | Range | What it is |
 |-|-|-|-|
 | `line_size` | 1024 | 1 or more | The bytes in a scan line |
 | `search_tolerance` | 6 | 0 to 12 | The wrong bits allowed in a marker that could be anywhere |
 | `lock_tolerance` | 12 | 0 to 12 | The wrong bits allowed in a marker that's expected |
-| `max_slip` | 4 | 0 to 64, and under half a frame | The bits to look to either side of an expected marker |
+| `max_slip` | 4 | 0 to 64, and under half a frame | The reach, in bits |
 | `max_misses` | 4 | 0 or more | The missed markers in a row to coast through |
 | `polarity` | `:either` | `:either` or `:upright_only` | Whether a marker with all of its bits flipped counts too |
 
-### Weak markers
-A marker is weak if it has more than 6 wrong bits. If the one that's found after a frame is weak, and
-that frame's line holds a perfect marker, the weak one is *outshone*, and counts as missed. The perfect
-one has to lie wholly inside the line as it was received, at any bit offset, in a polarity that's
-followed. No slip or turn is reported, the lock coasts, and too many misses in a row lose it. That frees
-a lock that has strayed to a look-alike in the picture, such as a test ramp can have. It has these limits:
-
-- A look-alike that isn't weak can still keep the lock, and its lines are then wrong and trusted. So
-  can a weak one, if it overlaps the true marker, or for as long as the true markers aren't perfect.
-- Lines that are forged to send a perfect marker can cost a lock whose true markers are weak.
-
-### Wide slips
 If your receiver drops or repeats whole words, set `max_slip` to their size. It has to be under half
 a frame, counting the marker, so the most is 31 + 4 × `line_size` for lines of 8 bytes or less: 35 for
-one byte, and 63 for eight. A slip that's found is reported in the same way however wide it is, and the
-frame after it is in the next row. A `max_slip` over 8 has these limits:
+one byte, and 63 for eight.
 
-- If two places match, the nearer to the expected one counts, or the earlier if they're as near. With
-  8 or less, the earlier always counts. So a look-alike in a line never draws the lock from a marker
-  that's on time, but it can beat one that slipped further, or stand in for one that's ruined.
-- Unless the next marker is on time, a frame waits until every place in reach has arrived. So with
-  short lines, `finish` may give out several frames.
-- If the stream ends less than 64 bits after the last frame's expected end, and those bits begin a
-  perfect marker, an early slip isn't reported. A clean line that ends like a marker looks the same.
-- A slip that's beyond the reach can pass for one within it, if it's a frame's length give or take
-  `max_slip`. Later rows are then one too low, or one too high, and a line that was repeated can come
-  out twice.
-- The search allows no slip, so a marker still has to recur at exactly a frame's distance.
+A reach of 8 or less is *narrow*, and one over 8 is *wide*. A slip that's found is reported in the same
+way with both. They differ if two places match. In a narrow reach, the earlier always counts. In a wide
+one, the nearer to the expected place counts, or the earlier if they're as near.
 
 ## The format
 A frame is the 64-bit marker `544A C2EF F832 9C6C` and then one line, highest bit first, with no gap
@@ -97,7 +103,37 @@ before the next frame. The line is scrambled, so that a picture with the marker'
 send them: byte n, counting from 1, is XORed with the top byte of the 32-bit product
 n × n × `0x9E3779B1`. `flywheel.encode(line)` makes a frame.
 
+## Limits
+There's no checksum, so any line can have wrong bits. The first four limits below are the known ways
+for a line that's sheared, spliced or partly a negative to pass as trusted.
+
+- **Harm that cancels.** A line is trusted if two slips cancel inside it, or the signal turns twice
+  inside it.
+- **A frame's length.** A line is trusted if exactly a frame's length, or several, is lost or repeated
+  inside it. Later rows are then off as well.
+- **The last line.** It's trusted if the stream ends before the marker that would show its slip or its
+  turn. With a wide reach, an early slip isn't reported either if the stream ends less than 64 bits
+  after the frame's expected end, and those bits begin a perfect marker. A clean line that ends like a
+  marker looks the same.
+- **A look-alike in line after line.** Noise or a slip can give it the lock. If it isn't weak, it can
+  keep the lock, and its lines are then wrong and trusted. So can a weak one, if it overlaps the true
+  marker, or for as long as the true markers aren't perfect.
+- **Forged lines.** Lines that are forged to send a perfect marker can cost a lock whose true markers
+  are weak.
+- **A look-alike in a wide reach.** It never draws the lock from a marker that's on time, but it can
+  beat one that slipped further, or stand in for one that's ruined.
+- **A slip beyond the reach.** It can pass for one within the reach, if it's a frame's length give or
+  take `max_slip`. Later rows are then one too low, or one too high, and a line that was repeated can
+  come out twice. Short lines aren't refused, though they make this likelier. With 2-byte lines and a
+  reach of 39, a word of 64 bits that's repeated can pass for a marker that's 16 bits early.
+- **A slip before the lock.** The search allows no slip, however wide the reach, so a marker has to
+  recur at exactly a frame's distance.
+- **Waiting.** With a wide reach, a frame waits until every place in reach has arrived, unless the next
+  marker is on time. So with short lines, `finish` may give out several frames.
+
 ## A simulated pass
+Run the demo from this folder.
+
     stet build demo/main.stet -o tmp/demo
     tmp/demo --picture tmp/pass.bmp
 
@@ -203,9 +239,9 @@ polarity that's followed:
 - **Measuring a slip.** A slip of up to `max_slip` bits is measured exactly, if all of the marker after
   it arrives and is within `lock_tolerance`, unless it's outshone, and then it's missed. With the
   default settings there's no other exception. Otherwise:
-  - With a `max_slip` of 6 to 8, a late marker can lose to an earlier match of the other polarity. That
+  - With a reach of 6 to 8, a late marker can lose to an earlier match of the other polarity. That
     takes `:either` and a `lock_tolerance` over 10.
-  - With a `max_slip` over 8, a marker can lose to a match that's nearer to the expected place, or as
+  - With a wide reach, a marker can lose to a match that's nearer to the expected place, or as
     near and earlier. And a stream that stops inside a perfect marker that's on time is taken as clean.
 
 These two are proved for `:either`:
@@ -218,7 +254,7 @@ These two are proved for `:either`:
   those after it change only in polarity. So on a clean stream, a turn in any line but the first or the
   last spoils that line alone, and marks it.
 
-And whatever the signal:
+These two hold whatever the signal:
 
 - It never crashes or hangs, unless `emit` does or there's no memory for a new synchroniser's
   buffers. The one exception is a deliberate panic after 2^56 bits.
@@ -228,7 +264,7 @@ And whatever the signal:
 ## Where the proofs stop
 - On a damaged stream, the laws are about the bits that arrived, and a marker is anything within
   tolerance of one. They don't say that a line is as it was sent, or in its true row of the picture.
-  Nor do they stop a line that the receiver repeated from coming out twice. "Using it" has the known
+  Nor do they stop a line that the receiver repeated from coming out twice. "Limits" has the known
   cases.
 - A claim can't ask what a closure was given, so the claims are about a record that's kept by the one
   function that calls `emit`. It's proved that each call of `emit` comes from there, and that each
@@ -257,6 +293,7 @@ it's tested as the program runs, and panics.
 - If a loss moves the lock to a weak look-alike that's wholly inside each line, and the true markers are
   perfect, no wrong line is trusted and the lock returns to them.
 - However short the lines are, one slip that's within reach leaves each in its own row, once.
+- Several of the limits above have a worked case, with its exact frames (tests/limits.tests).
 - Each default threshold holds at its edge, and rows stay aligned with the picture across a lost
   lock.
 - The built code gets through 400 million bits of each kind of signal within 30 s, and gives the
